@@ -1,0 +1,38 @@
+# Notes
+
+## Open questions
+- **Is "still perfect" on the very day that the other hand chipped a win?** Here it isn't. Reports go by the day, so the hand has to be confirmed on a later one. The client is told to check again tomorrow.
+- **If both hands chip, does the later one win?** Here it does. To say that a hand *first* chipped on day 8 is to confirm that it was intact until then. Chips on the same day are a tie.
+- **What makes a report final?** The brief doesn't say. Here the client does, once both hands are reported. If they don't, it becomes final as it stands a week after their last day.
+- **Can a client work out their coats?** Not from the app. But strict alternation means that someone who has finished could tell a friend who was enrolled right after them, and so could a technician, or anyone who once was one.
+
+## Rules that must always hold
+Who may do what:
+- Only the owner sets up, changes, pauses or deletes a trial, and gives out roles.
+- Only technicians and the owner enroll clients, and see who is in a trial.
+- A client sees their own reports, and never another client's name.
+- Only the client says how their own hands are doing.
+
+Nobody can tilt the result:
+- The coat on the dominant hand alternates with each enrollment, even simultaneous ones, and the other hand gets the other coat.
+- An enrollment is never deleted or renumbered, and its client, dominant hand and date never change.
+- A trial's coats, length and time zone don't change once someone is enrolled.
+- Clients aren't shown which coat is on which hand, or any of the trial's results, until their report is final.
+- Staff know the coats, so they can't be enrolled, and a client with an open report can't be made staff.
+- Staff can't drop a result that they dislike: they can't withdraw a client who has reported a chip.
+- Nobody reports on a day that hasn't come, or that's after the trial's last day.
+- A final report never changes, and neither does a withdrawn one.
+
+Counting:
+- A hand wins only if it was confirmed intact after the other chipped.
+- Only final reports are tallied, and each client counts once in a trial.
+- A client wears one pair of coats at a time.
+
+## Other rules
+- Nobody is enrolled unless the technician confirms that they've agreed. A client can withdraw until their report is final.
+- A coin toss decides which coat goes on the first client's dominant hand. Nobody is shown the next assignment before it's made.
+- Day 0 is the day of enrollment. Days go by the salon's time zone, which the owner gives with the trial. A trial follows each client for 3 to 42 days.
+- A client can correct either hand until the report is final.
+- A withdrawn enrollment keeps its turn in the alternation, isn't counted, and never shows the client its coats. That client can be enrolled again, which is how a wrong dominant hand is put right.
+- Pausing enrollment doesn't stop those who are already enrolled from reporting.
+- A trial can be deleted only while nobody has been enrolled.
