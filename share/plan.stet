@@ -1,0 +1,14 @@
+// What the owner decides when setting up a trial.
+
+// A form shows the message that follows each `where`.
+pub type CoatName = Text
+  where not it.is_blank() and it.char_count() <= 40, "Enter a name of up to 40 characters."
+
+pub const max_days = 42
+
+pub type TrialDays = Int where 3 <= it <= max_days, "Choose from 3 to 42 days."
+
+// `days` is how long each client is followed, and `zone` is the salon's, such as Europe/Berlin.
+pub data Plan { coat_a: CoatName, coat_b: CoatName, days: TrialDays = 14, zone: Text }
+
+pub fn Plan.title(self) -> Text { "{@coat_a} vs. {@coat_b}" }
