@@ -2,15 +2,15 @@
 import calls
 import tzdata
 import unicode
-import server/backend { Staff, Tx }
+import server/backend { Staff, Tx, User }
 import ../share/plan { Plan }
 import ./access
 import ./state { State, Trial }
 
 pub data ListedTrial { key id: Text, plan: Plan }
 
-export query list(staff: Staff, db: State) -> List<ListedTrial> {
-  access.trials(db, staff).map(((id, trial)) => ListedTrial { id, plan: trial.plan })
+pub fn list(db: State, user: User) -> List<ListedTrial> {
+  access.trials(db, user).map(((id, trial)) => ListedTrial { id, plan: trial.plan })
 }
 
 // Returns the new trial's id.

@@ -1,0 +1,52 @@
+// Where the owner sets up a trial.
+import editing { Draft }
+import locale
+import router
+import ../../share/plan { Plan }
+import ../../src/trials
+import ./layout { Field, Shell }
+
+view NewTrialScreen() at "/new-trial" in Shell {
+  var draft = Draft<Plan>.blank().preset((edit new) => new.zone.set(locale.zone_name() else "UTC"))
+
+  <title>"Set up a trial"</title>
+  <main class="flow narrow">
+    <hgroup>
+      <h1>"Set up a trial"</h1>
+      <p>"Choose two clear coats that a client can't tell apart by looking."</p>
+    </hgroup>
+    <form
+      class="card"
+      edits={edit @draft}
+      key={1}
+      on.submit={
+        _ = await Server.trials.set_up(form)
+        router.push("/")
+      }
+    >
+      <PlanFields plan={edit @draft}/>
+      <footer>
+        <button class="primary">"Start the trial"</button>
+        <button type="button" on.click={router.push("/")}>"Cancel"</button>
+      </footer>
+    </form>
+  </main>
+}
+
+view PlanFields(edit plan: Draft<Plan>) {
+  <Field label="First top coat" value={edit @plan.coat_a} required autocomplete="off"/>
+  <Field label="Second top coat" value={edit @plan.coat_b} required autocomplete="off"/>
+  <Field
+    label="Days to follow each client"
+    hint="About as long as your clients go between visits."
+    type="number"
+    value={edit @plan.days}
+    required
+  />
+  <Field
+    label="The salon's time zone"
+    hint="This decides when each day begins."
+    value={edit @plan.zone}
+    required
+  />
+}

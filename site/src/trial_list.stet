@@ -1,0 +1,37 @@
+// The salon's trials, as staff see them.
+import icons { Icon }
+import ../../src/trials { ListedTrial }
+
+pub view TrialList(trials: List<ListedTrial>, is_owner: Bool) {
+  <title>"Trials"</title>
+  <main class="flow">
+    <header>
+      <hgroup>
+        <h1>"Trials"</h1>
+        <p>"Two top coats, one on each hand of the same client."</p>
+      </hgroup>
+      if is_owner {
+        <a class="button primary" href="/new-trial"><Icon name={icons.plus}/>"Set up a trial"</a>
+      }
+    </header>
+    if trials.is_empty() {
+      <p class="empty">
+        if is_owner {
+          "No trials yet. Pick two clear top coats that you'd like to compare, and set one up."
+        } else {
+          "No trials yet. When the owner sets one up, you can enroll clients here."
+        }
+      </p>
+    }
+    <ul class="trials">
+      for trial in trials { <TrialCard trial={trial}/> }
+    </ul>
+  </main>
+}
+
+view TrialCard(trial: ListedTrial) {
+  <li class="card stack">
+    <h2>{trial.plan.title()}</h2>
+    <p class="muted">"{trial.plan.days} days for each client"</p>
+  </li>
+}
