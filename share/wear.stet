@@ -1,6 +1,77 @@
-// How long a top coat has lasted on a hand.
+// How long a top coat has lasted on a hand, and which of a client's hands has won.
+import ./plan { max_days }
 
 pub table Hand | label: Str {
   left         | "Left hand"
   right        | "Right hand"
+}
+
+pub table Hand.other(self) -> Hand {
+  :left  => :right
+  :right => :left
+}
+
+// The day of the manicure is day 0.
+pub type Day = Int where 0 <= it <= max_days
+
+// The latest word on one hand: that it was still perfect on a day, or the day that it first
+// chipped.
+pub type Wear = unreported | perfect(Day) | chipped(Day)
+
+pub fn Wear.day(self) -> Day? {
+  match self {
+    :unreported => none
+    :perfect(day) | :chipped(day) => day
+  }
+}
+
+pub data Report { left: Wear = :unreported, right: Wear = :unreported }
+
+pub fn Report.of(self, hand: Hand) -> Wear {
+  if hand is :left { @left } else { @right }
+}
+
+pub fn Report.has_chip(self) -> Bool { @left is :chipped(_) or @right is :chipped(_) }
+
+pub fn Report.is_complete(self) -> Bool { @left is not :unreported and @right is not :unreported }
+
+// `unconfirmed` is when a hand hasn't been reported, or not since the day that the other chipped.
+pub type Outcome<Winner> = won(Winner) | same_day | no_chips | unconfirmed
+
+pub fn Report.outcome(self) -> Outcome<Hand> {
+  claim every hand: Hand {
+    (result == :won(hand)) == outlasted(@of(hand), @of(hand.other()))
+  }
+
+  match (@left, @right) {
+    (:chipped(chip), :perfect(day) | :chipped(day)) if day > chip => :won(:right)
+    (:perfect(day) | :chipped(day), :chipped(chip)) if day > chip => :won(:left)
+    (:chipped(_), :chipped(_)) => :same_day
+    (:perfect(_), :perfect(_)) => :no_chips
+    else => :unconfirmed
+  }
+}
+
+// The salon's rule: a hand wins only if it was confirmed intact after the other chipped. To say
+// that a hand first chipped on some day is to confirm that it began that day intact.
+pub spec fn outlasted(winner: Wear, loser: Wear) -> Bool {
+  loser is :chipped(chip)
+    and ((winner is :perfect(checked) and checked > chip)
+      or (winner is :chipped(later_chip) and later_chip > chip))
+}
+
+// Whether this could be an honest word on a hand that really first chips on `chip_day`.
+spec fn is_honest(wear: Wear, chip_day: Int) -> Bool {
+  match wear {
+    :unreported => true
+    :perfect(day) => chip_day >= day
+    :chipped(day) => chip_day == day
+  }
+}
+
+// However late or seldom an honest client checks, a hand that's given the win really lasted longer.
+pub proof fn winner_really_lasted_longer(report: Report, left_chips: Int, right_chips: Int) {
+  require is_honest(report.left, left_chips) and is_honest(report.right, right_chips)
+  claim if report.outcome() == :won(:left) { left_chips > right_chips }
+  claim if report.outcome() == :won(:right) { right_chips > left_chips }
 }
