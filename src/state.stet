@@ -1,10 +1,15 @@
 // What the server saves, and the rules that every change has to follow. Rows are held in memory,
 // and each change is synced to a log on disk before the reply is sent.
+import calls
 import server/members
+import server/private_rows { Private }
 import server/saved_state
 import server/store
+import ../share/coats { Coat }
 import ../share/plan { Plan }
+import ./enrollment { Enrollment, EnrollmentIndexes, EnrollmentKey }
 import ./roles { Role }
+import ./rules
 
 pub type UserName = Text
   where not it.is_blank() and it.char_count() <= 100, "Enter a name of up to 100 characters."
@@ -14,9 +19,30 @@ pub data Trial { plan: Plan, is_enrolling: Bool = true }
 pub type State {
   pub names: store.Table<Text, UserName> = store.Table(),  // by user id
   pub trials: store.Table<Text, Trial> = store.Table(),    // by id
+  pub enrollments: store.Table<EnrollmentKey, Enrollment, store.InMemory, EnrollmentIndexes> =
+    store.Table(),
+
+  // By trial id, the coat for the first client's dominant hand. This is the key to all of a trial's
+  // coats, so only `access.toss` can read it.
+  pub tosses: store.Table<Text, Private<Coat>> = store.Table(),
 }
 
 pub State is store.Tables
+
+pub fn State.trial(self, id: Str) -> Trial {
+  @trials.get(id) else fail calls.not_found("That trial doesn't exist, or has been deleted.")
+}
+
+pub fn State.has_begun(self, trial_id: Str) -> Bool { @enrollments.count_under(trial_id) > 0 }
+
+pub fn State.is_wearing(self, client_id: Str) -> Bool {
+  @enrollments.find(it => it.wearer, client_id) is not none
+}
+
+// The client's enrollment in this trial, leaving out any that was withdrawn.
+pub fn State.participation(self, trial_id: Str, client_id: Str) -> (EnrollmentKey, Enrollment)? {
+  @enrollments.find(it => it.participant, (trial_id, client_id))
+}
 
 pub const database = saved_state.Database<State>.new()
 
@@ -37,18 +63,39 @@ pub State is saved_state.Stored {
   // This runs after every change, whichever mutation, job or sign-up made it. If a rule is broken,
   // nothing is saved. A `proved require` has `stet prove` show that no change can break that rule.
   fn rules(before: State, after: State, edit tx: saved_state.Tx) {
-    State { names, trials } = after
+    // A new table won't compile until it's listed here, as a reminder to give it a rule.
+    State { names: _, trials: _, enrollments: _, tosses: _ } = after
 
-    only_own_name = names.all_changes(before.names, (member_id, _, _) => member_id == tx.user_id)
-    tx.guard_rule(
-      "only staff can set someone else's name",
-      only_own_name or tx.role >= Role.technician.rank(),
-    )
+    tx.guard_rule("only staff can set someone else's name", rules.names_are_own(before, after, tx))
 
     owner_runs_trials = tx.keeps_rule(
       "only the owner sets up or changes a trial",
-      trials.all_changes(before.trials, (_, _, _) => tx.role >= Role.owner.rank()),
+      rules.owner_runs_trials(before, after, tx),
     )
     proved require owner_runs_trials
+
+    begun_trials_are_fixed = tx.keeps_rule(
+      "a trial's plan and toss are fixed once someone is enrolled",
+      rules.begun_trials_are_fixed(before, after),
+    )
+    proved require begun_trials_are_fixed
+
+    staff_enroll = tx.keeps_rule(
+      "staff enroll clients, with a blank report, while the trial is enrolling",
+      rules.staff_enroll(before, after, tx),
+    )
+    proved require staff_enroll
+
+    turns_are_taken_in_order = tx.keeps_rule(
+      "each enrollment takes the next turn, and keeps it",
+      rules.turns_are_taken_in_order(before, after),
+    )
+    proved require turns_are_taken_in_order
+
+    tx.guard_rule(
+      "nobody on the staff has an open report",
+      rules.wearers_are_not_staff(before, after, tx),
+      message: "Someone with an open report can't be on the staff, who see which coat is which.",
+    )
   }
 }

@@ -1,11 +1,22 @@
 // These tests break each rule in `State.rules` on purpose. The mutations never do, so nothing else
 // would notice if a rule were weakened or removed.
+import ../share/wear { Report }
 import ./trials { usual_plan }
 
+// Ann is enrolled in the trial "t", and nobody is in "empty" or "paused".
 fn sample_state() -> State {
   var sample = State {}
-  sample.trials.insert("t", Trial { plan: usual_plan })
+  for id in ["t", "empty", "paused"] {
+    sample.trials.insert(id, Trial { plan: usual_plan, is_enrolling: id != "paused" })
+    sample.tosses.insert(id, Private(id, Coat.a))
+  }
+
+  sample.enrollments.insert(("t", 1), blank("ann"))
   sample
+}
+
+fn blank(client_id: Str, by: Str = "tia") -> Enrollment {
+  Enrollment { client_id, technician_id: by, dominant: :right, enrolled_at: Moment.epoch() }
 }
 
 // Olga owns the salon, Tia is a technician, and anyone else is a client.
@@ -35,4 +46,36 @@ test "only the owner sets up or changes a trial" {
   expect refusal("olga", db => db.trials.put(id, paused)) == ""
   expect refusal(each("tia", "ann"), db => db.trials.put(id, paused))
     == "only the owner sets up or changes a trial"
+}
+
+test "a trial's plan and toss are fixed once someone is enrolled" {
+  rule = "a trial's plan and toss are fixed once someone is enrolled"
+  swapped = Trial { plan: Plan { ..usual_plan, coat_a: "Diamond", coat_b: "Glass" } }
+  expect refusal("olga", db => db.trials.put("empty", swapped)) == ""
+  expect refusal("olga", db => db.trials.put("t", swapped)) == rule
+  expect refusal("olga", db => db.trials.remove("t")) == rule
+  expect refusal("olga", db => db.tosses.put("t", Private("t", Coat.b))) == rule
+}
+
+test "staff enroll clients, with a blank report, while the trial is enrolling" {
+  rule = "staff enroll clients, with a blank report, while the trial is enrolling"
+  expect refusal("tia", db => db.enrollments.put(("t", 2), blank("bo"))) == ""
+  expect refusal("bo", db => db.enrollments.put(("t", 2), blank("bo", by: "bo"))) == rule
+  expect refusal("tia", db => db.enrollments.put((each("paused", "gone"), 1), blank("bo"))) == rule
+
+  forged = each(
+    blank("bo", by: "olga"),
+    Enrollment { ..blank("bo"), stage: :final },
+    Enrollment { ..blank("bo"), report: Report { left: :chipped(0) } },
+    Enrollment { ..blank("bo"), enrolled_at: Moment.epoch() - 24h },
+  )
+  expect refusal("tia", db => db.enrollments.put(("t", 2), forged)) == rule
+}
+
+test "each enrollment takes the next turn, and keeps it" {
+  rule = "each enrollment takes the next turn, and keeps it"
+  expect refusal("tia", db => db.enrollments.put(("t", each(1, 3)), blank("bo"))) == rule
+  expect refusal("olga", db => db.enrollments.remove(("t", 1))) == rule
+  left_handed = Enrollment { ..blank("ann"), dominant: :left }
+  expect refusal("ann", db => db.enrollments.put(("t", 1), left_handed)) == rule
 }

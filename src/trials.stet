@@ -2,7 +2,9 @@
 import calls
 import tzdata
 import unicode
-import server/backend { Staff, Tx, User }
+import server/backend { After, Staff, Tx, User }
+import server/private_rows { Private }
+import ../share/coats { Coat }
 import ../share/plan { Plan }
 import ./access
 import ./state { State, Trial }
@@ -13,13 +15,22 @@ pub fn list(db: State, user: User) -> List<ListedTrial> {
   access.trials(db, user).map(((id, trial)) => ListedTrial { id, plan: trial.plan })
 }
 
-// Returns the new trial's id.
-export mutation set_up(_: Staff, edit db: State, edit tx: Tx, plan: Plan) -> Text {
-  access.check_is_owner(tx)
-  check_plan(plan)
-  id = tx.new_id()
-  db.trials.insert(id, Trial { plan })
-  id
+// Returns the new trial's id. A transaction can't toss a coin, so that's done first.
+export mutation set_up(_: Staff, plan: Plan) -> After<NewTrial, Text> {
+  After(NewTrial { plan, toss: if Random.below(2) == 0 { :a } else { :b } })
+}
+
+data NewTrial { plan: Plan, toss: Coat }
+
+NewTrial is backend.Change {
+  fn save(self, _: Staff, edit db: State, edit tx: Tx) -> Text {
+    access.check_is_owner(tx)
+    check_plan(@plan)
+    id = tx.new_id()
+    db.trials.insert(id, Trial { plan: @plan })
+    db.tosses.insert(id, Private(id, @toss))
+    id
+  }
 }
 
 fn check_plan(plan: Plan) {

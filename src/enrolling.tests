@@ -1,0 +1,95 @@
+import calls { ExportCall }
+import tasks
+import server/scenarios { TestClient, anonymous, kill, start }
+import ./account { signed_in }
+import ./main { play }
+import ./people
+import ./people { invited }
+import ./trials { new_trial }
+
+pub data Client { name: Text, id: Text, phone: TestClient }
+
+pub fn new_client(name: Str) -> Client {
+  (phone, id) = invited(name)
+  Client { name, id, phone }
+}
+
+// A trial of Glass and Diamond, with its owner and a technician called Tia.
+pub data Salon { owner: TestClient, tia: TestClient, trial: Text }
+
+pub fn open_salon() -> Salon {
+  owner = signed_in("admin")
+  Salon { trial: new_trial(owner), owner, tia: invited("Tia", :technician).0 }
+}
+
+pub fn enrolling(trial: Str, client_id: Str, dominant: Hand = :right) -> ExportCall<Turn> {
+  Server.enrolling.enroll(trial, client_id, Intake { dominant, has_agreed: true })
+}
+
+pub fn enrolled(salon: Salon, name: Str, dominant: Hand = :right) -> Client {
+  client = new_client(name)
+  _ = salon.tia.send(enrolling(salon.trial, client.id, dominant))
+  client
+}
+
+test "simultaneous enrollments each get a turn of their own" with scenarios {
+  play(() => {
+    simulate(only: [], () => {
+      salon = open_salon()
+      (staff, clients) = ([salon.tia, salon.owner], ["Ann", "Bo", "Cy", "Di"].map(new_client))
+      turns = tasks.map_index(4, i => staff[i % 2].send(enrolling(salon.trial, clients[i].id)))
+      expect turns.sorted() == [1, 2, 3, 4]
+    })
+  })
+}
+
+test "of two technicians who enroll the same client at once, one is refused" with scenarios {
+  play(() => {
+    (salon, ann) = (open_salon(), new_client("Ann"))
+    (staff, trials) = ([salon.tia, salon.owner], [salon.trial, new_trial(salon.owner)])
+    replies = tasks.map_index(2, i => staff[i].post_call(enrolling(trials[i], ann.id)))
+    expect replies.count(reply => reply.status() == 200) == 1
+    expect replies.count(reply => reply.contains("Ann is already enrolled")) == 1
+  })
+}
+
+test "an enrollment takes one turn, even if the server crashes and it's sent again" with scenarios {
+  play(() => {
+    (salon, ann, bo) = (open_salon(), new_client("Ann"), new_client("Bo"))
+    same_call = salon.tia.with_header("idempotency-key", "enroll-ann")
+    _ = simulate(() => same_call.post_call(enrolling(salon.trial, ann.id)))
+    expect same_call.send(enrolling(salon.trial, ann.id)) == 1
+    kill()
+    start([])
+    expect salon.tia.send(enrolling(salon.trial, bo.id)) == 2
+  })
+}
+
+test "only a willing client with a working account is enrolled, and only by staff" with scenarios {
+  play(() => {
+    (salon, ann, bo) = (open_salon(), new_client("Ann"), new_client("Bo"))
+    unasked =
+      Server.enrolling.enroll(salon.trial, ann.id, Intake { dominant: :left, has_agreed: false })
+    expect salon.tia.send(unasked) fails e and e.field == "has_agreed"
+    expect ann.phone.send(enrolling(salon.trial, ann.id)) fails e and e.kind is :forbidden
+    expect anonymous().send(enrolling(salon.trial, ann.id)) fails e and e.kind is :signed_out
+    expect salon.tia.send(enrolling("no-trial", ann.id)) fails e and e.kind is :not_found
+    expect salon.tia.send(enrolling(salon.trial, "nobody")) fails e and e.kind is :not_found
+    expect salon.tia.send(enrolling(salon.trial, invited("Uma", :technician).1)) fails e
+      and e.message == "Uma is on the staff, and could see which coat is which."
+    salon.tia.send(Server.people.set_disabled(bo.id, true))
+    expect salon.tia.send(enrolling(salon.trial, bo.id)) fails e and e.message.contains("disabled")
+
+    // None of those refusals has used up a turn.
+    expect salon.tia.send(enrolling(salon.trial, ann.id)) == 1
+  })
+}
+
+test "a client with an open report can't be made staff" with scenarios {
+  play(() => {
+    salon = open_salon()
+    ann = enrolled(salon, "Ann")
+    expect salon.owner.send(Server.people.set_role(ann.id, :technician)) fails e
+      and e.message.contains("can't be on the staff")
+  })
+}

@@ -1,0 +1,64 @@
+// What each change to the saved data has to obey. `State.rules`, in state.stet, names each of these
+// and applies it.
+import server/saved_state { Tx }
+import ../share/wear { Report }
+import ./roles { Role }
+import ./state { State }
+
+fn is_by_staff(tx: Tx) -> Bool { tx.role >= Role.technician.rank() }
+
+pub fn names_are_own(before: State, after: State, tx: Tx) -> Bool {
+  after.names.all_changes(before.names, (id, _, _) => id == tx.user_id or is_by_staff(tx))
+}
+
+// ## Trials
+
+pub fn owner_runs_trials(before: State, after: State, tx: Tx) -> Bool {
+  after.trials.all_changes(before.trials, (_, _, _) => tx.role >= Role.owner.rank())
+}
+
+pub fn begun_trials_are_fixed(before: State, after: State) -> Bool {
+  after.trials.all_changes(before.trials, (id, old_trial, new_trial) => {
+    old_trial is none or not after.has_begun(id) or old_trial?.plan == new_trial?.plan
+  })
+    and after.tosses.all_changes(before.tosses, (id, old_toss, _) => {
+      old_toss is none or not after.has_begun(id)
+    })
+}
+
+// ## Enrollments
+
+pub fn staff_enroll(before: State, after: State, tx: Tx) -> Bool {
+  after.enrollments.all_changes(before.enrollments, (key, previous, current) => {
+    (none, some(added)) = (previous, current) else return true
+    is_by_staff(tx)
+      and before.trials.get(key.0)?.is_enrolling == true
+      and added.technician_id == tx.user_id
+      and added.enrolled_at == tx.now
+      and added.stage is :open
+      and added.report == Report {}
+  })
+}
+
+// The coats go by the turn, so they alternate as long as no turn is skipped, reused or given up.
+pub fn turns_are_taken_in_order(before: State, after: State) -> Bool {
+  after.enrollments.all_changes(before.enrollments, (key, previous, current) => {
+    edited = current else return false
+    original = previous else return key.1 == before.enrollments.count_under(key.0) + 1
+    edited.client_id == original.client_id
+      and edited.dominant == original.dominant
+      and edited.enrolled_at == original.enrolled_at
+  })
+}
+
+pub fn wearers_are_not_staff(before: State, after: State, tx: Tx) -> Bool {
+  is_client = after.enrollments.all_new_values(
+    before.enrollments,
+    enrollment => enrollment.client_id,
+    id => (tx.members.get(id)?.role else 0) == Role.client.rank(),
+  )
+
+  is_client
+    and tx.members.new_roles()
+      .all(new => new.role == Role.client.rank() or not after.is_wearing(new.id))
+}
