@@ -2,6 +2,9 @@
 // test the user themselves.
 import calls
 import server/backend { Tx, User }
+import server/private_rows
+import ../share/coats { Coat, Turn }
+import ./enrollment { Enrollment, EnrollmentKey }
 import ./roles { Role }
 import ./state { State, Trial }
 
@@ -22,4 +25,39 @@ pub fn check_is_owner(tx: Tx) {
 pub fn trials(db: State, user: User) -> List<(Text, Trial)> {
   check_is_staff(user)
   db.trials.all().reversed().to_list()
+}
+
+// A trial's enrollments, in turn.
+pub fn enrollments_in(db: State, user: User, trial_id: Str) -> List<(EnrollmentKey, Enrollment)> {
+  check_is_staff(user)
+  db.enrollments.all().under(trial_id).to_list()
+}
+
+pub fn enrollment(db: State, user: User, key: EnrollmentKey) -> Enrollment {
+  check_is_staff(user)
+  db.enrollments.get(key) else fail calls.not_found("Nobody has that number in this trial.")
+}
+
+// ## The secret
+
+// Returns the toss, from which all of a trial's coats follow. No other code can read one.
+pub fn toss(db: State, user: User, trial_id: Str) -> Coat {
+  claim if succeeds {
+    user.role >= Role.technician.rank() or any turn: Turn {
+      db.enrollments.row((trial_id, turn)) is some(own)
+        and own.client_id == user.id
+        and own.stage is :final
+    }
+  }
+
+  if not is_staff(user) and not has_finished(db, user, trial_id) {
+    fail calls.forbidden("You'll see which coat was which when your report is final.")
+  }
+
+  stored = db.tosses.get(trial_id) else fail calls.not_found()
+  stored.read(private_rows.read_as(trial_id)) else panic("a toss belongs to its trial")
+}
+
+fn has_finished(db: State, user: User, trial_id: Str) -> Bool {
+  db.participation(trial_id, user.id) is some((_, own)) and own.stage is :final
 }

@@ -47,7 +47,7 @@ fn set_up_users(name: Str) -> Customer {
   Customer {
     people: [user],
     staff: [copy admin, copy clerk],  // They may see every user's data.
-    staff_only: ["/_calls/enrolling/*", "/_calls/people/*", "/_calls/trials/*"],
+    staff_only: ["/_calls/enrolling/*", "/_calls/people/*", "/_calls/roster/*", "/_calls/trials/*"],
     refused: [(signed_out, "/_calls/account/me"), (clerk, only_for_owners)],
     leavers: [(leaver, admin.new_call(Server.people.set_disabled(leaver_id, true)))],
   }

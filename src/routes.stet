@@ -7,6 +7,7 @@ import ./enrolling
 import ./home
 import ./people
 import ./reset
+import ./roster
 import ./state { database }
 import ./trials
 
@@ -24,6 +25,7 @@ pub fn add(edit router: backend.Router) {
   home.add_routes(edit router)
   people.add_routes(edit router)
   reset.add_routes(edit router)
+  roster.add_routes(edit router)
   trials.add_routes(edit router)
   backend.add_sign_out(edit router, database)
   router.background(() => account_mail.send_codes(database))

@@ -1,0 +1,68 @@
+// Who is in a trial and what they wear, for staff.
+import time
+import server/backend { Now, Staff, User }
+import ../share/coats
+import ../share/coats { Assignment, Coat, Turn }
+import ../share/plan { Plan }
+import ../share/wear { Hand, Report }
+import ./access
+import ./account
+import ./calendar
+import ./enrollment { Enrollment, Stage }
+import ./state { State }
+
+pub data Participant {
+  key turn: Turn,
+  name: Text,
+  technician: Text,
+  dominant: Hand,
+  coats: Assignment,
+  painted_on: time.Date,
+  days_worn: Int,
+  report: Report,
+  stage: Stage,
+}
+
+pub data Roster { plan: Plan, is_enrolling: Bool, participants: List<Participant> }
+
+export query of_trial(staff: Staff, db: State, now: Now, trial_id: Text) -> Roster {
+  user = User.of_staff(staff)
+  trial = db.trial(trial_id)
+  toss = access.toss(db, user, trial_id)
+  participants = access.enrollments_in(db, user, trial_id)
+    .map(((key, enrollment)) => describe(db, now, trial.plan, toss, key.1, enrollment))
+
+  Roster { plan: trial.plan, is_enrolling: trial.is_enrolling, participants }
+}
+
+// All that a technician needs at the table.
+pub data PaintCard { plan: Plan, participant: Participant }
+
+export query card(staff: Staff, db: State, now: Now, trial_id: Text, turn: Turn) -> PaintCard {
+  user = User.of_staff(staff)
+  plan = db.trial(trial_id).plan
+  toss = access.toss(db, user, trial_id)
+  enrollment = access.enrollment(db, user, (trial_id, turn))
+  PaintCard { participant: describe(db, now, plan, toss, turn, enrollment), plan }
+}
+
+fn describe(
+  db: State,
+  now: Moment,
+  plan: Plan,
+  toss: Coat,
+  turn: Turn,
+  enrollment: Enrollment,
+) -> Participant {
+  Participant {
+    turn,
+    name: account.name_of(db, enrollment.client_id),
+    technician: account.name_of(db, enrollment.technician_id),
+    dominant: enrollment.dominant,
+    coats: coats.assign(toss, turn, enrollment.dominant),
+    painted_on: calendar.date_at(plan, enrollment.enrolled_at),
+    days_worn: calendar.days_since(plan, enrollment.enrolled_at, now),
+    report: enrollment.report,
+    stage: enrollment.stage,
+  }
+}
