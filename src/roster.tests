@@ -1,3 +1,4 @@
+import test_tabs { css }
 import server/scenarios
 import ./enrolling { Salon, enrolled, open_salon }
 import ./main { play }
@@ -46,5 +47,35 @@ test "a client can't read the roster, or their own card" with scenarios {
     ann = enrolled(salon, "Ann")
     expect ann.phone.send(Server.roster.of_trial(salon.trial)) fails e and e.kind is :forbidden
     expect ann.phone.send(Server.roster.card(salon.trial, 1)) fails e and e.kind is :forbidden
+  })
+}
+
+// ## Through the page
+
+// The names of the coats on the first client's dominant hand and on their other one. Tests go by
+// these, since the toss is random.
+pub fn tossed_names(salon: Salon) -> (Text, Text) {
+  first = participants(salon)[0]
+  if first.coats.on(first.dominant) is :a { ("Glass", "Diamond") } else { ("Diamond", "Glass") }
+}
+
+test "the roster and each client's card say which coat is on which hand" with scenarios, test_tabs {
+  play(() => {
+    salon = open_salon()
+    _ = enrolled(salon, "Ann", :right)
+    scenarios.wait(48h)
+    _ = enrolled(salon, "Bo", :right)
+    (first, second) = tossed_names(salon)
+
+    tab = salon.tia.open_tab("/")
+    tab.click("Glass vs. Diamond")
+    expect tab.texts(css("tbody .row-link")) == ["Bo", "Ann"]
+    expect tab.texts(css("tbody .coat-label")) == [first, second, second, first]
+    expect tab.texts(css("tbody .badge")) == ["Day 0 of 14", "Day 2 of 14"]
+
+    tab.click("Ann")
+    expect tab.is_visible("No. 1, enrolled by Tia on Mar 1, 2027")
+    expect tab.texts(css("#hand-left :is(p, strong)")) == ["Not dominant", second, "Not reported"]
+    expect tab.texts(css("#hand-right :is(p, strong)")) == ["Dominant", first, "Not reported"]
   })
 }

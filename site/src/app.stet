@@ -4,9 +4,11 @@ import site
 import ./layout { Layout }
 import ./account_screen
 import ./home_screen
+import ./paint_screen
 import ./people_screen
 import ./plan_screens
 import ./reset_screens
+import ./trial_screen
 import ./welcome { Welcome }
 
 const config = site.Config {}

@@ -6,6 +6,6 @@
 
 .mirrored { transform: scaleX(-1) }
 .skin { fill: light-dark(#e3b79c, #a9795e) }
-.nail { fill: var(--polish, #b8325f) }
+.nail { fill: var(--polish) }
 .shine { stroke: white; stroke-width: 1.6; stroke-linecap: round; opacity: 0.55 }
 .chip { fill: #fdf0e8 }

@@ -59,6 +59,10 @@ pub view Shell(children: view()) in Layout {
 // Goes around the plain screens that a visitor can open.
 pub view Lobby(children: view()) in Layout { <main class="flow narrow">children()</main> }
 
+pub view BackLink(href: Href, children: view()) {
+  <a class="back" href={href}><Icon name={icons.arrow_left}/>children()</a>
+}
+
 // An input and its label. If what's typed is refused, Stet puts the reason after the label, inside
 // the div.
 pub view Field(label: Str, hint: Str = "", ...input) {

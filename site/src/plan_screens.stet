@@ -20,8 +20,8 @@ view NewTrialScreen() at "/new-trial" in Shell {
       edits={edit @draft}
       key={1}
       on.submit={
-        _ = await Server.trials.set_up(form)
-        router.push("/")
+        id = await Server.trials.set_up(form)
+        router.push("/trials/{id}")
       }
     >
       <PlanFields plan={edit @draft}/>

@@ -31,7 +31,7 @@ pub view TrialList(trials: List<ListedTrial>, is_owner: Bool) {
 
 view TrialCard(trial: ListedTrial) {
   <li class="card stack">
-    <h2>{trial.plan.title()}</h2>
+    <h2><a href="/trials/{trial.id}">{trial.plan.title()}</a></h2>
     <p class="muted">"{trial.plan.days} days for each client"</p>
   </li>
 }

@@ -1,0 +1,41 @@
+// One client's enrollment, as staff see it. It says which coat goes on which hand.
+import icons { Icon }
+import locale
+import ../../share/coats { Turn }
+import ../../share/wear { Hand }
+import ../../src/roster
+import ./hand_card { HandCard }
+import ./labels { StageBadge, wear_text }
+import ./layout { BackLink, Shell }
+
+view PaintScreen(id: Text, turn: Turn) at "/trials/{id}/clients/{turn}" in Shell {
+  live card = await Server.roster.card(id, turn)
+  live client = @card.participant
+
+  <title>{@client.name}</title>
+  <main class="flow narrow">
+    <BackLink href="/trials/{id}">{@card.plan.title()}</BackLink>
+    <header>
+      <hgroup>
+        <h1>{@client.name}</h1>
+        <p>"No. {turn}, enrolled by {@client.technician} on {locale.date(@client.painted_on)}"</p>
+      </hgroup>
+      <StageBadge stage={@client.stage} days_worn={@client.days_worn} plan={@card.plan}/>
+    </header>
+    if @client.stage is :open {
+      <p class="alert warning">
+        <Icon name={icons.eye_off}/>
+        "Keep this screen and the bottles' labels out of the client's sight. Left and right are the client's own."
+      </p>
+    }
+    <div class="hand-pair">
+      for hand in Hand.all {
+        (coat, wear) = (@client.coats.on(hand), @client.report.of(hand))
+        <HandCard hand={hand} dominant={@client.dominant} wear={wear} coat={coat}>
+          <strong class="coat-name">{coat.name_in(@card.plan)}</strong>
+          <p class="muted">{wear_text(wear)}</p>
+        </HandCard>
+      }
+    </div>
+  </main>
+}

@@ -1,0 +1,1 @@
+.hand-cell { display: grid; padding-block: 0.35rem }

@@ -1,0 +1,19 @@
+// One trial, as staff see it.
+import ../../src/roster
+import ./layout { Shell }
+import ./roster_table { RosterTable }
+
+view TrialScreen(id: Text) at "/trials/{id}" in Shell {
+  live trial = await Server.roster.of_trial(id)
+
+  <title>{@trial.plan.title()}</title>
+  <main class="flow">
+    <header>
+      <hgroup>
+        <h1>{@trial.plan.title()}</h1>
+        <p>"{@trial.plan.days} days for each client"</p>
+      </hgroup>
+    </header>
+    <RosterTable trial_id={id} roster={@trial}/>
+  </main>
+}
