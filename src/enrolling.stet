@@ -1,12 +1,39 @@
 // A technician enrolls a client, and is told which coat goes on which hand.
 import calls
-import server/backend { Staff, Tx }
+import unicode
+import server/backend { After, Staff, Tx }
+import server/members
+import server/members { Member }
+import server/password_reset
 import ../share/coats { Turn }
+import ../share/plan { Plan }
 import ../share/wear { Hand }
 import ./account
+import ./account_mail
 import ./enrollment { Enrollment }
 import ./roles { Role }
-import ./state { State }
+import ./state { database, State, UserName }
+
+pub data Candidate { id: Text, name: Text, email: Text }
+
+// `candidates` are the clients who could be enrolled now, by name.
+pub data Desk { plan: Plan, is_enrolling: Bool, candidates: List<Candidate> }
+
+export query desk(_: Staff, trial_id: Text) -> Desk {
+  db = database.state()
+  trial = db.trial(trial_id)
+  candidates = database.members()
+    .list().items
+    .filter(member => obstacle(db, trial_id, member) is none)
+    .map(member => Candidate {
+      id: member.id,
+      name: account.name_of(db, member.id),
+      email: member.name,
+    })
+    .sorted_by(candidate => unicode.name_key(candidate.name))
+
+  Desk { plan: trial.plan, is_enrolling: trial.is_enrolling, candidates }
+}
 
 // What the technician has asked the client.
 pub data Intake { dominant: Hand, has_agreed: Bool }
@@ -20,28 +47,56 @@ export mutation enroll(
   client_id: Text,
   intake: Intake,
 ) -> Turn {
-  check_can_take_part(db, tx, trial_id, client_id)
+  client = tx.members.get(client_id) else fail calls.not_found("That client has no account now.")
+  if obstacle(db, trial_id, client) is some(reason) {
+    fail calls.invalid("{account.name_of(db, client_id)} {reason}")
+  }
+
   take_turn(edit db, tx, trial_id, client_id, intake)
 }
 
-fn check_can_take_part(db: State, tx: Tx, trial_id: Str, client_id: Str) {
-  member = tx.members.get(client_id) else fail calls.not_found("That client has no account now.")
-  name = account.name_of(db, client_id)
-  if member.role != Role.client.rank() {
-    fail calls.invalid("{name} is on the staff, and could see which coat is which.")
+// Invites someone and enrolls them in one change, since a client with wet nails can't sign up.
+export mutation enroll_newcomer(
+  _: Staff,
+  trial_id: Text,
+  name: UserName,
+  email: Text,
+  intake: Intake,
+) -> After<Newcomer, Turn> {
+  account_mail.check_can_send()
+  After(Newcomer { trial_id, name, email, intake })
+}
+
+data Newcomer { trial_id: Text, name: UserName, email: Text, intake: Intake }
+
+Newcomer is backend.Change {
+  fn save(self, staff: Staff, edit db: State, edit tx: Tx) -> Turn {
+    if tx.members.any_by_name(@email) is not none {
+      fail calls.invalid("That address already has an account.", field: "email")
+    }
+
+    client = password_reset.invite(edit tx, @email, members.as_staff(staff), database)
+    db.names.put(client.id, @name)
+    take_turn(edit db, tx, @trial_id, client.id, @intake)
+  }
+}
+
+// Returns why this person can't be enrolled, in words that follow their name, or none if they can.
+fn obstacle(db: State, trial_id: Str, person: Member) -> Text? {
+  if person.role != Role.client.rank() {
+    return "is on the staff, and could see which coat is which."
   }
 
-  if member.disabled {
-    fail calls.invalid("{name}'s account is disabled, so they couldn't report.")
+  if person.disabled { return "has a disabled account, and couldn't report." }
+  if db.is_wearing(person.id) {
+    return "is already enrolled, and has to finish that report first."
   }
 
-  if db.is_wearing(client_id) {
-    fail calls.invalid("{name} is already enrolled, and has to finish that report first.")
+  if db.participation(trial_id, person.id) is not none {
+    return "has already taken part in this trial."
   }
 
-  if db.participation(trial_id, client_id) is not none {
-    fail calls.invalid("{name} has already taken part in this trial.")
-  }
+  none
 }
 
 fn take_turn(edit db: State, tx: Tx, trial_id: Str, client_id: Str, intake: Intake) -> Turn {

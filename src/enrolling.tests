@@ -1,10 +1,12 @@
 import calls { ExportCall }
 import tasks
-import server/scenarios { TestClient, anonymous, kill, start }
-import ./account { signed_in }
+import test_tabs { css, role }
+import server/scenarios { TestClient, anonymous, checkpoint, kill, start }
+import ./account { mailed_code, signed_in }
 import ./main { play }
 import ./people
 import ./people { invited }
+import ./reset
 import ./trials { new_trial }
 
 pub data Client { name: Text, id: Text, phone: TestClient }
@@ -91,5 +93,59 @@ test "a client with an open report can't be made staff" with scenarios {
     ann = enrolled(salon, "Ann")
     expect salon.owner.send(Server.people.set_role(ann.id, :technician)) fails e
       and e.message.contains("can't be on the staff")
+  })
+}
+
+test "a newcomer who can't be enrolled isn't invited either" with scenarios {
+  play(() => {
+    (salon, _) = (open_salon(), new_client("Ann"))
+    intake = Intake { dominant: :left, has_agreed: true }
+    taken = Server.enrolling.enroll_newcomer(salon.trial, "Ann", "ANN@example.com", intake)
+    expect salon.tia.send(taken) fails e and e.message == "That address already has an account."
+    lost = Server.enrolling.enroll_newcomer("no-trial", "Bo", "bo@example.com", intake)
+    expect salon.tia.send(lost) fails e and e.kind is :not_found
+    expect salon.tia.send(Server.enrolling.desk(salon.trial)).candidates.map(it => it.name)
+      == ["Ann"]
+  })
+}
+
+// ## Through the page
+
+const agreement = "They've agreed to wear two coats for 14 days, without knowing which is which."
+
+test "a technician enrolls a new client once, though the reply is lost" with scenarios, test_tabs {
+  play(() => {
+    (salon, since) = (open_salon(), checkpoint())
+    tab = salon.tia.open_tab("/trials/{salon.trial}")
+    tab.click("Enroll a client")
+    tab.type("Name", "Ann")
+    tab.type("Email", "ann@example.com")
+    tab.click("Left hand")
+    tab.click(agreement)
+    tab.set_network(:lost_reply(1))
+    tab.click("Enroll and show the coats")
+    scenarios.wait(45s)
+    expect tab.address() == "/trials/{salon.trial}/clients/1"
+    expect tab.has_text(css("#hand-left"), "Dominant")
+
+    anonymous().send(Server.reset.set_password(mailed_code("ann", since), "a-password"))
+    expect signed_in("ann").send(Server.account.me()).name == "Ann"
+  })
+}
+
+test "a technician picks from the clients who can take part" with scenarios, test_tabs {
+  play(() => {
+    salon = open_salon()
+    _ = (new_client("Cy"), enrolled(salon, "Ann"), new_client("Bo"))
+    tab = salon.tia.open_tab("/trials/{salon.trial}/enroll")
+    tab.type("Client", "example")
+    expect tab.texts(role(:option)) == ["Bo (bo@example.com)", "Cy (cy@example.com)"]
+    tab.click("Cy (cy@example.com)")
+    tab.click("Right hand")
+    tab.click("Enroll and show the coats")
+    expect tab.address().ends_with("/enroll")
+    tab.click(agreement)
+    tab.click("Enroll and show the coats")
+    expect tab.texts(css("h1")) == ["Cy"] and tab.address().ends_with("/clients/2")
   })
 }

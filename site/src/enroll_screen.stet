@@ -1,0 +1,105 @@
+// Where a technician enrolls a client. The card that says what to paint comes next.
+import router
+import text_search
+import widgets/combobox
+import ../../share/wear { Hand }
+import ../../src/enrolling { Candidate }
+import ./layout { BackLink, Field, Shell }
+
+view EnrollScreen(id: Text) at "/trials/{id}/enroll" in Shell {
+  live desk = await Server.enrolling.desk(id)
+
+  <title>"Enroll a client"</title>
+  <main class="flow narrow">
+    <BackLink href="/trials/{id}">{@desk.plan.title()}</BackLink>
+    <hgroup>
+      <h1>"Enroll a client"</h1>
+      <p>"Do this just before the top coat goes on. Today will be their day 0."</p>
+    </hgroup>
+    if @desk.is_enrolling {
+      <EnrollForm trial_id={id} candidates={@desk.candidates} days={@desk.plan.days}/>
+    } else {
+      <p class="empty">"The owner has stopped enrollment in this trial."</p>
+    }
+  </main>
+}
+
+view EnrollForm(trial_id: Text, candidates: List<Candidate>, days: Int) {
+  var is_new = candidates.is_empty()
+
+  <form
+    class="card"
+    on.submit={
+      turn = if @is_new {
+        await Server.enrolling.enroll_newcomer(trial_id, form)
+      } else {
+        await Server.enrolling.enroll(trial_id, form)
+      }
+      router.replace("/trials/{trial_id}/clients/{turn}")
+    }
+  >
+    <div class="segmented" role="group" aria-label="Kind of client">
+      <button type="button" aria-pressed={not @is_new} on.click={@is_new = false}>
+        "Has an account"
+      </button>
+      <button type="button" aria-pressed={@is_new} on.click={@is_new = true}>"New client"</button>
+    </div>
+    if @is_new {
+      <Field label="Name" name="name" required autocomplete="off"/>
+      <Field
+        label="Email"
+        hint="We'll mail them a link to choose a password, so that they can report from home."
+        name="email"
+        type="email"
+        required
+        autocomplete="off"
+      />
+    } else {
+      <ClientPicker candidates={candidates}/>
+    }
+    <fieldset name="dominant">
+      <legend>"Which hand do they write with?"</legend>
+      <div class="hand-pair">
+        for hand in Hand.all {
+          <label class="choice">
+            <input type="radio" name="dominant" value={hand.name} required/>{hand.label}
+          </label>
+        }
+      </div>
+    </fieldset>
+    <div>
+      <label>
+        <input type="checkbox" name="has_agreed" required/>
+        "They've agreed to wear two coats for {days} days, without knowing which is which."
+      </label>
+    </div>
+    <footer><button class="primary">"Enroll and show the coats"</button></footer>
+  </form>
+}
+
+const most_matches = 50
+
+view ClientPicker(candidates: List<Candidate>) {
+  var search = ""
+  live matches = candidates
+    .map(it => combobox.Option { value: it.id, label: "{it.name} ({it.email})" })
+    .filter(option => text_search.contains(option.label, @search))
+
+  <div>
+    <label>
+      "Client"
+      <combobox.SearchableSelect
+        name="client_id"
+        options={@matches[..min(@matches.size, most_matches)]}
+        on.search={@search = value}
+        placeholder="Search by name or email"
+        no_options="Nobody who can take part matches that."
+        not_an_option="Choose a client from the list."
+        required
+      />
+    </label>
+    <small class="muted">
+      "Clients who have an open report, or have finished this trial, aren't listed."
+    </small>
+  </div>
+}
