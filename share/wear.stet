@@ -35,6 +35,14 @@ pub fn Report.has_chip(self) -> Bool { @left is :chipped(_) or @right is :chippe
 
 pub fn Report.is_complete(self) -> Bool { @left is not :unreported and @right is not :unreported }
 
+pub fn Report.is_within(self, last_day: Int) -> Bool {
+  claim result == every hand: Hand {
+    if @of(hand) is :perfect(day) | :chipped(day) { day <= last_day }
+  }
+
+  (@left.day() else last_day) <= last_day and (@right.day() else last_day) <= last_day
+}
+
 // `unconfirmed` is when a hand hasn't been reported, or not since the day that the other chipped.
 pub type Outcome<Winner> = won(Winner) | same_day | no_chips | unconfirmed
 

@@ -38,6 +38,20 @@ pub fn enrollment(db: State, user: User, key: EnrollmentKey) -> Enrollment {
   db.enrollments.get(key) else fail calls.not_found("Nobody has that number in this trial.")
 }
 
+// ## Clients
+
+pub fn own_enrollments(db: State, user: User) -> List<(EnrollmentKey, Enrollment)> {
+  claim every row in result { row.1.client_id == user.id }
+
+  db.enrollments.all_with_key(it => it.client, user.id).to_list()
+}
+
+pub fn own_open_enrollment(db: State, tx: Tx) -> (EnrollmentKey, Enrollment) {
+  db.enrollments.find(it => it.wearer, tx.user_id) else fail calls.invalid(
+    "You have no open report. One that's final or withdrawn can't be changed."
+  )
+}
+
 // ## The secret
 
 // Returns the toss, from which all of a trial's coats follow. No other code can read one.

@@ -1,9 +1,13 @@
 import server/access_test { Customer }
 import server/scenarios { anonymous }
 import server/two_worlds
+import ../share/plan { Plan }
 import ./account { joined, signed_in }
+import ./enrolling { enrolling, new_client }
 import ./main { play }
 import ./people { invited }
+import ./reports { finish, report }
+import ./trials { new_trial, usual_plan }
 
 // This fails if a user can see or change what's another's, or use what's only for staff. It finds
 // each export by itself. Whatever the app is meant to share is listed here.
@@ -40,12 +44,21 @@ const only_for_owners = """
 // This is called for each of two users, on one server. If the test can't make an export work, it
 // prints a line to add here, and a release waits for that.
 fn set_up_users(name: Str) -> Customer {
-  (user, signed_out, admin) = (joined(name), joined("old-{name}"), signed_in("admin"))
+  (client, signed_out, admin) = (new_client(name), joined("old-{name}"), signed_in("admin"))
   expect signed_out.post("/_calls/sign_out", "").status() == 204
   ((clerk, _), (leaver, leaver_id)) =
     (invited("clerk-{name}", :technician), invited("left-{name}", :technician))
+
+  // The client has finished one trial, and is in the middle of another.
+  trials =
+    ["old", "new"].map(age => new_trial(admin, Plan { ..usual_plan, coat_a: "{age}-{name}" }))
+  _ = clerk.send(enrolling(trials[0], client.id))
+  finish(client, :chipped(0), :perfect(0))
+  _ = clerk.send(enrolling(trials[1], client.id))
+  report(client, :perfect(0), :perfect(0))
+
   Customer {
-    people: [user],
+    people: [client.phone],
     staff: [copy admin, copy clerk],  // They may see every user's data.
     staff_only: ["/_calls/enrolling/*", "/_calls/people/*", "/_calls/roster/*", "/_calls/trials/*"],
     refused: [(signed_out, "/_calls/account/me"), (clerk, only_for_owners)],

@@ -6,6 +6,7 @@ import ./account_mail
 import ./enrolling
 import ./home
 import ./people
+import ./reports
 import ./reset
 import ./roster
 import ./state { database }
@@ -24,6 +25,7 @@ pub fn add(edit router: backend.Router) {
   enrolling.add_routes(edit router)
   home.add_routes(edit router)
   people.add_routes(edit router)
+  reports.add_routes(edit router)
   reset.add_routes(edit router)
   roster.add_routes(edit router)
   trials.add_routes(edit router)

@@ -2,6 +2,7 @@
 // and applies it.
 import server/saved_state { Tx }
 import ../share/wear { Report }
+import ./calendar
 import ./roles { Role }
 import ./state { State }
 
@@ -61,4 +62,34 @@ pub fn wearers_are_not_staff(before: State, after: State, tx: Tx) -> Bool {
   is_client
     and tx.members.new_roles()
       .all(new => new.role == Role.client.rank() or not after.is_wearing(new.id))
+}
+
+// ## Reports
+
+pub fn clients_report_for_themselves(before: State, after: State, tx: Tx) -> Bool {
+  after.enrollments.all_changes(before.enrollments, (_, previous, current) => {
+    (some(original), some(edited)) = (previous, current) else return true
+    edited.report == original.report or original.client_id == tx.user_id
+  })
+}
+
+pub fn reported_days_have_come(before: State, after: State, tx: Tx) -> Bool {
+  after.enrollments.all_changes(before.enrollments, (key, previous, current) => {
+    (some(original), some(edited)) = (previous, current) else return true
+    if edited.report == original.report { return true }
+    plan = after.trials.get(key.0)?.plan else return false
+    edited.report.is_within(plan.days)
+      and edited.report.is_within(calendar.days_since(plan, edited.enrolled_at, tx.now))
+  })
+}
+
+pub fn reports_end_fairly(before: State, after: State, tx: Tx) -> Bool {
+  after.enrollments.all_changes(before.enrollments, (_, previous, current) => {
+    (some(original), some(edited)) = (previous, current) else return true
+    edited.stage == original.stage or original.client_id == tx.user_id
+  })
+}
+
+pub fn closed_reports_are_fixed(before: State, after: State) -> Bool {
+  after.enrollments.all_old_rows(before.enrollments, original => original.stage is :open)
 }

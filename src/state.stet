@@ -92,6 +92,28 @@ pub State is saved_state.Stored {
     )
     proved require turns_are_taken_in_order
 
+    clients_report_for_themselves = tx.keeps_rule(
+      "only the client reports on their hands",
+      rules.clients_report_for_themselves(before, after, tx),
+    )
+    proved require clients_report_for_themselves
+
+    reported_days_have_come = tx.keeps_rule(
+      "nobody reports on a day that hasn't come, or is after the last",
+      rules.reported_days_have_come(before, after, tx),
+    )
+    proved require reported_days_have_come
+
+    reports_end_fairly =
+      tx.keeps_rule("nobody picks which reports count", rules.reports_end_fairly(before, after, tx))
+    proved require reports_end_fairly
+
+    closed_reports_are_fixed = tx.keeps_rule(
+      "a final or withdrawn report never changes",
+      rules.closed_reports_are_fixed(before, after),
+    )
+    proved require closed_reports_are_fixed
+
     tx.guard_rule(
       "nobody on the staff has an open report",
       rules.wearers_are_not_staff(before, after, tx),

@@ -1,9 +1,10 @@
 // These tests break each rule in `State.rules` on purpose. The mutations never do, so nothing else
 // would notice if a rule were weakened or removed.
-import ../share/wear { Report }
+import ../share/wear { Day, Report }
+import ./enrollment { Stage }
 import ./trials { usual_plan }
 
-// Ann is enrolled in the trial "t", and nobody is in "empty" or "paused".
+// In the trial "t", Ann's report is blank and Cy's is final. Nobody is in "empty" or "paused".
 fn sample_state() -> State {
   var sample = State {}
   for id in ["t", "empty", "paused"] {
@@ -12,6 +13,7 @@ fn sample_state() -> State {
   }
 
   sample.enrollments.insert(("t", 1), blank("ann"))
+  sample.enrollments.insert(("t", 2), Enrollment { ..blank("cy"), stage: :final })
   sample
 }
 
@@ -27,10 +29,10 @@ table role_of(user_id: Str) -> Role {
 }
 
 // Returns the rule that stops `user_id` from making this edit to the sample, or "" if none does.
-fn refusal(user_id: Str, make_edit: fn(edit State)) -> Text {
+fn refusal(user_id: Str, day: Int = 0, make_edit: fn(edit State)) -> Text {
   before = sample_state()
   var after = copy before
-  var tx = saved_state.fake_tx(user_id, Moment.epoch(), role_of(user_id).rank())
+  var tx = saved_state.fake_tx(user_id, Moment.epoch() + 24h * day, role_of(user_id).rank())
   make_edit(edit after)
   saved_state.run_rules(before, after, edit tx)
   if tx.broken_rule is some(rule) { "{rule.text()}" } else { "" }
@@ -59,8 +61,8 @@ test "a trial's plan and toss are fixed once someone is enrolled" {
 
 test "staff enroll clients, with a blank report, while the trial is enrolling" {
   rule = "staff enroll clients, with a blank report, while the trial is enrolling"
-  expect refusal("tia", db => db.enrollments.put(("t", 2), blank("bo"))) == ""
-  expect refusal("bo", db => db.enrollments.put(("t", 2), blank("bo", by: "bo"))) == rule
+  expect refusal("tia", db => db.enrollments.put(("t", 3), blank("bo"))) == ""
+  expect refusal("bo", db => db.enrollments.put(("t", 3), blank("bo", by: "bo"))) == rule
   expect refusal("tia", db => db.enrollments.put((each("paused", "gone"), 1), blank("bo"))) == rule
 
   forged = each(
@@ -69,13 +71,50 @@ test "staff enroll clients, with a blank report, while the trial is enrolling" {
     Enrollment { ..blank("bo"), report: Report { left: :chipped(0) } },
     Enrollment { ..blank("bo"), enrolled_at: Moment.epoch() - 24h },
   )
-  expect refusal("tia", db => db.enrollments.put(("t", 2), forged)) == rule
+  expect refusal("tia", db => db.enrollments.put(("t", 3), forged)) == rule
 }
 
 test "each enrollment takes the next turn, and keeps it" {
   rule = "each enrollment takes the next turn, and keeps it"
-  expect refusal("tia", db => db.enrollments.put(("t", each(1, 3)), blank("bo"))) == rule
+  expect refusal("tia", db => db.enrollments.put(("t", each(1, 4)), blank("bo"))) == rule
   expect refusal("olga", db => db.enrollments.remove(("t", 1))) == rule
   left_handed = Enrollment { ..blank("ann"), dominant: :left }
   expect refusal("ann", db => db.enrollments.put(("t", 1), left_handed)) == rule
+}
+
+fn edit_turn(edit db: State, turn: Int, make_edit: fn(edit Enrollment)) {
+  expect db.enrollments.update(("t", turn), make_edit)
+}
+
+fn chip(edit db: State, turn: Int, day: Day) {
+  edit_turn(edit db, turn, row => { row.report.right = :chipped(day) })
+}
+
+test "only the client reports on their hands" {
+  expect refusal("ann", db => chip(edit db, 1, 0)) == ""
+  expect refusal(each("olga", "tia", "cy", ""), db => chip(edit db, 1, 0))
+    == "only the client reports on their hands"
+}
+
+test "nobody reports on a day that hasn't come, or is after the last" {
+  rule = "nobody reports on a day that hasn't come, or is after the last"
+  expect refusal("ann", day: 5, db => chip(edit db, 1, 5)) == ""
+  expect refusal("ann", day: 5, db => chip(edit db, 1, 6)) == rule
+  expect refusal("ann", day: 20, db => chip(edit db, 1, 15)) == rule
+}
+
+fn end_as(edit db: State, turn: Int, stage: Stage) {
+  edit_turn(edit db, turn, row => { row.stage = stage })
+}
+
+test "nobody picks which reports count" {
+  rule = "nobody picks which reports count"
+  expect refusal("ann", db => end_as(edit db, 1, :final)) == ""
+  expect refusal(each("olga", "cy", ""), db => end_as(edit db, 1, :final)) == rule
+}
+
+test "a final or withdrawn report never changes" {
+  rule = "a final or withdrawn report never changes"
+  expect refusal("cy", db => chip(edit db, 2, 0)) == rule
+  expect refusal("cy", db => end_as(edit db, 2, each(Stage.open, Stage.withdrawn))) == rule
 }

@@ -27,6 +27,7 @@ view EnrollScreen(id: Text) at "/trials/{id}/enroll" in Shell {
 view EnrollForm(trial_id: Text, candidates: List<Candidate>, days: Int) {
   var is_new = candidates.is_empty()
 
+  // allow(unchecked-edit): This only adds an enrollment, and no field starts from a saved value.
   <form
     class="card"
     on.submit={

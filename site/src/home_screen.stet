@@ -10,6 +10,6 @@ view HomeScreen() at "/" in Shell {
 
   match @overview {
     :staff(trials) => <TrialList trials={trials} is_owner={@me.is_owner}/>
-    :client => <main class="flow narrow"><h1>"Hello, {@me.name}"</h1></main>
+    :client(_) => <main class="flow narrow"><h1>"Hello, {@me.name}"</h1></main>
   }
 }

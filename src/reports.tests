@@ -1,0 +1,102 @@
+import calls { ExportCall }
+import tasks
+import server/scenarios { kill, start, wait }
+import ../share/wear { Wear }
+import ./enrolling { Client, enrolled, enrolling, open_salon }
+import ./home
+import ./main { play }
+import ./roster { participants }
+import ./trials { new_trial }
+
+pub fn latest(client: Client) -> Manicure {
+  :client(manicures) = client.phone.send(Server.home.overview()) else panic("they're on the staff")
+  copy manicures[0]
+}
+
+pub fn seen_by(client: Client) -> Seen<Sheet> { Seen.of(latest(client).sheet) }
+
+pub fn reporting(seen: Seen<Sheet>, left: Wear, right: Wear) -> ExportCall<()> {
+  Server.reports.save(seen, Report { left, right })
+}
+
+pub fn report(client: Client, left: Wear, right: Wear) {
+  client.phone.send(reporting(seen_by(client), left, right))
+}
+
+pub fn finish(client: Client, left: Wear, right: Wear) {
+  report(client, left, right)
+  client.phone.send(Server.reports.make_final(seen_by(client)))
+}
+
+test "a report can be corrected until it's final, and then stays through a restart" with scenarios {
+  play(() => {
+    salon = open_salon()
+    ann = enrolled(salon, "Ann")
+    wait(72h)
+    report(ann, :chipped(1), :unreported)
+    expect ann.phone.send(Server.reports.make_final(seen_by(ann))) fails e
+      and e.message == "Tell us about both hands first."
+    finish(ann, :perfect(3), :chipped(2))
+
+    kill()
+    start([])
+    expect report(ann, :chipped(1), :chipped(2)) fails e and e.message.contains("no open report")
+    expect latest(ann).stage is :final
+    expect participants(salon)[0].report == Report { left: :perfect(3), right: :chipped(2) }
+  })
+}
+
+test "nobody reports on a day that hasn't come, or is after the last" with scenarios {
+  play(() => {
+    ann = enrolled(open_salon(), "Ann")
+    wait(48h)
+    expect report(ann, :perfect(3), :perfect(2)) fails e
+      and e.message == "That day hasn't come yet."
+    expect report(ann, :perfect(2), :chipped(3)) fails e
+      and e.message == "That day hasn't come yet."
+    wait(24h * 14)
+    expect report(ann, :chipped(14), :perfect(15)) fails e and e.message.contains("up to day 14")
+    report(ann, :chipped(13), :perfect(14))
+  })
+}
+
+test "only the client reports on their hands" with scenarios {
+  play(() => {
+    salon = open_salon()
+    (ann, bo) = (enrolled(salon, "Ann"), enrolled(salon, "Bo"))
+    for meddler in [salon.owner, salon.tia, bo.phone] {
+      expect meddler.send(reporting(seen_by(ann), :chipped(0), :perfect(0))) fails _
+    }
+
+    expect participants(salon).all(it => it.report == Report {})
+  })
+}
+
+test "a report and its being made final can't cross" with scenarios {
+  play(() => {
+    simulate(only: [], () => {
+      ann = enrolled(open_salon(), "Ann")
+      report(ann, :perfect(0), :perfect(0))
+      seen = seen_by(ann)
+      both = [reporting(seen, :chipped(0), :perfect(0)), Server.reports.make_final(seen)]
+      replies = tasks.map_index(2, i => ann.phone.post_call(both[i]))
+      expect replies.count(reply => reply.status() < 300) == 1
+      expect (latest(ann).stage is :final) != latest(ann).sheet.report.has_chip()
+    })
+  })
+}
+
+test "a client who has finished can join another trial, but not the same one" with scenarios {
+  play(() => {
+    salon = open_salon()
+    ann = enrolled(salon, "Ann")
+    finish(ann, :perfect(0), :perfect(0))
+    expect salon.tia.send(enrolling(salon.trial, ann.id)) fails e
+      and e.message == "Ann has already taken part in this trial."
+
+    next_trial = new_trial(salon.owner)
+    wait(1h)
+    _ = salon.tia.send(enrolling(next_trial, ann.id))
+    expect latest(ann).sheet.trial_id == next_trial
+  })
+}
