@@ -31,6 +31,11 @@ pub fn Report.of(self, hand: Hand) -> Wear {
   if hand is :left { @left } else { @right }
 }
 
+// The report, after a new word on one hand.
+pub fn Report.after(self, hand: Hand, wear: Wear) -> Report {
+  if hand is :left { Report { ..self, left: wear } } else { Report { ..self, right: wear } }
+}
+
 pub fn Report.has_chip(self) -> Bool { @left is :chipped(_) or @right is :chipped(_) }
 
 pub fn Report.is_complete(self) -> Bool { @left is not :unreported and @right is not :unreported }

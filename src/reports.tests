@@ -1,5 +1,6 @@
 import calls { ExportCall }
 import tasks
+import test_tabs { BrowserTab, css }
 import server/scenarios { kill, start, wait }
 import ../share/wear { Wear }
 import ./enrolling { Client, enrolled, enrolling, open_salon }
@@ -98,5 +99,77 @@ test "a client who has finished can join another trial, but not the same one" wi
     wait(1h)
     _ = salon.tia.send(enrolling(next_trial, ann.id))
     expect latest(ann).sheet.trial_id == next_trial
+  })
+}
+
+// ## Through the page
+
+fn hands_on(tab: BrowserTab) -> List<Text> { tab.texts(css(".hand-card [role=status]")) }
+
+test "a client checks in, reports a chip, confirms the other hand and finishes"
+    with scenarios, test_tabs {
+  play(() => {
+    ann = enrolled(open_salon(), "Ann")
+    wait(72h)
+    tab = ann.phone.open_tab("/")
+    expect tab.texts(css("h1")) == ["Day 3 of 14"] and tab.is_disabled("Finish and see the coats")
+    tab.click("Both are still perfect")
+    expect hands_on(tab) == ["Perfect on day 3", "Perfect on day 3"]
+
+    wait(96h)
+    tab.reload()
+    tab.click("Right hand: It chipped")
+    tab.click("Day 5, Sat, Mar 6")
+    expect hands_on(tab) == ["Perfect on day 3", "Chipped on day 5"]
+    tab.click("Finish and see the coats")
+    expect tab.has_text(css("dialog"), "so there's no winner")
+    tab.click("Not yet")
+
+    tab.click("Left hand: Still perfect")
+    tab.click("Finish and see the coats")
+    expect tab.has_text(css("dialog"), "Your left hand outlasted your right.")
+    tab.click("Make it final")
+    expect latest(ann).stage is :final
+    expect latest(ann).sheet.report == Report { left: :perfect(7), right: :chipped(5) }
+  })
+}
+
+test "a client takes back a chip, and reports late on the last day" with scenarios, test_tabs {
+  play(() => {
+    ann = enrolled(open_salon(), "Ann")
+    report(ann, :chipped(0), :unreported)
+    wait(24h * 16)
+    tab = ann.phone.open_tab("/")
+    expect tab.texts(css("h1")) == ["Your 14 days are up"]
+    tab.click("Left hand: Correct this")
+    expect tab.count(css(".days button")) == 15
+    tab.click("It didn't chip")
+    tab.click("Day 9, Wed, Mar 10")
+    tab.click("Right hand: It lasted")
+    expect hands_on(tab) == ["Perfect on day 9", "Perfect on day 14"]
+  })
+}
+
+test "a late press doesn't erase a chip from another device" with scenarios, test_tabs {
+  play(() => {
+    ann = enrolled(open_salon(), "Ann")
+    tab = ann.phone.open_tab("/")
+    tab.set_network(:late_request(2s))
+    tab.click("Both are still perfect")
+    report(ann, :chipped(0), :unreported)
+    wait(10s)
+    expect tab.has_text(css("body"), "This screen was out of date")
+    expect hands_on(tab) == ["Chipped on day 0", "Not reported"]
+  })
+}
+
+test "a screen that was left open overnight doesn't confirm yesterday" with scenarios, test_tabs {
+  play(() => {
+    ann = enrolled(open_salon(), "Ann")
+    tab = ann.phone.open_tab("/")
+    wait(24h)
+    tab.click("Both are still perfect")
+    if tab.is_visible("Both are still perfect") { tab.click("Both are still perfect") }
+    expect hands_on(tab) == ["Perfect on day 1", "Perfect on day 1"]
   })
 }

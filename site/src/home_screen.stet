@@ -2,6 +2,7 @@
 import ../../src/account
 import ../../src/home
 import ./layout { Shell }
+import ./my_nails { MyNails }
 import ./trial_list { TrialList }
 
 view HomeScreen() at "/" in Shell {
@@ -10,6 +11,6 @@ view HomeScreen() at "/" in Shell {
 
   match @overview {
     :staff(trials) => <TrialList trials={trials} is_owner={@me.is_owner}/>
-    :client(_) => <main class="flow narrow"><h1>"Hello, {@me.name}"</h1></main>
+    :client(manicures) => <MyNails manicures={manicures} name={@me.name}/>
   }
 }

@@ -1,0 +1,119 @@
+// Where a client says how each hand is doing, until their report is final.
+import calls { Seen }
+import icons { Icon }
+import locale
+import widgets/dialog
+import widgets/toasts
+import ../../share/wear { Day, Hand, Report }
+import ../../src/reports { Manicure }
+import ./advice
+import ./hand_card { HandCard }
+import ./labels { wear_text }
+import ./wear_dialog { WearDialog }
+
+pub view CheckIn(manicure: Manicure) {
+  live report = manicure.sheet.report
+  live days = manicure.plan.days
+  live is_over = manicure.sheet.days_worn > @days
+  live latest_day: Day = manicure.sheet.days_worn.clamp(0, @days)
+  live both_perfect = Report { left: :perfect(@latest_day), right: :perfect(@latest_day) }
+
+  fn save(changed: Report) {
+    await Server.reports.save(Seen.of(manicure.sheet), changed)
+    toasts.show("Saved. Thank you!", kind: :success)
+  }
+
+  <hgroup>
+    <h1>
+      if @is_over { "Your {@days} days are up" } else { "Day {@latest_day} of {@days}" }
+    </h1>
+    <p>"{manicure.plan.title()}, painted on {locale.date(manicure.painted_on, :month_and_day)}"</p>
+  </hgroup>
+  <progress aria-label="Days worn" value={@latest_day} max={@days}></progress>
+  if not @report.has_chip() and @report != @both_perfect {
+    <button class="primary both" on.click={await save(@both_perfect)}>
+      <Icon name={icons.sparkles}/>
+      if @is_over { "Both lasted all {@days} days" } else { "Both are still perfect" }
+    </button>
+  }
+  <div class="hand-pair">
+    for hand in Hand.all {
+      <HandCheck
+        manicure={manicure}
+        hand={hand}
+        latest_day={@latest_day}
+        on.save={await save(value)}
+      />
+    }
+  </div>
+  <Finish manicure={manicure} latest_day={@latest_day}/>
+}
+
+view HandCheck(manicure: Manicure, hand: Hand, latest_day: Day, on.save: Report) {
+  live report = manicure.sheet.report
+  live wear = @report.of(hand)
+  live is_over = manicure.sheet.days_worn > latest_day
+  live perfect_label = if @is_over { "It lasted" } else { "Still perfect" }
+  live chip_label = if @wear is :chipped(_) { "Correct this" } else { "It chipped" }
+  var is_choosing = false
+
+  <HandCard hand={hand} dominant={manicure.dominant} wear={@wear}>
+    <strong role="status">{wear_text(@wear)}</strong>
+    <div class="buttons">
+      if @wear is not :chipped(_) {
+        <button
+          aria-label="{hand.label}: {@perfect_label}"
+          disabled={@wear == :perfect(latest_day)}
+          on.click={await on.save(@report.after(hand, :perfect(latest_day)))}
+        >
+          {@perfect_label}
+        </button>
+      }
+      <button aria-label="{hand.label}: {@chip_label}" on.click={@is_choosing = true}>
+        {@chip_label}
+      </button>
+    </div>
+  </HandCard>
+  if @is_choosing {
+    <WearDialog
+      manicure={manicure}
+      hand={hand}
+      latest_day={latest_day}
+      on.choose={
+        await on.save(@report.after(hand, value))
+        @is_choosing = false
+      }
+      on.close={@is_choosing = false}
+    />
+  }
+}
+
+view Finish(manicure: Manicure, latest_day: Day) {
+  live report = manicure.sheet.report
+  live is_settled = advice.is_settled(@report, manicure.plan.days)
+
+  fn make_final() {
+    seen = Seen.of(manicure.sheet)
+    detail = "{advice.result_text(@report)} You won't be able to change your report afterward."
+    if await dialog.confirm(
+      "Make your report final?",
+      detail: detail,
+      accept: "Make it final",
+      decline: "Not yet",
+    ) {
+      await Server.reports.make_final(seen)
+    }
+  }
+
+  <div class="card stack">
+    <p id="advice">{advice.next_step(@report, latest_day, manicure.plan.days)}</p>
+    <button
+      class.primary={@is_settled}
+      disabled={not @report.is_complete()}
+      on.click={await make_final()}
+    >
+      <Icon name={icons.eye}/>
+      "Finish and see the coats"
+    </button>
+  </div>
+}

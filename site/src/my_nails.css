@@ -1,0 +1,1 @@
+.hands { --hand-width: 5.5rem; display: flex; justify-content: center; width: 12rem }

@@ -1,0 +1,42 @@
+// A client's first screen: the coats that they're wearing, and those that they've worn.
+import locale
+import ../../src/reports { Manicure }
+import ./advice
+import ./check_in { CheckIn }
+import ./hand_drawing { HandDrawing }
+
+pub view MyNails(manicures: List<Manicure>, name: Text) {
+  live earlier = manicures.filter(manicure => manicure.stage is not :open)
+
+  <title>"My nails"</title>
+  <main class="flow narrow">
+    if manicures.first_where(manicure => manicure.stage is :open) is some(current) {
+      <CheckIn manicure={current} key={current.sheet.enrolled_at}/>
+    } else {
+      <h1>"Hello, {name}"</h1>
+      <div class="empty">
+        <div class="hands"><HandDrawing hand={:left}/><HandDrawing hand={:right}/></div>
+        <p>"You aren't in a trial right now. Ask your technician about one at your next visit."</p>
+      </div>
+    }
+    if not @earlier.is_empty() {
+      <section>
+        <h2>"Your earlier trials"</h2>
+        <ul class="list">
+          for i, manicure in @earlier key i { <EarlierTrial manicure={manicure}/> }
+        </ul>
+      </section>
+    }
+  </main>
+}
+
+view EarlierTrial(manicure: Manicure) {
+  <li>
+    <div>
+      {manicure.plan.title()}
+      <small>
+        "{locale.date(manicure.painted_on)} · {advice.result_text(manicure.sheet.report)}"
+      </small>
+    </div>
+  </li>
+}
