@@ -6,6 +6,9 @@ pub type CoatName = Text
 
 pub const max_days = 42
 
+// After their last day, a client has this long to finish. Their report is then final as it stands.
+pub const days_to_finish = 7
+
 pub type TrialDays = Int where 3 <= it <= max_days, "Choose from 3 to 42 days."
 
 // `days` is how long each client is followed, and `zone` is the salon's, such as Europe/Berlin.

@@ -38,6 +38,16 @@ pub fn enrollment(db: State, user: User, key: EnrollmentKey) -> Enrollment {
   db.enrollments.get(key) else fail calls.not_found("Nobody has that number in this trial.")
 }
 
+// Returns why staff may not withdraw this client, or none if they may.
+pub fn refusal_to_withdraw(saved: Enrollment) -> Text? {
+  if saved.stage is not :open { return "That report is already final or withdrawn." }
+  if saved.report.has_chip() {
+    return "They've reported a chip, so only they can withdraw now."
+  }
+
+  none
+}
+
 // ## Clients
 
 pub fn own_enrollments(db: State, user: User) -> List<(EnrollmentKey, Enrollment)> {

@@ -7,6 +7,7 @@ import ./enrolling { enrolling, new_client }
 import ./main { play }
 import ./people { invited }
 import ./reports { finish, report }
+import ./roster
 import ./trials { new_trial, usual_plan }
 
 // This fails if a user can see or change what's another's, or use what's only for staff. It finds
@@ -49,11 +50,12 @@ fn set_up_users(name: Str) -> Customer {
   ((clerk, _), (leaver, leaver_id)) =
     (invited("clerk-{name}", :technician), invited("left-{name}", :technician))
 
-  // The client has finished one trial, and is in the middle of another.
+  // The client has finished one trial, and is on their second try at another.
   trials =
     ["old", "new"].map(age => new_trial(admin, Plan { ..usual_plan, coat_a: "{age}-{name}" }))
   _ = clerk.send(enrolling(trials[0], client.id))
   finish(client, :chipped(0), :perfect(0))
+  clerk.send(Server.roster.withdraw(trials[1], clerk.send(enrolling(trials[1], client.id))))
   _ = clerk.send(enrolling(trials[1], client.id))
   report(client, :perfect(0), :perfect(0))
 

@@ -10,3 +10,5 @@ test "a day ends at the salon's midnight, even after the clocks change" {
   expect days_since(new_york, evening, at("2027-03-14T23:59:00-04:00")) == 2
   expect days_since(new_york, evening, at("2027-03-15T00:00:00-04:00")) == 3
 }
+
+expect deadline(new_york, at("2027-03-12T21:00:00-05:00")) == at("2027-04-03T00:00:00-04:00")

@@ -10,6 +10,7 @@ import ../share/plan { Plan }
 import ../share/wear { Hand }
 import ./account
 import ./account_mail
+import ./calendar
 import ./enrollment { Enrollment }
 import ./roles { Role }
 import ./state { database, State, UserName }
@@ -100,7 +101,8 @@ fn obstacle(db: State, trial_id: Str, person: Member) -> Text? {
 }
 
 fn take_turn(edit db: State, tx: Tx, trial_id: Str, client_id: Str, intake: Intake) -> Turn {
-  if not db.trial(trial_id).is_enrolling {
+  trial = db.trial(trial_id)
+  if not trial.is_enrolling {
     fail calls.invalid("The owner has stopped enrollment in this trial.")
   }
 
@@ -117,6 +119,7 @@ fn take_turn(edit db: State, tx: Tx, trial_id: Str, client_id: Str, intake: Inta
     technician_id: tx.user_id,
     dominant: intake.dominant,
     enrolled_at: tx.now,
+    deadline: calendar.deadline(trial.plan, tx.now),
   }
 
   db.enrollments.insert((trial_id, turn), enrollment)

@@ -11,6 +11,7 @@ pub data Enrollment {
   technician_id: Text,
   dominant: Hand,
   enrolled_at: Moment,
+  deadline: Moment,
   report: Report = Report {},
   stage: Stage = :open,
 }
@@ -20,6 +21,7 @@ pub type EnrollmentKey = (Text, Turn)
 
 pub data EnrollmentIndexes {
   client: store.Index<Text>,
+  deadline: store.Due,
   wearer: store.Index<Text>,               // A client wears one pair of coats at a time.
   participant: store.Index<(Text, Text)>,  // A client counts once in a trial.
 }
@@ -27,7 +29,11 @@ pub data EnrollmentIndexes {
 pub EnrollmentIndexes is store.Indexes<EnrollmentKey, Enrollment> {
   fn add_keys(edit self, key: EnrollmentKey, enrollment: Enrollment) {
     @client.add(enrollment.client_id)
-    if enrollment.stage is :open { @wearer.add_unique(enrollment.client_id) }
+    if enrollment.stage is :open {
+      @wearer.add_unique(enrollment.client_id)
+      @deadline.add(enrollment.deadline)
+    }
+
     if enrollment.stage is not :withdrawn { @participant.add_unique((key.0, enrollment.client_id)) }
   }
 }

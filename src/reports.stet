@@ -3,12 +3,13 @@
 import calls { Seen }
 import time
 import server/backend { Tx, User }
+import server/jobs
 import ../share/plan { Plan }
 import ../share/wear { Hand, Report }
 import ./access
 import ./calendar
 import ./enrollment { Enrollment, EnrollmentKey, Stage }
-import ./state { State }
+import ./state { database, State }
 
 // What a client was looking at when they pressed a button. If any of it is out of date, even the
 // day, the press is refused.
@@ -55,6 +56,24 @@ export mutation make_final(edit db: State, edit tx: Tx, seen: Seen<Sheet>) {
   (key, enrollment) = open_as_seen(db, tx, seen)
   if not enrollment.report.is_complete() { fail calls.invalid("Tell us about both hands first.") }
   db.enrollments.put(key, Enrollment { ..enrollment, stage: :final })
+}
+
+export mutation withdraw(edit db: State, edit tx: Tx, seen: Seen<Sheet>) {
+  (key, enrollment) = open_as_seen(db, tx, seen)
+  db.enrollments.put(key, Enrollment { ..enrollment, stage: :withdrawn })
+}
+
+// Makes each report final as its deadline passes, until the server stops.
+pub fn close_overdue() {
+  jobs.when_due(database, db => db.enrollments.times(it => it.deadline), close_if_overdue)
+}
+
+fn close_if_overdue(edit db: State, edit tx: Tx, key: EnrollmentKey) {
+  if db.enrollments.get(key) is some(enrollment)
+      and enrollment.stage is :open
+      and tx.now >= enrollment.deadline {
+    db.enrollments.put(key, Enrollment { ..enrollment, stage: :final })
+  }
 }
 
 fn open_as_seen(db: State, tx: Tx, seen: Seen<Sheet>) -> (EnrollmentKey, Enrollment) {

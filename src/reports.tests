@@ -102,6 +102,23 @@ test "a client who has finished can join another trial, but not the same one" wi
   })
 }
 
+test "an unfinished report becomes final as it stands, a week after the last day" with scenarios {
+  play(() => {
+    salon = open_salon()
+    ann = enrolled(salon, "Ann")
+    report(ann, :chipped(0), :unreported)
+
+    // The scene starts just after 09:00, so this is the last hour of day 21.
+    wait(24h * 21 + 14h)
+    expect latest(ann).stage is :open
+    kill()
+    wait(1h)
+    start([])
+    wait(1s)
+    expect latest(ann).stage is :final and latest(ann).sheet.report == Report { left: :chipped(0) }
+  })
+}
+
 // ## Through the page
 
 fn hands_on(tab: BrowserTab) -> List<Text> { tab.texts(css(".hand-card [role=status]")) }
@@ -171,5 +188,17 @@ test "a screen that was left open overnight doesn't confirm yesterday" with scen
     tab.click("Both are still perfect")
     if tab.is_visible("Both are still perfect") { tab.click("Both are still perfect") }
     expect hands_on(tab) == ["Perfect on day 1", "Perfect on day 1"]
+  })
+}
+
+test "a client leaves a trial" with scenarios, test_tabs {
+  play(() => {
+    ann = enrolled(open_salon(), "Ann")
+    report(ann, :chipped(0), :unreported)
+    tab = ann.phone.open_tab("/")
+    expect tab.has_text(css("main"), "by the end of Mar 22,")
+    tab.click("Leave this trial")
+    tab.click("Leave")
+    expect tab.is_visible("Mar 1, 2027 · Withdrawn")
   })
 }

@@ -1,4 +1,5 @@
 // Who is in a trial and what they wear, for staff.
+import calls
 import time
 import server/backend { Now, Staff, User }
 import ../share/coats
@@ -21,6 +22,7 @@ pub data Participant {
   days_worn: Int,
   report: Report,
   stage: Stage,
+  may_withdraw: Bool,
 }
 
 pub data Roster { plan: Plan, is_enrolling: Bool, participants: List<Participant> }
@@ -46,6 +48,13 @@ export query card(staff: Staff, db: State, now: Now, trial_id: Text, turn: Turn)
   PaintCard { participant: describe(db, now, plan, toss, turn, enrollment), plan }
 }
 
+// For a mistake at the table, or a client who has changed their mind.
+export mutation withdraw(staff: Staff, edit db: State, trial_id: Text, turn: Turn) {
+  enrollment = access.enrollment(db, User.of_staff(staff), (trial_id, turn))
+  if access.refusal_to_withdraw(enrollment) is some(reason) { fail calls.forbidden(reason) }
+  db.enrollments.put((trial_id, turn), Enrollment { ..enrollment, stage: :withdrawn })
+}
+
 fn describe(
   db: State,
   now: Moment,
@@ -64,5 +73,6 @@ fn describe(
     days_worn: calendar.days_since(plan, enrollment.enrolled_at, now),
     report: enrollment.report,
     stage: enrollment.stage,
+    may_withdraw: access.refusal_to_withdraw(enrollment) is none,
   }
 }

@@ -1,7 +1,8 @@
 import test_tabs { css }
 import server/scenarios
-import ./enrolling { Salon, enrolled, open_salon }
+import ./enrolling { Salon, enrolled, enrolling, open_salon }
 import ./main { play }
+import ./reports { finish, report }
 import ./trials { new_trial }
 
 pub fn participants(salon: Salon) -> List<Participant> {
@@ -50,6 +51,31 @@ test "a client can't read the roster, or their own card" with scenarios {
   })
 }
 
+test "a withdrawn client keeps their turn, and can be enrolled again" with scenarios {
+  play(() => {
+    salon = open_salon()
+    ann = enrolled(salon, "Ann", :right)
+    salon.tia.send(Server.roster.withdraw(salon.trial, 1))
+    expect report(ann, :perfect(0), :perfect(0)) fails e and e.message.contains("no open report")
+    expect salon.tia.send(enrolling(salon.trial, ann.id, :left)) == 2
+
+    [mistake, correction] = participants(salon) else panic("both are kept")
+    expect mistake.stage is :withdrawn and mistake.coats.right != correction.coats.left
+  })
+}
+
+test "staff can't drop a result once there is one" with scenarios {
+  play(() => {
+    salon = open_salon()
+    report(enrolled(salon, "Ann"), :unreported, :chipped(0))
+    finish(enrolled(salon, "Bo"), :perfect(0), :perfect(0))
+    expect participants(salon).all(it => not it.may_withdraw)
+    expect salon.owner.send(Server.roster.withdraw(salon.trial, 1)) fails e
+      and e.message == "They've reported a chip, so only they can withdraw now."
+    expect salon.owner.send(Server.roster.withdraw(salon.trial, 2)) fails e and e.kind is :forbidden
+  })
+}
+
 // ## Through the page
 
 // The names of the coats on the first client's dominant hand and on their other one. Tests go by
@@ -77,5 +103,16 @@ test "the roster and each client's card say which coat is on which hand" with sc
     expect tab.is_visible("No. 1, enrolled by Tia on Mar 1, 2027")
     expect tab.texts(css("#hand-left :is(p, strong)")) == ["Not dominant", second, "Not reported"]
     expect tab.texts(css("#hand-right :is(p, strong)")) == ["Dominant", first, "Not reported"]
+  })
+}
+
+test "a technician withdraws a client from their card" with scenarios, test_tabs {
+  play(() => {
+    salon = open_salon()
+    _ = enrolled(salon, "Ann")
+    tab = salon.tia.open_tab("/trials/{salon.trial}/clients/1")
+    tab.click("Withdraw this client")
+    tab.click("Withdraw")
+    expect tab.texts(css(".badge")) == ["Withdrawn"] and not tab.is_visible("Withdraw this client")
   })
 }

@@ -32,10 +32,12 @@ pub fn begun_trials_are_fixed(before: State, after: State) -> Bool {
 pub fn staff_enroll(before: State, after: State, tx: Tx) -> Bool {
   after.enrollments.all_changes(before.enrollments, (key, previous, current) => {
     (none, some(added)) = (previous, current) else return true
+    trial = before.trials.get(key.0) else return false
     is_by_staff(tx)
-      and before.trials.get(key.0)?.is_enrolling == true
+      and trial.is_enrolling
       and added.technician_id == tx.user_id
       and added.enrolled_at == tx.now
+      and added.deadline == calendar.deadline(trial.plan, tx.now)
       and added.stage is :open
       and added.report == Report {}
   })
@@ -49,6 +51,7 @@ pub fn turns_are_taken_in_order(before: State, after: State) -> Bool {
     edited.client_id == original.client_id
       and edited.dominant == original.dominant
       and edited.enrolled_at == original.enrolled_at
+      and edited.deadline == original.deadline
   })
 }
 
@@ -83,10 +86,17 @@ pub fn reported_days_have_come(before: State, after: State, tx: Tx) -> Bool {
   })
 }
 
+// Staff know the coats, so they could tilt a trial by choosing when a report ends, or by dropping
+// one.
 pub fn reports_end_fairly(before: State, after: State, tx: Tx) -> Bool {
   after.enrollments.all_changes(before.enrollments, (_, previous, current) => {
     (some(original), some(edited)) = (previous, current) else return true
-    edited.stage == original.stage or original.client_id == tx.user_id
+    if edited.stage == original.stage or original.client_id == tx.user_id { return true }
+    match edited.stage {
+      :final => tx.now >= original.deadline
+      :withdrawn => is_by_staff(tx) and not original.report.has_chip()
+      :open => false
+    }
   })
 }
 

@@ -4,7 +4,8 @@ import ../share/wear { Day, Report }
 import ./enrollment { Stage }
 import ./trials { usual_plan }
 
-// In the trial "t", Ann's report is blank and Cy's is final. Nobody is in "empty" or "paused".
+// In the trial "t", Ann's report is blank, Cy's is final and Di's has a chip. Nobody is in "empty"
+// or "paused".
 fn sample_state() -> State {
   var sample = State {}
   for id in ["t", "empty", "paused"] {
@@ -14,11 +15,17 @@ fn sample_state() -> State {
 
   sample.enrollments.insert(("t", 1), blank("ann"))
   sample.enrollments.insert(("t", 2), Enrollment { ..blank("cy"), stage: :final })
+  sample.enrollments.insert(("t", 3), Enrollment {
+    ..blank("di"),
+    report: Report { left: :chipped(0) },
+  })
+
   sample
 }
 
 fn blank(client_id: Str, by: Str = "tia") -> Enrollment {
-  Enrollment { client_id, technician_id: by, dominant: :right, enrolled_at: Moment.epoch() }
+  (enrolled_at, deadline) = (Moment.epoch(), Moment.epoch() + 24h * 22)
+  Enrollment { client_id, technician_id: by, dominant: :right, enrolled_at, deadline }
 }
 
 // Olga owns the salon, Tia is a technician, and anyone else is a client.
@@ -61,8 +68,8 @@ test "a trial's plan and toss are fixed once someone is enrolled" {
 
 test "staff enroll clients, with a blank report, while the trial is enrolling" {
   rule = "staff enroll clients, with a blank report, while the trial is enrolling"
-  expect refusal("tia", db => db.enrollments.put(("t", 3), blank("bo"))) == ""
-  expect refusal("bo", db => db.enrollments.put(("t", 3), blank("bo", by: "bo"))) == rule
+  expect refusal("tia", db => db.enrollments.put(("t", 4), blank("bo"))) == ""
+  expect refusal("bo", db => db.enrollments.put(("t", 4), blank("bo", by: "bo"))) == rule
   expect refusal("tia", db => db.enrollments.put((each("paused", "gone"), 1), blank("bo"))) == rule
 
   forged = each(
@@ -70,13 +77,14 @@ test "staff enroll clients, with a blank report, while the trial is enrolling" {
     Enrollment { ..blank("bo"), stage: :final },
     Enrollment { ..blank("bo"), report: Report { left: :chipped(0) } },
     Enrollment { ..blank("bo"), enrolled_at: Moment.epoch() - 24h },
+    Enrollment { ..blank("bo"), deadline: Moment.epoch() },
   )
-  expect refusal("tia", db => db.enrollments.put(("t", 3), forged)) == rule
+  expect refusal("tia", db => db.enrollments.put(("t", 4), forged)) == rule
 }
 
 test "each enrollment takes the next turn, and keeps it" {
   rule = "each enrollment takes the next turn, and keeps it"
-  expect refusal("tia", db => db.enrollments.put(("t", each(1, 4)), blank("bo"))) == rule
+  expect refusal("tia", db => db.enrollments.put(("t", each(1, 5)), blank("bo"))) == rule
   expect refusal("olga", db => db.enrollments.remove(("t", 1))) == rule
   left_handed = Enrollment { ..blank("ann"), dominant: :left }
   expect refusal("ann", db => db.enrollments.put(("t", 1), left_handed)) == rule
@@ -110,7 +118,12 @@ fn end_as(edit db: State, turn: Int, stage: Stage) {
 test "nobody picks which reports count" {
   rule = "nobody picks which reports count"
   expect refusal("ann", db => end_as(edit db, 1, :final)) == ""
-  expect refusal(each("olga", "cy", ""), db => end_as(edit db, 1, :final)) == rule
+  expect refusal("", day: 22, db => end_as(edit db, 1, :final)) == ""
+  expect refusal(each("olga", "cy", ""), day: 21, db => end_as(edit db, 1, :final)) == rule
+  expect refusal("tia", db => end_as(edit db, 1, :withdrawn)) == ""
+  expect refusal("cy", db => end_as(edit db, 1, :withdrawn)) == rule
+  expect refusal("di", db => end_as(edit db, 3, :withdrawn)) == ""
+  expect refusal("olga", db => end_as(edit db, 3, :withdrawn)) == rule
 }
 
 test "a final or withdrawn report never changes" {

@@ -4,6 +4,7 @@ import icons { Icon }
 import locale
 import widgets/dialog
 import widgets/toasts
+import ../../share/plan { days_to_finish }
 import ../../share/wear { Day, Hand, Report }
 import ../../src/reports { Manicure }
 import ./advice
@@ -19,6 +20,7 @@ pub view CheckIn(manicure: Manicure) {
   live both_perfect = Report { left: :perfect(@latest_day), right: :perfect(@latest_day) }
 
   fn save(changed: Report) {
+    // allow(unchecked-edit): The sheet changes every day, and a save can be corrected.
     await Server.reports.save(Seen.of(manicure.sheet), changed)
     toasts.show("Saved. Thank you!", kind: :success)
   }
@@ -47,6 +49,7 @@ pub view CheckIn(manicure: Manicure) {
     }
   </div>
   <Finish manicure={manicure} latest_day={@latest_day}/>
+  <SmallPrint manicure={manicure}/>
 }
 
 view HandCheck(manicure: Manicure, hand: Hand, latest_day: Day, on.save: Report) {
@@ -93,6 +96,7 @@ view Finish(manicure: Manicure, latest_day: Day) {
   live is_settled = advice.is_settled(@report, manicure.plan.days)
 
   fn make_final() {
+    // allow(unchecked-edit): The question that follows says how this very sheet would count.
     seen = Seen.of(manicure.sheet)
     detail = "{advice.result_text(@report)} You won't be able to change your report afterward."
     if await dialog.confirm(
@@ -116,4 +120,30 @@ view Finish(manicure: Manicure, latest_day: Day) {
       "Finish and see the coats"
     </button>
   </div>
+}
+
+view SmallPrint(manicure: Manicure) {
+  live last_chance = manicure.painted_on.plus_days(manicure.plan.days + days_to_finish)
+
+  fn withdraw() {
+    // allow(unchecked-edit): Leaving doesn't depend on what the sheet says.
+    seen = Seen.of(manicure.sheet)
+    detail = "Your report won't count, and you won't be shown which coat was which."
+    if await dialog.confirm(
+      "Leave this trial?",
+      detail: detail,
+      accept: "Leave",
+      decline: "Stay",
+      is_destructive: true,
+    ) {
+      await Server.reports.withdraw(seen)
+    }
+  }
+
+  <p class="muted small-print">
+    if @last_chance is some(date) {
+      "If you haven't finished by the end of {locale.date(date, :month_and_day)}, your report becomes final as it stands. "
+    }
+    <button class="link" on.click={await withdraw()}>"Leave this trial"</button>
+  </p>
 }

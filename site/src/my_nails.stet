@@ -35,7 +35,12 @@ view EarlierTrial(manicure: Manicure) {
     <div>
       {manicure.plan.title()}
       <small>
-        "{locale.date(manicure.painted_on)} · {advice.result_text(manicure.sheet.report)}"
+        "{locale.date(manicure.painted_on)} · "
+        if manicure.stage is :final {
+          {advice.result_text(manicure.sheet.report)}
+        } else {
+          "Withdrawn"
+        }
       </small>
     </div>
   </li>

@@ -1,6 +1,7 @@
 // One client's enrollment, as staff see it. It says which coat goes on which hand.
 import icons { Icon }
 import locale
+import widgets/dialog
 import ../../share/coats { Turn }
 import ../../share/wear { Hand }
 import ../../src/roster
@@ -11,6 +12,18 @@ import ./layout { BackLink, Shell }
 view PaintScreen(id: Text, turn: Turn) at "/trials/{id}/clients/{turn}" in Shell {
   live card = await Server.roster.card(id, turn)
   live client = @card.participant
+
+  fn withdraw() {
+    detail = "Their result won't count. If this was a mistake, you can enroll them again, and the coats may then be the other way round."
+    if await dialog.confirm(
+      "Withdraw {@client.name}?",
+      detail: detail,
+      accept: "Withdraw",
+      is_destructive: true,
+    ) {
+      await Server.roster.withdraw(id, turn)
+    }
+  }
 
   <title>{@client.name}</title>
   <main class="flow narrow">
@@ -35,6 +48,12 @@ view PaintScreen(id: Text, turn: Turn) at "/trials/{id}/clients/{turn}" in Shell
           <strong class="coat-name">{coat.name_in(@card.plan)}</strong>
           <p class="muted">{wear_text(wear)}</p>
         </HandCard>
+      }
+    </div>
+    <div class="row">
+      <a class="button primary" href="/trials/{id}">"Done"</a>
+      if @client.may_withdraw {
+        <button class="ghost end" on.click={await withdraw()}>"Withdraw this client"</button>
       }
     </div>
   </main>
