@@ -1,0 +1,81 @@
+// Counting each coat's wins.
+import ./coats { Assignment, Coat }
+import ./wear
+import ./wear { Hand, Outcome, Report, Wear }
+
+// One client's two hands, and the coat on each.
+pub data Pair { coats: Assignment, dominant: Hand, report: Report, is_final: Bool }
+
+pub fn Pair.wear_of(self, coat: Coat) -> Wear {
+  claim every hand: Hand {
+    if @coats.on(hand) == coat { result == @report.of(hand) }
+  }
+
+  if @coats.left == coat { @report.left } else { @report.right }
+}
+
+pub fn Pair.outcome(self) -> Outcome<Coat> {
+  claim every coat: Coat {
+    (result == :won(coat)) == wear.outlasted(@wear_of(coat), @wear_of(coat.other()))
+  }
+
+  match @report.outcome() {
+    :won(hand) => :won(@coats.on(hand))
+    :same_day => :same_day
+    :no_chips => :no_chips
+    :unconfirmed => :unconfirmed
+  }
+}
+
+// `dominant_wins` is how many of the wins, for either coat, were on a dominant hand.
+pub data Tally {
+  a_wins: Size,
+  b_wins: Size,
+  no_winner: Size,
+  still_open: Size,
+  dominant_wins: Size,
+}
+
+pub fn Tally.new(pairs: [Pair]) -> Tally {
+  claim result.a_wins
+    == pairs.count(pair => pair.is_final and wear.outlasted(pair.wear_of(:a), pair.wear_of(:b)))
+  claim result.b_wins
+    == pairs.count(pair => pair.is_final and wear.outlasted(pair.wear_of(:b), pair.wear_of(:a)))
+
+  // Nobody is left out, or counted twice.
+  claim result.a_wins + result.b_wins + result.no_winner + result.still_open == pairs.size
+
+  Tally {
+    a_wins: pairs.count(pair => pair.is_final and pair.outcome() == :won(:a)),
+    b_wins: pairs.count(pair => pair.is_final and pair.outcome() == :won(:b)),
+    no_winner: pairs.count(pair => pair.is_final and pair.outcome() is not :won(_)),
+    still_open: pairs.count(pair => not pair.is_final),
+    dominant_wins: pairs.count(
+      pair => pair.is_final and pair.report.outcome() == :won(pair.dominant)
+    ),
+  }
+}
+
+pub fn Tally.wins(self, coat: Coat) -> Int {
+  if coat is :a { @a_wins } else { @b_wins }
+}
+
+pub fn Tally.leader(self) -> Coat? {
+  if @a_wins > @b_wins { :a } else if @b_wins > @a_wins { :b } else { none }
+}
+
+// How often two equally good coats would split this many wins at least this unevenly, in either
+// direction. Statisticians call it the two-sided sign test.
+pub fn Tally.chance_of_luck(self) -> F64 {
+  wins = @a_wins + @b_wins
+
+  // The chance of each split is kept as a logarithm, since it's too small for an F64 in a big
+  // trial.
+  var log_chance = F64(wins) * F64(0.5).ln(), tail = 0.0
+  for fewer in 0..=min(@a_wins, @b_wins) {
+    tail += log_chance.exp()
+    log_chance += (F64(wins - fewer) / F64(fewer + 1)).ln()
+  }
+
+  min(1.0, 2.0 * tail)
+}

@@ -1,0 +1,41 @@
+fn pair(on_left: Coat, left: Wear, right: Wear, is_final: Bool = true) -> Pair {
+  coats = Assignment { left: on_left, right: on_left.other() }
+  Pair { coats, dominant: :right, report: Report { left, right }, is_final }
+}
+
+test "a win goes to the coat that was on the winning hand, once the report is final" {
+  tally = Tally([
+    pair(:a, :perfect(9), :chipped(3)),
+    pair(:b, :chipped(1), :chipped(2)),
+    pair(:b, :chipped(13), :perfect(14)),
+    pair(:b, :chipped(6), :chipped(5)),
+    pair(:a, :chipped(4), :chipped(4)),
+    pair(:a, :chipped(4), :perfect(2)),
+    pair(:a, :chipped(1), :perfect(9), is_final: false),
+  ])
+
+  expect tally == Tally { a_wins: 3, b_wins: 1, no_winner: 2, still_open: 1, dominant_wins: 2 }
+  expect tally.leader() == :a
+}
+
+fn luck(a_wins: Size, b_wins: Size) -> F64 {
+  Tally { a_wins, b_wins, no_winner: 0, still_open: 0, dominant_wins: 0 }.chance_of_luck()
+}
+
+test "the chance of luck is what you'd get by counting every way that the wins could fall" {
+  (a_wins, b_wins) = (each(0..7), each(0..7))
+  wins = a_wins + b_wins
+  var as_uneven = 0
+  for ways in 0..2.pow(wins) {
+    var for_a = 0
+    for i in 0..wins { for_a += (ways >> i) & 1 }
+    if (2 * for_a - wins).abs() >= (a_wins - b_wins).abs() { as_uneven += 1 }
+  }
+
+  expect (luck(a_wins, b_wins) - F64(as_uneven) / F64(2.pow(wins))).abs() < 1e-9
+}
+
+test "the chance of luck is right for a very large trial too" {
+  expect luck(1_000, 1_000).to_fixed(4) == "1.0000"
+  expect luck(1_050, 950).to_fixed(4) == "0.0268"
+}
