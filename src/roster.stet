@@ -5,11 +5,13 @@ import server/backend { Now, Staff, User }
 import ../share/coats
 import ../share/coats { Assignment, Coat, Turn }
 import ../share/plan { Plan }
+import ../share/tally { Pair }
 import ../share/wear { Hand, Report }
 import ./access
 import ./account
 import ./calendar
 import ./enrollment { Enrollment, Stage }
+import ./results
 import ./state { State }
 
 pub data Participant {
@@ -22,6 +24,7 @@ pub data Participant {
   days_worn: Int,
   report: Report,
   stage: Stage,
+  pair: Pair?,  // What the results have for them, if they count.
   may_withdraw: Bool,
 }
 
@@ -73,6 +76,7 @@ fn describe(
     days_worn: calendar.days_since(plan, enrollment.enrolled_at, now),
     report: enrollment.report,
     stage: enrollment.stage,
+    pair: results.pair(toss, turn, enrollment),
     may_withdraw: access.refusal_to_withdraw(enrollment) is none,
   }
 }

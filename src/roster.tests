@@ -95,6 +95,7 @@ test "the roster and each client's card say which coat is on which hand" with sc
 
     tab = salon.tia.open_tab("/")
     tab.click("Glass vs. Diamond")
+    tab.click("Clients")
     expect tab.texts(css("tbody .row-link")) == ["Bo", "Ann"]
     expect tab.texts(css("tbody .coat-label")) == [first, second, second, first]
     expect tab.texts(css("tbody .badge")) == ["Day 0 of 14", "Day 2 of 14"]

@@ -6,13 +6,20 @@ import server/backend { After, Staff, Tx, User }
 import server/private_rows { Private }
 import ../share/coats { Coat }
 import ../share/plan { Plan }
+import ../share/tally { Tally }
 import ./access
+import ./results
 import ./state { State, Trial }
 
-pub data ListedTrial { key id: Text, plan: Plan }
+pub data ListedTrial { key id: Text, plan: Plan, is_enrolling: Bool, tally: Tally }
 
 pub fn list(db: State, user: User) -> List<ListedTrial> {
-  access.trials(db, user).map(((id, trial)) => ListedTrial { id, plan: trial.plan })
+  access.trials(db, user).map(((id, trial)) => ListedTrial {
+    tally: results.tally_of(db, user, id),
+    id,
+    plan: trial.plan,
+    is_enrolling: trial.is_enrolling,
+  })
 }
 
 // Returns the new trial's id. A transaction can't toss a coin, so that's done first.

@@ -8,3 +8,9 @@
 
 .trials > li { margin: 0 }
 h2 { overflow-wrap: anywhere }
+
+/* The title's link covers the whole card, apart from its button. */
+.trials > li, .trials .button { position: relative }
+.trials > li:hover { border-color: var(--primary) }
+h2 a { color: inherit; text-decoration: none }
+h2 a::after { content: ""; position: absolute; inset: 0 }

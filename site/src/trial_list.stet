@@ -1,6 +1,7 @@
 // The salon's trials, as staff see them.
 import icons { Icon }
 import ../../src/trials { ListedTrial }
+import ./scoreboard { Score, verdict }
 
 pub view TrialList(trials: List<ListedTrial>, is_owner: Bool) {
   <title>"Trials"</title>
@@ -30,8 +31,29 @@ pub view TrialList(trials: List<ListedTrial>, is_owner: Bool) {
 }
 
 view TrialCard(trial: ListedTrial) {
+  live tally = trial.tally
+  live final_count = @tally.a_wins + @tally.b_wins + @tally.no_winner
+
   <li class="card stack">
-    <h2><a href="/trials/{trial.id}">{trial.plan.title()}</a></h2>
-    <p class="muted">"{trial.plan.days} days for each client"</p>
+    <hgroup>
+      <h2><a href="/trials/{trial.id}">{trial.plan.title()}</a></h2>
+      <p>{verdict(trial.plan, @tally)}</p>
+    </hgroup>
+    <Score plan={trial.plan} tally={@tally}/>
+    <div class="row">
+      <span class="muted">"{@final_count} final, {@tally.still_open} still wearing"</span>
+      if trial.is_enrolling {
+        <a
+          class="button end"
+          href="/trials/{trial.id}/enroll"
+          aria-label="Enroll a client in {trial.plan.title()}"
+        >
+          <Icon name={icons.user_plus}/>
+          "Enroll a client"
+        </a>
+      } else {
+        <span class="badge end">"Not enrolling"</span>
+      }
+    </div>
   </li>
 }

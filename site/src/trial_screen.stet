@@ -1,25 +1,51 @@
 // One trial, as staff see it.
 import icons { Icon }
+import widgets/tabs
+import ../../share/tally { Tally }
 import ../../src/roster
 import ./layout { Shell }
 import ./roster_table { RosterTable }
+import ./scoreboard { Scoreboard }
 
-view TrialScreen(id: Text) at "/trials/{id}" in Shell {
+type Tab = results | clients
+
+view TrialScreen(id: Text, edit tab: Tab = :results) at "/trials/{id}" in Shell {
   live trial = await Server.roster.of_trial(id)
+  live tally = Tally(@trial.participants.filter_map(client => client.pair))
 
   <title>{@trial.plan.title()}</title>
   <main class="flow">
     <header>
       <hgroup>
         <h1>{@trial.plan.title()}</h1>
-        <p>"{@trial.plan.days} days for each client"</p>
+        <p>"{@trial.plan.days} days for each client · {@tally.still_open} still wearing"</p>
       </hgroup>
       if @trial.is_enrolling {
         <a class="button primary" href="/trials/{id}/enroll">
-          <Icon name={icons.user_plus}/>"Enroll a client"
+          <Icon name={icons.user_plus}/>
+          "Enroll a client"
         </a>
       }
     </header>
-    <RosterTable trial_id={id} roster={@trial}/>
+    <tabs.Tabs
+      id="trial"
+      aria-label="Trial"
+      items={Tab.all}
+      selected={@tab}
+      on.select={@tab = value}
+    >
+      view label(item) {
+        match item {
+          :results => "Results"
+          :clients => "Clients"
+        }
+      }
+    </tabs.Tabs>
+    <tabs.Panel id="trial" class="stack">
+      match @tab {
+        :results => <Scoreboard plan={@trial.plan} tally={@tally}/>
+        :clients => <RosterTable trial_id={id} roster={@trial}/>
+      }
+    </tabs.Panel>
   </main>
 }

@@ -1,0 +1,20 @@
+.scoreboard {
+  display: grid;
+  grid-template-columns: repeat(auto-fit, minmax(min(20rem, 100%), 1fr));
+  align-items: center;
+  gap: 1.25rem 3rem;
+}
+
+.scoreboard .stats { grid-column: 1 / -1 }
+#verdict p { margin-top: 0.4rem }
+
+.score { display: grid; grid-template-columns: 1fr 1fr; gap: 0.6rem 1rem }
+.side { display: grid; align-content: start; margin: 0; overflow-wrap: anywhere }
+.side.coat-b { text-align: end }
+.wins { color: var(--polish) }
+.wins strong { font: 700 2.75rem/1.1 var(--font-heading) }
+
+.bar { grid-column: 1 / -1; display: flex; gap: 3px; height: 0.7rem; border-radius: 1rem; overflow: hidden }
+.bar:not(:has(span)) { background: var(--muted) }
+.bar span { background: var(--polish) }
+.bar .neither { background: var(--border) }

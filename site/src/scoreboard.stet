@@ -1,0 +1,74 @@
+// Each coat's wins, and what to make of them.
+import ../../share/coats { Coat }
+import ../../share/plan { Plan }
+import ../../share/tally { Tally }
+import ./labels { CoatLabel }
+
+pub view Score(plan: Plan, tally: Tally) {
+  <div class="score">
+    for coat in Coat.all {
+      <p class="side coat-{coat.name}">
+        <span class="wins">
+          <strong>{tally.wins(coat)}</strong>if tally.wins(coat) == 1 { " win" } else { " wins" }
+        </span>
+        <CoatLabel coat={coat} plan={plan}/>
+      </p>
+    }
+    <div class="bar" aria-hidden="true">
+      if tally.a_wins > 0 {
+        <span class="coat-a" style.flex-grow={tally.a_wins}></span>
+      }
+      if tally.no_winner > 0 {
+        <span class="neither" style.flex-grow={tally.no_winner}></span>
+      }
+      if tally.b_wins > 0 {
+        <span class="coat-b" style.flex-grow={tally.b_wins}></span>
+      }
+    </div>
+  </div>
+}
+
+pub view Scoreboard(plan: Plan, tally: Tally) {
+  live wins = tally.a_wins + tally.b_wins
+
+  <div class="card scoreboard">
+    <Score plan={plan} tally={tally}/>
+    <div id="verdict">
+      <h2>{verdict(plan, tally)}</h2>
+      <p class="muted">{reasoning(tally)}</p>
+    </div>
+    <dl class="stats">
+      <div><dt>"Final reports"</dt><dd>{@wins + tally.no_winner}</dd></div>
+      <div><dt>"No winner"</dt><dd>{tally.no_winner}</dd></div>
+      <div><dt>"Won by a dominant hand"</dt><dd>"{tally.dominant_wins} of {@wins}"</dd></div>
+    </dl>
+  </div>
+}
+
+// By custom, a result counts once luck alone would give it less than one time in twenty.
+const convincing = 0.05
+
+pub fn verdict(plan: Plan, tally: Tally) -> Text {
+  leader = tally.leader()
+    else return if tally.a_wins == 0 { "No wins yet" } else { "Neck and neck" }
+  if tally.chance_of_luck() < convincing {
+    "{leader.name_in(plan)} is clearly ahead"
+  } else {
+    "{leader.name_in(plan)} is ahead, but it could be luck"
+  }
+}
+
+fn reasoning(tally: Tally) -> Text {
+  if tally.leader() is none {
+    return "A coat wins when its hand is confirmed intact after the same client's other hand chipped."
+  }
+
+  in_hundred = (tally.chance_of_luck() * 100.0).round().to_int_clamped(0, 100)
+  how_often = match in_hundred {
+    0 => "less than once in 100 trials"
+    100 => "every time"
+    else => "in about {in_hundred} of 100 trials"
+  }
+
+  "Two equally good coats would split their wins at least this unevenly {how_often}."
+}
