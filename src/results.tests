@@ -1,4 +1,4 @@
-import test_tabs { css }
+import test_tabs { BrowserTab, css }
 import server/scenarios { wait }
 import ./enrolling { Client, Salon, enrolled, open_salon }
 import ./main { play }
@@ -57,5 +57,48 @@ test "the owner's open screen follows a report as it becomes final" with scenari
     expect tab.is_visible("No wins yet")
     finish(ann, :chipped(0), :perfect(1))
     expect scenarios.becomes_true(15s, () => tab.is_visible("1 win"))
+  })
+}
+
+// Where this client's dot for a coat is drawn, and whether it's filled in.
+fn dot(tab: BrowserTab, name: Str, coat_name: Str) -> (Text?, Bool) {
+  coat = if coat_name == "Glass" { "a" } else { "b" }
+  selector = ".client[title^={name}] .dot.coat-{coat}"
+  (tab.attribute(css(selector), "x"), tab.count(css("{selector} .chipped")) == 1)
+}
+
+test "the chart draws each client as two connected dots, under their result"
+    with scenarios, test_tabs {
+  play(() => {
+    salon = open_salon()
+    _ = busy_trial(salon)
+    (tossed, other) = tossed_names(salon)
+    tab = salon.owner.open_tab("/trials/{salon.trial}")
+
+    tossed_wins: List<Text> = [
+      "{tossed} lasted longer (3)",
+      "Bo",
+      "By 7 days",
+      "Cy",
+      "By 1+ days",
+      "Ann",
+      "By 5+ days",
+    ]
+    other_wins: List<Text> = ["{other} lasted longer (1)", "Di", "By 1 day"]
+    wins = if tossed == "Glass" { tossed_wins + other_wins } else { other_wins + tossed_wins }
+    rest: List<Text> = [
+      "No winner (2)", "Flo", "Not confirmed", "Ed", "Same day",
+      "Still wearing, and not counted yet (2)", "Gus", "Ivy", "No word yet",
+    ]
+    expect tab.texts(css(".group h3, .client .name, .client .note")).filter(it => it != "")
+      == wins + rest
+
+    // Day 7 is half way across 14 days, and day 12 is six sevenths.
+    expect dot(tab, "Ann", other) == (some("50.0%"), true)
+    expect dot(tab, "Ann", tossed) == (some("85.7%"), false)
+    ends = ["x1", "x2"].map(end => tab.attribute(css(".client[title^=Ann] .join"), end) else "")
+    expect ends.sorted() == ["50.0%", "85.7%"]
+    expect tab.attribute(css(".group:first-of-type .axis text", text: "12"), "x") == "85.7%"
+    expect tab.count(css(".client[title^=Ivy] .dot")) == 0
   })
 }

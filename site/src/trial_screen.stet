@@ -3,6 +3,7 @@ import icons { Icon }
 import widgets/tabs
 import ../../share/tally { Tally }
 import ../../src/roster
+import ./dot_chart { ChartRow, DotChart }
 import ./layout { Shell }
 import ./roster_table { RosterTable }
 import ./scoreboard { Scoreboard }
@@ -11,7 +12,9 @@ type Tab = results | clients
 
 view TrialScreen(id: Text, edit tab: Tab = :results) at "/trials/{id}" in Shell {
   live trial = await Server.roster.of_trial(id)
-  live tally = Tally(@trial.participants.filter_map(client => client.pair))
+  live rows =
+    @trial.participants.filter_map(client => ChartRow { name: client.name, pair: try client.pair })
+  live tally = Tally(@rows.map(row => row.pair))
 
   <title>{@trial.plan.title()}</title>
   <main class="flow">
@@ -43,7 +46,16 @@ view TrialScreen(id: Text, edit tab: Tab = :results) at "/trials/{id}" in Shell 
     </tabs.Tabs>
     <tabs.Panel id="trial" class="stack">
       match @tab {
-        :results => <Scoreboard plan={@trial.plan} tally={@tally}/>
+        :results => {
+          <Scoreboard plan={@trial.plan} tally={@tally}/>
+          if @rows.is_empty() {
+            <p class="empty">
+              "Each client who is enrolled will be drawn here, as a pair of connected dots."
+            </p>
+          } else {
+            <DotChart plan={@trial.plan} rows={@rows}/>
+          }
+        }
         :clients => <RosterTable trial_id={id} roster={@trial}/>
       }
     </tabs.Panel>
