@@ -11,7 +11,8 @@
 
 .brand { font-family: var(--font-heading); white-space: nowrap }
 h2 { font-family: var(--font-heading); font-size: 1.3rem }
-form.card { max-width: none }
+form.card, p.alert { max-width: none }
+input[role=combobox] { width: 100% }
 .back { display: flex; align-items: center; gap: 0.35rem; width: fit-content; color: var(--muted-foreground); text-decoration: none }
 
 /* Each coat has a color and a shape, so that nobody has to go by color alone. */

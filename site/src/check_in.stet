@@ -29,7 +29,9 @@ pub view CheckIn(manicure: Manicure) {
     <h1>
       if @is_over { "Your {@days} days are up" } else { "Day {@latest_day} of {@days}" }
     </h1>
-    <p>"{manicure.plan.title()}, painted on {locale.date(manicure.painted_on, :month_and_day)}"</p>
+    <p>
+      "Painted on {locale.date(manicure.painted_on, :month_and_day)}, with a different coat on each hand."
+    </p>
   </hgroup>
   <progress aria-label="Days worn" value={@latest_day} max={@days}></progress>
   if not @report.has_chip() and @report != @both_perfect {
@@ -141,6 +143,7 @@ view SmallPrint(manicure: Manicure) {
   }
 
   <p class="muted small-print">
+    "The coats are {manicure.plan.coat_a} and {manicure.plan.coat_b}, and either could be on either hand. "
     if @last_chance is some(date) {
       "If you haven't finished by the end of {locale.date(date, :month_and_day)}, your report becomes final as it stands. "
     }

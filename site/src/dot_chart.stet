@@ -81,10 +81,10 @@ view Axis(days: Int) {
   </div>
 }
 
-// One coat's dot is a little above the other's, so that both show when they're on the same day.
-table height(coat: Coat) -> Int {
-  :a => 12
-  :b => 22
+// Two dots on the same day are moved apart, so that both show.
+fn height(pair: Pair, coat: Coat) -> Int {
+  if pair.report.left.day() != pair.report.right.day() { return 17 }
+  if coat is :a { 9 } else { 25 }
 }
 
 view Dumbbell(plan: Plan, row: ChartRow) {
@@ -102,15 +102,15 @@ view Dumbbell(plan: Plan, row: ChartRow) {
         <line
           class="join"
           x1="{across(a, plan.days)}%"
-          y1={height(:a)}
+          y1={height(row.pair, :a)}
           x2="{across(b, plan.days)}%"
-          y2={height(:b)}
+          y2={height(row.pair, :b)}
         />
       }
       for coat in Coat.all {
         wear = row.pair.wear_of(coat)
         day = wear.day() else continue
-        <svg class="dot coat-{coat.name}" x="{across(day, plan.days)}%" y={height(coat)}>
+        <svg class="dot coat-{coat.name}" x="{across(day, plan.days)}%" y={height(row.pair, coat)}>
           <Mark coat={coat} is_chipped={wear is :chipped(_)}/>
         </svg>
       }

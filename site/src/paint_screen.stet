@@ -27,7 +27,7 @@ view PaintScreen(id: Text, turn: Turn) at "/trials/{id}/clients/{turn}" in Shell
 
   <title>{@client.name}</title>
   <main class="flow narrow">
-    <BackLink href="/trials/{id}">{@card.plan.title()}</BackLink>
+    <BackLink href="/trials/{id}?tab=clients">{@card.plan.title()}</BackLink>
     <header>
       <hgroup>
         <h1>{@client.name}</h1>
@@ -51,7 +51,8 @@ view PaintScreen(id: Text, turn: Turn) at "/trials/{id}/clients/{turn}" in Shell
       }
     </div>
     <div class="row">
-      <a class="button primary" href="/trials/{id}">"Done"</a>
+      // The list of trials is safe for a client to glimpse, and the trial's own screen isn't.
+      <a class="button primary" href="/">"Done"</a>
       if @client.may_withdraw {
         <button class="ghost end" on.click={await withdraw()}>"Withdraw this client"</button>
       }

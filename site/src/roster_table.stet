@@ -1,5 +1,6 @@
 // A trial's clients, as a table that staff can search and sort.
 import fields
+import locale
 import time
 import extra/data_table
 import ../../share/plan { Plan }
@@ -40,6 +41,7 @@ pub view RosterTable(trial_id: Text, roster: Roster) {
       client = roster.participants.first_where(it => it.turn == line.turn) else return
       match field {
         "name" => <a class="row-link" href="/trials/{trial_id}/clients/{line.turn}">{line.name}</a>
+        "painted_on" => "{locale.date(line.painted_on)}"
         "left" => <HandCell client={client} hand={:left} plan={roster.plan}/>
         "right" => <HandCell client={client} hand={:right} plan={roster.plan}/>
         "stage" => <StageBadge

@@ -18,3 +18,7 @@
 .bar:not(:has(span)) { background: var(--muted) }
 .bar span { background: var(--polish) }
 .bar .neither { background: var(--border) }
+
+@media (width >= 60rem) {
+  .scoreboard { grid-template-columns: 1fr 1fr }
+}
