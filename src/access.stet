@@ -62,6 +62,21 @@ pub fn own_open_enrollment(db: State, tx: Tx) -> (EnrollmentKey, Enrollment) {
   )
 }
 
+// A client needs one of these to see anything of a trial's results.
+pub fn own_final_enrollment(db: State, user: User, trial_id: Str) -> (EnrollmentKey, Enrollment) {
+  if db.participation(trial_id, user.id) is some(own) and own.1.stage is :final { return own }
+  fail calls.forbidden("You can only see a trial's coats once your own report in it is final.")
+}
+
+pub fn final_enrollments_in(
+  db: State,
+  user: User,
+  trial_id: Str,
+) -> List<(EnrollmentKey, Enrollment)> {
+  _ = own_final_enrollment(db, user, trial_id)
+  db.enrollments.all().under(trial_id).to_list().filter(row => row.1.stage is :final)
+}
+
 // ## The secret
 
 // Returns the toss, from which all of a trial's coats follow. No other code can read one.
@@ -74,14 +89,7 @@ pub fn toss(db: State, user: User, trial_id: Str) -> Coat {
     }
   }
 
-  if not is_staff(user) and not has_finished(db, user, trial_id) {
-    fail calls.forbidden("You'll see which coat was which when your report is final.")
-  }
-
+  if not is_staff(user) { _ = own_final_enrollment(db, user, trial_id) }
   stored = db.tosses.get(trial_id) else fail calls.not_found()
   stored.read(private_rows.read_as(trial_id)) else panic("a toss belongs to its trial")
-}
-
-fn has_finished(db: State, user: User, trial_id: Str) -> Bool {
-  db.participation(trial_id, user.id) is some((_, own)) and own.stage is :final
 }

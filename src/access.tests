@@ -3,10 +3,11 @@ import server/scenarios { anonymous }
 import server/two_worlds
 import ../share/plan { Plan }
 import ./account { joined, signed_in }
-import ./enrolling { enrolling, new_client }
+import ./enrolling { enrolling, new_client, open_salon }
 import ./main { play }
 import ./people { invited }
-import ./reports { finish, report }
+import ./reports
+import ./reports { finish, report, seen_by }
 import ./roster
 import ./trials { new_trial, usual_plan }
 
@@ -32,6 +33,23 @@ test "only staff can tell what a member's email address is" with scenarios {
       () => admin.post_call(Server.people.invite("Ann", "ann@example.com", :client)),
       () => admin.post_call(Server.people.invite("Ann", "amy@example.com", :client)),
     )
+  })
+}
+
+// Ann is enrolled first in just one of the two worlds, so Bo has opposite coats in them.
+test "nothing that a client reads or does depends on which coat is on which hand" with scenarios {
+  set_time_limit(5m)
+  two_worlds.run(play, worlds => {
+    (salon, ann, bo) = (open_salon(), new_client("Ann"), new_client("Bo"))
+    _ = worlds.secretly(
+      owner: salon.tia,
+      outsiders: [bo.phone, anonymous()],
+      () => salon.tia.post_call(enrolling(salon.trial, ann.id)),
+    )
+
+    _ = salon.tia.send(enrolling(salon.trial, bo.id))
+    expect bo.phone.send(Server.reports.make_final(seen_by(bo))) fails _
+    report(bo, :chipped(0), :unreported)
   })
 }
 

@@ -1,10 +1,11 @@
 import test_tabs { BrowserTab, css }
 import server/scenarios { wait }
-import ./enrolling { Client, Salon, enrolled, open_salon }
+import ./enrolling { Client, Salon, enrolled, enrolling, new_client, open_salon }
 import ./main { play }
 import ./reports
 import ./reports { finish, report, seen_by }
 import ./roster { tossed_names }
+import ./trials { new_trial }
 
 // Nine clients, twelve days in. The coat that won the toss has three wins, and the other has one.
 // Returns Ann, who has finished, and Gus, who hasn't.
@@ -100,5 +101,56 @@ test "the chart draws each client as two connected dots, under their result"
     expect ends.sorted() == ["50.0%", "85.7%"]
     expect tab.attribute(css(".group:first-of-type .axis text", text: "12"), "x") == "85.7%"
     expect tab.count(css(".client[title^=Ivy] .dot")) == 0
+  })
+}
+
+// ## For clients
+
+test "finishing takes a client to which coat was which" with scenarios, test_tabs {
+  play(() => {
+    salon = open_salon()
+    (_, gus) = busy_trial(salon)
+    (tossed, other) = tossed_names(salon)
+    tab = gus.phone.open_tab("/")
+    tab.click("Finish and see the coats")
+    tab.click("Make it final")
+
+    // Gus had the seventh turn, so the tossed coat was on his right hand.
+    expect tab.texts(css("h1")) == ["{tossed} lasted longer on you"]
+    expect tab.texts(css(".coat-name")) == [other, tossed]
+    expect tab.texts(css(".wins")).sorted() == ["1 win", "4 wins"]
+    expect dot(tab, "You", other) == (some("7.1%"), true)
+  })
+}
+
+test "a client who has finished sees the final reports, and nobody's name"
+    with scenarios, test_tabs {
+  play(() => {
+    salon = open_salon()
+    (ann, _) = busy_trial(salon)
+    tab = ann.phone.open_tab("/")
+    tab.click("See the coats in Glass vs. Diamond")
+    expect tab.texts(css(".wins")) == expected_wins(salon)
+    expect tab.texts(css(".client .name")).sorted()
+      == List.filled(5, Text("Another client")) + ["You"]
+    expect not tab.received_text().contains(`"Flo"`)
+  })
+}
+
+test "no results are shown to a client without a final report in that very trial" with scenarios {
+  play(() => {
+    salon = open_salon()
+    finish(enrolled(salon, "Ann"), :perfect(0), :perfect(0))
+    (wearing, withdrawn, stranger) =
+      (enrolled(salon, "Bo"), enrolled(salon, "Cy"), new_client("Di"))
+    withdrawn.phone.send(Server.reports.withdraw(seen_by(withdrawn)))
+    veteran = enrolled(Salon { ..salon, trial: new_trial(salon.owner) }, "Ed")
+    finish(veteran, :perfect(0), :perfect(0))
+    _ = salon.tia.send(enrolling(salon.trial, veteran.id))
+
+    for client in [wearing, withdrawn, stranger, veteran] {
+      expect client.phone.send(Server.results.for_client(salon.trial)) fails e
+        and e.message == "You can only see a trial's coats once your own report in it is final."
+    }
   })
 }

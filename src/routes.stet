@@ -8,6 +8,7 @@ import ./home
 import ./people
 import ./reports
 import ./reset
+import ./results
 import ./roster
 import ./state { database }
 import ./trials
@@ -27,6 +28,7 @@ pub fn add(edit router: backend.Router) {
   people.add_routes(edit router)
   reports.add_routes(edit router)
   reset.add_routes(edit router)
+  results.add_routes(edit router)
   roster.add_routes(edit router)
   trials.add_routes(edit router)
   backend.add_sign_out(edit router, database)

@@ -9,6 +9,7 @@ import ./paint_screen
 import ./people_screen
 import ./plan_screens
 import ./reset_screens
+import ./reveal_screen
 import ./trial_screen
 import ./welcome { Welcome }
 

@@ -2,6 +2,7 @@
 import calls { Seen }
 import icons { Icon }
 import locale
+import router
 import widgets/dialog
 import widgets/toasts
 import ../../share/plan { days_to_finish }
@@ -108,6 +109,7 @@ view Finish(manicure: Manicure, latest_day: Day) {
       decline: "Not yet",
     ) {
       await Server.reports.make_final(seen)
+      router.push("/results/{seen.value.trial_id}")
     }
   }
 

@@ -43,5 +43,14 @@ view EarlierTrial(manicure: Manicure) {
         }
       </small>
     </div>
+    if manicure.stage is :final {
+      <a
+        class="button"
+        href="/results/{manicure.sheet.trial_id}"
+        aria-label="See the coats in {manicure.plan.title()}"
+      >
+        "See the coats"
+      </a>
+    }
   </li>
 }

@@ -3,10 +3,9 @@ import icons { Icon }
 import locale
 import widgets/dialog
 import ../../share/coats { Turn }
-import ../../share/wear { Hand }
 import ../../src/roster
-import ./hand_card { HandCard }
-import ./labels { StageBadge, wear_text }
+import ./hand_card { NamedHands }
+import ./labels { StageBadge }
 import ./layout { BackLink, Shell }
 
 view PaintScreen(id: Text, turn: Turn) at "/trials/{id}/clients/{turn}" in Shell {
@@ -41,15 +40,12 @@ view PaintScreen(id: Text, turn: Turn) at "/trials/{id}/clients/{turn}" in Shell
         "Keep this screen and the bottles' labels out of the client's sight. Left and right are the client's own."
       </p>
     }
-    <div class="hand-pair">
-      for hand in Hand.all {
-        (coat, wear) = (@client.coats.on(hand), @client.report.of(hand))
-        <HandCard hand={hand} dominant={@client.dominant} wear={wear} coat={coat}>
-          <strong class="coat-name">{coat.name_in(@card.plan)}</strong>
-          <p class="muted">{wear_text(wear)}</p>
-        </HandCard>
-      }
-    </div>
+    <NamedHands
+      plan={@card.plan}
+      coats={@client.coats}
+      dominant={@client.dominant}
+      report={@client.report}
+    />
     <div class="row">
       // The list of trials is safe for a client to glimpse, and the trial's own screen isn't.
       <a class="button primary" href="/">"Done"</a>
