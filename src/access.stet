@@ -17,8 +17,8 @@ fn check_is_staff(user: User) {
   if not is_staff(user) { fail calls.forbidden("Only the salon's staff can see that.") }
 }
 
-pub fn check_is_owner(tx: Tx) {
-  if tx.role < Role.owner.rank() { fail calls.forbidden("Only the salon's owner can do that.") }
+pub fn check_is_owner(role: Int) {
+  if role < Role.owner.rank() { fail calls.forbidden("Only the salon's owner can do that.") }
 }
 
 // Every trial with its id, newest first.

@@ -57,7 +57,7 @@ test "nothing that a client reads or does depends on which coat is on which hand
 const only_for_owners = """
   /_calls/people/* except /_calls/people/list /_calls/people/invite /_calls/people/withdraw
   /_calls/people/set_disabled
-  /_calls/trials/set_up
+  /_calls/trials/*
   """
 
 // This is called for each of two users, on one server. If the test can't make an export work, it

@@ -1,5 +1,5 @@
-// Setting up trials, and listing them.
-import calls
+// Listing trials, and what the owner does to them.
+import calls { Edit }
 import tzdata
 import unicode
 import server/backend { After, Staff, Tx, User }
@@ -31,13 +31,53 @@ data NewTrial { plan: Plan, toss: Coat }
 
 NewTrial is backend.Change {
   fn save(self, _: Staff, edit db: State, edit tx: Tx) -> Text {
-    access.check_is_owner(tx)
+    access.check_is_owner(tx.role)
     check_plan(@plan)
     id = tx.new_id()
     db.trials.insert(id, Trial { plan: @plan })
     db.tosses.insert(id, Private(id, @toss))
     id
   }
+}
+
+export query plan_to_edit(staff: Staff, db: State, id: Text) -> Plan {
+  access.check_is_owner(staff.role)
+  unbegun(db, id).plan
+}
+
+export mutation change_plan(
+  _: Staff,
+  edit db: State,
+  edit tx: Tx,
+  id: Text,
+  change: Edit<Plan>,
+) -> Plan {
+  access.check_is_owner(tx.role)
+  trial = unbegun(db, id)
+  plan = change.over(trial.plan)
+  check_plan(plan)
+  db.trials.put(id, Trial { ..trial, plan })
+  plan
+}
+
+export mutation delete(_: Staff, edit db: State, edit tx: Tx, id: Text) {
+  access.check_is_owner(tx.role)
+  _ = unbegun(db, id)
+  db.trials.remove(id)
+  db.tosses.remove(id)
+}
+
+export mutation set_enrolling(_: Staff, edit db: State, edit tx: Tx, id: Text, is_enrolling: Bool) {
+  access.check_is_owner(tx.role)
+  db.trials.put(id, Trial { ..db.trial(id), is_enrolling })
+}
+
+fn unbegun(db: State, id: Str) -> Trial {
+  if db.has_begun(id) {
+    fail calls.invalid("A client has been enrolled, so this trial can't be changed or deleted.")
+  }
+
+  db.trial(id)
 }
 
 fn check_plan(plan: Plan) {

@@ -1,9 +1,11 @@
 import test_tabs { css }
 import server/scenarios { TestClient, anonymous }
 import ./account { joined, signed_in }
+import ./enrolling { Salon, enrolled, enrolling, new_client, open_salon }
+import ./home
 import ./main { play }
 import ./people { invited }
-import ./home
+import ./reports { finish }
 
 pub const usual_plan = Plan { coat_a: "Glass", coat_b: "Diamond", zone: "UTC" }
 
@@ -28,6 +30,28 @@ test "a trial needs two different coats and a real time zone" with scenarios {
     owner = signed_in("admin")
     expect new_trial(owner, Plan { ..usual_plan, coat_b: " GLASS" }) fails e and e.field == "coat_b"
     expect new_trial(owner, Plan { ..usual_plan, zone: "Mars" }) fails e and e.field == "zone"
+  })
+}
+
+test "a technician can't change, delete or stop a trial" with scenarios {
+  play(() => {
+    Salon { tia, trial, .. } = open_salon()
+    change = Edit.of(usual_plan, Plan { ..usual_plan, days: 7 })
+    expect tia.send(Server.trials.change_plan(trial, change)) fails e and e.kind is :forbidden
+    expect tia.send(Server.trials.delete(trial)) fails e and e.kind is :forbidden
+    expect tia.send(Server.trials.set_enrolling(trial, false)) fails e and e.kind is :forbidden
+  })
+}
+
+test "once someone is enrolled, even the owner can't change or delete the trial" with scenarios {
+  play(() => {
+    salon = open_salon()
+    _ = enrolled(salon, "Ann")
+    swap = Edit.of(usual_plan, Plan { ..usual_plan, coat_a: "Diamond", coat_b: "Glass" })
+    refusal = "A client has been enrolled, so this trial can't be changed or deleted."
+    expect salon.owner.send(Server.trials.change_plan(salon.trial, swap)) fails e
+      and e.message == refusal
+    expect salon.owner.send(Server.trials.delete(salon.trial)) fails e and e.message == refusal
   })
 }
 
@@ -59,5 +83,38 @@ test "a technician isn't offered a new trial" with scenarios, test_tabs {
     tab = invited("tia", :technician).0.open_tab("/")
     expect tab.is_visible("No trials yet. When the owner sets one up, you can enroll clients here.")
     expect not tab.is_visible("Set up a trial")
+  })
+}
+
+test "the owner corrects a trial, and then deletes it" with scenarios, test_tabs {
+  play(() => {
+    owner = signed_in("admin")
+    tab = owner.open_tab("/trials/{new_trial(owner)}")
+    tab.click("Change")
+    tab.type("Second top coat", "Pearl")
+    tab.click("Save")
+    expect tab.texts(css("h1")) == ["Glass vs. Pearl"]
+    tab.click("Change")
+    tab.click("Delete the trial")
+    tab.click("Delete")
+    expect tab.address() == "/" and tab.count(css(".trials li")) == 0
+  })
+}
+
+test "stopping enrollment turns new clients away, and lets the rest finish"
+    with scenarios, test_tabs {
+  play(() => {
+    salon = open_salon()
+    (ann, bo) = (enrolled(salon, "Ann"), new_client("Bo"))
+    tab = salon.owner.open_tab("/trials/{salon.trial}")
+    expect not tab.is_visible("Change")
+    tab.click("Stop enrolling")
+    expect not tab.is_visible("Enroll a client")
+    expect salon.tia.send(enrolling(salon.trial, bo.id)) fails e
+      and e.message == "The owner has stopped enrollment in this trial."
+    finish(ann, :perfect(0), :perfect(0))
+
+    tab.click("Resume enrolling")
+    expect salon.tia.send(enrolling(salon.trial, bo.id)) == 2
   })
 }

@@ -1,7 +1,8 @@
-// Where the owner sets up a trial.
+// Where the owner sets up a trial, or changes one that nobody is enrolled in yet.
 import editing { Draft }
 import locale
 import router
+import widgets/dialog
 import ../../share/plan { Plan }
 import ../../src/trials
 import ./layout { Field, Shell }
@@ -28,6 +29,44 @@ view NewTrialScreen() at "/new-trial" in Shell {
       <footer>
         <button class="primary">"Start the trial"</button>
         <button type="button" on.click={router.push("/")}>"Cancel"</button>
+      </footer>
+    </form>
+  </main>
+}
+
+view EditTrialScreen(id: Text) at "/trials/{id}/edit" in Shell {
+  live saved = await Server.trials.plan_to_edit(id)
+  var draft = Draft.of(@saved)
+
+  fn delete() {
+    if await dialog.confirm("Delete {@saved.title()}?", accept: "Delete", is_destructive: true) {
+      await Server.trials.delete(id)
+      router.replace("/")
+    }
+  }
+
+  <title>"Change the trial"</title>
+  <main class="flow narrow">
+    <header>
+      <hgroup>
+        <h1>"Change the trial"</h1>
+        <p>"You can do this until the first client is enrolled."</p>
+      </hgroup>
+      <button class="ghost" on.click={await delete()}>"Delete the trial"</button>
+    </header>
+    <form
+      class="card"
+      edits={edit @draft}
+      key={id}
+      on.submit={
+        await Server.trials.change_plan(id, form)
+        router.push("/trials/{id}")
+      }
+    >
+      <PlanFields plan={edit @draft}/>
+      <footer>
+        <button class="primary">"Save"</button>
+        <button type="button" on.click={router.push("/trials/{id}")}>"Cancel"</button>
       </footer>
     </form>
   </main>

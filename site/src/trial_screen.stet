@@ -2,7 +2,9 @@
 import icons { Icon }
 import widgets/tabs
 import ../../share/tally { Tally }
+import ../../src/account
 import ../../src/roster
+import ../../src/trials
 import ./dot_chart { ChartRow, DotChart }
 import ./layout { Shell }
 import ./roster_table { RosterTable }
@@ -11,6 +13,7 @@ import ./scoreboard { Scoreboard }
 type Tab = results | clients
 
 view TrialScreen(id: Text, edit tab: Tab = :results) at "/trials/{id}" in Shell {
+  live me = await Server.account.me()
   live trial = await Server.roster.of_trial(id)
   live rows =
     @trial.participants.filter_map(client => ChartRow { name: client.name, pair: try client.pair })
@@ -21,8 +24,22 @@ view TrialScreen(id: Text, edit tab: Tab = :results) at "/trials/{id}" in Shell 
     <header>
       <hgroup>
         <h1>{@trial.plan.title()}</h1>
-        <p>"{@trial.plan.days} days for each client · {@tally.still_open} still wearing"</p>
+        <p>
+          "{@trial.plan.days} days for each client · {@tally.still_open} still wearing"
+          if not @trial.is_enrolling { " · Not enrolling" }
+        </p>
       </hgroup>
+      if @me.is_owner {
+        if @trial.participants.is_empty() {
+          <a class="button ghost" href="/trials/{id}/edit">"Change"</a>
+        }
+        <button
+          class="ghost"
+          on.click={await Server.trials.set_enrolling(id, not @trial.is_enrolling)}
+        >
+          if @trial.is_enrolling { "Stop enrolling" } else { "Resume enrolling" }
+        </button>
+      }
       if @trial.is_enrolling {
         <a class="button primary" href="/trials/{id}/enroll">
           <Icon name={icons.user_plus}/>
