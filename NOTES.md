@@ -36,3 +36,4 @@ Counting:
 - A withdrawn enrollment keeps its turn in the alternation, isn't counted, and never shows the client its coats. That client can be enrolled again, which is how a wrong dominant hand is put right.
 - Pausing enrollment doesn't stop those who are already enrolled from reporting.
 - A trial can be deleted only while nobody has been enrolled.
+- A client with an open report is mailed a reminder at 18:00 on every third day, unless they've checked in that day, then on their last day, and once more three days later.

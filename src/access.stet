@@ -57,7 +57,7 @@ pub fn own_enrollments(db: State, user: User) -> List<(EnrollmentKey, Enrollment
 }
 
 pub fn own_open_enrollment(db: State, tx: Tx) -> (EnrollmentKey, Enrollment) {
-  db.enrollments.find(it => it.wearer, tx.user_id) else fail calls.invalid(
+  db.open_enrollment(tx.user_id) else fail calls.invalid(
     "You have no open report. One that's final or withdrawn can't be changed."
   )
 }

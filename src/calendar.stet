@@ -16,7 +16,7 @@ pub fn days_since(plan: Plan, start: Moment, now: Moment) -> Int {
 }
 
 // When the salon's clocks show `hour`, on the day that's `days` after `start`'s.
-fn hour_on_day(plan: Plan, start: Moment, days: Int, hour: time.Hour) -> Moment {
+pub fn hour_on_day(plan: Plan, start: Moment, days: Int, hour: time.Hour) -> Moment {
   date = date_at(plan, start).plus_days(days) else panic("that's after the year 9999")
   wall = LocalTime { date, time: time.TimeOfDay { hour, minute: 0, second: 0, ms: 0 } }
   match zone_of(plan).to_moment(wall) {

@@ -12,6 +12,7 @@ import ./account
 import ./account_mail
 import ./calendar
 import ./enrollment { Enrollment }
+import ./reminders
 import ./roles { Role }
 import ./state { database, State, UserName }
 
@@ -123,5 +124,6 @@ fn take_turn(edit db: State, tx: Tx, trial_id: Str, client_id: Str, intake: Inta
   }
 
   db.enrollments.insert((trial_id, turn), enrollment)
+  reminders.schedule_next(edit db, client_id, trial.plan, tx.now, tx.now)
   turn
 }

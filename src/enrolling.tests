@@ -111,7 +111,7 @@ test "a newcomer who can't be enrolled isn't invited either" with scenarios {
 
 // ## Through the page
 
-const agreement = "They've agreed to wear two coats for 14 days, without knowing which is which."
+const agreement = "They've agreed to wear two coats for 14 days, without knowing which is which, and to be reminded by email."
 
 test "a technician enrolls a new client once, though the reply is lost" with scenarios, test_tabs {
   play(() => {

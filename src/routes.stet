@@ -6,6 +6,7 @@ import ./account_mail
 import ./enrolling
 import ./home
 import ./people
+import ./reminders
 import ./reports
 import ./reset
 import ./results
@@ -34,6 +35,8 @@ pub fn add(edit router: backend.Router) {
   backend.add_sign_out(edit router, database)
   router.background(() => account_mail.send_codes(database))
   router.background(() => account_mail.send_links(database))
+  router.background(() => reminders.queue_when_due())
+  router.background(() => reminders.send_queued())
   router.background(() => reports.close_overdue())
 }
 

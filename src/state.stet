@@ -16,6 +16,12 @@ pub type UserName = Text
 
 pub data Trial { plan: Plan, is_enrolling: Bool = true }
 
+pub data ReminderIndexes { due: store.Due }
+
+pub ReminderIndexes is store.Indexes<Text, Moment> {
+  fn add_keys(edit self, _client_id: Text, at: Moment) { @due.add(at) }
+}
+
 pub type State {
   pub names: store.Table<Text, UserName> = store.Table(),  // by user id
   pub trials: store.Table<Text, Trial> = store.Table(),    // by id
@@ -25,6 +31,9 @@ pub type State {
   // By trial id, the coat for the first client's dominant hand. This is the key to all of a trial's
   // coats, so only `access.toss` can read it.
   pub tosses: store.Table<Text, Private<Coat>> = store.Table(),
+
+  // By client id, when they're next to be reminded.
+  pub reminders: store.Table<Text, Moment, store.InMemory, ReminderIndexes> = store.Table(),
 }
 
 pub State is store.Tables
@@ -33,11 +42,17 @@ pub fn State.trial(self, id: Str) -> Trial {
   @trials.get(id) else fail calls.not_found("That trial doesn't exist, or has been deleted.")
 }
 
+pub fn State.plan_for(self, key: EnrollmentKey) -> Plan {
+  @trials.get(key.0)?.plan else panic("a trial that has begun is never removed")
+}
+
 pub fn State.has_begun(self, trial_id: Str) -> Bool { @enrollments.count_under(trial_id) > 0 }
 
-pub fn State.is_wearing(self, client_id: Str) -> Bool {
-  @enrollments.find(it => it.wearer, client_id) is not none
+pub fn State.open_enrollment(self, client_id: Str) -> (EnrollmentKey, Enrollment)? {
+  @enrollments.find(it => it.wearer, client_id)
 }
+
+pub fn State.is_wearing(self, client_id: Str) -> Bool { @open_enrollment(client_id) is not none }
 
 // The client's enrollment in this trial, leaving out any that was withdrawn.
 pub fn State.participation(self, trial_id: Str, client_id: Str) -> (EnrollmentKey, Enrollment)? {
@@ -64,7 +79,7 @@ pub State is saved_state.Stored {
   // nothing is saved. A `proved require` has `stet prove` show that no change can break that rule.
   fn rules(before: State, after: State, edit tx: saved_state.Tx) {
     // A new table won't compile until it's listed here, as a reminder to give it a rule.
-    State { names: _, trials: _, enrollments: _, tosses: _ } = after
+    State { names: _, trials: _, enrollments: _, tosses: _, reminders: _ } = after
 
     tx.guard_rule("only staff can set someone else's name", rules.names_are_own(before, after, tx))
 

@@ -71,7 +71,7 @@ view EnrollForm(trial_id: Text, candidates: List<Candidate>, days: Int) {
     <div>
       <label>
         <input type="checkbox" name="has_agreed" required/>
-        "They've agreed to wear two coats for {days} days, without knowing which is which."
+        "They've agreed to wear two coats for {days} days, without knowing which is which, and to be reminded by email."
       </label>
     </div>
     <footer><button class="primary">"Enroll and show the coats"</button></footer>

@@ -1,0 +1,108 @@
+// Mail that reminds a client to check their nails. A hand that isn't confirmed can't win, so a
+// client who forgets is a result that's lost.
+import error
+import smtp
+import server/jobs
+import server/mail
+import server/saved_state { Tx }
+import ../share/plan { Plan }
+import ../share/wear { Hand, Report }
+import ./account
+import ./calendar
+import ./mail_settings { Mailer }
+import ./state { database, State }
+
+// ## When
+
+const days_apart = 3
+const hour_to_send = 18
+
+// Reminders come every few days, on the last day, and once more for a client who hasn't finished.
+fn next_day(today: Int, last_day: Int) -> Int? {
+  claim if result is some(day) { day > today }
+
+  if today < last_day { return min((today / days_apart + 1) * days_apart, last_day) }
+  if today < last_day + days_apart { last_day + days_apart } else { none }
+}
+
+pub fn schedule_next(edit db: State, client_id: Str, plan: Plan, enrolled_at: Moment, now: Moment) {
+  today = max(0, calendar.days_since(plan, enrolled_at, now))
+  if next_day(today, plan.days) is some(day) {
+    db.reminders.put(client_id, calendar.hour_on_day(plan, enrolled_at, day, hour_to_send))
+  } else {
+    db.reminders.remove(client_id)
+  }
+}
+
+// Queues each reminder as its time comes, until the server stops.
+pub fn queue_when_due() {
+  jobs.when_due(database, db => db.reminders.times(it => it.due), queue)
+}
+
+fn queue(edit db: State, edit tx: Tx, client_id: Str) {
+  (key, enrollment) = db.open_enrollment(client_id) else return db.reminders.remove(client_id)
+  plan = db.plan_for(key)
+  today = calendar.days_since(plan, enrollment.enrolled_at, tx.now)
+  if today >= plan.days or not has_checked_in(enrollment.report, today) {
+    Reminders {}.add(edit tx, client_id, client_id)
+  }
+
+  schedule_next(edit db, client_id, plan, enrollment.enrolled_at, tx.now)
+}
+
+fn has_checked_in(report: Report, today: Int) -> Bool {
+  Hand.all.any(hand => report.of(hand).day() == today)
+    and Hand.all.all(hand => report.of(hand) is :chipped(_) or report.of(hand).day() == today)
+}
+
+// ## Sending
+
+// Each job holds a client's id.
+data Reminders {}
+Reminders is jobs.Queue { name = "reminders" }
+
+// Sends the queued reminders until the server stops. account_mail logs what's wrong with the
+// settings.
+pub fn send_queued() {
+  (mailer, site_url) = (mail_settings.mailer(), mail_settings.site_url()) catch _ { return }
+  Reminders {}.run_calls(database, :one_peer, job => send(mailer, site_url, job.value))
+}
+
+fn send(mailer: Mailer, site_url: Href, client_id: Str) {
+  text = letter(database.state(), client_id, site_url, Clock.now()) else return
+  member = database.members().get(client_id) else return
+  if member.disabled { return }
+
+  address =
+    smtp.Address.parse_international(member.name) else fail jobs.give_up(error.other("bad address"))
+  message = smtp.Mail {
+    sender: smtp.Mailbox { name: "", address: mailer.sender },
+    to: [smtp.Mailbox { name: "", address }],
+    subject: "How are your nails?",
+    text,
+  }
+
+  with mail.Transport = mailer.relay { jobs.require_sent(mail.try_send("", message)) }
+}
+
+// Returns none if the client has finished or withdrawn since the reminder was queued.
+fn letter(db: State, client_id: Str, site_url: Href, now: Moment) -> Text? {
+  (key, enrollment) = try db.open_enrollment(client_id)
+  plan = db.plan_for(key)
+  today = calendar.days_since(plan, enrollment.enrolled_at, now)
+  request = if today < plan.days {
+    "It's day {today} of {plan.days}. Has either hand chipped, or are both still perfect?"
+  } else {
+    "Your {plan.days} days are up. Finish your report, and we'll show you which coat was which."
+  }
+
+  """
+    Hello {account.name_of(db, client_id)},
+
+    {request}
+
+    {site_url}
+
+    These reminders stop when you finish or leave the trial.
+    """
+}
