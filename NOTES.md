@@ -19,7 +19,7 @@ Nobody can tilt the result:
 - A trial's coats, length and time zone don't change once someone is enrolled.
 - Clients aren't shown which coat is on which hand, or any of the trial's results, until their report is final.
 - Staff know the coats, so they can't be enrolled, and a client with an open report can't be made staff.
-- Staff can't drop a result that they dislike: they can't withdraw a client who has reported a chip.
+- Staff can't drop a result that they dislike: they can't withdraw a client who has reported a chip, or disable one whose report is open.
 - Nobody reports on a day that hasn't come, or that's after the trial's last day.
 - A final report never changes, and neither does a withdrawn one.
 

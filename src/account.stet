@@ -1,5 +1,5 @@
 // Joining, signing in, and a user's own account.
-import calls
+import calls { Edit }
 import server/backend { Password, Session, User }
 import ../share/joining { anyone_may_join }
 import ./access
@@ -8,9 +8,10 @@ import ./state { database, State }
 
 pub type UserName = state.UserName
 
-pub fn name_of(db: State, user_id: Str) -> Text { db.names.get(user_id) else "" }
+// A name only goes when an invitation is deleted.
+pub fn name_of(db: State, user_id: Str) -> UserName { db.names.get(user_id) else "Former client" }
 
-pub data Me { name: Text, is_staff: Bool, is_owner: Bool }
+pub data Me { name: UserName, is_staff: Bool, is_owner: Bool }
 
 export query me(user: User, db: State) -> Me {
   Me {
@@ -18,6 +19,12 @@ export query me(user: User, db: State) -> Me {
     is_staff: access.is_staff(user),
     is_owner: access.is_owner(user),
   }
+}
+
+export mutation rename(user: User, edit db: State, change: Edit<UserName>) -> UserName {
+  name = change.over(name_of(db, user.id))
+  db.names.put(user.id, name)
+  name
 }
 
 // The page calls this twice: the first call mails a code, and the second brings it. Without that, a

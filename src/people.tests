@@ -1,8 +1,10 @@
 import test_tabs { open_tab }
 import server/scenarios { TestClient, anonymous, checkpoint }
 import ./account { mailed_code, signed_in }
+import ./enrolling { Intake, enrolled, open_salon }
 import ./main { play }
 import ./people
+import ./reports { finish }
 import ./reset
 import ./roles { Role }
 
@@ -24,17 +26,24 @@ test "the owner invites a technician, demotes them, and disables them" with scen
   play(() => {
     (office, since) = (signed_in("admin").open_tab("/account"), checkpoint())
     office.click("People")
+    office.click("Invite someone")
     office.type("Their name", "ann")
     office.type("Their email", "ann@example.com")
     office.type("Their role", "technician")
     office.click("Invite")
-    anonymous().send(Server.reset.set_password(mailed_code("ann", since), "a-password"))
+    _ = mailed_code("ann", since)
+    again = checkpoint()
+    office.click("Change ann@example.com")
+    office.click("Send a new link")
+    anonymous().send(Server.reset.set_password(mailed_code("ann", again), "a-password"))
 
     ann = signed_in("ann")
     expect ann.send(Server.people.list()).size == 2
-    office.click("Make ann@example.com client")
+    office.click("Change ann@example.com")
+    office.click("Make client")
     expect ann.send(Server.people.list()) fails e and e.kind is :forbidden
-    office.click("Disable ann@example.com")
+    office.click("Change ann@example.com")
+    office.click("Disable")
     expect ann.send(Server.people.list()) fails e and e.kind is :signed_out
   })
 }
@@ -56,5 +65,30 @@ test "an owner can disable another, even the first, but not themselves" with sce
     ann.send(Server.people.set_disabled(id_of(ann, "admin"), true))
     expect first.send(Server.people.list()) fails e and e.kind is :signed_out
     expect ann.send(Server.people.set_disabled(ann_id, true)) fails e and e.kind is :forbidden
+  })
+}
+
+test "a client can't be locked out while their report is open" with scenarios {
+  play(() => {
+    salon = open_salon()
+    ann = enrolled(salon, "Ann")
+    disabling = Server.people.set_disabled(ann.id, true)
+    expect salon.owner.send(disabling) fails e and e.message.contains("open report")
+    finish(ann, :perfect(0), :perfect(0))
+    salon.owner.send(disabling)
+  })
+}
+
+test "an invitation isn't a way to remove or promote a client with an open report" with scenarios {
+  play(() => {
+    salon = open_salon()
+    intake = Intake { dominant: :left, has_agreed: true }
+    _ = salon.tia.send(
+      Server.enrolling.enroll_newcomer(salon.trial, "Bo", "bo@example.com", intake)
+    )
+    expect salon.tia.send(Server.people.withdraw(id_of(salon.tia, "bo"))) fails e
+      and e.message.contains("open report")
+    expect salon.owner.send(Server.people.invite("Bo", "bo@example.com", :technician)) fails e
+      and e.message.contains("can't be on the staff")
   })
 }
