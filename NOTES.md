@@ -30,7 +30,7 @@ Counting:
 
 ## Other rules
 - Nobody is enrolled unless the technician confirms that they've agreed. A client can withdraw until their report is final.
-- A coin toss decides which coat goes on the first client's dominant hand. Nobody is shown the next assignment before it's made.
+- A coin toss decides which coat goes on the first client's dominant hand.
 - Day 0 is the day of enrollment. Days go by the salon's time zone, which the owner gives with the trial. A trial follows each client for 3 to 42 days.
 - A client can correct either hand until the report is final.
 - A withdrawn enrollment keeps its turn in the alternation, isn't counted, and never shows the client its coats. That client can be enrolled again, which is how a wrong dominant hand is put right.

@@ -36,7 +36,11 @@ pub fn Report.after(self, hand: Hand, wear: Wear) -> Report {
   if hand is :left { Report { ..self, left: wear } } else { Report { ..self, right: wear } }
 }
 
-pub fn Report.has_chip(self) -> Bool { @left is :chipped(_) or @right is :chipped(_) }
+pub fn Report.has_chip(self) -> Bool {
+  claim result == any hand: Hand { @of(hand) is :chipped(_) }
+
+  @left is :chipped(_) or @right is :chipped(_)
+}
 
 pub fn Report.is_complete(self) -> Bool { @left is not :unreported and @right is not :unreported }
 

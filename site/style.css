@@ -13,6 +13,7 @@
 h2 { font-family: var(--font-heading); font-size: 1.3rem }
 form.card, p.alert { max-width: none }
 input[role=combobox] { width: 100% }
+.flow > section { border-top: 1px solid var(--border) }
 .back { display: flex; align-items: center; gap: 0.35rem; width: fit-content; color: var(--muted-foreground); text-decoration: none }
 
 /* Each coat has a color and a shape, so that nobody has to go by color alone. */

@@ -41,6 +41,7 @@ test "the owner invites a technician, demotes them, and disables them" with scen
     expect ann.send(Server.people.list()).size == 2
     office.click("Change ann@example.com")
     office.click("Make client")
+    office.click("Change role")
     expect ann.send(Server.people.list()) fails e and e.kind is :forbidden
     office.click("Change ann@example.com")
     office.click("Disable")

@@ -55,17 +55,18 @@ view Legend(plan: Plan) {
   <div class="legend">
     for coat in Coat.all { <CoatLabel coat={coat} plan={plan}/> }
     <span>
-      <svg class="key" aria-hidden="true"><Mark coat={:a} is_chipped={true}/></svg>"First chip"
+      <svg class="key" aria-hidden="true"><Mark coat={:a} is_chipped={true}/></svg>
+      "Filled: first chip"
     </span>
     <span>
       <svg class="key" aria-hidden="true"><Mark coat={:a} is_chipped={false}/></svg>
-      "Still perfect when last checked"
+      "Hollow: still perfect when last checked"
     </span>
   </div>
 }
 
 fn ticks(days: Int) -> List<Int> {
-  step = if days <= 7 { 1 } else if days <= 16 { 2 } else { 7 }
+  step = if days <= 7 { 1 } else if days <= 16 { 2 } else if days <= 24 { 3 } else { 7 }
   List.filled_by(days / step + 1, i => i * step)
 }
 

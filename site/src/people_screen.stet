@@ -56,6 +56,17 @@ view Name(person: Person) {
 }
 
 view Actions(person: Person, is_owner: Bool) {
+  fn give(role: Role) {
+    detail = "Technicians and owners can see every client's name and coats."
+    if await dialog.confirm(
+      "Change {person.name}'s role to {role.name}?",
+      detail: detail,
+      accept: "Change role",
+    ) {
+      await Server.people.set_role(person.id, role)
+    }
+  }
+
   fn invite_again() {
     await Server.people.invite(person.name, person.email, person.role)
     toasts.show("A new link is on its way to {person.email}.", kind: :success)
@@ -65,9 +76,7 @@ view Actions(person: Person, is_owner: Bool) {
   <menus.Menu class="ghost icon" aria-label="Change {person.email}">
     view label() { <Icon name={icons.ellipsis}/> }
     for role in Role.all.filter(it => is_owner and it != person.role) key role {
-      <menus.MenuItem on.click={await Server.people.set_role(person.id, role)}>
-        "Make {role.name}"
-      </menus.MenuItem>
+      <menus.MenuItem on.click={await give(role)}>"Make {role.name}"</menus.MenuItem>
     }
     <menus.MenuItem on.click={await Server.people.set_disabled(person.id, not person.is_disabled)}>
       if person.is_disabled { "Enable" } else { "Disable" }

@@ -22,10 +22,10 @@ fn line_for(participant: Participant) -> Line {
 pub view RosterTable(trial_id: Text, roster: Roster) {
   live lines = roster.participants.map(line_for)
   live columns = [
-    data_table.column("name", "Client"),
+    data_table.column("name", "Client", cell_class: "wrap"),
     data_table.column("turn", "No."),
-    data_table.column("left", "Left hand", has_data: false),
-    data_table.column("right", "Right hand", has_data: false),
+    data_table.column("left", "Left hand", cell_class: "wrap", has_data: false),
+    data_table.column("right", "Right hand", cell_class: "wrap", has_data: false),
     data_table.column("painted_on", "Painted"),
     data_table.column("technician", "Technician"),
     data_table.column("stage", "Report", options: [

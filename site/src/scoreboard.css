@@ -22,3 +22,10 @@
 @media (width >= 60rem) {
   .scoreboard { grid-template-columns: 1fr 1fr }
 }
+
+@media (width < 40rem) {
+  .stats { grid-template-columns: repeat(3, 1fr); gap: 0.75rem }
+  .stats > div { display: flex; flex-direction: column; justify-content: space-between }
+  .stats dt { font-size: 0.85rem }
+  .stats dd { font-size: 1.4rem }
+}
