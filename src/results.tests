@@ -43,6 +43,9 @@ test "the tally counts final reports, and not open or withdrawn ones" with scena
 
     tab.click("Glass vs. Diamond")
     expect tab.texts(css(".wins")) == expected_wins(salon)
+    widths = ["a", "b"].map(coat => tab.attribute(css(".bar .coat-{coat}"), "style") else "")
+    expect widths.map(style => style.contains("3"))
+      == expected_wins(salon).map(it => it == "3 wins")
     expect tab.texts(css(".side .coat-label")) == ["Glass", "Diamond"]
     expect tab.texts(css(".stats dd")) == ["6", "2", "3 of 4"]
     expect tab.is_visible("{tossed_names(salon).0} is ahead, but it could be luck")

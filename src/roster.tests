@@ -117,3 +117,28 @@ test "a technician withdraws a client from their card" with scenarios, test_tabs
     expect tab.texts(css(".badge")) == ["Withdrawn"] and not tab.is_visible("Withdraw this client")
   })
 }
+
+test "the roster and the card show each hand's wear, and when a report is overdue"
+    with scenarios, test_tabs {
+  play(() => {
+    salon = open_salon()
+    ann = enrolled(salon, "Ann", :left)
+    scenarios.wait(24h)
+    _ = enrolled(salon, "Bo", :right)
+    scenarios.wait(24h * 14)
+    report(ann, :chipped(4), :perfect(9))
+
+    tab = salon.tia.open_tab("/trials/{salon.trial}?tab=clients")
+    expect tab.texts(css("tbody .badge")) == ["Day 14 of 14", "Report overdue"]
+    expect tab.texts(css("tbody small")) == [
+      "Not reported",
+      "Not reported · dominant",
+      "Chipped on day 4 · dominant",
+      "Perfect on day 9",
+    ]
+
+    tab.click("Ann")
+    expect tab.texts(css(".hand-card .muted")) == ["Chipped on day 4", "Perfect on day 9"]
+    expect tab.count(css("#hand-left .chip")) > 0 and tab.count(css("#hand-right .chip")) == 0
+  })
+}
