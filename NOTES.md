@@ -8,7 +8,7 @@
 
 ## Rules that must always hold
 Who may do what:
-- Only the owner sets up, changes, pauses or deletes a trial, and gives out roles.
+- Only the owner sets up, changes, stops or deletes a trial, and gives out roles.
 - Only technicians and the owner enroll clients, and see who is in a trial.
 - A client sees their own reports, and never another client's name.
 - Only the client says how their own hands are doing.
@@ -34,6 +34,9 @@ Counting:
 - Day 0 is the day of enrollment. Days go by the salon's time zone, which the owner gives with the trial. A trial follows each client for 3 to 42 days.
 - A client can correct either hand until the report is final.
 - A withdrawn enrollment keeps its turn in the alternation, isn't counted, and never shows the client its coats. That client can be enrolled again, which is how a wrong dominant hand is put right.
-- Pausing enrollment doesn't stop those who are already enrolled from reporting.
+- A chip on a client's last day can't give the other hand a win, since there's no later day to confirm it on.
+- A client who has finished sees the trial's other final reports and its score, with no names.
+- A lead is called clear when two equally good coats would give one that large less than 1 time in 20. Clients with no winner don't affect that.
+- Those who are already enrolled go on reporting after the owner stops enrollment.
 - A trial can be deleted only while nobody has been enrolled.
 - A client with an open report is mailed a reminder at 18:00 on every third day, unless they've checked in that day, then on their last day, and once more three days later.
