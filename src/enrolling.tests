@@ -36,9 +36,9 @@ pub fn enrolled(salon: Salon, name: Str, dominant: Hand = :right) -> Client {
 
 test "simultaneous enrollments each get a turn of their own" with scenarios {
   play(() => {
+    salon = open_salon()
+    (staff, clients) = ([salon.tia, salon.owner], ["Ann", "Bo", "Cy", "Di"].map(new_client))
     simulate(only: [], () => {
-      salon = open_salon()
-      (staff, clients) = ([salon.tia, salon.owner], ["Ann", "Bo", "Cy", "Di"].map(new_client))
       turns = tasks.map_index(4, i => staff[i % 2].send(enrolling(salon.trial, clients[i].id)))
       expect turns.sorted() == [1, 2, 3, 4]
     })

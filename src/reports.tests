@@ -75,11 +75,11 @@ test "only the client reports on their hands" with scenarios {
 
 test "a report and its being made final can't cross" with scenarios {
   play(() => {
+    ann = enrolled(open_salon(), "Ann")
+    report(ann, :perfect(0), :perfect(0))
+    seen = seen_by(ann)
+    both = [reporting(seen, :chipped(0), :perfect(0)), Server.reports.make_final(seen)]
     simulate(only: [], () => {
-      ann = enrolled(open_salon(), "Ann")
-      report(ann, :perfect(0), :perfect(0))
-      seen = seen_by(ann)
-      both = [reporting(seen, :chipped(0), :perfect(0)), Server.reports.make_final(seen)]
       replies = tasks.map_index(2, i => ann.phone.post_call(both[i]))
       expect replies.count(reply => reply.status() < 300) == 1
       expect (latest(ann).stage is :final) != latest(ann).sheet.report.has_chip()

@@ -34,6 +34,7 @@ fn expected_wins(salon: Salon) -> List<Text> {
 }
 
 test "the tally counts final reports, and not open or withdrawn ones" with scenarios, test_tabs {
+  set_time_limit(2m)  // Reading the bar's widths takes a real browser.
   play(() => {
     salon = open_salon()
     _ = busy_trial(salon)
