@@ -25,6 +25,8 @@ pub fn Assignment.on(self, hand: Hand) -> Coat {
 // `toss` is the coat for the first client's dominant hand. It's drawn at random and kept secret,
 // since otherwise anyone who knew their turn could work out their coats.
 pub fn assign(toss: Coat, turn: Turn, dominant: Hand) -> Assignment {
+  claim ((if dominant is :left { result.left } else { result.right }) == toss) == (turn % 2 == 1)
+
   on_dominant = if turn % 2 == 1 { toss } else { toss.other() }
   match dominant {
     :left => Assignment { left: on_dominant, right: on_dominant.other() }

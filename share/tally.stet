@@ -27,6 +27,15 @@ pub fn Pair.outcome(self) -> Outcome<Coat> {
   }
 }
 
+// Only a final report counts as a win.
+pub spec fn Pair.is_win_on(self, hand: Hand) -> Bool {
+  @is_final and wear.outlasted(@report.of(hand), @report.of(hand.other()))
+}
+
+pub spec fn Pair.is_win_for(self, coat: Coat) -> Bool {
+  (@coats.left == coat and @is_win_on(:left)) or (@coats.right == coat and @is_win_on(:right))
+}
+
 // `dominant_wins` is how many of the wins, for either coat, were on a dominant hand.
 pub data Tally {
   a_wins: Size,
@@ -37,10 +46,16 @@ pub data Tally {
 }
 
 pub fn Tally.new(pairs: [Pair]) -> Tally {
-  claim result.a_wins
-    == pairs.count(pair => pair.is_final and wear.outlasted(pair.wear_of(:a), pair.wear_of(:b)))
-  claim result.b_wins
-    == pairs.count(pair => pair.is_final and wear.outlasted(pair.wear_of(:b), pair.wear_of(:a)))
+  claim result.a_wins == pairs.count(pair => pair.is_win_for(:a))
+  claim result.b_wins == pairs.count(pair => pair.is_win_for(:b))
+  claim result.dominant_wins == pairs.count(pair => pair.is_win_on(pair.dominant))
+  claim result.no_winner == pairs.count(
+    pair => pair.is_final and not pair.is_win_on(:left) and not pair.is_win_on(:right)
+  )
+  claim result.still_open == pairs.count(pair => not pair.is_final)
+
+  // The scoreboard says "3 of 4" were won by a dominant hand, which must never read "5 of 4".
+  claim result.dominant_wins <= result.a_wins + result.b_wins
 
   // Nobody is left out, or counted twice.
   claim result.a_wins + result.b_wins + result.no_winner + result.still_open == pairs.size
@@ -61,6 +76,10 @@ pub fn Tally.wins(self, coat: Coat) -> Int {
 }
 
 pub fn Tally.leader(self) -> Coat? {
+  claim every coat: Coat {
+    (result == some(coat)) == (@wins(coat) > @wins(coat.other()))
+  }
+
   if @a_wins > @b_wins { :a } else if @b_wins > @a_wins { :b } else { none }
 }
 

@@ -28,11 +28,17 @@ pub fn Wear.day(self) -> Day? {
 pub data Report { left: Wear = :unreported, right: Wear = :unreported }
 
 pub fn Report.of(self, hand: Hand) -> Wear {
+  // The claims about winning all read a hand through this, so they wouldn't notice a mix-up here.
+  claim if hand is :left { result == @left }
+  claim if hand is :right { result == @right }
+
   if hand is :left { @left } else { @right }
 }
 
 // The report, after a new word on one hand.
 pub fn Report.after(self, hand: Hand, wear: Wear) -> Report {
+  claim result.of(hand) == wear and result.of(hand.other()) == @of(hand.other())
+
   if hand is :left { Report { ..self, left: wear } } else { Report { ..self, right: wear } }
 }
 
@@ -42,7 +48,11 @@ pub fn Report.has_chip(self) -> Bool {
   @left is :chipped(_) or @right is :chipped(_)
 }
 
-pub fn Report.is_complete(self) -> Bool { @left is not :unreported and @right is not :unreported }
+pub fn Report.is_complete(self) -> Bool {
+  claim result == every hand: Hand { @of(hand) is :perfect(_) | :chipped(_) }
+
+  @left is not :unreported and @right is not :unreported
+}
 
 pub fn Report.is_within(self, last_day: Int) -> Bool {
   claim result == every hand: Hand {
@@ -91,4 +101,10 @@ pub proof fn winner_really_lasted_longer(report: Report, left_chips: Int, right_
   require is_honest(report.left, left_chips) and is_honest(report.right, right_chips)
   claim if report.outcome() == :won(:left) { left_chips > right_chips }
   claim if report.outcome() == :won(:right) { right_chips > left_chips }
+}
+
+// Neither hand is favored: with the two swapped, so is the winner.
+pub proof fn hands_are_treated_alike(report: Report, hand: Hand) {
+  claim (report.outcome() == :won(hand))
+    == (Report { left: report.right, right: report.left }.outcome() == :won(hand.other()))
 }
