@@ -1,5 +1,6 @@
 import test_tabs { BrowserTab, css }
 import server/scenarios { wait }
+import ../share/wear { Report }
 import ./enrolling { Client, Salon, enrolled, enrolling, new_client, open_salon }
 import ./main { play }
 import ./reports
@@ -138,6 +139,38 @@ test "a client who has finished sees the final reports, and nobody's name"
     expect tab.texts(css(".client .name")).sorted()
       == List.filled(5, Text("Another client")) + ["You"]
     expect not tab.received_text().contains(`"Flo"`)
+  })
+}
+
+// Many clients are still perfect on their last day, so ties are common.
+test "the other reports don't come in order of enrollment, even if their days tie" with scenarios {
+  play(() => {
+    salon = open_salon()
+    ann = enrolled(salon, "Ann")
+    (late, lasted, chipped) = (
+      Report { left: :perfect(1), right: :perfect(1) },
+      Report { left: :perfect(0), right: :perfect(0) },
+      Report { left: :chipped(0), right: :perfect(0) },
+    )
+    sent = [
+      (Hand.left, late),
+      (Hand.right, chipped),
+      (Hand.right, lasted),
+      (Hand.left, lasted),
+      (Hand.left, lasted),
+      (Hand.left, lasted),
+    ]
+    clients = List.filled_by(sent.size, i => enrolled(salon, "client{i}", sent[i].0))
+    wait(24h)
+    for i, client in clients { finish(client, sent[i].1.left, sent[i].1.right) }
+    finish(ann, :perfect(0), :perfect(0))
+
+    others = ann.phone.send(Server.results.for_client(salon.trial)).others
+    expect others.map(it => it.report) == [lasted, lasted, lasted, lasted, chipped, late]
+    expect others[..4].map(it => it.dominant) == [:left, :left, :left, :right]
+
+    // The three left-handers were enrolled in a row, so the middle one had the coats the other way.
+    expect others[0].coats.left is :a and others[2].coats.left is :b
   })
 }
 
