@@ -1,5 +1,7 @@
-// What each change to the saved data has to obey. `State.rules`, in state.stet, names each of these
-// and applies it.
+// What each change to the saved data has to obey. `State.rules` and `State.invariants`, in
+// state.stet, name each of these and apply it.
+import tzdata
+import unicode
 import server/saved_state { Tx }
 import ../share/wear { Report }
 import ./calendar
@@ -16,6 +18,14 @@ pub fn names_are_own(before: State, after: State, tx: Tx) -> Bool {
 
 pub fn owner_runs_trials(before: State, after: State, tx: Tx) -> Bool {
   after.trials.all_changes(before.trials, (_, _, _) => tx.role >= Role.owner.rank())
+}
+
+// Nobody could tell two coats of one name apart, and calendar.stet panics on an unknown zone.
+pub fn plans_are_usable(before: State, after: State) -> Bool {
+  after.trials.all_new_values(before.trials, trial => trial.plan, plan => {
+    unicode.name_key(plan.coat_a) != unicode.name_key(plan.coat_b)
+      and tzdata.load(plan.zone) is not none
+  })
 }
 
 pub fn begun_trials_are_fixed(before: State, after: State) -> Bool {

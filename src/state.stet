@@ -135,4 +135,13 @@ pub State is saved_state.Stored {
       message: "Someone with an open report can't be on the staff, who see which coat is which.",
     )
   }
+
+  // This runs after every change too, and on all the rows when a new build first starts.
+  fn invariants(before: State, after: State, edit checks: saved_state.Checks) {
+    plans_are_usable = checks.keeps_rule(
+      "a trial has two different coats and a real time zone",
+      rules.plans_are_usable(before, after),
+    )
+    proved require plans_are_usable
+  }
 }

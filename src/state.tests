@@ -57,6 +57,15 @@ test "only the owner sets up or changes a trial" {
     == "only the owner sets up or changes a trial"
 }
 
+test "a trial has two different coats and a real time zone" {
+  (id, rule) = (each("empty", "new"), "a trial has two different coats and a real time zone")
+  usable = Plan { ..usual_plan, coat_b: "Pearl", zone: "Europe/Berlin" }
+  expect refusal("olga", db => db.trials.put(id, Trial { plan: usable })) == ""
+
+  plan = each(Plan { ..usable, coat_b: " GLASS" }, Plan { ..usable, zone: "Mars" })
+  expect refusal("olga", db => db.trials.put(id, Trial { plan })) == rule
+}
+
 test "a trial's plan and toss are fixed once someone is enrolled" {
   rule = "a trial's plan and toss are fixed once someone is enrolled"
   swapped = Trial { plan: Plan { ..usual_plan, coat_a: "Diamond", coat_b: "Glass" } }

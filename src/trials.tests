@@ -33,6 +33,21 @@ test "a trial needs two different coats and a real time zone" with scenarios {
   })
 }
 
+test "a trial can't be changed to two coats of one name, or to an unknown zone" with scenarios {
+  play(() => {
+    Salon { owner, trial, .. } = open_salon()
+    for (plan, field) in [
+      (Plan { ..usual_plan, coat_b: " GLASS" }, "coat_b"),
+      (Plan { ..usual_plan, zone: "Mars" }, "zone"),
+    ] {
+      expect owner.send(Server.trials.change_plan(trial, Edit.of(usual_plan, plan))) fails e
+        and e.field == field
+    }
+
+    expect owner.send(Server.trials.plan_to_edit(trial)) == usual_plan
+  })
+}
+
 test "a technician can't change, delete or stop a trial" with scenarios {
   play(() => {
     Salon { tia, trial, .. } = open_salon()
