@@ -9,6 +9,7 @@ import ./roles { Role }
 import ./state { State }
 
 fn is_by_staff(tx: Tx) -> Bool { tx.role >= Role.technician.rank() }
+fn is_by_owner(tx: Tx) -> Bool { tx.role >= Role.owner.rank() }
 
 pub fn names_are_own(before: State, after: State, tx: Tx) -> Bool {
   after.names.all_changes(before.names, (id, _, _) => id == tx.user_id or is_by_staff(tx))
@@ -17,7 +18,8 @@ pub fn names_are_own(before: State, after: State, tx: Tx) -> Bool {
 // ## Trials
 
 pub fn owner_runs_trials(before: State, after: State, tx: Tx) -> Bool {
-  after.trials.all_changes(before.trials, (_, _, _) => tx.role >= Role.owner.rank())
+  after.trials.all_changes(before.trials, (_, _, _) => is_by_owner(tx))
+    and after.tosses.all_changes(before.tosses, (_, _, _) => is_by_owner(tx))
 }
 
 // Nobody could tell two coats of one name apart, and calendar.stet panics on an unknown zone.
@@ -107,6 +109,15 @@ pub fn reports_end_fairly(before: State, after: State, tx: Tx) -> Bool {
       :withdrawn => is_by_staff(tx) and not original.report.has_chip()
       :open => false
     }
+  })
+}
+
+// Only its deadline makes a report final as it stands.
+pub fn finished_reports_are_complete(before: State, after: State, tx: Tx) -> Bool {
+  after.enrollments.all_changes(before.enrollments, (_, previous, current) => {
+    (some(original), some(edited)) = (previous, current) else return true
+    is_finishing = original.stage is :open and edited.stage is :final
+    not is_finishing or edited.report.is_complete() or tx.now >= original.deadline
   })
 }
 

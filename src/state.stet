@@ -123,6 +123,12 @@ pub State is saved_state.Stored {
       tx.keeps_rule("nobody picks which reports count", rules.reports_end_fairly(before, after, tx))
     proved require reports_end_fairly
 
+    finished_reports_are_complete = tx.keeps_rule(
+      "a client reports on both hands before they finish",
+      rules.finished_reports_are_complete(before, after, tx),
+    )
+    proved require finished_reports_are_complete
+
     closed_reports_are_fixed = tx.keeps_rule(
       "a final or withdrawn report never changes",
       rules.closed_reports_are_fixed(before, after),

@@ -57,6 +57,12 @@ test "only the owner sets up or changes a trial" {
     == "only the owner sets up or changes a trial"
 }
 
+test "only the owner tosses the coin" {
+  expect refusal("olga", db => db.tosses.put("empty", Private("empty", Coat.b))) == ""
+  expect refusal(each("tia", "ann"), db => db.tosses.put("empty", Private("empty", Coat.b)))
+    == "only the owner sets up or changes a trial"
+}
+
 test "a trial has two different coats and a real time zone" {
   (id, rule) = (each("empty", "new"), "a trial has two different coats and a real time zone")
   usable = Plan { ..usual_plan, coat_b: "Pearl", zone: "Europe/Berlin" }
@@ -73,6 +79,10 @@ test "a trial's plan and toss are fixed once someone is enrolled" {
   expect refusal("olga", db => db.trials.put("t", swapped)) == rule
   expect refusal("olga", db => db.trials.remove("t")) == rule
   expect refusal("olga", db => db.tosses.put("t", Private("t", Coat.b))) == rule
+  expect refusal("olga", db => db.tosses.remove("t")) == rule
+
+  plan = each(Plan { ..usual_plan, days: 7 }, Plan { ..usual_plan, zone: "Europe/Berlin" })
+  expect refusal("olga", db => db.trials.put("t", Trial { plan })) == rule
 }
 
 test "staff enroll clients, with a blank report, while the trial is enrolling" {
@@ -95,8 +105,13 @@ test "each enrollment takes the next turn, and keeps it" {
   rule = "each enrollment takes the next turn, and keeps it"
   expect refusal("tia", db => db.enrollments.put(("t", each(1, 5)), blank("bo"))) == rule
   expect refusal("olga", db => db.enrollments.remove(("t", 1))) == rule
-  left_handed = Enrollment { ..blank("ann"), dominant: :left }
-  expect refusal("ann", db => db.enrollments.put(("t", 1), left_handed)) == rule
+  altered = each(
+    blank("bo"),
+    Enrollment { ..blank("ann"), dominant: :left },
+    Enrollment { ..blank("ann"), enrolled_at: Moment.epoch() - 24h },
+    Enrollment { ..blank("ann"), deadline: Moment.epoch() },
+  )
+  expect refusal(each("ann", "olga"), db => db.enrollments.put(("t", 1), altered)) == rule
 }
 
 fn edit_turn(edit db: State, turn: Int, make_edit: fn(edit Enrollment)) {
@@ -124,15 +139,28 @@ fn end_as(edit db: State, turn: Int, stage: Stage) {
   edit_turn(edit db, turn, row => { row.stage = stage })
 }
 
+const both_perfect = Report { left: :perfect(0), right: :perfect(0) }
+
+fn finish_with(edit db: State, turn: Int, report: Report) {
+  edit_turn(edit db, turn, row => { row.report = report })
+  end_as(edit db, turn, :final)
+}
+
 test "nobody picks which reports count" {
   rule = "nobody picks which reports count"
-  expect refusal("ann", db => end_as(edit db, 1, :final)) == ""
+  expect refusal("ann", db => finish_with(edit db, 1, both_perfect)) == ""
   expect refusal("", day: 22, db => end_as(edit db, 1, :final)) == ""
   expect refusal(each("olga", "cy", ""), day: 21, db => end_as(edit db, 1, :final)) == rule
   expect refusal("tia", db => end_as(edit db, 1, :withdrawn)) == ""
   expect refusal("cy", db => end_as(edit db, 1, :withdrawn)) == rule
   expect refusal("di", db => end_as(edit db, 3, :withdrawn)) == ""
   expect refusal("olga", db => end_as(edit db, 3, :withdrawn)) == rule
+}
+
+test "a client reports on both hands before they finish" {
+  partial = each(Report {}, Report { left: :chipped(0) }, Report { right: :perfect(0) })
+  expect refusal("ann", day: 21, db => finish_with(edit db, 1, partial))
+    == "a client reports on both hands before they finish"
 }
 
 test "a final or withdrawn report never changes" {
