@@ -9,6 +9,8 @@ limits src/main.stet
   may edit ($DATA or data) including $MORE_DATA
   // A change that called this would be left out of the proofs of `State.rules`.
   nobody may use saved_state.Tx.skip_proof
+  // These would close an account without the claims in src/main.stet noticing.
+  nobody may use members.remove_account, members.delete_account
 
 // The sites that the page may load from or send to. It checks each address against this as it runs (stet doc NEEDS, Pages).
 limits site

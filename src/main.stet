@@ -10,6 +10,7 @@ import server/compression
 import server/config
 import server/earlier_pages
 import server/http
+import server/members
 import server/private_rows
 import server/saved_state
 import ./access
@@ -19,6 +20,11 @@ import ./state { database }
 
 // Only access.toss can read the secret that says which coat is on which hand.
 claim never uses private_rows.read_as except [access.toss]
+
+// Nobody with an open report is locked out. `State.rules` can't see whose account a change has
+// closed, so only these two may close one, and each claims that it isn't a wearer's.
+claim never uses members.disable except [people.set_disabled]
+claim never uses members.withdraw_invitation except [people.withdraw]
 
 fn main() {
   system.private_file_modes()  // so that this machine's other users can't read what it saves

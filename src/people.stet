@@ -73,6 +73,12 @@ Invitation is backend.Change {
 
 // Removes someone who hasn't accepted, which ends their link and frees their address.
 export mutation withdraw(staff: Staff, edit db: State, edit tx: Tx, id: Text) {
+  claim before members.withdraw_invitation(_, removed, _, _) {
+    not (old db).has_open_report(removed)
+  }
+
+  claim identical(db.enrollments, old db.enrollments)
+
   check_not_wearing(db, id)
   members.withdraw_invitation(edit tx, id, members.as_staff(staff), database)
   db.names.remove(id)
@@ -91,6 +97,9 @@ export mutation set_disabled(
   id: Text,
   is_disabled: Bool,
 ) {
+  claim before members.disable(_, disabled, _, _) { not (old db).has_open_report(disabled) }
+  claim identical(db.enrollments, old db.enrollments)
+
   if is_disabled {
     check_not_wearing(db, id)
     members.disable(edit tx, id, members.as_staff(staff), database)

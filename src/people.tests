@@ -1,12 +1,14 @@
+import tasks
 import test_tabs { open_tab }
 import server/scenarios { TestClient, anonymous, checkpoint }
 import ./account { mailed_code, signed_in }
-import ./enrolling { Intake, enrolled, open_salon }
+import ./enrolling { Intake, enrolled, enrolling, new_client, open_salon }
 import ./main { play }
 import ./people
 import ./reports { finish }
 import ./reset
 import ./roles { Role }
+import ./roster { participants }
 
 // Returns someone whom the owner has invited, and their account's id.
 pub fn invited(name: Str, role: Role = :client) -> (TestClient, Text) {
@@ -77,6 +79,26 @@ test "a client can't be locked out while their report is open" with scenarios {
     expect salon.owner.send(disabling) fails e and e.message.contains("open report")
     finish(ann, :perfect(0), :perfect(0))
     salon.owner.send(disabling)
+  })
+}
+
+test "an enrollment can't cross with its client's being disabled or promoted" with scenarios {
+  play(() => {
+    (salon, ann) = (open_salon(), new_client("Ann"))
+    rival = each(Server.people.set_disabled(ann.id, true), Server.people.set_role(ann.id, :owner))
+    simulate(only: [], () => {
+      replies = tasks.map_index(2, i => {
+        if i == 0 {
+          salon.tia.post_call(enrolling(salon.trial, ann.id))
+        } else {
+          salon.owner.post_call(rival)
+        }
+      })
+
+      expect replies.count(reply => reply.status() < 300) == 1
+      expect replies.all(reply => reply.status() < 500)
+      expect participants(salon).is_empty() == (replies[1].status() < 300)
+    })
   })
 }
 

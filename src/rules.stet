@@ -24,10 +24,14 @@ pub fn owner_runs_trials(before: State, after: State, tx: Tx) -> Bool {
 
 // Nobody could tell two coats of one name apart, and calendar.stet panics on an unknown zone.
 pub fn plans_are_usable(before: State, after: State) -> Bool {
-  after.trials.all_new_values(before.trials, trial => trial.plan, plan => {
-    unicode.name_key(plan.coat_a) != unicode.name_key(plan.coat_b)
-      and tzdata.load(plan.zone) is not none
-  })
+  after.trials.all_new_values(
+    before.trials,
+    trial => trial.plan,
+    plan => {
+      unicode.name_key(plan.coat_a) != unicode.name_key(plan.coat_b)
+        and tzdata.load(plan.zone) is not none
+    },
+  )
 }
 
 pub fn begun_trials_are_fixed(before: State, after: State) -> Bool {
@@ -65,18 +69,6 @@ pub fn turns_are_taken_in_order(before: State, after: State) -> Bool {
       and edited.enrolled_at == original.enrolled_at
       and edited.deadline == original.deadline
   })
-}
-
-pub fn wearers_are_not_staff(before: State, after: State, tx: Tx) -> Bool {
-  is_client = after.enrollments.all_new_values(
-    before.enrollments,
-    enrollment => enrollment.client_id,
-    id => (tx.members.get(id)?.role else 0) == Role.client.rank(),
-  )
-
-  is_client
-    and tx.members.new_roles()
-      .all(new => new.role == Role.client.rank() or not after.is_wearing(new.id))
 }
 
 // ## Reports
@@ -123,4 +115,31 @@ pub fn finished_reports_are_complete(before: State, after: State, tx: Tx) -> Boo
 
 pub fn closed_reports_are_fixed(before: State, after: State) -> Bool {
   after.enrollments.all_old_rows(before.enrollments, original => original.stage is :open)
+}
+
+// ## Accounts
+
+pub fn owner_gives_roles(tx: Tx) -> Bool {
+  tx.members.new_roles().all(new => new.role == Role.client.rank() or is_by_owner(tx))
+}
+
+pub fn wearers_are_not_staff(before: State, after: State, tx: Tx) -> Bool {
+  is_client = after.enrollments.all_new_values(
+    before.enrollments,
+    enrollment => enrollment.client_id,
+    id => (tx.members.get(id)?.role else 0) == Role.client.rank(),
+  )
+
+  is_client
+    and tx.members.new_roles()
+      .all(new => new.role == Role.client.rank() or not after.is_wearing(new.id))
+}
+
+// Closing the account of someone who is already enrolled is ruled out by the claims in main.stet.
+pub fn enrolled_clients_can_sign_in(before: State, after: State, tx: Tx) -> Bool {
+  after.enrollments.all_new_values(
+    before.enrollments,
+    enrollment => enrollment.client_id,
+    id => tx.members.get(id)?.disabled != true,
+  )
 }

@@ -52,7 +52,18 @@ pub fn State.open_enrollment(self, client_id: Str) -> (EnrollmentKey, Enrollment
   @enrollments.find(it => it.wearer, client_id)
 }
 
-pub fn State.is_wearing(self, client_id: Str) -> Bool { @open_enrollment(client_id) is not none }
+pub fn State.is_wearing(self, client_id: Str) -> Bool {
+  claim result == @has_open_report(client_id)
+
+  @open_enrollment(client_id) is not none
+}
+
+// This goes by the rows themselves, and not by an index.
+pub spec fn State.has_open_report(self, client_id: Str) -> Bool {
+  any key: EnrollmentKey {
+    @enrollments.row(key) is some(row) and row.client_id == client_id and row.stage is :open
+  }
+}
 
 // The client's enrollment in this trial, leaving out any that was withdrawn.
 pub fn State.participation(self, trial_id: Str, client_id: Str) -> (EnrollmentKey, Enrollment)? {
@@ -134,6 +145,13 @@ pub State is saved_state.Stored {
       rules.closed_reports_are_fixed(before, after),
     )
     proved require closed_reports_are_fixed
+
+    // The prover can't follow what a change does to accounts, so these are only guarded.
+    tx.guard_rule(
+      "nobody is enrolled while their account is disabled",
+      rules.enrolled_clients_can_sign_in(before, after, tx),
+    )
+    tx.guard_rule("only the owner gives out roles", rules.owner_gives_roles(tx))
 
     tx.guard_rule(
       "nobody on the staff has an open report",

@@ -168,3 +168,60 @@ test "a final or withdrawn report never changes" {
   expect refusal("cy", db => chip(edit db, 2, 0)) == rule
   expect refusal("cy", db => end_as(edit db, 2, each(Stage.open, Stage.withdrawn))) == rule
 }
+
+test "the indexes refuse a client's second open report, and their second in one trial" {
+  var db = sample_state()
+  expect db.enrollments.has_conflict(("empty", 1), blank("ann"))
+  expect db.enrollments.has_conflict(("t", 4), blank("cy"))
+  expect not db.enrollments.has_conflict(("empty", 1), blank("cy"))
+
+  end_as(edit db, 1, :withdrawn)
+  expect not db.enrollments.has_conflict(("t", 4), blank("ann"))
+}
+
+// ## Accounts
+
+type Enrolled = not_at_all | earlier | in_this_change
+
+// Returns the rule that stops `user_id` from leaving Bo's account like this, or "" if none does.
+fn account_refusal(
+  user_id: Str,
+  role: Role,
+  enrolled: Enrolled,
+  is_disabled: Bool = false,
+) -> Text {
+  var tx = saved_state.fake_tx(user_id, Moment.epoch(), role_of(user_id).rank())
+  bo = members.add_account(edit tx, "bo", members.no_password(), database).id
+  members.set_role(edit tx, bo, role.rank(), members.allowed_by_app(), database)
+  if is_disabled {
+    members.disable(edit tx, bo, members.allowed_by_app(), database)
+  }
+
+  var before = sample_state()
+  if enrolled is :earlier { before.enrollments.insert(("t", 4), blank(bo)) }
+  var after = copy before
+  if enrolled is :in_this_change { after.enrollments.insert(("t", 4), blank(bo, by: user_id)) }
+  saved_state.run_rules(before, after, edit tx)
+  if tx.broken_rule is some(rule) { "{rule.text()}" } else { "" }
+}
+
+test "only the owner gives out roles" {
+  role = each(Role.technician, Role.owner)
+  expect account_refusal("olga", role, :not_at_all) == ""
+  expect account_refusal("tia", :client, :not_at_all) == ""
+  expect account_refusal(each("tia", "ann", ""), role, :not_at_all)
+    == "only the owner gives out roles"
+}
+
+test "nobody on the staff has an open report" {
+  enrolled = each(Enrolled.earlier, Enrolled.in_this_change)
+  expect account_refusal("olga", :client, enrolled) == ""
+  expect account_refusal("olga", each(Role.technician, Role.owner), enrolled)
+    .contains("can't be on the staff")
+}
+
+test "nobody is enrolled while their account is disabled" {
+  expect account_refusal("tia", :client, :not_at_all, is_disabled: true) == ""
+  expect account_refusal("tia", :client, :in_this_change, is_disabled: true)
+    == "nobody is enrolled while their account is disabled"
+}
