@@ -5,6 +5,7 @@ import server/backend { Tx, User }
 import server/private_rows
 import ../share/coats { Coat, Turn }
 import ./enrollment { Enrollment, EnrollmentKey }
+import ./facts
 import ./roles { Role }
 import ./state { State, Trial }
 
@@ -29,8 +30,31 @@ pub fn trials(db: State, user: User) -> List<(Text, Trial)> {
 
 // A trial's enrollments, in turn.
 pub fn enrollments_in(db: State, user: User, trial_id: Str) -> List<(EnrollmentKey, Enrollment)> {
+  claim succeeds == (user.role >= Role.technician.rank())
+  claim if succeeds { result == facts.rows_in(db, trial_id) }
+
   check_is_staff(user)
-  db.enrollments.all().under(trial_id).to_list()
+  rows_in(db, trial_id)
+}
+
+fn rows_in(db: State, trial_id: Str) -> List<(EnrollmentKey, Enrollment)> {
+  claim identical(result, facts.rows_in(db, trial_id))
+
+  rows = db.enrollments.all().under(trial_id).to_list()
+  spec wanted = facts.rows_in(db, trial_id)
+  prove rows.strictly_sorted((a, b) => a.0 < b.0)
+  prove db.enrollments.entries().strictly_sorted((a, b) => a.0 < b.0)
+  prove wanted.strictly_sorted((a, b) => a.0 < b.0)
+  prove every row in rows { row.0.0 == trial_id and db.enrollments.entries().has(row) }
+  prove every row in rows { wanted.has(row) }
+  prove every row in wanted {
+    row.0.0 == trial_id and db.enrollments.row(row.0) == some(row.1)
+  }
+
+  prove every row in wanted { rows.map(it => it.0).has(row.0) }
+  prove every row in wanted { rows.has(row) }
+  proof same_members_sorted(rows, wanted, (a, b) => a.0 < b.0)
+  rows
 }
 
 pub fn enrollment(db: State, user: User, key: EnrollmentKey) -> Enrollment {
@@ -73,8 +97,12 @@ pub fn final_enrollments_in(
   user: User,
   trial_id: Str,
 ) -> List<(EnrollmentKey, Enrollment)> {
+  claim if succeeds {
+    identical(result, facts.rows_in(db, trial_id).filter(row => row.1.stage is :final))
+  }
+
   _ = own_final_enrollment(db, user, trial_id)
-  db.enrollments.all().under(trial_id).to_list().filter(row => row.1.stage is :final)
+  rows_in(db, trial_id).filter(row => row.1.stage is :final)
 }
 
 // ## The secret
@@ -88,6 +116,8 @@ pub fn toss(db: State, user: User, trial_id: Str) -> Coat {
         and own.stage is :final
     }
   }
+
+  claim if succeeds { result == facts.toss_of(db, trial_id) }
 
   if not is_staff(user) { _ = own_final_enrollment(db, user, trial_id) }
   stored = db.tosses.get(trial_id) else fail calls.not_found()

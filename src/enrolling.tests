@@ -7,6 +7,8 @@ import ./main { play }
 import ./people
 import ./people { invited }
 import ./reset
+import ./roster
+import ./roster { participants }
 import ./trials { new_trial }
 
 pub data Client { name: Text, id: Text, phone: TestClient }
@@ -34,13 +36,48 @@ pub fn enrolled(salon: Salon, name: Str, dominant: Hand = :right) -> Client {
   client
 }
 
-test "simultaneous enrollments each get a turn of their own" with scenarios {
+// Each technician's card has to be for the client whom they enrolled, and the coats have to
+// alternate.
+fn check_cards(salon: Salon, turns: [Turn], names: [Str], hands: [Hand]) {
+  listed = participants(salon)
+  expect listed.size == turns.size
+  for i, turn in turns {
+    card = salon.tia.send(Server.roster.card(salon.trial, turn)).participant
+    expect card.name == names[i] and card.dominant == hands[i] and card == listed[turn - 1]
+  }
+
+  on_dominant = listed.map(it => if it.dominant is :left { it.coats.left } else { it.coats.right })
+  for i in 1..on_dominant.size { expect on_dominant[i] != on_dominant[i - 1] }
+}
+
+test "simultaneous enrollments each get a turn of their own, and the coats alternate"
+    with scenarios {
   play(() => {
     salon = open_salon()
-    (staff, clients) = ([salon.tia, salon.owner], ["Ann", "Bo", "Cy", "Di"].map(new_client))
+    (names, hands) = (["Ann", "Bo", "Cy", "Di"], [Hand.left, :right, :right, :left])
+    (staff, clients) = ([salon.tia, salon.owner], names.map(new_client))
     simulate(only: [], () => {
-      turns = tasks.map_index(4, i => staff[i % 2].send(enrolling(salon.trial, clients[i].id)))
+      turns =
+        tasks.map_index(4, i => staff[i % 2].send(enrolling(salon.trial, clients[i].id, hands[i])))
       expect turns.sorted() == [1, 2, 3, 4]
+      check_cards(salon, turns, names, hands)
+    })
+  })
+}
+
+test "newcomers who are enrolled at once get alternating coats too" with scenarios {
+  play(() => {
+    owner = signed_in("admin")
+    salon = Salon { trial: new_trial(owner), tia: owner, owner }
+    (names, hands) = (["Ann", "Bo", "Cy"], [Hand.right, :left, :right])
+    simulate(only: [], () => {
+      turns = tasks.map_index(3, i => {
+        (email, intake) =
+          ("{names[i]}@example.com", Intake { dominant: hands[i], has_agreed: true })
+        salon.owner.send(Server.enrolling.enroll_newcomer(salon.trial, names[i], email, intake))
+      })
+
+      check_cards(salon, turns, names, hands)
     })
   })
 }

@@ -16,6 +16,9 @@ pub data Enrollment {
   stage: Stage = :open,
 }
 
+// Whether it belongs in the trial's results, now or once it's final.
+pub fn Enrollment.counts(self) -> Bool { @stage is not :withdrawn }
+
 // The trial's id, and the client's turn in it.
 pub type EnrollmentKey = (Text, Turn)
 

@@ -6,39 +6,60 @@ import ../share/plan { Plan }
 import ../share/tally { Pair, Tally }
 import ../share/wear { Hand, Wear }
 import ./access
-import ./enrollment { Enrollment }
+import ./enrollment { Enrollment, EnrollmentKey }
+import ./facts
 import ./state { State }
 
 // `others` are the other final reports, with no names.
 pub data ClientResults { plan: Plan, own: Pair, others: List<Pair> }
 
+// The enrollment under `key` is this client's and is final, and they're sent just the final
+// reports.
+spec fn is_result_for(sent: ClientResults, db: State, client_id: Text, key: EnrollmentKey) -> Bool {
+  others = facts.rows_in(db, key.0).filter(row => row.1.stage is :final).filter(row => row.0 != key)
+  db.enrollments.row(key) is some(own)
+    and own.client_id == client_id
+    and own.stage is :final
+    and sent.own == facts.pair_of(db, key, own)
+    and is_permutation(sent.others, others.map(row => facts.pair_of(db, row.0, row.1)))
+    and db.trials.row(key.0)?.plan == sent.plan
+}
+
 export query for_client(user: User, db: State, trial_id: Text) -> ClientResults {
+  claim if succeeds {
+    any turn: Turn { is_result_for(result, db, user.id, (trial_id, turn)) }
+  }
+
   claim if succeeds { is_in_neutral_order(result.others) }
 
   (own_key, own) = access.own_final_enrollment(db, user, trial_id)
   toss = access.toss(db, user, trial_id)
-  others = access.final_enrollments_in(db, user, trial_id)
-    .filter(((key, _)) => key != own_key)
-    .filter_map(((key, saved)) => pair(toss, key.1, saved))
-    .sorted_by(sort_key)
-
-  ClientResults {
+  rows = access.final_enrollments_in(db, user, trial_id).filter(row => row.0 != own_key)
+  pairs = rows.map(row => pair(toss, row.0.1, row.1))
+  prove identical(pairs, rows.map(row => facts.pair_of(db, row.0, row.1)))
+  sent = ClientResults {
     plan: db.trial(trial_id).plan,
-    own: pair(toss, own_key.1, own) else panic("a final report isn't withdrawn"),
-    others,
+    own: pair(toss, own_key.1, own),
+    others: pairs.sorted_by(sort_key),
   }
+
+  prove own_key.0 == trial_id
+  prove is_result_for(sent, db, user.id, (trial_id, own_key.1))
+  sent
 }
 
 pub fn tally_of(db: State, user: User, trial_id: Str) -> Tally {
+  claim if succeeds { result == Tally(facts.counted_pairs(db, trial_id)) }
+
   toss = access.toss(db, user, trial_id)
-  Tally(
-    access.enrollments_in(db, user, trial_id).filter_map(((key, saved)) => pair(toss, key.1, saved))
-  )
+  rows = access.enrollments_in(db, user, trial_id).filter(row => row.1.counts())
+  pairs = rows.map(row => pair(toss, row.0.1, row.1))
+  prove identical(pairs, rows.map(row => facts.pair_of(db, row.0, row.1)))
+  prove identical(pairs, facts.counted_pairs(db, trial_id))
+  Tally(pairs)
 }
 
-// Returns none for a client who was withdrawn, since they don't count.
-pub fn pair(toss: Coat, turn: Turn, saved: Enrollment) -> Pair? {
-  if saved.stage is :withdrawn { return none }
+pub fn pair(toss: Coat, turn: Turn, saved: Enrollment) -> Pair {
   Pair {
     coats: coats.assign(toss, turn, saved.dominant),
     dominant: saved.dominant,

@@ -10,7 +10,8 @@ import ../share/wear { Hand, Report }
 import ./access
 import ./account
 import ./calendar
-import ./enrollment { Enrollment, Stage }
+import ./enrollment { Enrollment, EnrollmentKey, Stage }
+import ./facts
 import ./results
 import ./state { State }
 
@@ -28,9 +29,25 @@ pub data Participant {
   may_withdraw: Bool,
 }
 
+// The trial's screen tallies and draws each `pair`, and the rest is what staff paint by.
+spec fn shows(shown: Participant, db: State, key: EnrollmentKey, saved: Enrollment) -> Bool {
+  shown.turn == key.1
+    and shown.coats == facts.coats_of(db, key, saved)
+    and (shown.dominant, shown.report, shown.stage) == (saved.dominant, saved.report, saved.stage)
+    and shown.pair
+      == if saved.stage is :withdrawn { none } else { some(facts.pair_of(db, key, saved)) }
+}
+
 pub data Roster { plan: Plan, is_enrolling: Bool, participants: List<Participant> }
 
 export query of_trial(staff: Staff, db: State, now: Now, trial_id: Text) -> Roster {
+  spec rows = facts.rows_in(db, trial_id)
+  claim if succeeds { db.trials.row(trial_id)?.plan == result.plan }
+  claim if succeeds {
+    result.participants.size == rows.size
+      and every i, row in rows { shows(result.participants[i], db, row.0, row.1) }
+  }
+
   user = User.of_staff(staff)
   trial = db.trial(trial_id)
   toss = access.toss(db, user, trial_id)
@@ -44,6 +61,12 @@ export query of_trial(staff: Staff, db: State, now: Now, trial_id: Text) -> Rost
 pub data PaintCard { plan: Plan, participant: Participant }
 
 export query card(staff: Staff, db: State, now: Now, trial_id: Text, turn: Turn) -> PaintCard {
+  claim if succeeds { db.trials.row(trial_id)?.plan == result.plan }
+  claim if succeeds {
+    db.enrollments.row((trial_id, turn)) is some(saved)
+      and shows(result.participant, db, (trial_id, turn), saved)
+  }
+
   user = User.of_staff(staff)
   plan = db.trial(trial_id).plan
   toss = access.toss(db, user, trial_id)
@@ -76,7 +99,7 @@ fn describe(
     days_worn: calendar.days_since(plan, enrollment.enrolled_at, now),
     report: enrollment.report,
     stage: enrollment.stage,
-    pair: results.pair(toss, turn, enrollment),
+    pair: if enrollment.counts() { results.pair(toss, turn, enrollment) } else { none },
     may_withdraw: access.refusal_to_withdraw(enrollment) is none,
   }
 }

@@ -8,12 +8,20 @@ import ../share/coats { Coat }
 import ../share/plan { Plan }
 import ../share/tally { Tally }
 import ./access
+import ./facts
 import ./results
 import ./state { State, Trial }
 
 pub data ListedTrial { key id: Text, plan: Plan, is_enrolling: Bool, tally: Tally }
 
 pub fn list(db: State, user: User) -> List<ListedTrial> {
+  claim if succeeds {
+    every listed in result {
+      listed.tally == Tally(facts.counted_pairs(db, listed.id))
+        and db.trials.row(listed.id)?.plan == listed.plan
+    }
+  }
+
   access.trials(db, user).map(((id, trial)) => ListedTrial {
     tally: results.tally_of(db, user, id),
     id,
