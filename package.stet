@@ -11,6 +11,9 @@ limits src/main.stet
   nobody may use saved_state.Tx.skip_proof
   // These would close an account without the claims in src/main.stet noticing.
   nobody may use members.remove_account, members.delete_account
+  // These would get at a toss without `access.toss`, the first by comparing it with a guess.
+  only src/trials, src/facts may use private_rows.Private.new
+  nobody may use private_rows.Private.read_for_index
 
 // The sites that the page may load from or send to. It checks each address against this as it runs (stet doc NEEDS, Pages).
 limits site

@@ -75,7 +75,13 @@ pub fn refusal_to_withdraw(saved: Enrollment) -> Text? {
 // ## Clients
 
 pub fn own_enrollments(db: State, user: User) -> List<(EnrollmentKey, Enrollment)> {
-  claim every row in result { row.1.client_id == user.id }
+  claim every row in result {
+    row.1.client_id == user.id and db.enrollments.row(row.0) == some(row.1)
+  }
+
+  claim every key: EnrollmentKey {
+    if db.enrollments.row(key)?.client_id == user.id { result.map(row => row.0).has(key) }
+  }
 
   db.enrollments.all_with_key(it => it.client, user.id).to_list()
 }

@@ -85,8 +85,9 @@ fn send(mailer: Mailer, site_url: Href, client_id: Str) {
   with mail.Transport = mailer.relay { jobs.require_sent(mail.try_send("", message)) }
 }
 
-// Returns none if the client has finished or withdrawn since the reminder was queued.
-fn letter(db: State, client_id: Str, site_url: Href, now: Moment) -> Text? {
+// Returns none if the client has finished or withdrawn since the reminder was queued. It's proved,
+// in blinding.stet, to give no coat away, so put all that a reminder says in here.
+pub fn letter(db: State, client_id: Str, site_url: Href, now: Moment) -> Text? {
   (key, enrollment) = try db.open_enrollment(client_id)
   plan = db.plan_for(key)
   today = calendar.days_since(plan, enrollment.enrolled_at, now)

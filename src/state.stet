@@ -49,14 +49,15 @@ pub fn State.plan_for(self, key: EnrollmentKey) -> Plan {
 pub fn State.has_begun(self, trial_id: Str) -> Bool { @enrollments.count_under(trial_id) > 0 }
 
 pub fn State.open_enrollment(self, client_id: Str) -> (EnrollmentKey, Enrollment)? {
+  claim (result is not none) == @has_open_report(client_id)
+  claim if result is some((key, found)) {
+    @enrollments.row(key) == some(found) and found.client_id == client_id and found.stage is :open
+  }
+
   @enrollments.find(it => it.wearer, client_id)
 }
 
-pub fn State.is_wearing(self, client_id: Str) -> Bool {
-  claim result == @has_open_report(client_id)
-
-  @open_enrollment(client_id) is not none
-}
+pub fn State.is_wearing(self, client_id: Str) -> Bool { @open_enrollment(client_id) is not none }
 
 // This goes by the rows themselves, and not by an index.
 pub spec fn State.has_open_report(self, client_id: Str) -> Bool {
