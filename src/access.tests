@@ -1,9 +1,11 @@
+import calls { Edit }
 import server/access_test { Customer }
-import server/scenarios { anonymous }
+import server/scenarios { anonymous, wait }
 import server/two_worlds
 import ../share/plan { Plan }
+import ./account
 import ./account { joined, signed_in }
-import ./enrolling { enrolling, new_client, open_salon }
+import ./enrolling { Client, Salon, enrolling, new_client, open_salon }
 import ./main { play }
 import ./people { invited }
 import ./reports
@@ -21,12 +23,30 @@ test "each route keeps users apart" with scenarios {
   ])
 }
 
+// A client who has been through an earlier trial. two_worlds takes its arguments from the calls
+// that have worked, so this makes each that it can't make up.
+fn veteran(salon: Salon, name: Str) -> Client {
+  (client, earlier) = (new_client(name), new_trial(salon.owner))
+  _ = salon.owner.send(Server.trials.change_plan(earlier, Edit.of(usual_plan, Plan {
+    ..usual_plan,
+    days: 7,
+  })))
+
+  _ = salon.tia.send(enrolling(earlier, client.id))
+  client.phone.send(Server.reports.withdraw(seen_by(client)))
+  _ = salon.tia.send(enrolling(earlier, client.id))
+  finish(client, :chipped(0), :perfect(0))
+  reply = client.phone.post_call(Server.account.change_password("a-password", "a-password"))
+  Client { ..client, phone: client.phone.with_login(reply) }
+}
+
 // The test above lets a `:shared` route send anything. This one plays a scene twice, changing only
 // a secret, and fails if any route then sends an outsider something different.
 test "only staff can tell what a member's email address is" with scenarios {
   set_time_limit(5m)
   two_worlds.run(play, worlds => {
-    (admin, (bo, _)) = (signed_in("admin"), invited("bo"))
+    salon = open_salon()
+    (admin, bo) = (salon.owner, veteran(salon, "Bo").phone)
     _ = worlds.secretly_either(
       owner: admin,
       outsiders: [bo, anonymous()],
@@ -36,11 +56,20 @@ test "only staff can tell what a member's email address is" with scenarios {
   })
 }
 
+type Ending = carries_on | withdraws | finishes
+
 // Ann is enrolled first in just one of the two worlds, so Bo has opposite coats in them.
 test "nothing that a client reads or does depends on which coat is on which hand" with scenarios {
   set_time_limit(5m)
+  (day, ending) = each(
+    (0, Ending.carries_on),
+    (3, Ending.withdraws),
+    (6, Ending.finishes),
+    (21, Ending.carries_on),
+  )
   two_worlds.run(play, worlds => {
-    (salon, ann, bo) = (open_salon(), new_client("Ann"), new_client("Bo"))
+    salon = open_salon()
+    (ann, bo) = (new_client("Ann"), veteran(salon, "Bo"))
     _ = worlds.secretly(
       owner: salon.tia,
       outsiders: [bo.phone, anonymous()],
@@ -48,8 +77,19 @@ test "nothing that a client reads or does depends on which coat is on which hand
     )
 
     _ = salon.tia.send(enrolling(salon.trial, bo.id))
+    wait(24h * day + 10h, jumps: 10)  // It's now evening, after any reminder.
     expect bo.phone.send(Server.reports.make_final(seen_by(bo))) fails _
+    expect report(bo, :chipped(0), :perfect(day + 1)) fails _
     report(bo, :chipped(0), :unreported)
+    match ending {
+      :carries_on => {}
+      :withdraws => bo.phone.send(Server.reports.withdraw(seen_by(bo)))
+      :finishes => {
+        // He may see his coats from now on, so he's signed out before he can ask.
+        finish(bo, :chipped(0), :perfect(day))
+        salon.tia.send(Server.people.set_disabled(bo.id, true))
+      }
+    }
   })
 }
 

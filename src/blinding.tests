@@ -1,0 +1,65 @@
+// blinding.stet proves what the functions return. These tests look at what really leaves the
+// server.
+import server/scenarios { Checkpoint, checkpoint, wait }
+import ../share/coats { Assignment }
+import ./account { signed_in }
+import ./enrolling { Intake }
+import ./main { play }
+import ./roster
+import ./trials { new_trial }
+
+// Enrolls right-handers who are all called Ann, two to a trial, until each coat has won a toss.
+// Returns their addresses.
+fn enroll_twins() -> List<Text> {
+  (owner, intake) = (signed_in("admin"), Intake { dominant: :right, has_agreed: true })
+  var addresses = List<Text>(), seen = Set<(Turn, Assignment)>()
+  while seen.size < 4 {
+    trial = new_trial(owner)
+    for _ in 0..2 {
+      address: Text = "ann{addresses.size}@example.com"
+      turn = owner.send(Server.enrolling.enroll_newcomer(trial, "Ann", address, intake))
+      seen.add((turn, owner.send(Server.roster.card(trial, turn)).participant.coats))
+      addresses.push(address)
+    }
+  }
+
+  addresses
+}
+
+// Every line of every mail, without the address, the seconds and what's drawn at random.
+fn mail_to(address: Str, since: Checkpoint) -> List<Text> {
+  since.outgoing_calls("MAIL {address}")
+    .flat_map(call => call.text.lines().map(line => Text(line)))
+    .filter(line => not line.starts_with("Message-ID:"))
+    .map(line => {
+      if line.starts_with("Date:") { return Text(line.cut_last(':').0) }
+      if line.contains("/reset#") { return Text(line.cut('#').0) }
+      line.replace(address, "")
+    })
+}
+
+test "a client's mail says the same, at the same times, whatever the toss and their turn"
+    with scenarios {
+  set_time_limit(2m)
+  play(() => {
+    since = checkpoint()
+    addresses = enroll_twins()
+    wait(24h * 25)
+
+    first = mail_to(addresses[0], since)
+
+    // an invitation and six reminders
+    expect first.count(line => line.starts_with("Subject:")) == 7
+    for address in addresses { expect mail_to(address, since) == first }
+  })
+}
+
+test "no coat's name reaches the log or any mail" with scenarios {
+  set_time_limit(2m)
+  play(() => {
+    since = checkpoint()
+    _ = enroll_twins()
+    wait(24h * 25)
+    expect since.places_reached("Glass") == [] and since.places_reached("Diamond") == []
+  })
+}
