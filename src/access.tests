@@ -108,6 +108,9 @@ fn set_up_users(name: Str) -> Customer {
   ((clerk, _), (leaver, leaver_id)) =
     (invited("clerk-{name}", :technician), invited("left-{name}", :technician))
 
+  (_, promoted_id) = invited("promoted-{name}")
+  for role in [Role.technician, :owner] { admin.send(Server.people.set_role(promoted_id, role)) }
+
   // The client has finished one trial, and is on their second try at another.
   trials =
     ["old", "new"].map(age => new_trial(admin, Plan { ..usual_plan, coat_a: "{age}-{name}" }))

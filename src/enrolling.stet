@@ -11,7 +11,7 @@ import ../share/wear { Hand }
 import ./account
 import ./account_mail
 import ./calendar
-import ./enrollment { Enrollment }
+import ./enrollment { Enrollment, EnrollmentKey }
 import ./reminders
 import ./roles { Role }
 import ./state { database, State, UserName }
@@ -40,6 +40,14 @@ export query desk(_: Staff, trial_id: Text) -> Desk {
 // What the technician has asked the client.
 pub data Intake { dominant: Hand, has_agreed: Bool }
 
+// The technician opens the card for the turn that they're given, so that has to be this client's.
+spec fn is_enrolled(db: State, key: EnrollmentKey, client_id: Text, intake: Intake) -> Bool {
+  intake.has_agreed
+    and db.enrollments.row(key) is some(saved)
+    and saved.client_id == client_id
+    and saved.dominant == intake.dominant
+}
+
 // Returns the client's turn. Changes are made one at a time, so two technicians never get the same.
 export mutation enroll(
   _: Staff,
@@ -49,6 +57,9 @@ export mutation enroll(
   client_id: Text,
   intake: Intake,
 ) -> Turn {
+  claim if succeeds { is_enrolled(db, (trial_id, result), client_id, intake) }
+  claim if succeeds { not (old db).has_open_report(client_id) }
+
   client = tx.members.get(client_id) else fail calls.not_found("That client has no account now.")
   if obstacle(db, trial_id, client) is some(reason) {
     fail calls.invalid("{account.name_of(db, client_id)} {reason}")
@@ -102,6 +113,8 @@ fn obstacle(db: State, trial_id: Str, person: Member) -> Text? {
 }
 
 fn take_turn(edit db: State, tx: Tx, trial_id: Str, client_id: Str, intake: Intake) -> Turn {
+  claim if succeeds { is_enrolled(db, (trial_id, result), client_id, intake) }
+
   trial = db.trial(trial_id)
   if not trial.is_enrolling {
     fail calls.invalid("The owner has stopped enrollment in this trial.")

@@ -38,7 +38,22 @@ fn describe(db: State, now: Moment, trial_id: Str, enrollment: Enrollment) -> Ma
   }
 }
 
+// Whether the client's open enrollment now has this report and stage, and no other has changed.
+spec fn records(
+  before: State,
+  after: State,
+  client_id: Text,
+  report: Report,
+  stage: Stage,
+) -> Bool {
+  before.open_enrollment(client_id) is some((key, original))
+    and after.enrollments.row(key) == some(Enrollment { ..original, report, stage })
+    and after.enrollments.differs_only_at(before.enrollments, key)
+}
+
 export mutation save(edit db: State, edit tx: Tx, seen: Seen<Sheet>, report: Report) {
+  claim if succeeds { records(old db, db, tx.user_id, report, :open) }
+
   (key, enrollment) = open_as_seen(db, tx, seen)
   plan = db.trial(key.0).plan
   if not report.is_within(plan.days) {
@@ -53,12 +68,19 @@ export mutation save(edit db: State, edit tx: Tx, seen: Seen<Sheet>, report: Rep
 }
 
 export mutation make_final(edit db: State, edit tx: Tx, seen: Seen<Sheet>) {
+  // What becomes final is the report that the client was looking at.
+  claim if succeeds { records(old db, db, tx.user_id, seen.value.report, :final) }
+
   (key, enrollment) = open_as_seen(db, tx, seen)
   if not enrollment.report.is_complete() { fail calls.invalid("Tell us about both hands first.") }
   db.enrollments.put(key, Enrollment { ..enrollment, stage: :final })
 }
 
 export mutation withdraw(edit db: State, edit tx: Tx, seen: Seen<Sheet>) {
+  claim if succeeds {
+    records(old db, db, tx.user_id, seen.value.report, :withdrawn)
+  }
+
   (key, enrollment) = open_as_seen(db, tx, seen)
   db.enrollments.put(key, Enrollment { ..enrollment, stage: :withdrawn })
 }
