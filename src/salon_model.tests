@@ -1,0 +1,288 @@
+// Plays generated days at the salon against both the server and a plain model of NOTES.md. The
+// proofs say what's refused, and this also checks that all else is accepted. Keep the model apart
+// from the server's code: it borrows its types, and none of its functions.
+import calls { Seen }
+import server/scenarios { kill, start, wait }
+import ../share/plan { Plan }
+import ../share/tally { Tally }
+import ../share/wear { Hand, Report, Wear }
+import ./account { signed_in }
+import ./enrolling { Client, enrolling, new_client }
+import ./enrollment { Stage }
+import ./home
+import ./main { play }
+import ./people
+import ./reports
+import ./reports { Sheet }
+import ./results
+import ./roster
+import ./trials
+import ./trials { new_trial, usual_plan }
+
+const last_day = 3
+const day_it_closes = 11
+
+type Who = ann | bo | cy
+type Which = first | second
+type SmallDay = Int where 0 <= it <= last_day + 1
+type Word = nothing | perfect(SmallDay) | chipped(SmallDay)
+
+type Step =
+  | enroll(Who, Which, Hand)
+  | report(Who, Word, Word)
+  | finish(Who)
+  | leave(Who)
+  | drop(Who)
+  | lock_out(Who)
+  | switch_enrolling(Which)
+  | wait_a_day
+  | wait_four_days
+  | crash
+
+// ## The model
+
+data Entry {
+  who: Who,
+  trial: Which,
+  dominant: Hand,
+  age: Int = 0,
+  report: Report = Report {},
+  stage: Stage = :open,
+}
+
+data Model { entries: List<Entry> = [], is_enrolling: List<Bool> = [true, true] }
+
+fn wear_for(word: Word) -> Wear {
+  match word {
+    :nothing => :unreported
+    :perfect(day) => :perfect(day)
+    :chipped(day) => :chipped(day)
+  }
+}
+
+fn day_of(wear: Wear) -> Int {
+  if wear is :perfect(day) | :chipped(day) { day } else { -1 }
+}
+
+fn winner(report: Report) -> Hand? {
+  if report.left is :chipped(day) and day_of(report.right) > day { return :right }
+  if report.right is :chipped(day) and day_of(report.left) > day { return :left }
+  none
+}
+
+fn Model.open_at(self, who: Who) -> Int? {
+  @entries.find_where(it => it.who == who and it.stage is :open)
+}
+
+fn Model.in_trial(self, trial: Which) -> List<Entry> { @entries.filter(it => it.trial == trial) }
+
+fn Model.pass(edit self, days: Int) {
+  for edit entry in @entries {
+    entry.age += days
+    if entry.stage is :open and entry.age >= day_it_closes { entry.stage = :final }
+  }
+}
+
+// Returns whether the step is allowed.
+fn Model.apply(edit self, step: Step) -> Bool {
+  match step {
+    :enroll(who, trial, dominant) => {
+      has_counted = @in_trial(trial).any(it => it.who == who and it.stage is :final)
+      if has_counted or @open_at(who) is not none or not @is_enrolling[Int(trial)] { return false }
+      @entries.push(Entry { who, trial, dominant })
+    }
+    :report(who, left, right) => {
+      edit entry = @entries[@open_at(who) else return false]
+      report = Report { left: wear_for(left), right: wear_for(right) }
+      if max(day_of(report.left), day_of(report.right)) > min(entry.age, last_day) { return false }
+      entry.report = report
+    }
+    :finish(who) => {
+      edit entry = @entries[@open_at(who) else return false]
+      if entry.report.left is :unreported or entry.report.right is :unreported { return false }
+      entry.stage = :final
+    }
+    :leave(who) => @entries[@open_at(who) else return false].stage = :withdrawn
+    :drop(who) => {
+      edit entry = @entries[@open_at(who) else return false]
+      if entry.report.left is :chipped(_) or entry.report.right is :chipped(_) { return false }
+      entry.stage = :withdrawn
+    }
+    :lock_out(who) => return @open_at(who) is none
+    :switch_enrolling(trial) => @is_enrolling[Int(trial)] = not @is_enrolling[Int(trial)]
+    :wait_a_day => @pass(1)
+    :wait_four_days => @pass(4)
+    :crash => {}
+  }
+
+  true
+}
+
+// ## The server
+
+data Real { owner: scenarios.TestClient, clients: List<Client>, trials: List<Text> }
+
+// The client's open sheet, or else one that's out of date.
+fn sheet_of(client: Client) -> Seen<Sheet> {
+  :client(manicures) = client.phone.send(Server.home.overview()) else panic("they're on the staff")
+  shown = manicures.first_where(it => it.stage is :open) else manicures[0]
+  Seen.of(shown.sheet)
+}
+
+// Returns the status of the step's request, or 200 if it has none. `model` is from before the step.
+fn Real.apply(edit self, step: Step, model: Model) -> Int {
+  reply = match step {
+    :enroll(who, trial, dominant) =>
+      @owner.post_call(enrolling(@trials[Int(trial)], @clients[Int(who)].id, dominant))
+    :report(who, left, right) => {
+      (client, report) =
+        (@clients[Int(who)], Report { left: wear_for(left), right: wear_for(right) })
+      client.phone.post_call(Server.reports.save(sheet_of(client), report))
+    }
+    :finish(who) =>
+      @clients[Int(who)].phone.post_call(Server.reports.make_final(sheet_of(@clients[Int(who)])))
+    :leave(who) =>
+      @clients[Int(who)].phone.post_call(Server.reports.withdraw(sheet_of(@clients[Int(who)])))
+    :drop(who) => {
+      at = model.entries.find_last_where(it => it.who == who) else panic("everyone starts enrolled")
+      trial = model.entries[at].trial
+      turn = model.entries[..at].count(it => it.trial == trial) + 1
+      @owner.post_call(Server.roster.withdraw(@trials[Int(trial)], turn))
+    }
+    :lock_out(who) => {
+      edit client = @clients[Int(who)]
+      status = @owner.post_call(Server.people.set_disabled(client.id, true)).status()
+      if status == 200 {
+        @owner.send(Server.people.set_disabled(client.id, false))
+        client.phone = signed_in(client.name)
+      }
+
+      return status
+    }
+    :switch_enrolling(trial) => @owner.post_call(
+      Server.trials.set_enrolling(@trials[Int(trial)], not model.is_enrolling[Int(trial)])
+    )
+    :wait_a_day | :wait_four_days => {
+      wait(if step is :wait_a_day { 24h } else { 96h }, jumps: 10)
+
+      // A session lasts 30 days, which a run can outlive.
+      @owner = signed_in("admin")
+      for edit client in @clients { client.phone = signed_in(client.name) }
+      return 200
+    }
+    :crash => {
+      kill()
+      start([])
+      return 200
+    }
+  }
+
+  reply.status()
+}
+
+// Compares all that staff and clients are sent about a trial with the model.
+fn Real.check_trial(self, trial: Which, model: Model) {
+  (id, entries) = (@trials[Int(trial)], model.in_trial(trial))
+  listed = @owner.send(Server.roster.of_trial(id)).participants
+  expect listed.map(it => (it.name, it.dominant, it.days_worn, it.report, it.stage))
+    == entries.map(it => (Text(it.who.name), it.dominant, it.age, it.report, it.stage))
+
+  var wins = [0, 0], dominant_wins = 0
+  for i, entry in entries {
+    is_a_first = (listed[0].coats.left is :a) == (entries[0].dominant is :left)
+    is_a_on_dominant = is_a_first == (i % 2 == 0)
+    is_a_on_left = is_a_on_dominant == (entry.dominant is :left)
+    expect (listed[i].coats.left is :a) == is_a_on_left
+    if entry.stage is :final and winner(entry.report) is some(hand) {
+      wins[if (hand is :left) == is_a_on_left { 0 } else { 1 }] += 1
+      if hand == entry.dominant { dominant_wins += 1 }
+    }
+  }
+
+  final_count = entries.count(it => it.stage is :final)
+  :staff(overview) = @owner.send(Server.home.overview()) else panic("they're a client")
+  expect overview.first_where(it => it.id == id)?.tally == Tally {
+    a_wins: wins[0],
+    b_wins: wins[1],
+    no_winner: final_count - wins[0] - wins[1],
+    still_open: entries.count(it => it.stage is :open),
+    dominant_wins,
+  }
+
+  for who in Who.all {
+    asking = Server.results.for_client(id)
+    if entries.find_where(it => it.who == who and it.stage is :final) is some(i) {
+      sent = @clients[Int(who)].phone.send(asking)
+      expect sent.own.coats == listed[i].coats and sent.others.size == final_count - 1
+    } else {
+      expect @clients[Int(who)].phone.send(asking) fails e and e.kind is :forbidden
+    }
+  }
+}
+
+// Each run starts two days in, with reports under way, or few steps would be allowed.
+const opening: List<Step> = [
+  :enroll(:ann, :first, :right),
+  :enroll(:bo, :first, :left),
+  :enroll(:cy, :first, :right),
+  :wait_a_day,
+  :wait_a_day,
+  :report(:ann, :chipped(1), :perfect(2)),
+  :report(:bo, :perfect(1), :perfect(2)),
+]
+
+fn check_against_model(steps: [Step]) {
+  play(() => {
+    owner = signed_in("admin")
+    var real = Real {
+      trials: Which.all.map(_ => new_trial(owner, Plan { ..usual_plan, days: last_day })),
+      clients: Who.all.map(who => new_client(who.name)),
+      owner,
+    }
+
+    var model = Model {}
+    for i, step in opening + steps {
+      status = real.apply(step, model)
+      expect if model.apply(step) { status == 200 } else { status is 400 | 403 | 422 }
+      if i < opening.size - 1 { continue }
+      for trial in Which.all { real.check_trial(trial, model) }
+    }
+  })
+}
+
+type Steps = List<Step> where it.size <= 20
+
+test "the server agrees with a plain model of the salon" (steps: Steps) with scenarios {
+  set_time_limit(5m)
+  check_against_model(steps)
+}
+
+test "it agrees through withdrawals, a second trial and a deadline" with scenarios {
+  set_time_limit(2m)
+  check_against_model([
+    :drop(:ann),
+    :drop(:bo),
+    :lock_out(:bo),
+    :enroll(:bo, :first, :right),
+    :finish(:ann),
+    :enroll(:ann, :first, :left),
+    :enroll(:ann, :second, :left),
+    :wait_four_days,
+    :report(:bo, :chipped(3), :chipped(2)),
+    :report(:cy, :perfect(3), :chipped(3)),
+    :report(:ann, :perfect(4), :nothing),
+    :report(:ann, :chipped(0), :perfect(3)),
+    :wait_four_days,
+    :crash,
+    :wait_a_day,
+    :leave(:cy),
+    :wait_a_day,
+    :wait_a_day,
+    :lock_out(:ann),
+  ])
+}
+
+test "it agrees long after every report has closed" with scenarios {
+  set_time_limit(2m)
+  check_against_model(List.filled(8, Step.wait_four_days))
+}
