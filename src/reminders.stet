@@ -18,8 +18,16 @@ const days_apart = 3
 const hour_to_send = 18
 
 // Reminders come every few days, on the last day, and once more for a client who hasn't finished.
+spec fn is_reminder_day(day: Int, last_day: Int) -> Bool {
+  (day % 3 == 0 and day < last_day) or day == last_day or day == last_day + 3
+}
+
 fn next_day(today: Int, last_day: Int) -> Int? {
-  claim if result is some(day) { day > today }
+  require today >= 0
+  claim if result is some(day) { day > today and is_reminder_day(day, last_day) }
+  claim every day: Int {
+    if day > today and is_reminder_day(day, last_day) { result is some(next) and next <= day }
+  }
 
   if today < last_day { return min((today / days_apart + 1) * days_apart, last_day) }
   if today < last_day + days_apart { last_day + days_apart } else { none }

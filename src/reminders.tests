@@ -1,7 +1,8 @@
 import server/scenarios { Checkpoint, checkpoint, kill, start, wait }
-import ./enrolling { enrolled, open_salon }
+import ./enrolling { Salon, enrolled, open_salon }
 import ./main { play }
-import ./reports { finish, report }
+import ./reports { finish, latest, report }
+import ./trials { new_trial, usual_plan }
 
 // The line that matters in each mail to Ann.
 fn requests(since: Checkpoint) -> List<Text> {
@@ -48,5 +49,40 @@ test "a server that was down for a week sends one reminder, and not a heap" with
     start([])
     wait(1h)
     expect requests(since) == [asking_on(10)]
+  })
+}
+
+test "days, reminders and deadlines go by the salon's clock, and not the server's" with scenarios {
+  play(() => {
+    // The scene starts just after 09:00 UTC, which is 23:00 on the day before in Honolulu.
+    first_salon = open_salon()
+    plan = Plan { ..usual_plan, zone: "Pacific/Honolulu" }
+    ann = enrolled(Salon { ..first_salon, trial: new_trial(first_salon.owner, plan) }, "Ann")
+    since = checkpoint()
+    expect report(ann, :perfect(1), :unreported) fails e
+      and e.message == "That day hasn't come yet."
+    wait(1h)
+    report(ann, :perfect(1), :unreported)
+
+    wait(48h + 17h + 58m)
+    expect requests(since) == []
+    wait(4m)
+    expect requests(since) == [asking_on(3)]
+
+    wait(24h * 18 + 5h + 56m)
+    expect latest(ann).stage is :open
+    wait(4m)
+    expect latest(ann).stage is :final
+  })
+}
+
+test "a client who has checked only one hand today is still reminded" with scenarios {
+  play(() => {
+    ann = enrolled(open_salon(), "Ann")
+    since = checkpoint()
+    wait(72h)
+    report(ann, :perfect(3), :unreported)
+    wait(24h)
+    expect requests(since) == [asking_on(3)]
   })
 }
