@@ -41,6 +41,8 @@ fn rows_in(db: State, trial_id: Str) -> List<(EnrollmentKey, Enrollment)> {
   claim identical(result, facts.rows_in(db, trial_id))
 
   rows = db.enrollments.all().under(trial_id).to_list()
+
+  // Both lists are in key order and have the same rows, so they're the same list.
   spec wanted = facts.rows_in(db, trial_id)
   prove rows.strictly_sorted((a, b) => a.0 < b.0)
   prove db.enrollments.entries().strictly_sorted((a, b) => a.0 < b.0)

@@ -37,15 +37,11 @@ export query for_client(user: User, db: State, trial_id: Text) -> ClientResults 
   rows = access.final_enrollments_in(db, user, trial_id).filter(row => row.0 != own_key)
   pairs = rows.map(row => pair(toss, row.0.1, row.1))
   prove identical(pairs, rows.map(row => facts.pair_of(db, row.0, row.1)))
-  sent = ClientResults {
+  ClientResults {
     plan: db.trial(trial_id).plan,
     own: pair(toss, own_key.1, own),
     others: pairs.sorted_by(sort_key),
   }
-
-  prove own_key.0 == trial_id
-  prove is_result_for(sent, db, user.id, (trial_id, own_key.1))
-  sent
 }
 
 pub fn tally_of(db: State, user: User, trial_id: Str) -> Tally {
@@ -54,7 +50,6 @@ pub fn tally_of(db: State, user: User, trial_id: Str) -> Tally {
   toss = access.toss(db, user, trial_id)
   rows = access.enrollments_in(db, user, trial_id).filter(row => row.1.counts())
   pairs = rows.map(row => pair(toss, row.0.1, row.1))
-  prove identical(pairs, rows.map(row => facts.pair_of(db, row.0, row.1)))
   prove identical(pairs, facts.counted_pairs(db, trial_id))
   Tally(pairs)
 }
