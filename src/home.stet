@@ -10,6 +10,8 @@ import ./trials { ListedTrial }
 pub type Overview = staff(List<ListedTrial>) | client(List<Manicure>)
 
 export query overview(user: User, db: State, now: Now) -> Overview {
+  claim if succeeds and result is :staff(listed) { listed == trials.list(db, user) }
+
   if access.is_staff(user) {
     :staff(trials.list(db, user))
   } else {
