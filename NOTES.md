@@ -16,11 +16,13 @@ Who may do what:
 Nobody can tilt the result:
 - The coat on the dominant hand alternates with each enrollment, even simultaneous ones, and the other hand gets the other coat.
 - An enrollment is never deleted or renumbered, and its client, dominant hand and date never change.
+- A trial has two coats with different names, and a real time zone.
 - A trial's coats, length and time zone don't change once someone is enrolled.
-- Clients aren't shown which coat is on which hand, or any of the trial's results, until their report is final.
+- Clients aren't shown which coat is on which hand, or any of the trial's results, until their report is final. No mail or refusal depends on their coats or their turn.
 - Staff know the coats, so they can't be enrolled, and a client with an open report can't be made staff.
 - Staff can't drop a result that they dislike: they can't withdraw a client who has reported a chip, or disable one whose report is open.
 - Nobody reports on a day that hasn't come, or that's after the trial's last day.
+- A client can't make their report final until both hands are reported.
 - A final report never changes, and neither does a withdrawn one.
 
 Counting:
@@ -35,8 +37,8 @@ Counting:
 - A client can correct either hand until the report is final.
 - A withdrawn enrollment keeps its turn in the alternation, isn't counted, and never shows the client its coats. That client can be enrolled again, which is how a wrong dominant hand is put right.
 - A chip on a client's last day can't give the other hand a win, since there's no later day to confirm it on.
-- A client who has finished sees the trial's other final reports and its score, with no names.
+- A client who has finished sees the trial's other final reports and its score, with no names, and not in order of enrollment.
 - A lead is called clear when two equally good coats would give one that large less than 1 time in 20. Clients with no winner don't affect that.
 - Those who are already enrolled go on reporting after the owner stops enrollment.
 - A trial can be deleted only while nobody has been enrolled.
-- A client with an open report is mailed a reminder at 18:00 on every third day, unless they've checked in that day, then on their last day, and once more three days later.
+- A client with an open report is mailed a reminder at 18:00 on every third day, unless they've checked in that day on each hand that hasn't chipped, then on their last day, and once more three days later.

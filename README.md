@@ -21,29 +21,44 @@ Anyone can join as a client. Owners can demote or disable each other.
     stet accept                       # records the saved types, after they change
 
 ## What's proved
+The proofs are about the server's functions and share/. They trust Stet's libraries to store rows, to look after accounts, and to tell each export who is really calling. Nothing about the screens is proved, and nor is that a call never panics.
+
 For any reports, in share/:
-- A hand wins exactly when it was confirmed intact on a later day than the other chipped. If the client is honest, the winner really did chip later, however seldom they checked.
-- A coat's wins are the final reports in which its hand won, and no pair of hands is left out of the tally or counted twice. Gathering the pairs, without the withdrawn ones, is only tested.
+- A hand wins exactly when it was confirmed intact on a later day than the other chipped. Left and right are treated alike. If the client is honest, the winner really did chip later, however seldom they checked.
+- Each figure of a tally is the right count: each coat's wins, the wins on a dominant hand, the final reports with no winner, and those still open. Nobody is left out or counted twice.
 - From one turn to the next, the coat on the dominant hand alternates.
 
 For every mutation and job, in src/state.stet and src/rules.stet:
 - Each enrollment takes its trial's next turn, and is never removed or given another client, dominant hand or date. Only staff enroll, and only while the trial is enrolling.
-- Only the owner changes a trial. Once someone is enrolled, its plan and the coin toss that started the alternation are fixed.
-- Only the client changes their report, and never to a day that hasn't come or is after the last. Working out what day it is at the salon is only tested.
-- Nobody else can make a report final before its deadline, or withdraw it while it has a chip. A final or withdrawn report never changes.
+- Only the owner changes a trial or tosses its coin. No plan is saved with two coats of one name, or with an unknown time zone. Once someone is enrolled, the plan and the toss are fixed.
+- Only the client changes their report, and never to a day that hasn't come or is after the last. Working out what day it is at the salon, and when the deadline falls, is only tested.
+- Before its deadline, a report becomes final only when its client says so, with both hands reported. Nobody else can withdraw it while it has a chip. A final or withdrawn report never changes.
+- Nothing disables or removes the account of a client whose report is open. That one is in src/main.stet and src/people.stet.
 
-For every query, in src/access.stet:
-- The coats follow from that toss, which only one function can read. It refuses everyone but staff, and clients who have a final report in that trial.
+What's saved and shown:
+- An enrollment is saved only with the client's agreement, under the turn that the technician is given, and with the dominant hand that they chose. For a newcomer, passing the form's values on to that code is only tested. A report is saved as it was sent, and the one that becomes final is the one that the client was looking at.
+- The paint card, the roster, the score in the list of trials and a client's own result all give an enrollment the same coats: those that follow from its turn, its dominant hand and the saved toss (src/facts.stet). The roster has every enrollment, and the score counts all but the withdrawn ones. The names that go with them are only tested. So are the scores on a trial's screen and on a client's, for which the page gathers the pairs.
+- A client who has finished is sent just the other final reports, in an order that's fixed by what they say, so ties don't fall back on the order of enrollment.
+- The function that picks the day of the next reminder skips no reminder day, and adds none. Scheduling and sending it are only tested.
+
+That clients stay blind, in src/access.stet and src/blinding.stet:
+- Only one function can read a toss. It refuses everyone but staff, and clients who have a final report in that trial. Any other client who asks for the results gets the same refusal, whatever is saved.
+- What's sent for a client's first screen, the replies and refusals when they report, finish, withdraw or change their name, and the text of a reminder don't depend on any toss, on their turn, or on anyone else's name or report. This covers only the exports that blinding.stet lists. It leaves out how long a reply takes, a mail's subject and time, and what an earlier change may have copied into the client's own rows.
 
 ## What's checked on every change
-Nobody with an open report is on the staff. A client has at most one open report, and counts once in a trial.
+These are checked as the server runs, and aren't proved. Only the owner makes someone a technician or an owner. Nobody with an open report is on the staff, and nobody is enrolled while their account is disabled. Only staff set someone else's name. A client has at most one open report, and counts once in a trial.
 
 ## What's only tested
-That the server accepts what it should, since the rules above only say what it refuses. That each query asks on behalf of the real caller, and that a blind client gets the very same replies whichever way round their coats are. That clients don't see each other's names, and can't be locked out while their report is open. Simultaneous enrollments, lost replies, crashes, deadlines, reminders, the chance of luck, accounts, and all that the screens show, including the chart.
+- That the server accepts what it should, since the proofs would let it refuse everything. src/salon_model.tests compares it with a plain model, over generated enrollments, reports, withdrawals, deadlines and restarts.
+- That every route, including any that's added later, gives a blind client the same replies whichever turn they have. That's tried on days 0, 3, 6 and 21, and as they withdraw or finish.
+- That a client's invitation and reminders are the same, to the minute, whatever the toss and their turn, and that no coat's name reaches a mail or the log.
+- That clients can't use what's for staff, and don't see each other's names in the results.
+- Simultaneous calls, lost replies and crashes. Each simulation of a race tries only ten or twenty orders, so the alternation rests on the proofs, and on the store's making one change at a time.
+- That the toss can fall either way, days and deadlines, the sending of reminders, the chance of luck, accounts, and all that the screens show, including the chart.
 
 ## The code
 - share/ has what both sides need: who wins, which coat goes where, and the tally.
-- src/ is the server. Start with state.stet, rules.stet and access.stet. The .tests files beside them open the real page for several people at once.
+- src/ is the server. Start with state.stet, rules.stet and access.stet. facts.stet and blinding.stet are only for proofs. The .tests files beside them open the real page for several people at once.
 - site/ is the page, which starts in site/src/app.stet. It uses Stet's look, data tables, tabs, menus, dialogs, toasts and combobox. Stet has no part for charts, so the dots are drawn by hand. Its tooltips were left out, since a chart row already shows its result, and a plain `title` gives the exact days.
 
 ## Putting it online
