@@ -1,7 +1,9 @@
-import server/scenarios { Checkpoint, checkpoint, kill, start, wait }
-import ./enrolling { Salon, enrolled, open_salon }
+import server/scenarios { Checkpoint, anonymous, checkpoint, kill, start, wait }
+import ./account { signed_in }
+import ./enrolling { Client, Intake, Salon, enrolled, open_salon }
 import ./main { play }
 import ./reports { finish, latest, report }
+import ./reset
 import ./trials { new_trial, usual_plan }
 
 // The line that matters in each mail to Ann.
@@ -84,5 +86,29 @@ test "a client who has checked only one hand today is still reminded" with scena
     report(ann, :perfect(3), :unreported)
     wait(24h)
     expect requests(since) == [asking_on(3)]
+  })
+}
+
+// ## Clients who haven't chosen a password
+
+// Ann opens the newest link that she has been mailed, chooses a password and signs in.
+fn accept_invitation(since: Checkpoint) -> Client {
+  invitations =
+    since.outgoing_calls("MAIL ann@example.com").filter(call => call.contains("/reset#"))
+  link = copy scenarios.last_as_reply(invitations).body.lines()[0]
+  anonymous().send(Server.reset.set_password(link.cut('#').1 else "", "a-password"))
+  Client { name: "Ann", id: "", phone: signed_in("ann") }
+}
+
+test "a newcomer who waits for their first chip can still get in to report it" with scenarios {
+  play(() => {
+    (salon, since) = (open_salon(), checkpoint())
+    intake = Intake { dominant: :left, has_agreed: true }
+    _ = salon.tia.send(
+      Server.enrolling.enroll_newcomer(salon.trial, "Ann", "ann@example.com", intake)
+    )
+
+    wait(24h * 10)
+    report(accept_invitation(since), :chipped(9), :perfect(10))
   })
 }
