@@ -1,7 +1,9 @@
 import server/scenarios { Checkpoint, anonymous, checkpoint, kill, start, wait }
+import ../share/plan { TrialDays }
 import ./account { signed_in }
-import ./enrolling { Client, Intake, Salon, enrolled, open_salon }
+import ./enrolling { Client, Intake, Salon, enrolled, enrolling, open_salon }
 import ./main { play }
+import ./people
 import ./reports { finish, latest, report }
 import ./reset
 import ./trials { new_trial, usual_plan }
@@ -111,4 +113,45 @@ test "a newcomer who waits for their first chip can still get in to report it" w
     wait(24h * 10)
     report(accept_invitation(since), :chipped(9), :perfect(10))
   })
+}
+
+type Arrival = newcomer | invited_earlier(days_ago: SomeDays)
+type SomeDays = Int where 0 <= it <= 10
+type Percent = Int where 0 <= it <= 100
+
+// `elapsed` is how much of the time up to their deadline has gone.
+fn check_can_get_in(days: TrialDays, arrival: Arrival, elapsed: Percent) {
+  play(() => {
+    (owner, since) = (signed_in("admin"), checkpoint())
+    trial = new_trial(owner, Plan { ..usual_plan, days })
+    match arrival {
+      :newcomer => {
+        intake = Intake { dominant: :left, has_agreed: true }
+        _ = owner.send(Server.enrolling.enroll_newcomer(trial, "Ann", "ann@example.com", intake))
+      }
+      :invited_earlier(days_ago) => {
+        owner.send(Server.people.invite("Ann", "ann@example.com", :client))
+        wait(24h * days_ago, jumps: 10)
+        _ = owner.send(enrolling(trial, owner.send(Server.enrolling.desk(trial)).candidates[0].id))
+      }
+    }
+
+    // They're enrolled just after 09:00, so this ends in the last hour of their last week.
+    wait(1m + 1h * (((days + 7) * 24 + 14) * elapsed / 100))
+    report(accept_invitation(since), :chipped(0), :perfect(0))
+  })
+}
+
+test "whoever has an open report has a working way in" (
+  days: TrialDays,
+  arrival: Arrival,
+  elapsed: Percent,
+) with scenarios {
+  set_time_limit(5m)
+  check_can_get_in(days, arrival, elapsed)
+}
+
+test "they have it from their first minute to their last hour" with scenarios {
+  set_time_limit(2m)
+  check_can_get_in(each(3, 42), each(Arrival.newcomer, Arrival.invited_earlier(10)), each(0, 100))
 }
