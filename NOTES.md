@@ -41,4 +41,5 @@ Counting:
 - A lead is called clear when two equally good coats would give one that large less than 1 time in 20. Clients with no winner don't affect that.
 - Those who are already enrolled go on reporting after the owner stops enrollment.
 - A trial can be deleted only while nobody has been enrolled.
+- A client who hasn't chosen a password is mailed a new invitation when they're enrolled, and with each reminder, so they can get in for as long as their report is open. Only the newest link works.
 - A client with an open report is mailed a reminder at 18:00 on every third day, unless they've checked in that day on each hand that hasn't chipped, then on their last day, and once more three days later.

@@ -1,6 +1,7 @@
 // Joining, signing in, and a user's own account.
 import calls { Edit }
-import server/backend { Password, Session, User }
+import server/backend { Password, Session, Tx, User }
+import server/password_reset
 import ../share/joining { anyone_may_join }
 import ./access
 import ./account_mail
@@ -10,6 +11,14 @@ pub type UserName = state.UserName
 
 // A name only goes when an invitation is deleted.
 pub fn name_of(db: State, user_id: Str) -> UserName { db.names.get(user_id) else "Former client" }
+
+// Mails a new link to someone who hasn't chosen a password yet. A link only lasts a week, and they
+// can't get another by themselves once it has expired.
+pub fn renew_invitation(edit tx: Tx, user_id: Str) {
+  if tx.members.get(user_id)?.invited == true {
+    password_reset.queue_code(edit tx, user_id, database)
+  }
+}
 
 pub data Me { name: UserName, is_staff: Bool, is_owner: Bool }
 

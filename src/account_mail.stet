@@ -62,4 +62,4 @@ fn link_text(site_url: Href, code: Str, limit: Str) -> Text {
 
 const closing = "If you didn't expect this email, ignore it.\n"
 
-const about = "\nLeft Hand, Right Hand is where your salon compares top coats, and where its clients say when each hand chips.\n"
+const about = "\nIf you get more than one invitation, use the newest.\n\nLeft Hand, Right Hand is where your salon compares top coats, and where its clients say when each hand chips.\n"

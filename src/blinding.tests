@@ -48,8 +48,8 @@ test "a client's mail says the same, at the same times, whatever the toss and th
 
     first = mail_to(addresses[0], since)
 
-    // an invitation and six reminders
-    expect first.count(line => line.starts_with("Subject:")) == 7
+    // an invitation, and six reminders that each come with a new one
+    expect first.count(line => line.starts_with("Subject:")) == 13
     for address in addresses { expect mail_to(address, since) == first }
   })
 }

@@ -65,6 +65,7 @@ export mutation enroll(
     fail calls.invalid("{account.name_of(db, client_id)} {reason}")
   }
 
+  account.renew_invitation(edit tx, client_id)
   take_turn(edit db, tx, trial_id, client_id, intake)
 }
 

@@ -53,6 +53,7 @@ fn queue(edit db: State, edit tx: Tx, client_id: Str) {
   today = calendar.days_since(plan, enrollment.enrolled_at, tx.now)
   if today >= plan.days or not has_checked_in(enrollment.report, today) {
     Reminders {}.add(edit tx, client_id, client_id)
+    account.renew_invitation(edit tx, client_id)
   }
 
   schedule_next(edit db, client_id, plan, enrollment.enrolled_at, tx.now)

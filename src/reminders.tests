@@ -138,7 +138,8 @@ fn check_can_get_in(days: TrialDays, arrival: Arrival, elapsed: Percent) {
 
     // They're enrolled just after 09:00, so this ends in the last hour of their last week.
     wait(1m + 1h * (((days + 7) * 24 + 14) * elapsed / 100))
-    report(accept_invitation(since), :chipped(0), :perfect(0))
+    ann = accept_invitation(since)
+    expect report(ann, :chipped(0), :perfect(0)) succeeds
   })
 }
 
