@@ -1,7 +1,7 @@
 import calls { ExportCall }
 import tasks
 import test_tabs { BrowserTab, css }
-import server/scenarios { kill, start, wait }
+import server/scenarios { kill, set_disk_fault, start, wait }
 import ../share/wear { Wear }
 import ./enrolling { Client, enrolled, enrolling, open_salon }
 import ./home
@@ -116,6 +116,30 @@ test "an unfinished report becomes final as it stands, a week after the last day
     start([])
     wait(1s)
     expect latest(ann).stage is :final and latest(ann).sheet.report == Report { left: :chipped(0) }
+  })
+}
+
+// The job that closes reports can't save while the disk is full, and waits before it tries again.
+test "a report can't be changed or dropped after its deadline, even if the server is behind"
+    with scenarios {
+  play(() => {
+    salon = open_salon()
+    (ann, _) = (enrolled(salon, "Ann"), enrolled(salon, "Bo"))
+    report(ann, :chipped(0), :unreported)
+    wait(24h * 21 + 14h)
+    set_disk_fault(:full)
+    wait(2h)
+    set_disk_fault(:ok)
+
+    expect report(ann, :chipped(0), :perfect(14)) fails e and e.message.contains("has run out")
+    expect ann.phone.send(Server.reports.withdraw(seen_by(ann))) fails e
+      and e.message.contains("has run out")
+    expect salon.tia.send(Server.roster.withdraw(salon.trial, 2)) fails e and e.kind is :forbidden
+    expect participants(salon).all(it => it.stage is :open and not it.may_withdraw)
+
+    wait(2m)
+    expect participants(salon).map(it => (it.stage, it.report))
+      == [(Stage.final, Report { left: :chipped(0) }), (Stage.final, Report {})]
   })
 }
 
