@@ -113,6 +113,14 @@ pub fn finished_reports_are_complete(before: State, after: State, tx: Tx) -> Boo
   })
 }
 
+// The job that makes a report final can run late, so the deadline has to hold without it.
+pub fn overdue_reports_stand(before: State, after: State, tx: Tx) -> Bool {
+  after.enrollments.all_changes(before.enrollments, (_, previous, current) => {
+    (some(original), some(edited)) = (previous, current) else return true
+    tx.now < original.deadline or (edited.report == original.report and edited.stage is not :withdrawn)
+  })
+}
+
 pub fn closed_reports_are_fixed(before: State, after: State) -> Bool {
   after.enrollments.all_old_rows(before.enrollments, original => original.stage is :open)
 }

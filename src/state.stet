@@ -141,6 +141,12 @@ pub State is saved_state.Stored {
     )
     proved require finished_reports_are_complete
 
+    overdue_reports_stand = tx.keeps_rule(
+      "a report that's past its deadline counts as it stands",
+      rules.overdue_reports_stand(before, after, tx),
+    )
+    proved require overdue_reports_stand
+
     closed_reports_are_fixed = tx.keeps_rule(
       "a final or withdrawn report never changes",
       rules.closed_reports_are_fixed(before, after),

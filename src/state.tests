@@ -163,6 +163,14 @@ test "a client reports on both hands before they finish" {
     == "a client reports on both hands before they finish"
 }
 
+test "a report that's past its deadline counts as it stands" {
+  rule = "a report that's past its deadline counts as it stands"
+  expect refusal("ann", day: 21, db => chip(edit db, 1, 5)) == ""
+  expect refusal("ann", day: 22, db => chip(edit db, 1, 5)) == rule
+  expect refusal("ann", day: 22, db => finish_with(edit db, 1, both_perfect)) == rule
+  expect refusal(each("ann", "tia"), day: 22, db => end_as(edit db, 1, :withdrawn)) == rule
+}
+
 test "a final or withdrawn report never changes" {
   rule = "a final or withdrawn report never changes"
   expect refusal("cy", db => chip(edit db, 2, 0)) == rule
