@@ -23,6 +23,7 @@ Nobody can tilt the result:
 - Staff can't drop a result that they dislike: they can't withdraw a client who has reported a chip, or disable one whose report is open.
 - Nobody reports on a day that hasn't come, or that's after the trial's last day.
 - A client can't make their report final until both hands are reported.
+- Once its deadline has passed, a report counts as it stands, even if the server hasn't marked it final yet.
 - A final report never changes, and neither does a withdrawn one.
 
 Counting:

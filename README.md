@@ -32,7 +32,7 @@ For every mutation and job, in src/state.stet and src/rules.stet:
 - Each enrollment takes its trial's next turn, and is never removed or given another client, dominant hand or date. Only staff enroll, and only while the trial is enrolling.
 - Only the owner changes a trial or tosses its coin. No plan is saved with two coats of one name, or with an unknown time zone. Once someone is enrolled, the plan and the toss are fixed.
 - Only the client changes their report, and never to a day that hasn't come or is after the last. Working out what day it is at the salon, and when the deadline falls, is only tested.
-- Before its deadline, a report becomes final only when its client says so, with both hands reported. Nobody else can withdraw it while it has a chip. A final or withdrawn report never changes.
+- Before its deadline, a report becomes final only when its client says so, with both hands reported. Nobody else can withdraw it while it has a chip. From its deadline on, nobody can change or withdraw it. A final or withdrawn report never changes.
 - Nothing disables or removes the account of a client whose report is open. That one is in src/main.stet and src/people.stet.
 
 What's saved and shown:

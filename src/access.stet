@@ -65,8 +65,9 @@ pub fn enrollment(db: State, user: User, key: EnrollmentKey) -> Enrollment {
 }
 
 // Returns why staff may not withdraw this client, or none if they may.
-pub fn refusal_to_withdraw(saved: Enrollment) -> Text? {
+pub fn refusal_to_withdraw(saved: Enrollment, now: Moment) -> Text? {
   if saved.stage is not :open { return "That report is already final or withdrawn." }
+  if saved.is_past_deadline(now) { return "Their time has run out, so that report counts." }
   if saved.report.has_chip() {
     return "They've reported a chip, so only they can withdraw now."
   }
@@ -89,9 +90,15 @@ pub fn own_enrollments(db: State, user: User) -> List<(EnrollmentKey, Enrollment
 }
 
 pub fn own_open_enrollment(db: State, tx: Tx) -> (EnrollmentKey, Enrollment) {
-  db.open_enrollment(tx.user_id) else fail calls.invalid(
+  own = db.open_enrollment(tx.user_id) else fail calls.invalid(
     "You have no open report. One that's final or withdrawn can't be changed."
   )
+
+  if own.1.is_past_deadline(tx.now) {
+    fail calls.invalid("Your time to finish has run out, so your report counts as it stands.")
+  }
+
+  own
 }
 
 // A client needs one of these to see anything of a trial's results.

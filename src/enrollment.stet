@@ -19,6 +19,9 @@ pub data Enrollment {
 // Whether it belongs in the trial's results, now or once it's final.
 pub fn Enrollment.counts(self) -> Bool { @stage is not :withdrawn }
 
+// A job then makes the report final, but that can run late, so test this as well as the stage.
+pub fn Enrollment.is_past_deadline(self, now: Moment) -> Bool { now >= @deadline }
+
 // The trial's id, and the client's turn in it.
 pub type EnrollmentKey = (Text, Turn)
 

@@ -93,7 +93,7 @@ pub fn close_overdue() {
 fn close_if_overdue(edit db: State, edit tx: Tx, key: EnrollmentKey) {
   if db.enrollments.get(key) is some(enrollment)
       and enrollment.stage is :open
-      and tx.now >= enrollment.deadline {
+      and enrollment.is_past_deadline(tx.now) {
     db.enrollments.put(key, Enrollment { ..enrollment, stage: :final })
   }
 }

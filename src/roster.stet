@@ -1,7 +1,7 @@
 // Who is in a trial and what they wear, for staff.
 import calls
 import time
-import server/backend { Now, Staff, User }
+import server/backend { Now, Staff, Tx, User }
 import ../share/coats
 import ../share/coats { Assignment, Coat, Turn }
 import ../share/plan { Plan }
@@ -75,9 +75,9 @@ export query card(staff: Staff, db: State, now: Now, trial_id: Text, turn: Turn)
 }
 
 // For a mistake at the table, or a client who has changed their mind.
-export mutation withdraw(staff: Staff, edit db: State, trial_id: Text, turn: Turn) {
+export mutation withdraw(staff: Staff, edit db: State, edit tx: Tx, trial_id: Text, turn: Turn) {
   enrollment = access.enrollment(db, User.of_staff(staff), (trial_id, turn))
-  if access.refusal_to_withdraw(enrollment) is some(reason) { fail calls.forbidden(reason) }
+  if access.refusal_to_withdraw(enrollment, tx.now) is some(reason) { fail calls.forbidden(reason) }
   db.enrollments.put((trial_id, turn), Enrollment { ..enrollment, stage: :withdrawn })
 }
 
@@ -100,6 +100,6 @@ fn describe(
     report: enrollment.report,
     stage: enrollment.stage,
     pair: if enrollment.counts() { results.pair(toss, turn, enrollment) } else { none },
-    may_withdraw: access.refusal_to_withdraw(enrollment) is none,
+    may_withdraw: access.refusal_to_withdraw(enrollment, now) is none,
   }
 }
