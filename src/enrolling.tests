@@ -1,4 +1,4 @@
-import calls { ExportCall }
+import calls { Edit, ExportCall }
 import tasks
 import test_tabs { css, role }
 import server/scenarios { TestClient, anonymous, checkpoint, kill, start }
@@ -9,7 +9,8 @@ import ./people { invited }
 import ./reset
 import ./roster
 import ./roster { participants }
-import ./trials { new_trial }
+import ./trials
+import ./trials { new_trial, usual_plan }
 
 pub data Client { name: Text, id: Text, phone: TestClient }
 
@@ -184,5 +185,35 @@ test "a technician picks from the clients who can take part" with scenarios, tes
     tab.click(agreement)
     tab.click("Enroll and show the coats")
     expect tab.texts(css("h1")) == ["Cy"] and tab.address().ends_with("/clients/2")
+  })
+}
+
+test "a client who agreed to 14 days isn't enrolled for 42" with scenarios, test_tabs {
+  play(() => {
+    salon = open_salon()
+    tab = salon.tia.open_tab("/trials/{salon.trial}/enroll")
+    tab.type("Name", "Ann")
+    tab.type("Email", "ann@example.com")
+    tab.click("Left hand")
+    tab.click(agreement)
+
+    // The owner changes the trial while the form is open, or while it's on its way.
+    is_on_its_way = each(false, true)
+    if is_on_its_way {
+      tab.set_network(:lost_request(1))
+      tab.click("Enroll and show the coats")
+    }
+
+    longer = Edit.of(usual_plan, Plan { ..usual_plan, days: 42 })
+    _ = salon.owner.send(Server.trials.change_plan(salon.trial, longer))
+    scenarios.wait(10s)
+    if not is_on_its_way { tab.click("Enroll and show the coats") }
+    expect participants(salon).is_empty()
+
+    new_agreement = agreement.replace("14", "42")
+    expect not tab.is_checked(new_agreement)
+    tab.click(new_agreement)
+    tab.click("Enroll and show the coats")
+    expect tab.texts(css(".badge")) == ["Day 0 of 42"]
   })
 }
