@@ -27,14 +27,11 @@ test "each route keeps users apart" with scenarios {
 // that have worked, so this makes each that it can't make up.
 fn veteran(salon: Salon, name: Str) -> Client {
   (client, earlier) = (new_client(name), new_trial(salon.owner))
-  _ = salon.owner.send(Server.trials.change_plan(earlier, Edit.of(usual_plan, Plan {
-    ..usual_plan,
-    days: 7,
-  })))
-
-  _ = salon.tia.send(enrolling(earlier, client.id))
+  plan = Plan { ..usual_plan, days: 7 }
+  _ = salon.owner.send(Server.trials.change_plan(earlier, Edit.of(usual_plan, plan)))
+  _ = salon.tia.send(enrolling(earlier, client.id, plan: plan))
   client.phone.send(Server.reports.withdraw(seen_by(client)))
-  _ = salon.tia.send(enrolling(earlier, client.id))
+  _ = salon.tia.send(enrolling(earlier, client.id, plan: plan))
   finish(client, :chipped(0), :perfect(0))
   reply = client.phone.post_call(Server.account.change_password("a-password", "a-password"))
   Client { ..client, phone: client.phone.with_login(reply) }
@@ -112,12 +109,13 @@ fn set_up_users(name: Str) -> Customer {
   for role in [Role.technician, :owner] { admin.send(Server.people.set_role(promoted_id, role)) }
 
   // The client has finished one trial, and is on their second try at another.
-  trials =
-    ["old", "new"].map(age => new_trial(admin, Plan { ..usual_plan, coat_a: "{age}-{name}" }))
-  _ = clerk.send(enrolling(trials[0], client.id))
+  plans = ["old", "new"].map(age => Plan { ..usual_plan, coat_a: "{age}-{name}" })
+  trials = plans.map(plan => new_trial(admin, plan))
+  _ = clerk.send(enrolling(trials[0], client.id, plan: plans[0]))
   finish(client, :chipped(0), :perfect(0))
-  clerk.send(Server.roster.withdraw(trials[1], clerk.send(enrolling(trials[1], client.id))))
-  _ = clerk.send(enrolling(trials[1], client.id))
+  joining_new = enrolling(trials[1], client.id, plan: plans[1])
+  clerk.send(Server.roster.withdraw(trials[1], clerk.send(joining_new)))
+  _ = clerk.send(joining_new)
   report(client, :perfect(0), :perfect(0))
 
   Customer {

@@ -3,7 +3,7 @@
 import server/scenarios { Checkpoint, checkpoint, wait }
 import ../share/coats { Assignment }
 import ./account { signed_in }
-import ./enrolling { Intake }
+import ./enrolling { enrolling_newcomer }
 import ./main { play }
 import ./roster
 import ./trials { new_trial }
@@ -11,13 +11,13 @@ import ./trials { new_trial }
 // Enrolls right-handers who are all called Ann, two to a trial, until each coat has won a toss.
 // Returns their addresses.
 fn enroll_twins() -> List<Text> {
-  (owner, intake) = (signed_in("admin"), Intake { dominant: :right, has_agreed: true })
+  owner = signed_in("admin")
   var addresses = List<Text>(), seen = Set<(Turn, Assignment)>()
   while seen.size < 4 {
     trial = new_trial(owner)
     for _ in 0..2 {
       address: Text = "ann{addresses.size}@example.com"
-      turn = owner.send(Server.enrolling.enroll_newcomer(trial, "Ann", address, intake))
+      turn = owner.send(enrolling_newcomer(trial, "Ann", address))
       seen.add((turn, owner.send(Server.roster.card(trial, turn)).participant.coats))
       addresses.push(address)
     }

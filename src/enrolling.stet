@@ -1,5 +1,5 @@
 // A technician enrolls a client, and is told which coat goes on which hand.
-import calls
+import calls { Seen }
 import unicode
 import server/backend { After, Staff, Tx }
 import server/members
@@ -41,8 +41,16 @@ export query desk(_: Staff, trial_id: Text) -> Desk {
 pub data Intake { dominant: Hand, has_agreed: Bool }
 
 // The technician opens the card for the turn that they're given, so that has to be this client's.
-spec fn is_enrolled(db: State, key: EnrollmentKey, client_id: Text, intake: Intake) -> Bool {
+// `offered` is the plan that the client was asked about.
+spec fn is_enrolled(
+  db: State,
+  key: EnrollmentKey,
+  offered: Plan,
+  client_id: Text,
+  intake: Intake,
+) -> Bool {
   intake.has_agreed
+    and db.trials.row(key.0)?.plan == offered
     and db.enrollments.row(key) is some(saved)
     and saved.client_id == client_id
     and saved.dominant == intake.dominant
@@ -54,10 +62,14 @@ export mutation enroll(
   edit db: State,
   edit tx: Tx,
   trial_id: Text,
+  offered: Seen<Plan>,
   client_id: Text,
   intake: Intake,
 ) -> Turn {
-  claim if succeeds { is_enrolled(db, (trial_id, result), client_id, intake) }
+  claim if succeeds {
+    is_enrolled(db, (trial_id, result), offered.value, client_id, intake)
+  }
+
   claim if succeeds { not (old db).has_open_report(client_id) }
 
   client = tx.members.get(client_id) else fail calls.not_found("That client has no account now.")
@@ -66,22 +78,23 @@ export mutation enroll(
   }
 
   account.renew_invitation(edit tx, client_id)
-  take_turn(edit db, tx, trial_id, client_id, intake)
+  take_turn(edit db, tx, trial_id, offered, client_id, intake)
 }
 
 // Invites someone and enrolls them in one change, since a client with wet nails can't sign up.
 export mutation enroll_newcomer(
   _: Staff,
   trial_id: Text,
+  offered: Seen<Plan>,
   name: UserName,
   email: Text,
   intake: Intake,
 ) -> After<Newcomer, Turn> {
   account_mail.check_can_send()
-  After(Newcomer { trial_id, name, email, intake })
+  After(Newcomer { trial_id, offered, name, email, intake })
 }
 
-data Newcomer { trial_id: Text, name: UserName, email: Text, intake: Intake }
+data Newcomer { trial_id: Text, offered: Seen<Plan>, name: UserName, email: Text, intake: Intake }
 
 Newcomer is backend.Change {
   fn save(self, staff: Staff, edit db: State, edit tx: Tx) -> Turn {
@@ -91,7 +104,7 @@ Newcomer is backend.Change {
 
     client = password_reset.invite(edit tx, @email, members.as_staff(staff), database)
     db.names.put(client.id, @name)
-    take_turn(edit db, tx, @trial_id, client.id, @intake)
+    take_turn(edit db, tx, @trial_id, @offered, client.id, @intake)
   }
 }
 
@@ -113,8 +126,17 @@ fn obstacle(db: State, trial_id: Str, person: Member) -> Text? {
   none
 }
 
-fn take_turn(edit db: State, tx: Tx, trial_id: Str, client_id: Str, intake: Intake) -> Turn {
-  claim if succeeds { is_enrolled(db, (trial_id, result), client_id, intake) }
+fn take_turn(
+  edit db: State,
+  tx: Tx,
+  trial_id: Str,
+  offered: Seen<Plan>,
+  client_id: Str,
+  intake: Intake,
+) -> Turn {
+  claim if succeeds {
+    is_enrolled(db, (trial_id, result), offered.value, client_id, intake)
+  }
 
   trial = db.trial(trial_id)
   if not trial.is_enrolling {

@@ -27,13 +27,30 @@ pub fn open_salon() -> Salon {
   Salon { trial: new_trial(owner), owner, tia: invited("Tia", :technician).0 }
 }
 
-pub fn enrolling(trial: Str, client_id: Str, dominant: Hand = :right) -> ExportCall<Turn> {
-  Server.enrolling.enroll(trial, client_id, Intake { dominant, has_agreed: true })
+pub fn enrolling(
+  trial: Str,
+  client_id: Str,
+  dominant: Hand = :right,
+  plan: Plan = usual_plan,
+) -> ExportCall<Turn> {
+  Server.enrolling.enroll(trial, Seen.of(plan), client_id, Intake { dominant, has_agreed: true })
+}
+
+pub fn enrolling_newcomer(
+  trial: Str,
+  name: Str,
+  email: Str,
+  dominant: Hand = :right,
+  plan: Plan = usual_plan,
+) -> ExportCall<Turn> {
+  intake = Intake { dominant, has_agreed: true }
+  Server.enrolling.enroll_newcomer(trial, Seen.of(plan), name, email, intake)
 }
 
 pub fn enrolled(salon: Salon, name: Str, dominant: Hand = :right) -> Client {
   client = new_client(name)
-  _ = salon.tia.send(enrolling(salon.trial, client.id, dominant))
+  plan = salon.tia.send(Server.enrolling.desk(salon.trial)).plan
+  _ = salon.tia.send(enrolling(salon.trial, client.id, dominant, plan))
   client
 }
 
@@ -73,9 +90,8 @@ test "newcomers who are enrolled at once get alternating coats too" with scenari
     (names, hands) = (["Ann", "Bo", "Cy"], [Hand.right, :left, :right])
     simulate(only: [], () => {
       turns = tasks.map_index(3, i => {
-        (email, intake) =
-          ("{names[i]}@example.com", Intake { dominant: hands[i], has_agreed: true })
-        salon.owner.send(Server.enrolling.enroll_newcomer(salon.trial, names[i], email, intake))
+        email: Text = "{names[i]}@example.com"
+        salon.owner.send(enrolling_newcomer(salon.trial, names[i], email, hands[i]))
       })
 
       check_cards(salon, turns, names, hands)
@@ -108,8 +124,8 @@ test "an enrollment takes one turn, even if the server crashes and it's sent aga
 test "only a willing client with a working account is enrolled, and only by staff" with scenarios {
   play(() => {
     (salon, ann, bo) = (open_salon(), new_client("Ann"), new_client("Bo"))
-    unasked =
-      Server.enrolling.enroll(salon.trial, ann.id, Intake { dominant: :left, has_agreed: false })
+    intake = Intake { dominant: :left, has_agreed: false }
+    unasked = Server.enrolling.enroll(salon.trial, Seen.of(usual_plan), ann.id, intake)
     expect salon.tia.send(unasked) fails e and e.field == "has_agreed"
     expect ann.phone.send(enrolling(salon.trial, ann.id)) fails e and e.kind is :forbidden
     expect anonymous().send(enrolling(salon.trial, ann.id)) fails e and e.kind is :signed_out
@@ -137,10 +153,9 @@ test "a client with an open report can't be made staff" with scenarios {
 test "a newcomer who can't be enrolled isn't invited either" with scenarios {
   play(() => {
     (salon, _) = (open_salon(), new_client("Ann"))
-    intake = Intake { dominant: :left, has_agreed: true }
-    taken = Server.enrolling.enroll_newcomer(salon.trial, "Ann", "ANN@example.com", intake)
+    taken = enrolling_newcomer(salon.trial, "Ann", "ANN@example.com")
     expect salon.tia.send(taken) fails e and e.message == "That address already has an account."
-    lost = Server.enrolling.enroll_newcomer("no-trial", "Bo", "bo@example.com", intake)
+    lost = enrolling_newcomer("no-trial", "Bo", "bo@example.com")
     expect salon.tia.send(lost) fails e and e.kind is :not_found
     expect salon.tia.send(Server.enrolling.desk(salon.trial)).candidates.map(it => it.name)
       == ["Ann"]

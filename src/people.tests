@@ -2,7 +2,7 @@ import tasks
 import test_tabs { open_tab }
 import server/scenarios { TestClient, anonymous, checkpoint }
 import ./account { mailed_code, signed_in }
-import ./enrolling { Intake, enrolled, enrolling, new_client, open_salon }
+import ./enrolling { enrolled, enrolling, enrolling_newcomer, new_client, open_salon }
 import ./main { play }
 import ./people
 import ./reports { finish }
@@ -105,10 +105,7 @@ test "an enrollment can't cross with its client's being disabled or promoted" wi
 test "an invitation isn't a way to remove or promote a client with an open report" with scenarios {
   play(() => {
     salon = open_salon()
-    intake = Intake { dominant: :left, has_agreed: true }
-    _ = salon.tia.send(
-      Server.enrolling.enroll_newcomer(salon.trial, "Bo", "bo@example.com", intake)
-    )
+    _ = salon.tia.send(enrolling_newcomer(salon.trial, "Bo", "bo@example.com"))
     expect salon.tia.send(Server.people.withdraw(id_of(salon.tia, "bo"))) fails e
       and e.message.contains("open report")
     expect salon.owner.send(Server.people.invite("Bo", "bo@example.com", :technician)) fails e

@@ -1,7 +1,7 @@
 import server/scenarios { Checkpoint, anonymous, checkpoint, kill, start, wait }
 import ../share/plan { TrialDays }
 import ./account { signed_in }
-import ./enrolling { Client, Intake, Salon, enrolled, enrolling, open_salon }
+import ./enrolling { Client, Salon, enrolled, enrolling, enrolling_newcomer, open_salon }
 import ./main { play }
 import ./people
 import ./reports { finish, latest, report }
@@ -105,11 +105,7 @@ fn accept_invitation(since: Checkpoint) -> Client {
 test "a newcomer who waits for their first chip can still get in to report it" with scenarios {
   play(() => {
     (salon, since) = (open_salon(), checkpoint())
-    intake = Intake { dominant: :left, has_agreed: true }
-    _ = salon.tia.send(
-      Server.enrolling.enroll_newcomer(salon.trial, "Ann", "ann@example.com", intake)
-    )
-
+    _ = salon.tia.send(enrolling_newcomer(salon.trial, "Ann", "ann@example.com"))
     wait(24h * 10)
     report(accept_invitation(since), :chipped(9), :perfect(10))
   })
@@ -123,16 +119,15 @@ type Percent = Int where 0 <= it <= 100
 fn check_can_get_in(days: TrialDays, arrival: Arrival, elapsed: Percent) {
   play(() => {
     (owner, since) = (signed_in("admin"), checkpoint())
-    trial = new_trial(owner, Plan { ..usual_plan, days })
+    plan = Plan { ..usual_plan, days }
+    trial = new_trial(owner, plan)
     match arrival {
-      :newcomer => {
-        intake = Intake { dominant: :left, has_agreed: true }
-        _ = owner.send(Server.enrolling.enroll_newcomer(trial, "Ann", "ann@example.com", intake))
-      }
+      :newcomer => _ = owner.send(enrolling_newcomer(trial, "Ann", "ann@example.com", plan: plan))
       :invited_earlier(days_ago) => {
         owner.send(Server.people.invite("Ann", "ann@example.com", :client))
         wait(24h * days_ago, jumps: 10)
-        _ = owner.send(enrolling(trial, owner.send(Server.enrolling.desk(trial)).candidates[0].id))
+        id = copy owner.send(Server.enrolling.desk(trial)).candidates[0].id
+        _ = owner.send(enrolling(trial, id, plan: plan))
       }
     }
 

@@ -117,7 +117,8 @@ pub fn finished_reports_are_complete(before: State, after: State, tx: Tx) -> Boo
 pub fn overdue_reports_stand(before: State, after: State, tx: Tx) -> Bool {
   after.enrollments.all_changes(before.enrollments, (_, previous, current) => {
     (some(original), some(edited)) = (previous, current) else return true
-    tx.now < original.deadline or (edited.report == original.report and edited.stage is not :withdrawn)
+    tx.now < original.deadline
+      or (edited.report == original.report and edited.stage is not :withdrawn)
   })
 }
 

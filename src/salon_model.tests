@@ -21,6 +21,7 @@ import ./trials { new_trial, usual_plan }
 
 const last_day = 3
 const day_it_closes = 11
+const short_plan = Plan { ..usual_plan, days: last_day }
 
 type Who = ann | bo | cy
 type Which = first | second
@@ -133,7 +134,7 @@ fn sheet_of(client: Client) -> Seen<Sheet> {
 fn Real.apply(edit self, step: Step, model: Model) -> Int {
   reply = match step {
     :enroll(who, trial, dominant) =>
-      @owner.post_call(enrolling(@trials[Int(trial)], @clients[Int(who)].id, dominant))
+      @owner.post_call(enrolling(@trials[Int(trial)], @clients[Int(who)].id, dominant, short_plan))
     :report(who, left, right) => {
       (client, report) =
         (@clients[Int(who)], Report { left: wear_for(left), right: wear_for(right) })
@@ -235,7 +236,7 @@ fn check_against_model(steps: [Step]) {
   play(() => {
     owner = signed_in("admin")
     var real = Real {
-      trials: Which.all.map(_ => new_trial(owner, Plan { ..usual_plan, days: last_day })),
+      trials: Which.all.map(_ => new_trial(owner, short_plan)),
       clients: Who.all.map(who => new_client(who.name)),
       owner,
     }

@@ -1,7 +1,9 @@
 // Where a technician enrolls a client. The card that says what to paint comes next.
+import calls { Seen }
 import router
 import text_search
 import widgets/combobox
+import ../../share/plan { Plan }
 import ../../share/wear { Hand }
 import ../../src/enrolling { Candidate }
 import ./layout { BackLink, Field, Shell }
@@ -17,14 +19,14 @@ view EnrollScreen(id: Text) at "/trials/{id}/enroll" in Shell {
       <p>"Do this just before the top coat goes on. Today will be their day 0."</p>
     </hgroup>
     if @desk.is_enrolling {
-      <EnrollForm trial_id={id} candidates={@desk.candidates} days={@desk.plan.days}/>
+      <EnrollForm trial_id={id} candidates={@desk.candidates} plan={@desk.plan}/>
     } else {
       <p class="empty">"The owner has stopped enrollment in this trial."</p>
     }
   </main>
 }
 
-view EnrollForm(trial_id: Text, candidates: List<Candidate>, days: Int) {
+view EnrollForm(trial_id: Text, candidates: List<Candidate>, plan: Plan) {
   var is_new = candidates.is_empty()
 
   // allow(unchecked-edit): This only adds an enrollment, and no field starts from a saved value.
@@ -32,9 +34,9 @@ view EnrollForm(trial_id: Text, candidates: List<Candidate>, days: Int) {
     class="card"
     on.submit={
       turn = if @is_new {
-        await Server.enrolling.enroll_newcomer(trial_id, form)
+        await Server.enrolling.enroll_newcomer(trial_id, Seen.of(plan), form)
       } else {
-        await Server.enrolling.enroll(trial_id, form)
+        await Server.enrolling.enroll(trial_id, Seen.of(plan), form)
       }
       router.replace("/trials/{trial_id}/clients/{turn}")
     }
@@ -71,7 +73,7 @@ view EnrollForm(trial_id: Text, candidates: List<Candidate>, days: Int) {
     <div>
       <label>
         <input type="checkbox" name="has_agreed" required/>
-        "They've agreed to wear two coats for {days} days, without knowing which is which, and to be reminded by email."
+        "They've agreed to wear two coats for {plan.days} days, without knowing which is which, and to be reminded by email."
       </label>
     </div>
     <footer><button class="primary">"Enroll and show the coats"</button></footer>
