@@ -32,7 +32,7 @@ Counting:
 - A client wears one pair of coats at a time.
 
 ## Other rules
-- Nobody is enrolled unless the technician confirms that they've agreed. A client can withdraw until their report is final.
+- Nobody is enrolled unless the technician confirms that they've agreed, and they're asked again if the owner has changed the trial meanwhile. A client can withdraw until their report is final.
 - A coin toss decides which coat goes on the first client's dominant hand.
 - Day 0 is the day of enrollment. Days go by the salon's time zone, which the owner gives with the trial. A trial follows each client for 3 to 42 days.
 - A client can correct either hand until the report is final.

@@ -36,7 +36,7 @@ For every mutation and job, in src/state.stet and src/rules.stet:
 - Nothing disables or removes the account of a client whose report is open. That one is in src/main.stet and src/people.stet.
 
 What's saved and shown:
-- An enrollment is saved only with the client's agreement, under the turn that the technician is given, and with the dominant hand that they chose. For a newcomer, passing the form's values on to that code is only tested. A report is saved as it was sent, and the one that becomes final is the one that the client was looking at.
+- An enrollment is saved only with the client's agreement to the trial's plan as it's saved, under the turn that the technician is given, and with the dominant hand that they chose. For a newcomer, passing the form's values on to that code is only tested. A report is saved as it was sent, and the one that becomes final is the one that the client was looking at.
 - The paint card, the roster, the score in the list of trials and a client's own result all give an enrollment the same coats: those that follow from its turn, its dominant hand and the saved toss (src/facts.stet). The roster has every enrollment, and the score counts all but the withdrawn ones. The names that go with them are only tested. So are the scores on a trial's screen and on a client's, for which the page gathers the pairs.
 - A client who has finished is sent just the other final reports, in an order that's fixed by what they say, so ties don't fall back on the order of enrollment.
 - The function that picks the day of the next reminder skips no reminder day, and adds none. Scheduling and sending it are only tested.

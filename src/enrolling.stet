@@ -143,6 +143,11 @@ fn take_turn(
     fail calls.invalid("The owner has stopped enrollment in this trial.")
   }
 
+  offered.check_unchanged(
+    trial.plan,
+    message: "The owner has just changed this trial, so ask the client again.",
+  )
+
   if not intake.has_agreed {
     fail calls.invalid(
       "Ask the client first. Only those who agree are enrolled.",

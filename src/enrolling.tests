@@ -229,6 +229,14 @@ test "a client who agreed to 14 days isn't enrolled for 42" with scenarios, test
     expect not tab.is_checked(new_agreement)
     tab.click(new_agreement)
     tab.click("Enroll and show the coats")
+
+    // After a request that was lost, Stet stops one press that would send something else.
+    if is_on_its_way {
+      expect tab.has_text(css("form"), "Your earlier try may have been saved")
+      scenarios.wait(1s)
+      tab.click("Enroll and show the coats")
+    }
+
     expect tab.texts(css(".badge")) == ["Day 0 of 42"]
   })
 }

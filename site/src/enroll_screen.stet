@@ -29,7 +29,7 @@ view EnrollScreen(id: Text) at "/trials/{id}/enroll" in Shell {
 view EnrollForm(trial_id: Text, candidates: List<Candidate>, plan: Plan) {
   var is_new = candidates.is_empty()
 
-  // allow(unchecked-edit): This only adds an enrollment, and no field starts from a saved value.
+  // allow(unchecked-edit): This only adds an enrollment, and a change of plan clears the agreement.
   <form
     class="card"
     on.submit={
@@ -72,7 +72,8 @@ view EnrollForm(trial_id: Text, candidates: List<Candidate>, plan: Plan) {
     </fieldset>
     <div>
       <label>
-        <input type="checkbox" name="has_agreed" required/>
+        // The key clears the tick if the owner changes the plan.
+        <input type="checkbox" name="has_agreed" required key={plan}/>
         "They've agreed to wear two coats for {plan.days} days, without knowing which is which, and to be reminded by email."
       </label>
     </div>
