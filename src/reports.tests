@@ -204,6 +204,19 @@ test "a late press doesn't erase a chip from another device" with scenarios, tes
   })
 }
 
+test "on a slow connection, a tap on each hand saves both" with scenarios, test_tabs {
+  play(() => {
+    ann = enrolled(open_salon(), "Ann")
+    wait(72h)
+    tab = ann.phone.open_tab("/")
+    tab.set_network(:late_request(2s))
+    tab.click("Left hand: Still perfect")
+    tab.click("Right hand: Still perfect")
+    wait(10s)
+    expect hands_on(tab) == ["Perfect on day 3", "Perfect on day 3"]
+  })
+}
+
 test "a screen that was left open overnight doesn't confirm yesterday" with scenarios, test_tabs {
   play(() => {
     ann = enrolled(open_salon(), "Ann")
