@@ -217,6 +217,58 @@ test "on a slow connection, a tap on each hand saves both" with scenarios, test_
   })
 }
 
+type Tap = both_perfect | perfect(Hand) | chipped(Hand)
+type Taps = List<Tap> where it.size <= 4
+type Delay = request | reply | lost_request | lost_reply
+
+// Returns false if the screen doesn't offer that now.
+fn try_tap(tab: BrowserTab, tap: Tap) -> Bool {
+  label: Text = match tap {
+    :both_perfect => "Both are still perfect"
+    :perfect(hand) => "{hand.label}: Still perfect"
+    :chipped(hand) => "{hand.label}: It chipped"
+  }
+
+  if tab.count(css("dialog")) > 0 or not tab.is_visible(label) or tab.is_disabled(label) {
+    return false
+  }
+
+  tab.click(label)
+  if tap is :chipped(_) { tab.click("Day 2, Yesterday") }
+  true
+}
+
+test "every tap is saved, in order, however the first is held up" (taps: Taps, delay: Delay)
+    with scenarios, test_tabs {
+  set_time_limit(2m)
+  play(() => {
+    ann = enrolled(open_salon(), "Ann")
+    wait(72h)
+    tab = ann.phone.open_tab("/")
+    tab.set_network(match delay {
+      :request => :late_request(2s)
+      :reply => :late_reply(2s)
+      :lost_request => :lost_request(1)
+      :lost_reply => :lost_reply(1)
+    })
+
+    var wanted = Report {}, tapped = List<Tap>()
+    for tap in taps {
+      // The page drops a second press of a button that's waiting.
+      if tapped.has(tap) or not try_tap(tab, tap) { continue }
+      tapped.push(tap)
+      match tap {
+        :both_perfect => wanted = Report { left: :perfect(3), right: :perfect(3) }
+        :perfect(hand) => wanted = wanted.after(hand, :perfect(3))
+        :chipped(hand) => wanted = wanted.after(hand, :chipped(2))
+      }
+    }
+
+    wait(10s)
+    expect latest(ann).sheet.report == wanted
+  })
+}
+
 test "a screen that was left open overnight doesn't confirm yesterday" with scenarios, test_tabs {
   play(() => {
     ann = enrolled(open_salon(), "Ann")
