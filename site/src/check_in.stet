@@ -6,8 +6,8 @@ import router
 import widgets/dialog
 import widgets/toasts
 import ../../share/plan { days_to_finish }
-import ../../share/wear { Day, Hand, Report }
-import ../../src/reports { Manicure }
+import ../../share/wear { Day, Hand, Report, Wear }
+import ../../src/reports { Manicure, Sheet }
 import ./advice
 import ./hand_card { HandCard }
 import ./labels { wear_text }
@@ -20,9 +20,12 @@ pub view CheckIn(manicure: Manicure) {
   live latest_day: Day = manicure.sheet.days_worn.clamp(0, @days)
   live both_perfect = Report { left: :perfect(@latest_day), right: :perfect(@latest_day) }
 
+  // Saves go in order, so each has to build on any that hasn't been answered yet.
+  live last_sent = Server.reports.save.pending.last()?.args.report else @report
+
   fn save(changed: Report) {
     // allow(unchecked-edit): The sheet changes every day, and a save can be corrected.
-    await Server.reports.save(Seen.of(manicure.sheet), changed)
+    await Server.reports.save(Seen.of(Sheet { ..manicure.sheet, report: @last_sent }), changed)
     toasts.show("Saved. Thank you!", kind: :success)
   }
 
@@ -47,7 +50,7 @@ pub view CheckIn(manicure: Manicure) {
         manicure={manicure}
         hand={hand}
         latest_day={@latest_day}
-        on.save={await save(value)}
+        on.save={await save(@last_sent.after(hand, value))}
       />
     }
   </div>
@@ -55,9 +58,8 @@ pub view CheckIn(manicure: Manicure) {
   <SmallPrint manicure={manicure}/>
 }
 
-view HandCheck(manicure: Manicure, hand: Hand, latest_day: Day, on.save: Report) {
-  live report = manicure.sheet.report
-  live wear = @report.of(hand)
+view HandCheck(manicure: Manicure, hand: Hand, latest_day: Day, on.save: Wear) {
+  live wear = manicure.sheet.report.of(hand)
   live is_over = manicure.sheet.days_worn > latest_day
   live perfect_label = if @is_over { "It lasted" } else { "Still perfect" }
   live chip_label = if @wear is :chipped(_) { "Correct this" } else { "It chipped" }
@@ -70,7 +72,7 @@ view HandCheck(manicure: Manicure, hand: Hand, latest_day: Day, on.save: Report)
         <button
           aria-label="{hand.label}: {@perfect_label}"
           disabled={@wear == :perfect(latest_day)}
-          on.click={await on.save(@report.after(hand, :perfect(latest_day)))}
+          on.click={await on.save(:perfect(latest_day))}
         >
           {@perfect_label}
         </button>
@@ -86,7 +88,7 @@ view HandCheck(manicure: Manicure, hand: Hand, latest_day: Day, on.save: Report)
       hand={hand}
       latest_day={latest_day}
       on.choose={
-        await on.save(@report.after(hand, value))
+        await on.save(value)
         @is_choosing = false
       }
       on.close={@is_choosing = false}
