@@ -1,4 +1,4 @@
-import server/scenarios { Checkpoint, anonymous, checkpoint, kill, start, wait }
+import server/scenarios { Checkpoint, anonymous, checkpoint, kill, set_peer, start, wait }
 import ../share/plan { TrialDays }
 import ./account { signed_in }
 import ./enrolling { Client, Salon, enrolled, enrolling, enrolling_newcomer, open_salon }
@@ -53,6 +53,19 @@ test "a server that was down for a week sends one reminder, and not a heap" with
     start([])
     wait(1h)
     expect requests(since) == [asking_on(10)]
+  })
+}
+
+test "a mail relay that was down for a weekend is given one reminder, and not two" with scenarios {
+  play(() => {
+    _ = enrolled(open_salon(), "Ann")
+    wait(24h * 12)
+    set_peer("smtp", :down)
+    wait(60h)
+    since = checkpoint()
+    set_peer("smtp", :ok)
+    wait(1h)
+    expect requests(since) == [time_is_up]
   })
 }
 
