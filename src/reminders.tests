@@ -69,6 +69,31 @@ test "a mail relay that was down for a weekend is given one reminder, and not tw
   })
 }
 
+type ShortTrial = Int where 3 <= it <= 8
+type Hours = Int where 1 <= it <= 144
+
+test "whenever the relay is down, it's given at most one reminder as it comes back" (
+  days: ShortTrial,
+  hours_up: Hours,
+  hours_down: Hours,
+) with scenarios {
+  set_time_limit(5m)
+  play(() => {
+    first_salon = open_salon()
+    trial = new_trial(first_salon.owner, Plan { ..usual_plan, days })
+    _ = enrolled(Salon { ..first_salon, trial }, "Ann")
+
+    // It comes back at half past an hour, so no reminder falls due while the rest are retried.
+    wait(1h * hours_up)
+    set_peer("smtp", :down, optional: true)
+    wait(1h * hours_down + 30m)
+    since = checkpoint()
+    set_peer("smtp", :ok, optional: true)
+    wait(20m)
+    expect requests(since).size <= 1
+  })
+}
+
 test "days, reminders and deadlines go by the salon's clock, and not the server's" with scenarios {
   play(() => {
     // The scene starts just after 09:00 UTC, which is 23:00 on the day before in Honolulu.
