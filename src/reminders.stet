@@ -52,6 +52,7 @@ fn queue(edit db: State, edit tx: Tx, client_id: Str) {
   plan = db.plan_for(key)
   today = calendar.days_since(plan, enrollment.enrolled_at, tx.now)
   if today >= plan.days or not has_checked_in(enrollment.report, today) {
+    Reminders {}.remove_for(edit tx, client_id)  // One that's still unsent would say the same.
     Reminders {}.add(edit tx, client_id, client_id)
     account.renew_invitation(edit tx, client_id)
   }
