@@ -1,4 +1,4 @@
-import test_tabs { BrowserTab, css }
+import test_tabs { BrowserTab, css, role }
 import server/scenarios { wait }
 import ../share/wear { Report }
 import ./enrolling { Client, Salon, enrolled, enrolling, new_client, open_salon }
@@ -139,6 +139,27 @@ test "a client who has finished sees the final reports, and nobody's name"
     expect tab.texts(css(".client .name")).sorted()
       == List.filled(5, Text("Another client")) + ["You"]
     expect not tab.received_text().contains(`"Flo"`)
+  })
+}
+
+test "a chart's exact days can be read with just a keyboard" with scenarios, test_tabs {
+  play(() => {
+    salon = open_salon()
+    (ann, bo) = (enrolled(salon, "Ann"), enrolled(salon, "Bo"))
+    wait(24h * 9)
+    finish(ann, :chipped(1), :chipped(1))
+    finish(bo, :perfect(9), :perfect(9))
+
+    tab = ann.phone.open_tab("/results/{salon.trial}")
+    tab.focus(css("a.back"))
+    for expected in [
+      "You. Glass: Chipped on day 1. Diamond: Chipped on day 1.",
+      "Another client. Glass: Perfect on day 9. Diamond: Perfect on day 9.",
+    ] {
+      tab.press("tab")
+      wait(1s)
+      expect tab.texts(role(:tooltip)) == [expected]
+    }
   })
 }
 
