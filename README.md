@@ -59,7 +59,7 @@ These are checked as the server runs, and aren't proved. Only the owner makes so
 ## The code
 - share/ has what both sides need: who wins, which coat goes where, and the tally.
 - src/ is the server. Start with state.stet, rules.stet and access.stet. facts.stet and blinding.stet are only for proofs. The .tests files beside them open the real page for several people at once.
-- site/ is the page, which starts in site/src/app.stet. It uses Stet's look, data tables, tabs, menus, dialogs, toasts and combobox. Stet has no part for charts, so the dots are drawn by hand. Its tooltips were left out, since a chart row already shows its result, and a plain `title` gives the exact days.
+- site/ is the page, which starts in site/src/app.stet. It uses Stet's look, data tables, tabs, menus, dialogs, toasts, tooltips and combobox. Stet has no part for charts, so the dots are drawn by hand.
 
 ## Putting it online
 Stet's pages are experimental, and `stet doc KNOWN.pages` lists their known bugs.

@@ -69,7 +69,7 @@ test "the owner's open screen follows a report as it becomes final" with scenari
 // Where this client's dot for a coat is drawn, and whether it's filled in.
 fn dot(tab: BrowserTab, name: Str, coat_name: Str) -> (Text?, Bool) {
   coat = if coat_name == "Glass" { "a" } else { "b" }
-  selector = ".client[title^={name}] .dot.coat-{coat}"
+  selector = ".client[data-tip^={name}] .dot.coat-{coat}"
   (tab.attribute(css(selector), "x"), tab.count(css("{selector} .chipped")) == 1)
 }
 
@@ -102,10 +102,10 @@ test "the chart draws each client as two connected dots, under their result"
     // Day 7 is half way across 14 days, and day 12 is six sevenths.
     expect dot(tab, "Ann", other) == (some("50.0%"), true)
     expect dot(tab, "Ann", tossed) == (some("85.7%"), false)
-    ends = ["x1", "x2"].map(end => tab.attribute(css(".client[title^=Ann] .join"), end) else "")
+    ends = ["x1", "x2"].map(end => tab.attribute(css(".client[data-tip^=Ann] .join"), end) else "")
     expect ends.sorted() == ["50.0%", "85.7%"]
     expect tab.attribute(css(".group:first-of-type .axis text", text: "12"), "x") == "85.7%"
-    expect tab.count(css(".client[title^=Ivy] .dot")) == 0
+    expect tab.count(css(".client[data-tip^=Ivy] .dot")) == 0
   })
 }
 

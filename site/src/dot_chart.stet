@@ -1,4 +1,5 @@
 // Each client as a pair of connected dots, one for each coat, along the days of the trial.
+import widgets/tooltips
 import ../../share/coats { Coat }
 import ../../share/plan { max_days, Plan }
 import ../../share/tally { Pair }
@@ -49,6 +50,7 @@ pub view DotChart(plan: Plan, rows: List<ChartRow>) {
       </div>
     }
   </figure>
+  <tooltips.Tooltips/>
 }
 
 view Legend(plan: Plan) {
@@ -93,7 +95,7 @@ view Dumbbell(plan: Plan, row: ChartRow) {
     Coat.all.map(coat => "{coat.name_in(plan)}: {wear_text(row.pair.wear_of(coat))}.")
   live summary = "{row.name}. {@wear_texts.join(" ")}"
 
-  <div class="line client" class.own={row.is_own} title={@summary}>
+  <div class="line client" class.own={row.is_own} tabindex="0" data-tip={@summary}>
     <span class="name">{row.name}</span>
     <svg class="track" role="img" aria-label={@summary}>
       for day in ticks(plan.days) {
