@@ -11,6 +11,9 @@ limits src/main.stet
   nobody may use saved_state.Tx.skip_proof
   // These would close an account without the claims in src/main.stet noticing.
   nobody may use members.remove_account, members.delete_account
+  // These would let staff or a job pass for a client, whom the rules would then let report.
+  nobody may use members.set_password, members.set_name, password_reset.invite_by_hand
+  nobody may use saved_state.Tx.act_for
   // These would get at a toss without `access.toss`, the first by comparing it with a guess.
   only src/trials, src/facts may use private_rows.Private.new
   nobody may use private_rows.Private.read_for_index
