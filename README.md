@@ -30,13 +30,13 @@ For any reports, in share/:
 
 For every mutation and job, in src/state.stet and src/rules.stet:
 - Each enrollment takes its trial's next turn, and is never removed or given another client, dominant hand or date. Only staff enroll, and only while the trial is enrolling.
-- Only the owner changes a trial or tosses its coin. No plan is saved with two coats of one name, or with an unknown time zone. Once someone is enrolled, the plan and the toss are fixed.
+- Only the owner changes a trial or tosses its coin. No plan is saved with an unknown time zone, or with two coats of one name, ignoring case and any spaces at the ends. Names that only look alike are allowed. Once someone is enrolled, the plan and the toss are fixed.
 - Only the client changes their report, and never to a day that hasn't come or is after the last. Working out what day it is at the salon, and when the deadline falls, is only tested.
 - Before its deadline, a report becomes final only when its client says so, with both hands reported. Nobody else can withdraw it while it has a chip. From its deadline on, nobody can change or withdraw it. A final or withdrawn report never changes.
 - Nothing disables or removes the account of a client whose report is open. That one is in src/main.stet and src/people.stet.
 
 What's saved and shown:
-- An enrollment is saved only with the client's agreement to the trial's plan as it's saved, under the turn that the technician is given, and with the dominant hand that they chose. For a newcomer, passing the form's values on to that code is only tested. A report is saved as it was sent, and the one that becomes final is the one that the client was looking at.
+- An enrollment is saved only with the client's agreement to the trial's plan as it's saved, under the turn that the technician is given, and with the dominant hand that they chose. For a newcomer, passing the form's values on to that code is only tested, and a new way of enrolling would need this claim too. A report is saved as it was sent, and the one that becomes final is the one that the client was looking at.
 - The paint card, the roster, the score in the list of trials and a client's own result all give an enrollment the same coats: those that follow from its turn, its dominant hand and the saved toss (src/facts.stet). The roster has every enrollment, and the score counts all but the withdrawn ones. The names that go with them are only tested. So are the scores on a trial's screen and on a client's, for which the page gathers the pairs.
 - A client who has finished is sent just the other final reports, in an order that's fixed by what they say, so ties don't fall back on the order of enrollment.
 - The function that picks the day of the next reminder skips no reminder day, and adds none. Scheduling and sending it are only tested.
@@ -52,6 +52,7 @@ These are checked as the server runs, and aren't proved. Only the owner makes so
 - That the server accepts what it should, since the proofs would let it refuse everything. src/salon_model.tests compares it with a plain model, over generated enrollments, reports, withdrawals, deadlines and restarts.
 - That every route, including any that's added later, gives a blind client the same replies whichever turn they have. That's tried on days 0, 3, 6 and 21, and as they withdraw or finish.
 - That a client's invitation and reminders are the same, to the minute, whatever the toss and their turn, and that no coat's name reaches a mail or the log.
+- That a client who hasn't chosen a password has a working link for as long as their report is open.
 - That clients can't use what's for staff, and don't see each other's names in the results.
 - Simultaneous calls, lost replies and crashes. Each simulation of a race tries only ten or twenty orders, so the alternation rests on the proofs, and on the store's making one change at a time.
 - That the toss can fall either way, days and deadlines, the sending of reminders, the chance of luck, accounts, and all that the screens show, including the chart.
