@@ -1,15 +1,7 @@
 # Notes
 
 ## Open questions
-The first four let staff tilt or misread a trial, so settle them before relying on a result.
-- **Until when may staff withdraw a client?** Here, until a chip is reported or the deadline passes. So a technician who sees a chip in the salon before it's reported can drop that client, and so can one who dislikes "both lasted". The alternative is only on day 0, and after that only the client could leave.
-- **Should a withdrawn enrollment keep its turn?** Here it does, since the brief says that the coat alternates with each enrollment. So by withdrawing a client and enrolling them again, staff can pick their coats, and even put one coat on every counted dominant hand. The roster shows the withdrawals, and the score doesn't. The alternative is for a client who is enrolled again to keep their first coat on the dominant hand.
-- **May a former technician be enrolled?** Here they may, once they're made a client, even in a trial whose roster they've seen. They can then work out their coats from their place in line. The alternative is to record who has been on the staff, and keep them out of the trials that existed then.
-- **Will the owner stop a trial as soon as a lead looks clear?** The "1 time in 20" is for one look at the score. For two equal coats, someone who looks after every win sees "clearly ahead" at some point in 13% of trials by 30 wins, and 23% by 100. The alternatives are to fix the number of clients beforehand, or to ask for a larger lead.
-- **Is "still perfect" on the very day that the other hand chipped a win?** Here it isn't. Reports go by the day, so the hand has to be confirmed on a later one. The client is told to check again tomorrow.
-- **If both hands chip, does the later one win?** Here it does. To say that a hand *first* chipped on day 8 is to confirm that it was intact until then. Chips on the same day are a tie.
-- **What makes a report final?** The brief doesn't say. Here the client does, once both hands are reported. If they don't, it becomes final as it stands a week after their last day.
-- **Can a client work out their coats?** Not from the app. But strict alternation means that someone who has finished could tell a friend who was enrolled right after them, and so could a technician.
+- **Has a technician left the staff once they're disabled?** Here they haven't, until they're made a client. So they're also kept out of the trials that were set up while they were disabled, which they couldn't have seen. The alternative is to count from when they were disabled.
 
 ## Rules that must always hold
 Who may do what:
@@ -25,7 +17,9 @@ Keeping the result fair:
 - A trial's coats, length and time zone don't change once someone is enrolled.
 - Clients aren't shown which coat is on which hand, or any of the trial's results, until their report is final. No mail or refusal depends on their coats or their turn.
 - Staff know the coats, so they can't be enrolled, and a client with an open report can't be made staff.
-- Staff can't withdraw a client who has reported a chip, or disable one whose report is open.
+- Nobody is enrolled in a trial that they could have seen as staff. That's any trial that was set up before they last stopped being a technician or an owner.
+- On day 0, staff may withdraw a client who has reported no chip. From day 1, only the client can withdraw a report that has anything in it. That binds the owner too.
+- Staff can't disable a client whose report is open.
 - Nobody reports on a day that hasn't come, or that's after the trial's last day.
 - A client can't make their report final until both hands are reported.
 - Once its deadline has passed, a report counts as it stands, even if the server hasn't marked it final yet.
@@ -41,10 +35,17 @@ Counting:
 - A coin toss decides which coat goes on the first client's dominant hand.
 - Day 0 is the day of enrollment. Days go by the salon's time zone, which the owner gives with the trial. A trial follows each client for 3 to 42 days.
 - A client can correct either hand until the report is final.
+- The client makes their report final. If they don't, it becomes final as it stands a week after their last day.
+- "Still perfect" on the day of the other hand's chip isn't a win. If both hands chip, the later one wins, and chips on the same day are a tie.
+- When staff may not withdraw a client, the card has no button for it, and an attempt is refused with the reason.
 - A withdrawn enrollment keeps its turn in the alternation, isn't counted, and never shows the client its coats. That client can be enrolled again, which is how a wrong dominant hand is put right. That starts a new day 0, and the coats may be the other way round, so their nails have to match the new card.
+- The staff's results for a trial say how many enrollments were withdrawn, by anyone, and how many of the open and final ones have each coat on the dominant hand. Clients are shown neither.
+- Former staff aren't offered at the desk of a trial that they could have seen, and an attempt is refused with the reason and takes no turn. Later trials are open to them. An invitation to the staff doesn't count if they were made a client before accepting it.
+- Friends may work out their coats between them, as when one who has finished tells one who was enrolled next.
+- Coat names that only look alike are allowed.
 - A chip on a client's last day can't give the other hand a win, since there's no later day to confirm it on.
 - A client who has finished sees the trial's other final reports and its score, with no names, and not in order of enrollment.
-- A lead is called clear when two equally good coats would give one that large less than 1 time in 20. Clients with no winner don't affect that.
+- A lead is called clear when two equally good coats would give one that large less than 1 time in 20. Clients with no winner don't affect that, and nor does how often the score has been looked at.
 - Those who are already enrolled go on reporting after the owner stops enrollment.
 - A trial can be deleted only while nobody has been enrolled.
 - A client who hasn't chosen a password is mailed a new invitation when they're enrolled, and with each reminder, so they can get in for as long as their report is open. Only the newest link works.
