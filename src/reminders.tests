@@ -1,5 +1,6 @@
 import server/scenarios { Checkpoint, anonymous, checkpoint, kill, set_peer, start, wait }
 import ../share/plan { TrialDays }
+import ../share/wear { Wear }
 import ./account { signed_in }
 import ./enrolling { Client, Salon, enrolled, enrolling, enrolling_newcomer, open_salon }
 import ./main { play }
@@ -126,6 +127,46 @@ test "a client who has checked only one hand today is still reminded" with scena
     report(ann, :perfect(3), :unreported)
     wait(24h)
     expect requests(since) == [asking_on(3)]
+  })
+}
+
+// ## What a reminder asks
+
+test "a client with one chip is asked about their other hand, until their days are up"
+    with scenarios {
+  play(() => {
+    ann = enrolled(open_salon(), "Ann")
+    wait(24h * 5)
+    report(ann, :unreported, :chipped(4))
+    since = checkpoint()
+    wait(24h * 10)
+    asking = "You told us that your right hand chipped on day 4. Is your left hand still perfect, or has it chipped too?"
+    expect requests(since)
+      == [6, 9, 12].map(day => Text("It's day {day} of 14. {asking}")) + [time_is_up]
+  })
+}
+
+test "a reminder asks for what's missing from the report" with scenarios {
+  (left, right, request) = each(
+    (
+      Wear.chipped(5),
+      Wear.perfect(5),
+      "You told us that your left hand chipped on day 5. Is your right hand still perfect, or has it chipped too?",
+    ),
+    (
+      Wear.chipped(4),
+      Wear.chipped(5),
+      "Both hands have chipped, so you can finish your report now, and we'll show you which coat was which.",
+    ),
+    (Wear.perfect(5), Wear.perfect(5), "Has either hand chipped, or are both still perfect?"),
+  )
+  play(() => {
+    ann = enrolled(open_salon(), "Ann")
+    wait(24h * 5)
+    report(ann, left, right)
+    since = checkpoint()
+    wait(48h)
+    expect requests(since) == ["It's day 6 of 14. {request}"]
   })
 }
 
