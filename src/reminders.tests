@@ -1,12 +1,14 @@
 import server/scenarios { Checkpoint, anonymous, checkpoint, kill, set_peer, start, wait }
 import ../share/plan { TrialDays }
-import ../share/wear { Wear }
+import ../share/wear { Day, Wear }
 import ./account { signed_in }
 import ./enrolling { Client, Salon, enrolled, enrolling, enrolling_newcomer, open_salon }
+import ./enrollment { Enrollment }
 import ./main { play }
 import ./people
 import ./reports { finish, latest, report }
 import ./reset
+import ./state { Trial }
 import ./trials { new_trial, usual_plan }
 
 // The line that matters in each mail to Ann.
@@ -168,6 +170,44 @@ test "a reminder asks for what's missing from the report" with scenarios {
     wait(48h)
     expect requests(since) == ["It's day 6 of 14. {request}"]
   })
+}
+
+// What Ann is sent on that day of a trial, with that report.
+fn letter_on(today: Day, days: TrialDays, report: Report) -> Text {
+  var db = State {}
+  (plan, enrolled_at) = (Plan { ..usual_plan, days }, Moment.epoch())
+  db.trials.insert("t", Trial { plan })
+  db.enrollments.insert(("t", 1), Enrollment {
+    client_id: "ann",
+    technician_id: "tia",
+    dominant: :right,
+    enrolled_at,
+    deadline: calendar.deadline(plan, enrolled_at),
+    report,
+  })
+
+  letter(db, "ann", "https://app.example", enrolled_at + 24h * today) else panic("it's open")
+}
+
+test "whatever the report, a reminder asks about just the hands that haven't chipped" (
+  days: TrialDays,
+  today: Day,
+  report: Report,
+) {
+  text = letter_on(today, days, report)
+  questions = text.lines().flat_map(line => line.split('.').list()).filter(it => it.has('?'))
+  is_waiting = Hand.all.map(hand => today < days and report.of(hand) is not :chipped(_))
+  for i, hand in Hand.all {
+    is_asked = questions.any(it => it.contains("either hand") or it.contains("{hand.name} hand"))
+    expect is_asked == is_waiting[i]
+    if text.contains("{hand.name} hand chipped") {
+      expect report.of(hand) is :chipped(day)
+        and text.contains("{hand.name} hand chipped on day {day}.")
+    }
+  }
+
+  // They're told to finish once there's nothing left to ask, and no sooner.
+  expect text.lower_ascii().contains("finish your report") == not is_waiting.has(true)
 }
 
 // ## Clients who haven't chosen a password
