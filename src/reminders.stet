@@ -6,7 +6,7 @@ import server/jobs
 import server/mail
 import server/saved_state { Tx }
 import ../share/plan { Plan }
-import ../share/wear { Hand, Report }
+import ../share/wear { Day, Hand, Report }
 import ./account
 import ./calendar
 import ./mail_settings { Mailer }
@@ -102,7 +102,7 @@ pub fn letter(db: State, client_id: Str, site_url: Href, now: Moment) -> Text? {
   plan = db.plan_for(key)
   today = calendar.days_since(plan, enrollment.enrolled_at, now)
   request = if today < plan.days {
-    "It's day {today} of {plan.days}. Has either hand chipped, or are both still perfect?"
+    "It's day {today} of {plan.days}. {request_for(enrollment.report)}"
   } else {
     "Your {plan.days} days are up. Finish your report, and we'll show you which coat was which."
   }
@@ -116,4 +116,18 @@ pub fn letter(db: State, client_id: Str, site_url: Href, now: Moment) -> Text? {
 
     These reminders stop when you finish or leave the trial.
     """
+}
+
+// Asks for what's missing from a report, before the last day.
+fn request_for(report: Report) -> Text {
+  match (report.left, report.right) {
+    (:chipped(_), :chipped(_)) => "Both hands have chipped, so you can finish your report now, and we'll show you which coat was which."
+    (:chipped(day), _) => request_after_chip(:left, day)
+    (_, :chipped(day)) => request_after_chip(:right, day)
+    else => "Has either hand chipped, or are both still perfect?"
+  }
+}
+
+fn request_after_chip(chipped: Hand, day: Day) -> Text {
+  "You told us that your {chipped.name} hand chipped on day {day}. Is your {chipped.other().name} hand still perfect, or has it chipped too?"
 }

@@ -1,6 +1,6 @@
 import server/scenarios { Checkpoint, anonymous, checkpoint, kill, set_peer, start, wait }
 import ../share/plan { TrialDays }
-import ../share/wear { Day, Wear }
+import ../share/wear { Wear }
 import ./account { signed_in }
 import ./enrolling { Client, Salon, enrolled, enrolling, enrolling_newcomer, open_salon }
 import ./enrollment { Enrollment }
@@ -43,7 +43,9 @@ test "a client isn't reminded on a day that they've checked in, or after they fi
     wait(96h)
     finish(ann, :chipped(1), :perfect(7))
     wait(24h * 14)
-    expect requests(since) == [asking_on(6)]
+    expect requests(since) == [
+      "It's day 6 of 14. You told us that your left hand chipped on day 1. Is your right hand still perfect, or has it chipped too?",
+    ]
   })
 }
 
