@@ -232,6 +232,30 @@ test "a newcomer who waits for their first chip can still get in to report it" w
   })
 }
 
+const choose_password =
+  "You haven't chosen a password yet, so first open the link in our newest invitation."
+
+// The text of each reminder to Ann, leaving out her invitations.
+fn letters(since: Checkpoint) -> List<Text> {
+  since.outgoing_calls("MAIL ann@example.com")
+    .filter(call => call.contains("How are your nails?"))
+    .map(call => Text(scenarios.last_as_reply([call]).body))
+}
+
+test "a newcomer's reminder says to choose a password, until they have" with scenarios {
+  play(() => {
+    (salon, since) = (open_salon(), checkpoint())
+    _ = salon.tia.send(enrolling_newcomer(salon.trial, "Ann", "ann@example.com"))
+    wait(24h * 4)
+    _ = accept_invitation(since)
+    wait(24h * 3)
+
+    [first, second] = letters(since) else panic("they're sent on days 3 and 6")
+    expect first.lines()[2..7] == [asking_on(3), "", choose_password, "", "https://app.example"]
+    expect second.lines()[2..5] == [asking_on(6), "", "https://app.example"]
+  })
+}
+
 type Arrival = newcomer | invited_earlier(days_ago: SomeDays)
 type SomeDays = Int where 0 <= it <= 10
 type Percent = Int where 0 <= it <= 100
