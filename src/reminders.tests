@@ -260,21 +260,26 @@ type Arrival = newcomer | invited_earlier(days_ago: SomeDays)
 type SomeDays = Int where 0 <= it <= 10
 type Percent = Int where 0 <= it <= 100
 
+// Enrolls Ann, who has no password yet, in a new trial.
+fn arrive(days: TrialDays, arrival: Arrival) {
+  (owner, plan) = (signed_in("admin"), Plan { ..usual_plan, days })
+  trial = new_trial(owner, plan)
+  match arrival {
+    :newcomer => _ = owner.send(enrolling_newcomer(trial, "Ann", "ann@example.com", plan: plan))
+    :invited_earlier(days_ago) => {
+      owner.send(Server.people.invite("Ann", "ann@example.com", :client))
+      wait(24h * days_ago, jumps: 10)
+      id = copy owner.send(Server.enrolling.desk(trial)).candidates[0].id
+      _ = owner.send(enrolling(trial, id, plan: plan))
+    }
+  }
+}
+
 // `elapsed` is how much of the time up to their deadline has gone.
 fn check_can_get_in(days: TrialDays, arrival: Arrival, elapsed: Percent) {
   play(() => {
-    (owner, since) = (signed_in("admin"), checkpoint())
-    plan = Plan { ..usual_plan, days }
-    trial = new_trial(owner, plan)
-    match arrival {
-      :newcomer => _ = owner.send(enrolling_newcomer(trial, "Ann", "ann@example.com", plan: plan))
-      :invited_earlier(days_ago) => {
-        owner.send(Server.people.invite("Ann", "ann@example.com", :client))
-        wait(24h * days_ago, jumps: 10)
-        id = copy owner.send(Server.enrolling.desk(trial)).candidates[0].id
-        _ = owner.send(enrolling(trial, id, plan: plan))
-      }
-    }
+    since = checkpoint()
+    arrive(days, arrival)
 
     // They're enrolled just after 09:00, so this ends in the last hour of their last week.
     wait(1m + 1h * (((days + 7) * 24 + 14) * elapsed / 100))
@@ -295,4 +300,23 @@ test "whoever has an open report has a working way in" (
 test "they have it from their first minute to their last hour" with scenarios {
   set_time_limit(2m)
   check_can_get_in(each(3, 42), each(Arrival.newcomer, Arrival.invited_earlier(10)), each(0, 100))
+}
+
+test "every reminder says to choose a password just while its client has none" (
+  days: ShortTrial,
+  arrival: Arrival,
+  days_without: SomeDays,
+) with scenarios {
+  set_time_limit(5m)
+  play(() => {
+    since = checkpoint()
+    arrive(days, arrival)
+    wait(1m + 24h * days_without, jumps: 20)
+    _ = accept_invitation(since)
+    sent_without = letters(since).size
+    wait(24h * 12, jumps: 20)
+
+    expect letters(since).size >= 2  // the last day's, and the one after
+    for i, text in letters(since) { expect text.contains(choose_password) == (i < sent_without) }
+  })
 }
