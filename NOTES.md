@@ -48,6 +48,6 @@ Counting:
 - A lead is called clear when two equally good coats would give one that large less than 1 time in 20. Clients with no winner don't affect that, and nor does how often the score has been looked at.
 - Those who are already enrolled go on reporting after the owner stops enrollment.
 - A trial can be deleted only while nobody has been enrolled.
-- A client who hasn't chosen a password is mailed a new invitation when they're enrolled, and with each reminder, so they can get in for as long as their report is open. Only the newest link works.
+- A client who hasn't chosen a password is mailed a new invitation when they're enrolled, and with each reminder, so they can get in for as long as their report is open. Only the newest link works, and each of their reminders says to open it first.
 - A client with an open report is mailed a reminder at 18:00 on every third day, then on their last day, and once more three days later. One before the last day is skipped if they've reported on that day, and it covers each hand that hasn't chipped. One that can't be sent is replaced by the next.
 - Before the last day, a reminder asks for what's missing. With one hand chipped, it says when, and asks about the other. With both chipped, it says that they can finish.

@@ -42,14 +42,15 @@ pub fn reminder_is_the_same(
   one: State,
   other: State,
   client_id: Text,
+  has_password: Bool,
   site_url: Href,
   now: Moment,
 ) -> Bool fails nothing {
   proved require look_alike(one, other, client_id)
   claim result
 
-  reminders.letter(one, client_id, site_url, now)
-    == reminders.letter(other, client_id, site_url, now)
+  reminders.letter(one, client_id, has_password, site_url, now)
+    == reminders.letter(other, client_id, has_password, site_url, now)
 }
 
 // ## Queries

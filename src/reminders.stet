@@ -79,10 +79,10 @@ pub fn send_queued() {
 }
 
 fn send(mailer: Mailer, site_url: Href, client_id: Str) {
-  text = letter(database.state(), client_id, site_url, Clock.now()) else return
   member = database.members().get(client_id) else return
   if member.disabled { return }
 
+  text = letter(database.state(), client_id, not member.invited, site_url, Clock.now()) else return
   address =
     smtp.Address.parse_international(member.name) else fail jobs.give_up(error.other("bad address"))
   message = smtp.Mail {
@@ -97,7 +97,7 @@ fn send(mailer: Mailer, site_url: Href, client_id: Str) {
 
 // Returns none if the client has finished or withdrawn since the reminder was queued. It's proved,
 // in blinding.stet, to give no coat away, so put all that a reminder says in here.
-pub fn letter(db: State, client_id: Str, site_url: Href, now: Moment) -> Text? {
+pub fn letter(db: State, client_id: Str, has_password: Bool, site_url: Href, now: Moment) -> Text? {
   (key, enrollment) = try db.open_enrollment(client_id)
   plan = db.plan_for(key)
   today = calendar.days_since(plan, enrollment.enrolled_at, now)
@@ -107,12 +107,18 @@ pub fn letter(db: State, client_id: Str, site_url: Href, now: Moment) -> Text? {
     "Your {plan.days} days are up. Finish your report, and we'll show you which coat was which."
   }
 
+  way_in: Text = if has_password {
+    "{site_url}"
+  } else {
+    "You haven't chosen a password yet, so first open the link in our newest invitation.\n\n{site_url}"
+  }
+
   """
     Hello {account.name_of(db, client_id)},
 
     {request}
 
-    {site_url}
+    {way_in}
 
     These reminders stop when you finish or leave the trial.
     """

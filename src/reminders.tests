@@ -188,7 +188,7 @@ fn letter_on(today: Day, days: TrialDays, report: Report) -> Text {
     report,
   })
 
-  letter(db, "ann", "https://app.example", enrolled_at + 24h * today) else panic("it's open")
+  letter(db, "ann", true, "https://app.example", enrolled_at + 24h * today) else panic("it's open")
 }
 
 test "whatever the report, a reminder asks about just the hands that haven't chipped" (
