@@ -4,6 +4,9 @@ import calls
 import server/backend { Tx, User }
 import server/private_rows
 import ../share/coats { Coat, Turn }
+import ../share/plan { Plan }
+import ../share/wear { Report }
+import ./calendar
 import ./enrollment { Enrollment, EnrollmentKey }
 import ./facts
 import ./roles { Role }
@@ -65,11 +68,15 @@ pub fn enrollment(db: State, user: User, key: EnrollmentKey) -> Enrollment {
 }
 
 // Returns why staff may not withdraw this client, or none if they may.
-pub fn refusal_to_withdraw(saved: Enrollment, now: Moment) -> Text? {
+pub fn refusal_to_withdraw(plan: Plan, saved: Enrollment, now: Moment) -> Text? {
   if saved.stage is not :open { return "That report is already final or withdrawn." }
   if saved.is_past_deadline(now) { return "Their time has run out, so that report counts." }
   if saved.report.has_chip() {
     return "They've reported a chip, so only they can withdraw now."
+  }
+
+  if saved.report != Report {} and calendar.days_since(plan, saved.enrolled_at, now) >= 1 {
+    return "They've reported on their nails and day 0 is over, so only they can withdraw now."
   }
 
   none

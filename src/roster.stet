@@ -74,10 +74,13 @@ export query card(staff: Staff, db: State, now: Now, trial_id: Text, turn: Turn)
   PaintCard { participant: describe(db, now, plan, toss, turn, enrollment), plan }
 }
 
-// For a mistake at the table, or a client who has changed their mind.
+// For a mistake at the table, or a client who has never reported, as after a mistyped address.
 export mutation withdraw(staff: Staff, edit db: State, edit tx: Tx, trial_id: Text, turn: Turn) {
   enrollment = access.enrollment(db, User.of_staff(staff), (trial_id, turn))
-  if access.refusal_to_withdraw(enrollment, tx.now) is some(reason) { fail calls.forbidden(reason) }
+  if access.refusal_to_withdraw(db.trial(trial_id).plan, enrollment, tx.now) is some(reason) {
+    fail calls.forbidden(reason)
+  }
+
   db.enrollments.put((trial_id, turn), Enrollment { ..enrollment, stage: :withdrawn })
 }
 
@@ -100,6 +103,6 @@ fn describe(
     report: enrollment.report,
     stage: enrollment.stage,
     pair: if enrollment.counts() { results.pair(toss, turn, enrollment) } else { none },
-    may_withdraw: access.refusal_to_withdraw(enrollment, now) is none,
+    may_withdraw: access.refusal_to_withdraw(plan, enrollment, now) is none,
   }
 }

@@ -1,9 +1,11 @@
+import tasks
 import test_tabs { css }
 import server/scenarios
 import ./enrolling { Salon, enrolled, enrolling, open_salon }
 import ./main { play }
-import ./reports { finish, report }
-import ./trials { new_trial }
+import ./reports
+import ./reports { finish, report, reporting, seen_by }
+import ./trials { new_trial, usual_plan }
 
 pub fn participants(salon: Salon) -> List<Participant> {
   salon.tia.send(Server.roster.of_trial(salon.trial)).participants
@@ -76,6 +78,47 @@ test "staff can't drop a result once there is one" with scenarios {
   })
 }
 
+const too_late = "They've reported on their nails and day 0 is over, so only they can withdraw now."
+
+test "from day 1, staff can withdraw only a client whose report is blank" with scenarios {
+  play(() => {
+    salon = open_salon()
+    (_, gus, hal) = (enrolled(salon, "Flo"), enrolled(salon, "Gus"), enrolled(salon, "Hal"))
+    scenarios.wait(24h * 3)
+    report(gus, :perfect(3), :unreported)
+    scenarios.wait(24h * 6)
+    expect participants(salon).map(it => it.may_withdraw) == [true, false, true]
+    salon.tia.send(Server.roster.withdraw(salon.trial, 1))
+    expect salon.tia.send(Server.roster.withdraw(salon.trial, 2)) fails e and e.message == too_late
+
+    scenarios.wait(24h * 6)
+    report(hal, :perfect(14), :perfect(14))
+    expect salon.owner.send(Server.roster.withdraw(salon.trial, 3)) fails e
+      and e.message == too_late
+    expect participants(salon).map(it => it.stage) == [:withdrawn, :open, :open]
+  })
+}
+
+test "a client's first report and their withdrawal by staff can't cross" with scenarios {
+  play(() => {
+    salon = open_salon()
+    ann = enrolled(salon, "Ann")
+    scenarios.wait(24h)
+    callers = [ann.phone, salon.tia]
+    both = [
+      reporting(seen_by(ann), :perfect(1), :unreported),
+      Server.roster.withdraw(salon.trial, 1),
+    ]
+    simulate(only: [], () => {
+      replies = tasks.map_index(2, i => callers[i].post_call(both[i]))
+      expect replies.count(reply => reply.status() < 300) == 1
+      expect replies.all(reply => reply.status() < 500)
+      saved = copy participants(salon)[0]
+      expect (saved.stage is :withdrawn) == (saved.report == Report {})
+    })
+  })
+}
+
 // ## Through the page
 
 // The names of the coats on the first client's dominant hand and on their other one. Tests go by
@@ -115,6 +158,34 @@ test "a technician withdraws a client from their card" with scenarios, test_tabs
     tab.click("Withdraw this client")
     tab.click("Withdraw")
     expect tab.texts(css(".badge")) == ["Withdrawn"] and not tab.is_visible("Withdraw this client")
+  })
+}
+
+test "the staff's chance to withdraw a client who has reported ends at the salon's midnight"
+    with scenarios, test_tabs {
+  play(() => {
+    // The scene starts just after 09:00 UTC, which is 04:00 in New York.
+    first_salon = open_salon()
+    plan = Plan { ..usual_plan, zone: "America/New_York" }
+    salon = Salon { ..first_salon, trial: new_trial(first_salon.owner, plan) }
+    (ed, twin) = (enrolled(salon, "Ed"), enrolled(salon, "Eddie"))
+    for client in [ed, twin] { report(client, :perfect(0), :perfect(0)) }
+
+    scenarios.wait(19h + 59m)
+    tab = salon.tia.open_tab("/trials/{salon.trial}/clients/1")
+    expect tab.is_visible("Withdraw this client")
+    salon.tia.send(Server.roster.withdraw(salon.trial, 2))
+
+    scenarios.wait(1m)
+    for staff in [salon.tia, salon.owner] {
+      expect staff.send(Server.roster.withdraw(salon.trial, 1)) fails e and e.message == too_late
+      card = staff.open_tab("/trials/{salon.trial}/clients/1")
+      expect card.texts(css(".badge")) == ["Day 1 of 14"]
+      expect not card.is_visible("Withdraw this client")
+    }
+
+    ed.phone.send(Server.reports.withdraw(seen_by(ed)))
+    expect participants(salon).all(it => it.stage is :withdrawn)
   })
 }
 

@@ -104,6 +104,18 @@ pub fn reports_end_fairly(before: State, after: State, tx: Tx) -> Bool {
   })
 }
 
+// Day 0 is for putting right a mistake at the table. After it, staff could be dropping a result.
+pub fn begun_reports_are_kept(before: State, after: State, tx: Tx) -> Bool {
+  after.enrollments.all_changes(before.enrollments, (key, previous, current) => {
+    (some(original), some(edited)) = (previous, current) else return true
+    is_withdrawing = original.stage is :open and edited.stage is :withdrawn
+    if not is_withdrawing or original.client_id == tx.user_id { return true }
+    plan = before.trials.get(key.0)?.plan else return false
+    (original.report.left is :unreported and original.report.right is :unreported)
+      or calendar.days_since(plan, original.enrolled_at, tx.now) < 1
+  })
+}
+
 // Only its deadline makes a report final as it stands.
 pub fn finished_reports_are_complete(before: State, after: State, tx: Tx) -> Bool {
   after.enrollments.all_changes(before.enrollments, (_, previous, current) => {

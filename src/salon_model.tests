@@ -107,6 +107,7 @@ fn Model.apply(edit self, step: Step) -> Bool {
     :drop(who) => {
       edit entry = @entries[@open_at(who) else return false]
       if entry.report.left is :chipped(_) or entry.report.right is :chipped(_) { return false }
+      if entry.age > 0 and entry.report != Report {} { return false }
       entry.stage = :withdrawn
     }
     :lock_out(who) => return @open_at(who) is none
@@ -263,7 +264,12 @@ test "it agrees through withdrawals, a second trial and a deadline" with scenari
   check_against_model([
     :drop(:ann),
     :drop(:bo),
+    :report(:bo, :nothing, :nothing),
+    :drop(:bo),
     :lock_out(:bo),
+    :enroll(:bo, :first, :left),
+    :report(:bo, :perfect(0), :nothing),
+    :drop(:bo),
     :enroll(:bo, :first, :right),
     :finish(:ann),
     :enroll(:ann, :first, :left),

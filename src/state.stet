@@ -135,6 +135,12 @@ pub State is saved_state.Stored {
       tx.keeps_rule("nobody picks which reports count", rules.reports_end_fairly(before, after, tx))
     proved require reports_end_fairly
 
+    begun_reports_are_kept = tx.keeps_rule(
+      "from day 1, only the client withdraws a report that has anything in it",
+      rules.begun_reports_are_kept(before, after, tx),
+    )
+    proved require begun_reports_are_kept
+
     finished_reports_are_complete = tx.keeps_rule(
       "a client reports on both hands before they finish",
       rules.finished_reports_are_complete(before, after, tx),

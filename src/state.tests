@@ -4,11 +4,11 @@ import ../share/wear { Day, Report }
 import ./enrollment { Stage }
 import ./trials { usual_plan }
 
-// In the trial "t", Ann's report is blank, Cy's is final and Di's has a chip. Nobody is in "empty"
-// or "paused".
+// In the trial "t", Ann's report is blank, Cy's is final and Di's has a chip. In "other", Ed has
+// reported one hand perfect. Nobody is in "empty" or "paused".
 fn sample_state() -> State {
   var sample = State {}
-  for id in ["t", "empty", "paused"] {
+  for id in ["t", "other", "empty", "paused"] {
     sample.trials.insert(id, Trial { plan: usual_plan, is_enrolling: id != "paused" })
     sample.tosses.insert(id, Private(id, Coat.a))
   }
@@ -18,6 +18,11 @@ fn sample_state() -> State {
   sample.enrollments.insert(("t", 3), Enrollment {
     ..blank("di"),
     report: Report { left: :chipped(0) },
+  })
+
+  sample.enrollments.insert(("other", 1), Enrollment {
+    ..blank("ed"),
+    report: Report { right: :perfect(0) },
   })
 
   sample
@@ -155,6 +160,19 @@ test "nobody picks which reports count" {
   expect refusal("cy", db => end_as(edit db, 1, :withdrawn)) == rule
   expect refusal("di", db => end_as(edit db, 3, :withdrawn)) == ""
   expect refusal("olga", db => end_as(edit db, 3, :withdrawn)) == rule
+}
+
+fn withdraw_ed(edit db: State) {
+  expect db.enrollments.update(("other", 1), row => { row.stage = :withdrawn })
+}
+
+test "from day 1, only the client withdraws a report that has anything in it" {
+  (staff, day) = (each("tia", "olga"), each(1, 21))
+  expect refusal(staff, db => withdraw_ed(edit db)) == ""
+  expect refusal(staff, day: day, db => withdraw_ed(edit db))
+    == "from day 1, only the client withdraws a report that has anything in it"
+  expect refusal("ed", day: day, db => withdraw_ed(edit db)) == ""
+  expect refusal(staff, day: day, db => end_as(edit db, 1, :withdrawn)) == ""
 }
 
 test "a client reports on both hands before they finish" {
