@@ -38,7 +38,20 @@ spec fn shows(shown: Participant, db: State, key: EnrollmentKey, saved: Enrollme
       == if saved.stage is :withdrawn { none } else { some(facts.pair_of(db, key, saved)) }
 }
 
-pub data Roster { plan: Plan, is_enrolling: Bool, participants: List<Participant> }
+// A withdrawn enrollment keeps its turn, which can leave one coat on more of the dominant hands
+// that count. This isn't part of a Tally, since clients are shown those.
+pub data Balance { withdrawn: Size, a_on_dominant: Size, b_on_dominant: Size }
+
+pub data Roster {
+  plan: Plan,
+  is_enrolling: Bool,
+  participants: List<Participant>,
+  balance: Balance,
+}
+
+spec fn count_on_dominant(db: State, trial_id: Text, coat: Coat) -> Int {
+  facts.counted_pairs(db, trial_id).count(pair => pair.coats.on(pair.dominant) == coat)
+}
 
 export query of_trial(staff: Staff, db: State, now: Now, trial_id: Text) -> Roster {
   spec rows = facts.rows_in(db, trial_id)
@@ -48,13 +61,32 @@ export query of_trial(staff: Staff, db: State, now: Now, trial_id: Text) -> Rost
       and every i, row in rows { shows(result.participants[i], db, row.0, row.1) }
   }
 
+  claim if succeeds {
+    result.balance.withdrawn == rows.count(row => row.1.stage is :withdrawn)
+      and result.balance.a_on_dominant == count_on_dominant(db, trial_id, :a)
+      and result.balance.b_on_dominant == count_on_dominant(db, trial_id, :b)
+  }
+
   user = User.of_staff(staff)
   trial = db.trial(trial_id)
   toss = access.toss(db, user, trial_id)
   participants = access.enrollments_in(db, user, trial_id)
     .map(((key, enrollment)) => describe(db, now, trial.plan, toss, key.1, enrollment))
 
-  Roster { plan: trial.plan, is_enrolling: trial.is_enrolling, participants }
+  balance = balance_of(participants)
+  Roster { plan: trial.plan, is_enrolling: trial.is_enrolling, participants, balance }
+}
+
+fn balance_of(participants: [Participant]) -> Balance {
+  Balance {
+    withdrawn: participants.count(it => it.stage is :withdrawn),
+    a_on_dominant: participants.count(it => it.counts_on_dominant(:a)),
+    b_on_dominant: participants.count(it => it.counts_on_dominant(:b)),
+  }
+}
+
+fn Participant.counts_on_dominant(self, coat: Coat) -> Bool {
+  @stage is not :withdrawn and @coats.on(@dominant) == coat
 }
 
 // All that a technician needs at the table.

@@ -16,6 +16,7 @@ import ./reports
 import ./reports { Sheet }
 import ./results
 import ./roster
+import ./roster { Balance }
 import ./trials
 import ./trials { new_trial, usual_plan }
 
@@ -185,20 +186,31 @@ fn Real.apply(edit self, step: Step, model: Model) -> Int {
 // Compares all that staff and clients are sent about a trial with the model.
 fn Real.check_trial(self, trial: Which, model: Model) {
   (id, entries) = (@trials[Int(trial)], model.in_trial(trial))
-  listed = @owner.send(Server.roster.of_trial(id)).participants
+  shown = @owner.send(Server.roster.of_trial(id))
+  listed = shown.participants
   expect listed.map(it => (it.name, it.dominant, it.days_worn, it.report, it.stage))
     == entries.map(it => (Text(it.who.name), it.dominant, it.age, it.report, it.stage))
 
-  var wins = [0, 0], dominant_wins = 0
+  var wins = [0, 0], dominant_wins = 0, on_dominant = [0, 0]
   for i, entry in entries {
     is_a_first = (listed[0].coats.left is :a) == (entries[0].dominant is :left)
     is_a_on_dominant = is_a_first == (i % 2 == 0)
     is_a_on_left = is_a_on_dominant == (entry.dominant is :left)
     expect (listed[i].coats.left is :a) == is_a_on_left
+    if entry.stage is :open | :final {
+      on_dominant[if is_a_on_dominant { 0 } else { 1 }] += 1
+    }
+
     if entry.stage is :final and winner(entry.report) is some(hand) {
       wins[if (hand is :left) == is_a_on_left { 0 } else { 1 }] += 1
       if hand == entry.dominant { dominant_wins += 1 }
     }
+  }
+
+  expect shown.balance == Balance {
+    withdrawn: entries.count(it => it.stage is :withdrawn),
+    a_on_dominant: on_dominant[0],
+    b_on_dominant: on_dominant[1],
   }
 
   final_count = entries.count(it => it.stage is :final)

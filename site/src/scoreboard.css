@@ -8,6 +8,10 @@
 .scoreboard .stats { grid-column: 1 / -1 }
 #verdict p { margin-top: 0.4rem }
 
+/* The look would draw the second coat's figure as a note on the first's. */
+#on-dominant dd { margin: 0.2rem 0 0; color: inherit; font: 1rem/1.3 var(--font-sans); letter-spacing: normal; overflow-wrap: anywhere }
+#on-dominant strong { margin-inline-start: 0.2em; font: 700 1.3rem/1 var(--font-heading) }
+
 .score { display: grid; grid-template-columns: 1fr 1fr; gap: 0.6rem 1rem }
 .side { display: grid; align-content: start; margin: 0; overflow-wrap: anywhere }
 .side.coat-b { text-align: end }
@@ -28,4 +32,5 @@
   .stats > div { display: flex; flex-direction: column; justify-content: space-between }
   .stats dt { font-size: 0.85rem }
   .stats dd { font-size: 1.4rem }
+  #on-dominant { grid-column: span 2 }
 }

@@ -2,6 +2,7 @@
 import ../../share/coats { Coat }
 import ../../share/plan { Plan }
 import ../../share/tally { Tally }
+import ../../src/roster { Balance }
 import ./labels { CoatLabel }
 
 pub view Score(plan: Plan, tally: Tally) {
@@ -28,7 +29,8 @@ pub view Score(plan: Plan, tally: Tally) {
   </div>
 }
 
-pub view Scoreboard(plan: Plan, tally: Tally) {
+// Only staff have a `balance`.
+pub view Scoreboard(plan: Plan, tally: Tally, balance: Balance? = none) {
   live wins = tally.a_wins + tally.b_wins
 
   <div class="card scoreboard">
@@ -41,6 +43,14 @@ pub view Scoreboard(plan: Plan, tally: Tally) {
       <div><dt>"Final reports"</dt><dd>{@wins + tally.no_winner}</dd></div>
       <div><dt>"No winner"</dt><dd>{tally.no_winner}</dd></div>
       <div><dt>"Won by a dominant hand"</dt><dd>"{tally.dominant_wins} of {@wins}"</dd></div>
+      if balance is some(counts) {
+        <div><dt>"Withdrawn"</dt><dd>{counts.withdrawn}</dd></div>
+        <div id="on-dominant">
+          <dt>"On the dominant hand"</dt>
+          <dd><CoatLabel coat={:a} plan={plan}/>" "<strong>{counts.a_on_dominant}</strong></dd>
+          <dd><CoatLabel coat={:b} plan={plan}/>" "<strong>{counts.b_on_dominant}</strong></dd>
+        </div>
+      }
     </dl>
   </div>
 }

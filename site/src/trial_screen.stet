@@ -64,7 +64,7 @@ view TrialScreen(id: Text, edit tab: Tab = :results) at "/trials/{id}" in Shell 
     <tabs.Panel id="trial" class="stack">
       match @tab {
         :results => {
-          <Scoreboard plan={@trial.plan} tally={@tally}/>
+          <Scoreboard plan={@trial.plan} tally={@tally} balance={@trial.balance}/>
           if @rows.is_empty() {
             <p class="empty">
               "Each client who is enrolled will be drawn here, as a pair of connected dots."
