@@ -73,10 +73,7 @@ export mutation enroll(
   claim if succeeds { not (old db).has_open_report(client_id) }
 
   client = tx.members.get(client_id) else fail calls.not_found("That client has no account now.")
-  if obstacle(db, trial_id, client) is some(reason) {
-    fail calls.invalid("{account.name_of(db, client_id)} {reason}")
-  }
-
+  check_no_obstacle(db, trial_id, client)
   account.renew_invitation(edit tx, client_id)
   take_turn(edit db, tx, trial_id, offered, client_id, intake)
 }
@@ -104,7 +101,14 @@ Newcomer is backend.Change {
 
     client = password_reset.invite(edit tx, @email, members.as_staff(staff), database)
     db.names.put(client.id, @name)
+    check_no_obstacle(db, @trial_id, client)
     take_turn(edit db, tx, @trial_id, @offered, client.id, @intake)
+  }
+}
+
+fn check_no_obstacle(db: State, trial_id: Str, person: Member) {
+  if obstacle(db, trial_id, person) is some(reason) {
+    fail calls.invalid("{account.name_of(db, person.id)} {reason}")
   }
 }
 
@@ -112,6 +116,10 @@ Newcomer is backend.Change {
 fn obstacle(db: State, trial_id: Str, person: Member) -> Text? {
   if person.role != Role.client.rank() {
     return "is on the staff, and could see which coat is which."
+  }
+
+  if db.could_have_seen(person.id, trial_id) {
+    return "has been on the staff since this trial was set up, and could work out which coat is which."
   }
 
   if person.disabled { return "has a disabled account, and couldn't report." }

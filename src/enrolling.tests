@@ -5,7 +5,7 @@ import server/scenarios { TestClient, anonymous, checkpoint, kill, start }
 import ./account { mailed_code, signed_in }
 import ./main { play }
 import ./people
-import ./people { invited }
+import ./people { id_of, invited }
 import ./reset
 import ./roster
 import ./roster { participants }
@@ -162,6 +162,85 @@ test "a newcomer who can't be enrolled isn't invited either" with scenarios {
   })
 }
 
+// ## Former staff
+
+fn is_offered(salon: Salon, trial: Str, id: Str) -> Bool {
+  salon.tia.send(Server.enrolling.desk(trial)).candidates.any(it => it.id == id)
+}
+
+const has_seen_it =
+  "Tom has been on the staff since this trial was set up, and could work out which coat is which."
+
+test "former staff are kept out of the trials that were set up before they left" with scenarios {
+  play(() => {
+    salon = open_salon()
+    (_, tom) = invited("Tom", each(Role.technician, Role.owner))
+    salon.owner.send(Server.people.set_role(tom, :client))
+    second = new_trial(salon.owner)
+
+    // Making a client a client again isn't leaving the staff again.
+    salon.owner.send(Server.people.set_role(tom, :client))
+    kill()
+    start([])
+    expect not is_offered(salon, salon.trial, tom) and is_offered(salon, second, tom)
+    expect salon.tia.send(enrolling(salon.trial, tom)) fails e and e.message == has_seen_it
+    expect salon.tia.send(enrolling_newcomer(salon.trial, "Tom", "tom@example.com")) fails e
+      and e.field == "email"
+    expect salon.tia.send(enrolling(salon.trial, new_client("Ann").id)) == 1
+    expect salon.tia.send(enrolling(second, tom)) == 1
+  })
+}
+
+test "it's the last time that they left that counts" with scenarios {
+  play(() => {
+    salon = open_salon()
+    (_, tom) = invited("Tom", :technician)
+    salon.owner.send(Server.people.set_role(tom, :client))
+    second = new_trial(salon.owner)
+    for role in [Role.technician, :client] { salon.owner.send(Server.people.set_role(tom, role)) }
+    for trial in [salon.trial, second] {
+      expect not is_offered(salon, trial, tom)
+      expect salon.tia.send(enrolling(trial, tom)) fails e and e.message == has_seen_it
+    }
+  })
+}
+
+test "an invitation to the staff only counts once it's accepted" with scenarios {
+  play(() => {
+    (salon, since) = (open_salon(), checkpoint())
+    salon.owner.send(Server.people.invite("Uma", "uma@example.com", :technician))
+    (uma, _) = (id_of(salon.owner, "Uma"), mailed_code("uma", since))
+    salon.owner.send(
+      each(
+        Server.people.set_role(uma, :client),
+        Server.people.invite("Uma", "uma@example.com", :client),
+      )
+    )
+
+    scenarios.wait(1m)
+    anonymous().send(Server.reset.set_password(mailed_code("uma", since), "a-password"))
+    expect is_offered(salon, salon.trial, uma) and salon.tia.send(enrolling(salon.trial, uma)) == 1
+  })
+}
+
+test "a technician who is being made a client can't slip into a trial" with scenarios {
+  play(() => {
+    (salon, (_, tom)) = (open_salon(), invited("Tom", :technician))
+    simulate(only: [], () => {
+      replies = tasks.map_index(2, i => {
+        if i == 0 {
+          salon.owner.post_call(Server.people.set_role(tom, :client))
+        } else {
+          salon.tia.post_call(enrolling(salon.trial, tom))
+        }
+      })
+
+      expect replies[0].status() == 200 and replies[1].contains("on the staff")
+      expect participants(salon).is_empty()
+    })
+  })
+}
+
 // ## Through the page
 
 const agreement = "They've agreed to wear two coats for 14 days, without knowing which is which, and to be reminded by email."
@@ -190,6 +269,7 @@ test "a technician picks from the clients who can take part" with scenarios, tes
   play(() => {
     salon = open_salon()
     _ = (new_client("Cy"), enrolled(salon, "Ann"), new_client("Bo"))
+    salon.owner.send(Server.people.set_role(invited("Tom", :technician).1, :client))
     tab = salon.tia.open_tab("/trials/{salon.trial}/enroll")
     tab.type("Client", "example")
     expect tab.texts(role(:option)) == ["Bo (bo@example.com)", "Cy (cy@example.com)"]

@@ -27,6 +27,10 @@ claim never uses private_rows.read_as except [access.toss]
 claim never uses members.disable except [people.set_disabled]
 claim never uses members.withdraw_invitation except [people.withdraw]
 
+// `State.rules` can't see what a role was before, so only this may set one. It records who has left
+// the staff.
+claim never uses members.set_role except [people.give_role]
+
 fn main() {
   system.private_file_modes()  // so that this machine's other users can't read what it saves
   host = settings.host("HOST") else "127.0.0.1"

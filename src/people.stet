@@ -66,7 +66,7 @@ Invitation is backend.Change {
   fn save(self, staff: Staff, edit db: State, edit tx: Tx) {
     if @role is not :client { roles.check_at_least(staff.role, :owner) }
     member = password_reset.invite(edit tx, @email, members.as_staff(staff), database)
-    members.set_role(edit tx, member.id, @role.rank(), members.as_staff(staff), database)
+    give_role(staff, edit db, edit tx, member.id, @role)
     db.names.put(member.id, @name)
   }
 }
@@ -84,9 +84,31 @@ export mutation withdraw(staff: Staff, edit db: State, edit tx: Tx, id: Text) {
   db.names.remove(id)
 }
 
-export mutation set_role(staff: Staff, edit _db: State, edit tx: Tx, id: Text, role: Role) {
+export mutation set_role(staff: Staff, edit db: State, edit tx: Tx, id: Text, role: Role) {
   roles.check_at_least(staff.role, :owner)
+  give_role(staff, edit db, edit tx, id, role)
+}
+
+// No other code may set a role, so nobody leaves the staff without its being recorded.
+pub fn give_role(staff: Staff, edit db: State, edit tx: Tx, id: Str, role: Role) {
+  // Someone who is only invited has never signed in, and so has seen nothing.
+  spec was_staff = (old tx).members.get(id) is some(member)
+    and member.role >= Role.technician.rank()
+    and not member.invited
+  claim if succeeds and was_staff and role is :client {
+    every trial_id: Text {
+      if db.trials.row(trial_id) is not none { db.could_have_seen(id, trial_id) }
+    }
+  }
+
+  claim if not was_staff { identical(db.former_staff, old db.former_staff) }
+
+  is_leaving = role is :client
+    and tx.members.get(id) is some(person)
+    and person.role >= Role.technician.rank()
+    and not person.invited
   members.set_role(edit tx, id, role.rank(), members.as_staff(staff), database)
+  if is_leaving { db.former_staff.put(id, db.trials.all().keys()) }
 }
 
 // For someone who has left. They're signed out and can't sign in, and their rows stay.

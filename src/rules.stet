@@ -59,6 +59,20 @@ pub fn staff_enroll(before: State, after: State, tx: Tx) -> Bool {
   })
 }
 
+pub fn former_staff_stay_out(before: State, after: State) -> Bool {
+  after.enrollments.all_changes(before.enrollments, (key, previous, current) => {
+    (none, some(added)) = (previous, current) else return true
+    not after.could_have_seen(added.client_id, key.0)
+  })
+}
+
+// Whenever someone's row is written, it lists every trial.
+pub fn former_staff_are_remembered(before: State, after: State) -> Bool {
+  after.former_staff.all_changes(before.former_staff, (user_id, _, _) => {
+    after.trials.all().keys().all(trial_id => after.could_have_seen(user_id, trial_id))
+  })
+}
+
 // The coats go by the turn, so they alternate as long as no turn is skipped, reused or given up.
 pub fn turns_are_taken_in_order(before: State, after: State) -> Bool {
   after.enrollments.all_changes(before.enrollments, (key, previous, current) => {

@@ -36,6 +36,7 @@ type Step =
   | leave(Who)
   | drop(Who)
   | lock_out(Who)
+  | join_and_leave_staff(Who)
   | switch_enrolling(Which)
   | wait_a_day
   | wait_four_days
@@ -52,7 +53,12 @@ data Entry {
   stage: Stage = :open,
 }
 
-data Model { entries: List<Entry> = [], is_enrolling: List<Bool> = [true, true] }
+// Both trials are set up first, so former staff could have seen either.
+data Model {
+  entries: List<Entry> = [],
+  is_enrolling: List<Bool> = [true, true],
+  former_staff: List<Who> = [],
+}
 
 fn wear_for(word: Word) -> Wear {
   match word {
@@ -91,6 +97,7 @@ fn Model.apply(edit self, step: Step) -> Bool {
     :enroll(who, trial, dominant) => {
       has_counted = @in_trial(trial).any(it => it.who == who and it.stage is :final)
       if has_counted or @open_at(who) is not none or not @is_enrolling[Int(trial)] { return false }
+      if @former_staff.has(who) { return false }
       @entries.push(Entry { who, trial, dominant })
     }
     :report(who, left, right) => {
@@ -112,6 +119,10 @@ fn Model.apply(edit self, step: Step) -> Bool {
       entry.stage = :withdrawn
     }
     :lock_out(who) => return @open_at(who) is none
+    :join_and_leave_staff(who) => {
+      if @open_at(who) is not none { return false }
+      @former_staff.push(who)
+    }
     :switch_enrolling(trial) => @is_enrolling[Int(trial)] = not @is_enrolling[Int(trial)]
     :wait_a_day => @pass(1)
     :wait_four_days => @pass(4)
@@ -161,6 +172,14 @@ fn Real.apply(edit self, step: Step, model: Model) -> Int {
       }
 
       return status
+    }
+    :join_and_leave_staff(who) => {
+      id = @clients[Int(who)].id
+      status = @owner.post_call(Server.people.set_role(id, :technician)).status()
+      @owner.send(Server.people.set_role(id, :client))
+
+      // The store's own rule refuses this step, and so it's answered with 409.
+      return if status == 409 { 400 } else { status }
     }
     :switch_enrolling(trial) => @owner.post_call(
       Server.trials.set_enrolling(@trials[Int(trial)], not model.is_enrolling[Int(trial)])
@@ -298,6 +317,23 @@ test "it agrees through withdrawals, a second trial and a deadline" with scenari
     :wait_a_day,
     :wait_a_day,
     :lock_out(:ann),
+  ])
+}
+
+test "it agrees about clients who have been on the staff" with scenarios {
+  set_time_limit(2m)
+  check_against_model([
+    :join_and_leave_staff(:cy),
+    :leave(:cy),
+    :enroll(:cy, :second, :left),
+    :leave(:cy),
+    :join_and_leave_staff(:cy),
+    :crash,
+    :enroll(:cy, :first, :left),
+    :enroll(:cy, :second, :left),
+    :finish(:ann),
+    :join_and_leave_staff(:ann),
+    :enroll(:ann, :second, :right),
   ])
 }
 

@@ -34,6 +34,9 @@ pub type State {
 
   // By client id, when they're next to be reminded.
   pub reminders: store.Table<Text, Moment, store.InMemory, ReminderIndexes> = store.Table(),
+
+  // By user id, the ids of the trials that there were when they last left the staff.
+  pub former_staff: store.Table<Text, List<Text>> = store.Table(),
 }
 
 pub State is store.Tables
@@ -71,6 +74,11 @@ pub fn State.participation(self, trial_id: Str, client_id: Str) -> (EnrollmentKe
   @enrollments.find(it => it.participant, (trial_id, client_id))
 }
 
+// Former staff may have read this trial's roster, from which they could work out their own coats.
+pub fn State.could_have_seen(self, user_id: Str, trial_id: Str) -> Bool {
+  @former_staff.get(user_id) is some(trial_ids) and trial_ids.has(trial_id)
+}
+
 pub const database = saved_state.Database<State>.new()
 
 // Users sign in with an email address that they've shown is theirs. Their session is in a cookie.
@@ -91,7 +99,7 @@ pub State is saved_state.Stored {
   // nothing is saved. A `proved require` has `stet prove` show that no change can break that rule.
   fn rules(before: State, after: State, edit tx: saved_state.Tx) {
     // A new table won't compile until it's listed here, as a reminder to give it a rule.
-    State { names: _, trials: _, enrollments: _, tosses: _, reminders: _ } = after
+    State { names: _, trials: _, enrollments: _, tosses: _, reminders: _, former_staff: _ } = after
 
     tx.guard_rule("only staff can set someone else's name", rules.names_are_own(before, after, tx))
 
@@ -112,6 +120,18 @@ pub State is saved_state.Stored {
       rules.staff_enroll(before, after, tx),
     )
     proved require staff_enroll
+
+    former_staff_stay_out = tx.keeps_rule(
+      "nobody is enrolled in a trial that they could have seen as staff",
+      rules.former_staff_stay_out(before, after),
+    )
+    proved require former_staff_stay_out
+
+    former_staff_are_remembered = tx.keeps_rule(
+      "the trials that former staff could have seen are never forgotten",
+      rules.former_staff_are_remembered(before, after),
+    )
+    proved require former_staff_are_remembered
 
     turns_are_taken_in_order = tx.keeps_rule(
       "each enrollment takes the next turn, and keeps it",

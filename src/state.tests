@@ -5,7 +5,8 @@ import ./enrollment { Stage }
 import ./trials { usual_plan }
 
 // In the trial "t", Ann's report is blank, Cy's is final and Di's has a chip. In "other", Ed has
-// reported one hand perfect. Nobody is in "empty" or "paused".
+// reported one hand perfect. Nobody is in "empty" or "paused". Tom left the staff when there was
+// only "t".
 fn sample_state() -> State {
   var sample = State {}
   for id in ["t", "other", "empty", "paused"] {
@@ -25,6 +26,7 @@ fn sample_state() -> State {
     report: Report { right: :perfect(0) },
   })
 
+  sample.former_staff.insert("tom", ["t"])
   sample
 }
 
@@ -104,6 +106,20 @@ test "staff enroll clients, with a blank report, while the trial is enrolling" {
     Enrollment { ..blank("bo"), deadline: Moment.epoch() },
   )
   expect refusal("tia", db => db.enrollments.put(("t", 4), forged)) == rule
+}
+
+test "nobody is enrolled in a trial that they could have seen as staff" {
+  expect refusal("tia", db => db.enrollments.put(("empty", 1), blank("tom"))) == ""
+  expect refusal("tia", db => db.enrollments.put(("t", 4), blank("tom")))
+    == "nobody is enrolled in a trial that they could have seen as staff"
+}
+
+test "the trials that former staff could have seen are never forgotten" {
+  (id, rule) =
+    (each("tom", "tia"), "the trials that former staff could have seen are never forgotten")
+  expect refusal("olga", db => db.former_staff.put(id, ["t", "other", "empty", "paused"])) == ""
+  expect refusal("olga", db => db.former_staff.put(id, ["other", "empty", "paused"])) == rule
+  expect refusal("olga", db => db.former_staff.remove("tom")) == rule
 }
 
 test "each enrollment takes the next turn, and keeps it" {

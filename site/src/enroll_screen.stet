@@ -103,7 +103,7 @@ view ClientPicker(candidates: List<Candidate>) {
       />
     </label>
     <small class="muted">
-      "Clients who have an open report, or have finished this trial, aren't listed."
+      "Clients who have an open report, have finished this trial, or could have seen it as staff aren't listed."
     </small>
   </div>
 }
