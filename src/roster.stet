@@ -70,23 +70,19 @@ export query of_trial(staff: Staff, db: State, now: Now, trial_id: Text) -> Rost
   user = User.of_staff(staff)
   trial = db.trial(trial_id)
   toss = access.toss(db, user, trial_id)
-  participants = access.enrollments_in(db, user, trial_id)
-    .map(((key, enrollment)) => describe(db, now, trial.plan, toss, key.1, enrollment))
+  enrolled = access.enrollments_in(db, user, trial_id)
+  participants =
+    enrolled.map(((key, enrollment)) => describe(db, now, trial.plan, toss, key.1, enrollment))
 
-  balance = balance_of(participants)
-  Roster { plan: trial.plan, is_enrolling: trial.is_enrolling, participants, balance }
-}
-
-fn balance_of(participants: [Participant]) -> Balance {
-  Balance {
-    withdrawn: participants.count(it => it.stage is :withdrawn),
-    a_on_dominant: participants.count(it => it.counts_on_dominant(:a)),
-    b_on_dominant: participants.count(it => it.counts_on_dominant(:b)),
+  pairs = enrolled.filter(row => row.1.counts()).map(row => results.pair(toss, row.0.1, row.1))
+  prove identical(pairs, facts.counted_pairs(db, trial_id))
+  balance = Balance {
+    withdrawn: enrolled.count(row => row.1.stage is :withdrawn),
+    a_on_dominant: pairs.count(pair => pair.coats.on(pair.dominant) == :a),
+    b_on_dominant: pairs.count(pair => pair.coats.on(pair.dominant) == :b),
   }
-}
 
-fn Participant.counts_on_dominant(self, coat: Coat) -> Bool {
-  @stage is not :withdrawn and @coats.on(@dominant) == coat
+  Roster { plan: trial.plan, is_enrolling: trial.is_enrolling, participants, balance }
 }
 
 // All that a technician needs at the table.
