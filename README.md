@@ -62,7 +62,7 @@ These are checked as the server runs, and aren't proved. Only the owner makes so
 - That a reminder before the last day asks about just the hands that haven't chipped.
 - That the desk leaves out former staff, and that a card has its button to withdraw just when that's allowed.
 - That clients can't use what's for staff, and don't see each other's names, or the staff's two extra figures, in the results.
-- Simultaneous calls, lost replies and crashes. Each simulation of a race tries only ten or twenty orders, so the alternation rests on the proofs, and on the store's making one change at a time.
+- Simultaneous calls, lost replies and crashes. Each simulation of a race tries only about four to twenty orders, so the alternation rests on the proofs, and on the store's making one change at a time.
 - That the toss can fall either way, days and deadlines, the sending of reminders, the chance of luck, accounts, and all that the screens show, including the chart.
 
 ## The code

@@ -66,10 +66,10 @@ pub fn former_staff_stay_out(before: State, after: State) -> Bool {
   })
 }
 
-// Whenever someone's row is written, it lists every trial.
+// A row is never removed, and whenever it's written, it lists every trial.
 pub fn former_staff_are_remembered(before: State, after: State) -> Bool {
-  after.former_staff.all_changes(before.former_staff, (user_id, _, _) => {
-    after.trials.all().keys().all(trial_id => after.could_have_seen(user_id, trial_id))
+  after.former_staff.all_changes(before.former_staff, (_, _, current) => {
+    current == some(after.trials.all().keys())
   })
 }
 

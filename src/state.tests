@@ -117,8 +117,8 @@ test "nobody is enrolled in a trial that they could have seen as staff" {
 test "the trials that former staff could have seen are never forgotten" {
   (id, rule) =
     (each("tom", "tia"), "the trials that former staff could have seen are never forgotten")
-  expect refusal("olga", db => db.former_staff.put(id, ["t", "other", "empty", "paused"])) == ""
-  expect refusal("olga", db => db.former_staff.put(id, ["other", "empty", "paused"])) == rule
+  expect refusal("olga", db => db.former_staff.put(id, ["empty", "other", "paused", "t"])) == ""
+  expect refusal("olga", db => db.former_staff.put(id, ["empty", "other", "paused"])) == rule
   expect refusal("olga", db => db.former_staff.remove("tom")) == rule
 }
 
