@@ -1,11 +1,11 @@
 import test_tabs { BrowserTab, css, role }
 import server/scenarios { wait }
-import ../share/wear { Report }
+import ../share/wear { Report, Wear }
 import ./enrolling { Client, Salon, enrolled, enrolling, new_client, open_salon }
 import ./main { play }
 import ./reports
 import ./reports { finish, report, seen_by }
-import ./roster { tossed_names }
+import ./roster { participants, tossed_names }
 import ./trials { new_trial }
 
 // Nine clients, twelve days in. The coat that won the toss has three wins, and the other has one.
@@ -96,6 +96,52 @@ test "the owner's open screen follows a report as it becomes final" with scenari
     expect tab.is_visible("No wins yet")
     finish(ann, :chipped(0), :perfect(1))
     expect scenarios.becomes_true(15s, () => tab.is_visible("1 win"))
+  })
+}
+
+// The client reports this of their two coats, whichever hands those are on.
+pub fn report_coats(salon: Salon, client: Client, glass: Wear, diamond: Wear) {
+  card = participants(salon).last_where(it => it.name == client.name) else panic("not enrolled")
+  if card.coats.left is :a {
+    report(client, glass, diamond)
+  } else {
+    report(client, diamond, glass)
+  }
+}
+
+pub fn finish_coats(salon: Salon, client: Client, glass: Wear, diamond: Wear) {
+  report_coats(salon, client, glass, diamond)
+  client.phone.send(Server.reports.make_final(seen_by(client)))
+}
+
+// What's said of Glass's margin, and of Diamond's.
+pub fn margins_shown(tab: BrowserTab) -> List<Text> {
+  ["a", "b"].map(coat => tab.texts(css(".side.coat-{coat} .margin")).join(""))
+}
+
+test "staff and clients are told by how much each coat typically wins" with scenarios, test_tabs {
+  play(() => {
+    salon = open_salon()
+    clients = ["Ann", "Bo", "Cy", "Di", "Ed", "Flo"].map(name => enrolled(salon, name))
+    wait(24h * 12)
+    desk = salon.tia.open_tab("/trials/{salon.trial}")
+    expect margins_shown(desk) == ["", ""]
+
+    finish_coats(salon, clients[0], :perfect(12), :chipped(7))
+    finish_coats(salon, clients[1], :chipped(9), :chipped(2))
+    finish_coats(salon, clients[2], :perfect(5), :chipped(4))
+    finish_coats(salon, clients[3], :chipped(10), :chipped(11))
+
+    // Ed's report is still open, and Flo withdraws hers. Either would change a figure if it
+    // counted.
+    report_coats(salon, clients[4], :chipped(2), :chipped(1))
+    report_coats(salon, clients[5], :chipped(1), :perfect(12))
+    clients[5].phone.send(Server.reports.withdraw(seen_by(clients[5])))
+
+    desk.reload()
+    expect margins_shown(desk) == ["typically by at least 5 days", "typically by 1 day"]
+    phone = clients[3].phone.open_tab("/results/{salon.trial}")
+    expect margins_shown(phone) == margins_shown(desk)
   })
 }
 

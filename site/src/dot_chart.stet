@@ -1,9 +1,11 @@
 // Each client as a pair of connected dots, one for each coat, along the days of the trial.
 import widgets/tooltips
 import ../../share/coats { Coat }
+import ../../share/margins
+import ../../share/margins { Margin }
 import ../../share/plan { max_days, Plan }
 import ../../share/tally { Pair }
-import ../../share/wear { Report, Wear }
+import ../../share/wear { Report }
 import ./labels { CoatLabel, wear_text }
 
 pub data ChartRow { name: Text, pair: Pair, is_own: Bool = false }
@@ -135,16 +137,14 @@ fn note(pair: Pair) -> Text {
   }
 
   match pair.outcome() {
-    :won(coat) => margin(pair.wear_of(coat), pair.wear_of(coat.other()))
+    :won(coat) => margin_text(margins.of_win(pair, coat) else panic("it's a final win"))
     :same_day => "Same day"
     :no_chips => "No chips"
     :unconfirmed => "Not confirmed"
   }
 }
 
-// A winner that's still perfect may have gone on for longer.
-fn margin(winner: Wear, loser: Wear) -> Text {
-  :chipped(chip) = loser else panic("a hand only loses by chipping")
-  days = (winner.day() else panic("a hand only wins if it's reported")) - chip
-  if winner is :perfect(_) { "By {days}+ days" } else { "By {days.with_noun("day", "days")}" }
+fn margin_text(margin: Margin) -> Text {
+  if margin.is_at_least { return "By {margin.days}+ days" }
+  "By {margin.days.with_noun("day", "days")}"
 }

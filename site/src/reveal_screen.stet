@@ -1,6 +1,6 @@
 // What a client sees once their report is final: which coat was which, and how everyone's went.
 import ../../share/plan { Plan }
-import ../../share/tally { Pair, Tally }
+import ../../share/tally { Pair }
 import ../../src/results
 import ./advice
 import ./dot_chart { ChartRow, DotChart }
@@ -31,7 +31,7 @@ view RevealScreen(id: Text) at "/results/{id}" in Shell {
     </p>
     <section class="stack">
       <h2>"Everyone who has finished"</h2>
-      <Scoreboard plan={@found.plan} tally={Tally(@rows.map(row => row.pair))}/>
+      <Scoreboard plan={@found.plan} pairs={@rows.map(row => row.pair)}/>
       <DotChart plan={@found.plan} rows={@rows}/>
     </section>
   </main>

@@ -1,11 +1,14 @@
 // Each coat's wins, and what to make of them.
 import ../../share/coats { Coat }
+import ../../share/margins
+import ../../share/margins { Margin }
 import ../../share/plan { Plan }
-import ../../share/tally { Tally }
+import ../../share/tally { Pair, Tally }
 import ../../src/roster { Balance }
 import ./labels { CoatLabel }
 
-pub view Score(plan: Plan, tally: Tally) {
+// It gives each coat's margin too, if it has the `pairs` that were tallied.
+pub view Score(plan: Plan, tally: Tally, pairs: List<Pair> = []) {
   <div class="score">
     for coat in Coat.all {
       <p class="side coat-{coat.name}">
@@ -13,6 +16,9 @@ pub view Score(plan: Plan, tally: Tally) {
           <strong>{tally.wins(coat)}</strong>if tally.wins(coat) == 1 { " win" } else { " wins" }
         </span>
         <CoatLabel coat={coat} plan={plan}/>
+        if margins.typical(pairs, coat) is some(margin) {
+          <small class="margin muted">{margin_text(margin)}</small>
+        }
       </p>
     }
     <div class="bar" aria-hidden="true">
@@ -29,20 +35,26 @@ pub view Score(plan: Plan, tally: Tally) {
   </div>
 }
 
+fn margin_text(margin: Margin) -> Text {
+  days = margin.days.with_noun("day", "days")
+  if margin.is_at_least { "typically by at least {days}" } else { "typically by {days}" }
+}
+
 // Only staff have a `balance`.
-pub view Scoreboard(plan: Plan, tally: Tally, balance: Balance? = none) {
-  live wins = tally.a_wins + tally.b_wins
+pub view Scoreboard(plan: Plan, pairs: List<Pair>, balance: Balance? = none) {
+  live tally = Tally(pairs)
+  live wins = @tally.a_wins + @tally.b_wins
 
   <div class="card scoreboard">
-    <Score plan={plan} tally={tally}/>
+    <Score plan={plan} tally={@tally} pairs={pairs}/>
     <div id="verdict">
-      <h2>{verdict(plan, tally)}</h2>
-      <p class="muted">{reasoning(tally)}</p>
+      <h2>{verdict(plan, @tally)}</h2>
+      <p class="muted">{reasoning(@tally)}</p>
     </div>
     <dl class="stats">
-      <div><dt>"Final reports"</dt><dd>{@wins + tally.no_winner}</dd></div>
-      <div><dt>"No winner"</dt><dd>{tally.no_winner}</dd></div>
-      <div><dt>"Won by a dominant hand"</dt><dd>"{tally.dominant_wins} of {@wins}"</dd></div>
+      <div><dt>"Final reports"</dt><dd>{@wins + @tally.no_winner}</dd></div>
+      <div><dt>"No winner"</dt><dd>{@tally.no_winner}</dd></div>
+      <div><dt>"Won by a dominant hand"</dt><dd>"{@tally.dominant_wins} of {@wins}"</dd></div>
       if balance is some(counts) {
         <div><dt>"Withdrawn"</dt><dd>{counts.withdrawn}</dd></div>
         <div id="on-dominant">

@@ -17,7 +17,7 @@ view TrialScreen(id: Text, edit tab: Tab = :results) at "/trials/{id}" in Shell 
   live trial = await Server.roster.of_trial(id)
   live rows =
     @trial.participants.filter_map(client => ChartRow { name: client.name, pair: try client.pair })
-  live tally = Tally(@rows.map(row => row.pair))
+  live pairs = @rows.map(row => row.pair)
 
   <title>{@trial.plan.title()}</title>
   <main class="flow">
@@ -25,7 +25,7 @@ view TrialScreen(id: Text, edit tab: Tab = :results) at "/trials/{id}" in Shell 
       <hgroup>
         <h1>{@trial.plan.title()}</h1>
         <p>
-          "{@trial.plan.days} days for each client · {@tally.still_open} still wearing"
+          "{@trial.plan.days} days for each client · {Tally(@pairs).still_open} still wearing"
           if not @trial.is_enrolling { " · Not enrolling" }
         </p>
       </hgroup>
@@ -64,7 +64,7 @@ view TrialScreen(id: Text, edit tab: Tab = :results) at "/trials/{id}" in Shell 
     <tabs.Panel id="trial" class="stack">
       match @tab {
         :results => {
-          <Scoreboard plan={@trial.plan} tally={@tally} balance={@trial.balance}/>
+          <Scoreboard plan={@trial.plan} pairs={@pairs} balance={@trial.balance}/>
           if @rows.is_empty() {
             <p class="empty">
               "Each client who is enrolled will be drawn here, as a pair of connected dots."
