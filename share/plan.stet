@@ -11,7 +11,19 @@ pub const days_to_finish = 7
 
 pub type TrialDays = Int where 3 <= it <= max_days, "Choose from 3 to 42 days."
 
+pub type TrialSize = Int
+  where 6 <= it <= 500 and it % 2 == 0, "Choose an even number from 6 to 500."
+
+pub const usual_size: TrialSize = 40
+
 // `days` is how long each client is followed, and `zone` is the salon's, such as Europe/Berlin.
-pub data Plan { coat_a: CoatName, coat_b: CoatName, days: TrialDays = 14, zone: Text }
+// `size` is the number of places, which is none only in a trial from before there were sizes.
+pub data Plan {
+  coat_a: CoatName,
+  coat_b: CoatName,
+  days: TrialDays = 14,
+  zone: Text,
+  size: TrialSize? = none,
+}
 
 pub fn Plan.title(self) -> Text { "{@coat_a} vs. {@coat_b}" }

@@ -1,5 +1,6 @@
 // Counting each coat's wins.
 import ./coats { Assignment, Coat }
+import ./plan { TrialSize }
 import ./wear
 import ./wear { Hand, Outcome, Report, Wear }
 
@@ -97,4 +98,26 @@ pub fn Tally.chance_of_luck(self) -> F64 {
   }
 
   min(1.0, 2.0 * tail)
+}
+
+// By custom, a result counts once luck alone would give it less than one time in twenty.
+const convincing = 0.05
+
+pub fn Tally.has_clear_lead(self) -> Bool { @chance_of_luck() < convincing }
+
+// The fewest wins that would be a clear lead, if every place gave a winner.
+pub fn wins_needed(size: TrialSize) -> Int {
+  for wins in size / 2..=size {
+    split = Tally {
+      a_wins: wins,
+      b_wins: size - wins,
+      no_winner: 0,
+      still_open: 0,
+      dominant_wins: 0,
+    }
+
+    if split.has_clear_lead() { return wins }
+  }
+
+  panic("six wins to none is already a clear lead")
 }

@@ -39,3 +39,22 @@ test "the chance of luck is right for a very large trial too" {
   expect luck(1_000, 1_000).to_fixed(4) == "1.0000"
   expect luck(1_050, 950).to_fixed(4) == "0.0268"
 }
+
+test wins_needed {
+  6  => 6
+  20 => 15
+  40 => 27
+}
+
+test "at every size, the wins needed are the fewest that luck gives less than 1 time in 20" {
+  // The chance of each number of heads, as one more coin is tossed at a time.
+  var chances: List<F64> = [1.0]
+  for tosses in 1..=500 {
+    chances = List.filled_by(tosses + 1, heads => {
+      ((chances.get(heads - 1) else 0.0) + (chances.get(heads) else 0.0)) / 2.0
+    })
+
+    needed = wins_needed(TrialSize.of(tosses) else continue)
+    expect 2.0 * chances[needed..].sum() < 0.05 and 2.0 * chances[needed - 1..].sum() >= 0.05
+  }
+}

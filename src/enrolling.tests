@@ -2,6 +2,7 @@ import calls { Edit, ExportCall }
 import tasks
 import test_tabs { css, role }
 import server/scenarios { TestClient, anonymous, checkpoint, kill, start }
+import ../share/plan { TrialSize }
 import ./account { mailed_code, signed_in }
 import ./main { play }
 import ./people
@@ -22,9 +23,10 @@ pub fn new_client(name: Str) -> Client {
 // A trial of Glass and Diamond, with its owner and a technician called Tia.
 pub data Salon { owner: TestClient, tia: TestClient, trial: Text }
 
-pub fn open_salon() -> Salon {
+pub fn open_salon(size: TrialSize = 40) -> Salon {
   owner = signed_in("admin")
-  Salon { trial: new_trial(owner), owner, tia: invited("Tia", :technician).0 }
+  trial = new_trial(owner, Plan { ..usual_plan, size })
+  Salon { trial, owner, tia: invited("Tia", :technician).0 }
 }
 
 pub fn enrolling(

@@ -34,6 +34,11 @@ pub fn plans_are_usable(before: State, after: State) -> Bool {
   )
 }
 
+// An older trial keeps its plan without one, so this isn't true of all the rows.
+pub fn new_plans_have_a_size(before: State, after: State) -> Bool {
+  after.trials.all_new_values(before.trials, trial => trial.plan, plan => plan.size is not none)
+}
+
 pub fn begun_trials_are_fixed(before: State, after: State) -> Bool {
   after.trials.all_changes(before.trials, (id, old_trial, new_trial) => {
     old_trial is none or not after.has_begun(id) or old_trial?.plan == new_trial?.plan

@@ -109,6 +109,12 @@ pub State is saved_state.Stored {
     )
     proved require owner_runs_trials
 
+    new_plans_have_a_size = tx.keeps_rule(
+      "a plan that's new or changed has a size",
+      rules.new_plans_have_a_size(before, after),
+    )
+    proved require new_plans_have_a_size
+
     begun_trials_are_fixed = tx.keeps_rule(
       "a trial's plan and toss are fixed once someone is enrolled",
       rules.begun_trials_are_fixed(before, after),

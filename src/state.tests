@@ -79,6 +79,12 @@ test "a trial has two different coats and a real time zone" {
   expect refusal("olga", db => db.trials.put(id, Trial { plan })) == rule
 }
 
+test "a plan that's new or changed has a size" {
+  unsized = Trial { plan: Plan { ..usual_plan, size: none } }
+  expect refusal("olga", db => db.trials.put(each("empty", "new"), unsized))
+    == "a plan that's new or changed has a size"
+}
+
 test "a trial's plan and toss are fixed once someone is enrolled" {
   rule = "a trial's plan and toss are fixed once someone is enrolled"
   swapped = Trial { plan: Plan { ..usual_plan, coat_a: "Diamond", coat_b: "Glass" } }
@@ -88,7 +94,11 @@ test "a trial's plan and toss are fixed once someone is enrolled" {
   expect refusal("olga", db => db.tosses.put("t", Private("t", Coat.b))) == rule
   expect refusal("olga", db => db.tosses.remove("t")) == rule
 
-  plan = each(Plan { ..usual_plan, days: 7 }, Plan { ..usual_plan, zone: "Europe/Berlin" })
+  plan = each(
+    Plan { ..usual_plan, days: 7 },
+    Plan { ..usual_plan, size: 42 },
+    Plan { ..usual_plan, zone: "Europe/Berlin" },
+  )
   expect refusal("olga", db => db.trials.put("t", Trial { plan })) == rule
 }
 

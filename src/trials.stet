@@ -93,6 +93,10 @@ fn check_plan(plan: Plan) {
     fail calls.invalid("Give the two coats different names.", field: "coat_b")
   }
 
+  if plan.size is none {
+    fail calls.invalid("Choose a number of places.", field: "size")
+  }
+
   if tzdata.load(plan.zone) is none {
     fail calls.invalid("Enter a time zone such as America/New_York.", field: "zone")
   }

@@ -1,13 +1,15 @@
 import test_tabs { css }
 import server/scenarios { TestClient, anonymous }
+import ../share/plan { TrialSize }
 import ./account { joined, signed_in }
 import ./enrolling { Salon, enrolled, enrolling, new_client, open_salon }
 import ./home
 import ./main { play }
 import ./people { invited }
 import ./reports { finish }
+import ./roster
 
-pub const usual_plan = Plan { coat_a: "Glass", coat_b: "Diamond", zone: "UTC" }
+pub const usual_plan = Plan { coat_a: "Glass", coat_b: "Diamond", zone: "UTC", size: 40 }
 
 // Sets up a trial, and returns its id.
 pub fn new_trial(owner: TestClient, plan: Plan = usual_plan) -> Text {
@@ -25,19 +27,22 @@ test "only the owner sets up a trial" with scenarios {
   })
 }
 
-test "a trial needs two different coats and a real time zone" with scenarios {
+test "a trial needs two different coats, a size and a real time zone" with scenarios {
   play(() => {
     owner = signed_in("admin")
     expect new_trial(owner, Plan { ..usual_plan, coat_b: " GLASS" }) fails e and e.field == "coat_b"
+    expect new_trial(owner, Plan { ..usual_plan, size: none }) fails e and e.field == "size"
     expect new_trial(owner, Plan { ..usual_plan, zone: "Mars" }) fails e and e.field == "zone"
   })
 }
 
-test "a trial can't be changed to two coats of one name, or to an unknown zone" with scenarios {
+test "a trial can't be changed to two coats of one name, no size or an unknown zone"
+    with scenarios {
   play(() => {
     Salon { owner, trial, .. } = open_salon()
     for (plan, field) in [
       (Plan { ..usual_plan, coat_b: " GLASS" }, "coat_b"),
+      (Plan { ..usual_plan, size: none }, "size"),
       (Plan { ..usual_plan, zone: "Mars" }, "zone"),
     ] {
       expect owner.send(Server.trials.change_plan(trial, Edit.of(usual_plan, plan))) fails e
@@ -90,6 +95,65 @@ test "the owner sets up a trial, and it's listed first" with scenarios, test_tab
     tab.click("Start the trial")
     tab.visit("/")
     expect tab.texts(css(".trials h2")) == ["Pearl vs. Glass", "Glass vs. Diamond"]
+  })
+}
+
+test "a trial's size is an even number from 6 to 500" with scenarios, test_tabs {
+  play(() => {
+    owner = signed_in("admin")
+    tab = owner.open_tab("/new-trial")
+    tab.type("First top coat", "Glass")
+    tab.type("Second top coat", "Diamond")
+    for refused in ["4", "7", "502"] {
+      tab.type("Number of places", refused)
+      tab.click("Start the trial")
+      expect tab.is_visible("Choose an even number from 6 to 500.")
+
+      // The server refuses it too, if it's sent without the form.
+      call = owner.new_call(Server.trials.set_up(usual_plan))
+      expect owner.post(call.path, call.body.replace("40", refused)).status() == 400
+    }
+
+    size: TrialSize = each(6, 500)
+    tab.type("Number of places", "{size}")
+    tab.click("Start the trial")
+    :staff(listed) = owner.send(Server.home.overview()) else panic("they're a client")
+    expect listed.map(it => it.plan.size) == [some(size)]
+  })
+}
+
+test "the form suggests 40 places, and says how many wins a coat would need"
+    with scenarios, test_tabs {
+  play(() => {
+    tab = signed_in("admin").open_tab("/new-trial")
+    expect tab.value("Number of places") == "40"
+    expect tab.has_text(css("form"), "a coat would need 27 wins of 40.")
+    for (size, needed) in [(6, 6), (20, 15)] {
+      tab.type("Number of places", "{size}")
+      expect tab.has_text(css("form"), "a coat would need {needed} wins of {size}.")
+    }
+
+    tab.type("Number of places", "7")
+    expect not tab.has_text(css("form"), "would need")
+  })
+}
+
+test "the size can be changed until someone is enrolled, even if they're then withdrawn"
+    with scenarios, test_tabs {
+  play(() => {
+    salon = open_salon(size: 6)
+    tab = salon.owner.open_tab("/trials/{salon.trial}/edit")
+    expect tab.value("Number of places") == "6"
+    tab.type("Number of places", "8")
+    tab.click("Save")
+    saved = salon.owner.send(Server.trials.plan_to_edit(salon.trial))
+    expect saved.size == 8
+
+    _ = enrolled(salon, "Ann")
+    salon.tia.send(Server.roster.withdraw(salon.trial, 1))
+    larger = Edit.of(saved, Plan { ..saved, size: 10 })
+    expect salon.owner.send(Server.trials.change_plan(salon.trial, larger)) fails e
+      and e.message == "A client has been enrolled, so this trial can't be changed or deleted."
   })
 }
 

@@ -3,12 +3,16 @@ import editing { Draft }
 import locale
 import router
 import widgets/dialog
-import ../../share/plan { Plan }
+import ../../share/plan { Plan, TrialSize, usual_size }
+import ../../share/tally { wins_needed }
 import ../../src/trials
 import ./layout { Field, Shell }
 
 view NewTrialScreen() at "/new-trial" in Shell {
-  var draft = Draft<Plan>.blank().preset((edit new) => new.zone.set(locale.zone_name() else "UTC"))
+  var draft = Draft<Plan>.blank().preset((edit new) => {
+    new.zone.set(locale.zone_name() else "UTC")
+    new.size.set(usual_size)
+  })
 
   <title>"Set up a trial"</title>
   <main class="flow narrow">
@@ -83,9 +87,21 @@ view PlanFields(edit plan: Draft<Plan>) {
     required
   />
   <Field
+    label="Number of places"
+    hint={size_hint(@plan.size.value())}
+    type="number"
+    value={edit @plan.size}
+    required
+  />
+  <Field
     label="The salon's time zone"
     hint="This decides when each day begins."
     value={edit @plan.zone}
     required
   />
+}
+
+fn size_hint(typed: TrialSize?) -> Text {
+  size = typed else return "An even number from 6 to 500. It's fixed once someone is enrolled."
+  "If every place gave a winner, a coat would need {wins_needed(size)} wins of {size}. This is fixed once someone is enrolled."
 }

@@ -67,13 +67,10 @@ pub view Scoreboard(plan: Plan, pairs: List<Pair>, balance: Balance? = none) {
   </div>
 }
 
-// By custom, a result counts once luck alone would give it less than one time in twenty.
-const convincing = 0.05
-
 pub fn verdict(plan: Plan, tally: Tally) -> Text {
   leader = tally.leader()
     else return if tally.a_wins == 0 { "No wins yet" } else { "Neck and neck" }
-  if tally.chance_of_luck() < convincing {
+  if tally.has_clear_lead() {
     "{leader.name_in(plan)} is clearly ahead"
   } else {
     "{leader.name_in(plan)} is ahead, but it could be luck"

@@ -1,0 +1,58 @@
+// Trials that were saved before there were sizes.
+import test_tabs { css }
+import server/scenarios { wait }
+import ./account { signed_in }
+import ./enrolling { Salon, enrolled }
+import ./home
+import ./main { play }
+import ./results { margins_shown }
+import ./trials
+
+// The last build without sizes wrote this store, in the first days of a scene. In Glass vs.
+// Diamond, six clients have finished, each with Diamond chipped on day 0 and Glass perfect on
+// day 2. Nobody is enrolled in Pearl vs. Opal.
+const older_store: [u8] = embed "fixtures/before_sizes.store"
+
+fn play_older(title: Str, scene: fn(Salon)) {
+  play(files: [("data/state.0", older_store)], () => {
+    wait(24h * 5)
+    owner = signed_in("admin")
+    :staff(listed) = owner.send(Server.home.overview()) else panic("they're a client")
+    trial = listed.first_where(it => it.plan.title() == title) else panic("it wasn't loaded")
+    scene(Salon { trial: trial.id, tia: owner, owner })
+  })
+}
+
+test "an older trial reads as it did, with margins, and takes a seventh client"
+    with scenarios, test_tabs {
+  play_older("Glass vs. Diamond", salon => {
+    tab = salon.owner.open_tab("/trials/{salon.trial}")
+    for screen in [tab, signed_in("ann").open_tab("/results/{salon.trial}")] {
+      expect screen.texts(css("#verdict h2")) == ["Glass is clearly ahead"]
+      expect screen.has_text(css("#verdict"), "in about 3 of 100 trials")
+      expect margins_shown(screen) == ["typically by at least 2 days", ""]
+    }
+
+    tab.click("Stop enrolling")
+    tab.click("Resume enrolling")
+    _ = enrolled(salon, "Gus")
+    tab.visit("/")
+    expect tab.is_visible("6 final, 1 still wearing") and tab.is_visible("Glass is clearly ahead")
+  })
+}
+
+test "changing an older trial that nobody is enrolled in asks for a size"
+    with scenarios, test_tabs {
+  play_older("Pearl vs. Opal", salon => {
+    tab = salon.owner.open_tab("/trials/{salon.trial}/edit")
+    expect tab.value("Number of places") == ""
+    tab.type("Second top coat", "Jade")
+    tab.click("Save")
+    expect salon.owner.send(Server.trials.plan_to_edit(salon.trial)).coat_b == "Opal"
+
+    tab.type("Number of places", "12")
+    tab.click("Save")
+    saved = salon.owner.send(Server.trials.plan_to_edit(salon.trial))
+    expect saved.coat_b == "Jade" and saved.size == 12
+  })
+}
