@@ -79,6 +79,16 @@ pub fn Report.outcome(self) -> Outcome<Hand> {
   }
 }
 
+// Whether there's nothing more to find out about either hand.
+pub fn Report.is_settled(self, last_day: Int) -> Bool {
+  Hand.all.all(hand => @of(hand) is :chipped(_) or @of(hand).day() == last_day)
+}
+
+// If this is final, it stopped too soon to compare the coats, and so it gives up its place.
+pub fn Report.is_cut_short(self, last_day: Int) -> Bool {
+  @outcome() is not :won(_) and not @is_settled(last_day)
+}
+
 // The salon's rule: a hand wins only if it was confirmed intact after the other chipped. To say
 // that a hand first chipped on some day is to confirm that it began that day intact.
 pub spec fn outlasted(winner: Wear, loser: Wear) -> Bool {

@@ -21,3 +21,17 @@ test "nothing wins without a chip" {
   expect outcome_of(:perfect(14), :perfect(2)) == :no_chips
   expect outcome_of(each(Wear.perfect(14), Wear.unreported), :unreported) == :unconfirmed
 }
+
+fn is_cut_short(left: Wear, right: Wear) -> Bool { Report { left, right }.is_cut_short(14) }
+
+test is_cut_short {
+  :unreported, :unreported   => true
+  :perfect(0), :perfect(0)   => true
+  :perfect(14), :perfect(13) => true
+  :chipped(8), :perfect(8)   => true
+  :unreported, :chipped(14)  => true
+  :chipped(8), :perfect(9)   => false
+  :chipped(6), :chipped(6)   => false
+  :chipped(14), :perfect(14) => false
+  :perfect(14), :perfect(14) => false
+}

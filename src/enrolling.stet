@@ -7,6 +7,7 @@ import server/members { Member }
 import server/password_reset
 import ../share/coats { Turn }
 import ../share/plan { Plan }
+import ../share/progress { Progress }
 import ../share/wear { Hand }
 import ./account
 import ./account_mail
@@ -19,7 +20,7 @@ import ./state { database, State, UserName }
 pub data Candidate { id: Text, name: Text, email: Text }
 
 // `candidates` are the clients who could be enrolled now, by name.
-pub data Desk { plan: Plan, is_enrolling: Bool, candidates: List<Candidate> }
+pub data Desk { plan: Plan, progress: Progress, candidates: List<Candidate> }
 
 export query desk(_: Staff, trial_id: Text) -> Desk {
   db = database.state()
@@ -34,7 +35,7 @@ export query desk(_: Staff, trial_id: Text) -> Desk {
     })
     .sorted_by(candidate => unicode.name_key(candidate.name))
 
-  Desk { plan: trial.plan, is_enrolling: trial.is_enrolling, candidates }
+  Desk { plan: trial.plan, progress: db.progress(trial_id, trial), candidates }
 }
 
 // What the technician has asked the client.
@@ -147,9 +148,7 @@ fn take_turn(
   }
 
   trial = db.trial(trial_id)
-  if not trial.is_enrolling {
-    fail calls.invalid("The owner has stopped enrollment in this trial.")
-  }
+  if db.progress(trial_id, trial).refusal_to_enroll() is some(reason) { fail calls.invalid(reason) }
 
   offered.check_unchanged(
     trial.plan,

@@ -245,7 +245,7 @@ test "a technician who is being made a client can't slip into a trial" with scen
 
 // ## Through the page
 
-const agreement = "They've agreed to wear two coats for 14 days, without knowing which is which, and to be reminded by email."
+pub const agreement = "They've agreed to wear two coats for 14 days, without knowing which is which, and to be reminded by email."
 
 test "a technician enrolls a new client once, though the reply is lost" with scenarios, test_tabs {
   play(() => {

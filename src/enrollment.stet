@@ -19,6 +19,10 @@ pub data Enrollment {
 // Whether it belongs in the trial's results, now or once it's final.
 pub fn Enrollment.counts(self) -> Bool { @stage is not :withdrawn }
 
+pub fn Enrollment.was_cut_short(self, last_day: Int) -> Bool {
+  @stage is :final and @report.is_cut_short(last_day)
+}
+
 // A job then makes the report final, but that can run late, so test this as well as the stage.
 pub fn Enrollment.is_past_deadline(self, now: Moment) -> Bool { now >= @deadline }
 

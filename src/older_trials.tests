@@ -33,11 +33,13 @@ test "an older trial reads as it did, with margins, and takes a seventh client"
       expect margins_shown(screen) == ["typically by at least 2 days", ""]
     }
 
+    expect not tab.screen().contains("places") and tab.is_visible("Cut short")
     tab.click("Stop enrolling")
     tab.click("Resume enrolling")
     _ = enrolled(salon, "Gus")
     tab.visit("/")
     expect tab.is_visible("6 final, 1 still wearing") and tab.is_visible("Glass is clearly ahead")
+    expect not tab.screen().contains("places")
   })
 }
 

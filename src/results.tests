@@ -57,7 +57,7 @@ test "the tally counts final reports, and not open or withdrawn ones" with scena
       ["Glass 3", "Diamond 5"]
     }
 
-    expect tab.texts(css(".stats dd")) == ["6", "2", "3 of 4", "1"] + on_dominant
+    expect tab.texts(css(".stats dd")) == ["6", "2", "3 of 4", "1", "1"] + on_dominant
     expect tab.is_visible("{tossed_names(salon).0} is ahead, but it could be luck")
   })
 }
@@ -67,8 +67,8 @@ test "staff are shown how withdrawals have unbalanced a trial, and clients aren'
   play(() => {
     salon = open_salon()
     desk = salon.tia.open_tab("/trials/{salon.trial}")
-    expect desk.texts(css(".stats dt"))[3..] == ["Withdrawn", "On the dominant hand"]
-    expect desk.texts(css(".stats dd"))[3..] == ["0", "Glass 0", "Diamond 0"]
+    expect desk.texts(css(".stats dt"))[3..] == ["Cut short", "Withdrawn", "On the dominant hand"]
+    expect desk.texts(css(".stats dd"))[3..] == ["0", "0", "Glass 0", "Diamond 0"]
 
     (ann, bo) = (enrolled(salon, "Ann"), enrolled(salon, "Bo"))
     salon.tia.send(Server.roster.withdraw(salon.trial, 2))
@@ -79,11 +79,13 @@ test "staff are shown how withdrawals have unbalanced a trial, and clients aren'
     // Ann and Bo have the tossed coat on their dominant hands, and Cy has the other.
     (glass, diamond) = if tossed_names(salon).0 == "Glass" { (2, 1) } else { (1, 2) }
     desk.reload()
-    expect desk.texts(css(".stats dd"))[3..] == ["1", "Glass {glass}", "Diamond {diamond}"]
+    expect desk.texts(css(".stats dd"))[3..] == ["1", "1", "Glass {glass}", "Diamond {diamond}"]
 
     phone = ann.phone.open_tab("/results/{salon.trial}")
     expect phone.texts(css(".stats dt")) == ["Final reports", "No winner", "Won by a dominant hand"]
-    expect not phone.received_text().contains("on_dominant")
+    for field in ["on_dominant", "cut_short", "places"] {
+      expect not phone.received_text().contains(field)
+    }
   })
 }
 

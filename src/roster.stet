@@ -5,6 +5,7 @@ import server/backend { Now, Staff, Tx, User }
 import ../share/coats
 import ../share/coats { Assignment, Coat, Turn }
 import ../share/plan { Plan }
+import ../share/progress { Progress }
 import ../share/tally { Pair }
 import ../share/wear { Hand, Report }
 import ./access
@@ -40,11 +41,11 @@ spec fn shows(shown: Participant, db: State, key: EnrollmentKey, saved: Enrollme
 
 // A withdrawn enrollment keeps its turn, which can leave one coat on more of the dominant hands
 // that count. This isn't part of a Tally, since clients are shown those.
-pub data Balance { withdrawn: Size, a_on_dominant: Size, b_on_dominant: Size }
+pub data Balance { withdrawn: Size, cut_short: Size, a_on_dominant: Size, b_on_dominant: Size }
 
 pub data Roster {
   plan: Plan,
-  is_enrolling: Bool,
+  progress: Progress,
   participants: List<Participant>,
   balance: Balance,
 }
@@ -78,11 +79,12 @@ export query of_trial(staff: Staff, db: State, now: Now, trial_id: Text) -> Rost
   prove identical(pairs, facts.counted_pairs(db, trial_id))
   balance = Balance {
     withdrawn: enrolled.count(row => row.1.stage is :withdrawn),
+    cut_short: enrolled.count(row => row.1.was_cut_short(trial.plan.days)),
     a_on_dominant: pairs.count(pair => pair.coats.on(pair.dominant) == :a),
     b_on_dominant: pairs.count(pair => pair.coats.on(pair.dominant) == :b),
   }
 
-  Roster { plan: trial.plan, is_enrolling: trial.is_enrolling, participants, balance }
+  Roster { plan: trial.plan, progress: db.progress(trial_id, trial), participants, balance }
 }
 
 // All that a technician needs at the table.

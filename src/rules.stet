@@ -64,6 +64,16 @@ pub fn staff_enroll(before: State, after: State, tx: Tx) -> Bool {
   })
 }
 
+// Only a new enrollment can take a place. Any other that changes was open, and so already held one.
+pub fn places_suffice(before: State, after: State) -> Bool {
+  after.enrollments.all_changes(before.enrollments, (key, previous, _) => {
+    if previous is not none { return true }
+    trial = after.trials.get(key.0) else return false
+    places = after.progress(key.0, trial).places else return true
+    places.taken() <= places.size
+  })
+}
+
 pub fn former_staff_stay_out(before: State, after: State) -> Bool {
   after.enrollments.all_changes(before.enrollments, (key, previous, current) => {
     (none, some(added)) = (previous, current) else return true

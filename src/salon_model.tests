@@ -78,6 +78,12 @@ fn winner(report: Report) -> Hand? {
   none
 }
 
+fn Entry.is_cut_short(self) -> Bool {
+  is_followed_up =
+    [@report.left, @report.right].all(it => it is :chipped(_) or it == :perfect(last_day))
+  @stage is :final and winner(@report) is none and not is_followed_up
+}
+
 fn Model.open_at(self, who: Who) -> Int? {
   @entries.find_where(it => it.who == who and it.stage is :open)
 }
@@ -228,6 +234,7 @@ fn Real.check_trial(self, trial: Which, model: Model) {
 
   expect shown.balance == Balance {
     withdrawn: entries.count(it => it.stage is :withdrawn),
+    cut_short: entries.count(it => it.is_cut_short()),
     a_on_dominant: on_dominant[0],
     b_on_dominant: on_dominant[1],
   }

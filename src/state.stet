@@ -7,6 +7,7 @@ import server/saved_state
 import server/store
 import ../share/coats { Coat }
 import ../share/plan { Plan }
+import ../share/progress { Places, Progress }
 import ./enrollment { Enrollment, EnrollmentIndexes, EnrollmentKey }
 import ./roles { Role }
 import ./rules
@@ -50,6 +51,20 @@ pub fn State.plan_for(self, key: EnrollmentKey) -> Plan {
 }
 
 pub fn State.has_begun(self, trial_id: Str) -> Bool { @enrollments.count_under(trial_id) > 0 }
+
+// This is counted from the reports each time, so it can't disagree with them.
+pub fn State.progress(self, trial_id: Str, trial: Trial) -> Progress {
+  places = trial.plan.size.map(size => {
+    rows = @enrollments.all().under(trial_id).values()
+    Places {
+      size,
+      held_open: rows.count(it => it.stage is :open),
+      held_final: rows.count(it => it.stage is :final and not it.was_cut_short(trial.plan.days)),
+    }
+  })
+
+  Progress { places, is_enrolling: trial.is_enrolling }
+}
 
 pub fn State.open_enrollment(self, client_id: Str) -> (EnrollmentKey, Enrollment)? {
   claim (result is not none) == @has_open_report(client_id)
@@ -126,6 +141,12 @@ pub State is saved_state.Stored {
       rules.staff_enroll(before, after, tx),
     )
     proved require staff_enroll
+
+    places_suffice = tx.keeps_rule(
+      "a trial never has more places held than its size",
+      rules.places_suffice(before, after),
+    )
+    proved require places_suffice
 
     former_staff_stay_out = tx.keeps_rule(
       "nobody is enrolled in a trial that they could have seen as staff",

@@ -43,8 +43,12 @@ table role_of(user_id: Str) -> Role {
 }
 
 // Returns the rule that stops `user_id` from making this edit to the sample, or "" if none does.
-fn refusal(user_id: Str, day: Int = 0, make_edit: fn(edit State)) -> Text {
-  before = sample_state()
+fn refusal(
+  user_id: Str,
+  day: Int = 0,
+  before: State = sample_state(),
+  make_edit: fn(edit State),
+) -> Text {
   var after = copy before
   var tx = saved_state.fake_tx(user_id, Moment.epoch() + 24h * day, role_of(user_id).rank())
   make_edit(edit after)
@@ -116,6 +120,27 @@ test "staff enroll clients, with a blank report, while the trial is enrolling" {
     Enrollment { ..blank("bo"), deadline: Moment.epoch() },
   )
   expect refusal("tia", db => db.enrollments.put(("t", 4), forged)) == rule
+}
+
+// The sample, with a trial "six" of that many places, in which these reports are final.
+fn with_final_reports(reports: [Report]) -> State {
+  var sample = sample_state()
+  sample.trials.insert("six", Trial { plan: Plan { ..usual_plan, size: 6 } })
+  for i, report in reports {
+    sample.enrollments.insert(("six", i + 1), Enrollment { ..blank("{i}"), report, stage: :final })
+  }
+
+  sample
+}
+
+const tie = Report { left: :chipped(0), right: :chipped(0) }
+
+test "a trial never has more places held than its size" {
+  var sample = with_final_reports(List.filled(5, tie) + [Report {}])
+  expect refusal("tia", before: sample, db => db.enrollments.put(("six", 7), blank("bo"))) == ""
+  sample.enrollments.insert(("six", 7), blank("bo"))
+  expect refusal("tia", before: sample, db => db.enrollments.put(("six", 8), blank("flo")))
+    == "a trial never has more places held than its size"
 }
 
 test "nobody is enrolled in a trial that they could have seen as staff" {

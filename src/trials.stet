@@ -6,13 +6,14 @@ import server/backend { After, Staff, Tx, User }
 import server/private_rows { Private }
 import ../share/coats { Coat }
 import ../share/plan { Plan }
+import ../share/progress { Progress }
 import ../share/tally { Tally }
 import ./access
 import ./facts
 import ./results
 import ./state { State, Trial }
 
-pub data ListedTrial { key id: Text, plan: Plan, is_enrolling: Bool, tally: Tally }
+pub data ListedTrial { key id: Text, plan: Plan, progress: Progress, tally: Tally }
 
 pub fn list(db: State, user: User) -> List<ListedTrial> {
   claim if succeeds {
@@ -24,9 +25,9 @@ pub fn list(db: State, user: User) -> List<ListedTrial> {
 
   access.trials(db, user).map(((id, trial)) => ListedTrial {
     tally: results.tally_of(db, user, id),
+    progress: db.progress(id, trial),
     id,
     plan: trial.plan,
-    is_enrolling: trial.is_enrolling,
   })
 }
 

@@ -12,13 +12,8 @@ pub fn result_text(report: Report) -> Text {
   }
 }
 
-// Whether there's nothing more to find out, so that the client should finish.
-pub fn is_settled(report: Report, last_day: Int) -> Bool {
-  Hand.all.all(hand => report.of(hand) is :chipped(_) or report.of(hand).day() == last_day)
-}
-
 pub fn next_step(report: Report, today: Int, last_day: Int) -> Text {
-  if is_settled(report, last_day) { return "{result_text(report)} You're ready to finish." }
+  if report.is_settled(last_day) { return "{result_text(report)} You're ready to finish." }
   if report.outcome() is :won(_) {
     return "{result_text(report)} You can finish now, or keep going to see how long it lasts."
   }

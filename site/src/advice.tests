@@ -14,9 +14,6 @@ test "nobody is told to check again after the last day" {
 }
 
 test "a report is settled once each hand has chipped or lasted to the end" {
-  expect is_settled(
-    Report { left: :chipped(2), right: each(Wear.chipped(2), Wear.perfect(14)) },
-    14,
-  )
-  expect not is_settled(Report { left: :chipped(2), right: :perfect(13) }, 14)
+  expect Report { left: :chipped(2), right: each(Wear.chipped(2), Wear.perfect(14)) }.is_settled(14)
+  expect not Report { left: :chipped(2), right: :perfect(13) }.is_settled(14)
 }

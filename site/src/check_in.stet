@@ -98,7 +98,7 @@ view HandCheck(manicure: Manicure, hand: Hand, latest_day: Day, on.save: Wear) {
 
 view Finish(manicure: Manicure, latest_day: Day) {
   live report = manicure.sheet.report
-  live is_settled = advice.is_settled(@report, manicure.plan.days)
+  live is_settled = @report.is_settled(manicure.plan.days)
 
   fn make_final() {
     // allow(unchecked-edit): The question that follows says how this very sheet would count.

@@ -6,6 +6,7 @@ import widgets/combobox
 import ../../share/plan { Plan }
 import ../../share/wear { Hand }
 import ../../src/enrolling { Candidate }
+import ./labels { PlacesTaken }
 import ./layout { BackLink, Field, Shell }
 
 view EnrollScreen(id: Text) at "/trials/{id}/enroll" in Shell {
@@ -17,11 +18,12 @@ view EnrollScreen(id: Text) at "/trials/{id}/enroll" in Shell {
     <hgroup>
       <h1>"Enroll a client"</h1>
       <p>"Do this just before the top coat goes on. Today will be their day 0."</p>
+      <PlacesTaken progress={@desk.progress}/>
     </hgroup>
-    if @desk.is_enrolling {
-      <EnrollForm trial_id={id} candidates={@desk.candidates} plan={@desk.plan}/>
+    if @desk.progress.refusal_to_enroll() is some(reason) {
+      <p class="empty">{reason}</p>
     } else {
-      <p class="empty">"The owner has stopped enrollment in this trial."</p>
+      <EnrollForm trial_id={id} candidates={@desk.candidates} plan={@desk.plan}/>
     }
   </main>
 }

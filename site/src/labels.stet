@@ -1,6 +1,7 @@
-// How the screens name a coat, a hand's wear and an enrollment's stage.
+// How the screens name a coat, a hand's wear, an enrollment's stage and a trial's places.
 import ../../share/coats { Coat }
 import ../../share/plan { Plan }
+import ../../share/progress { Progress }
 import ../../share/wear { Wear }
 import ../../src/enrollment { Stage }
 
@@ -34,4 +35,10 @@ pub view StageBadge(stage: Stage, days_worn: Int, plan: Plan) {
   >
     {stage_text(stage, days_worn, plan)}
   </span>
+}
+
+pub view PlacesTaken(progress: Progress) {
+  if progress.places is some(places) {
+    <p class="places muted">"{places.taken()} of {places.size} places taken"</p>
+  }
 }

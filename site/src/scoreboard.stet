@@ -56,6 +56,7 @@ pub view Scoreboard(plan: Plan, pairs: List<Pair>, balance: Balance? = none) {
       <div><dt>"No winner"</dt><dd>{@tally.no_winner}</dd></div>
       <div><dt>"Won by a dominant hand"</dt><dd>"{@tally.dominant_wins} of {@wins}"</dd></div>
       if balance is some(counts) {
+        <div><dt>"Cut short"</dt><dd>{counts.cut_short}</dd></div>
         <div><dt>"Withdrawn"</dt><dd>{counts.withdrawn}</dd></div>
         <div id="on-dominant">
           <dt>"On the dominant hand"</dt>

@@ -1,6 +1,7 @@
 // The salon's trials, as staff see them.
 import icons { Icon }
 import ../../src/trials { ListedTrial }
+import ./labels { PlacesTaken }
 import ./scoreboard { Score, verdict }
 
 pub view TrialList(trials: List<ListedTrial>, is_owner: Bool) {
@@ -41,8 +42,11 @@ view TrialCard(trial: ListedTrial) {
     </hgroup>
     <Score plan={trial.plan} tally={@tally}/>
     <div class="row">
-      <span class="muted">"{@final_count} final, {@tally.still_open} still wearing"</span>
-      if trial.is_enrolling {
+      <div>
+        <p class="muted">"{@final_count} final, {@tally.still_open} still wearing"</p>
+        <PlacesTaken progress={trial.progress}/>
+      </div>
+      if trial.progress.refusal_to_enroll() is none {
         <a
           class="button end"
           href="/trials/{trial.id}/enroll"
@@ -52,7 +56,9 @@ view TrialCard(trial: ListedTrial) {
           "Enroll a client"
         </a>
       } else {
-        <span class="badge end">"Not enrolling"</span>
+        <span class="badge end">
+          if trial.progress.is_enrolling { "Full" } else { "Not enrolling" }
+        </span>
       }
     </div>
   </li>

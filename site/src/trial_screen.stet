@@ -6,6 +6,7 @@ import ../../src/account
 import ../../src/roster
 import ../../src/trials
 import ./dot_chart { ChartRow, DotChart }
+import ./labels { PlacesTaken }
 import ./layout { Shell }
 import ./roster_table { RosterTable }
 import ./scoreboard { Scoreboard }
@@ -15,6 +16,7 @@ type Tab = results | clients
 view TrialScreen(id: Text, edit tab: Tab = :results) at "/trials/{id}" in Shell {
   live me = await Server.account.me()
   live trial = await Server.roster.of_trial(id)
+  live progress = @trial.progress
   live rows =
     @trial.participants.filter_map(client => ChartRow { name: client.name, pair: try client.pair })
   live pairs = @rows.map(row => row.pair)
@@ -26,8 +28,9 @@ view TrialScreen(id: Text, edit tab: Tab = :results) at "/trials/{id}" in Shell 
         <h1>{@trial.plan.title()}</h1>
         <p>
           "{@trial.plan.days} days for each client · {Tally(@pairs).still_open} still wearing"
-          if not @trial.is_enrolling { " · Not enrolling" }
+          if not @progress.is_enrolling { " · Not enrolling" }
         </p>
+        <PlacesTaken progress={@progress}/>
       </hgroup>
       if @me.is_owner {
         if @trial.participants.is_empty() {
@@ -35,12 +38,12 @@ view TrialScreen(id: Text, edit tab: Tab = :results) at "/trials/{id}" in Shell 
         }
         <button
           class="ghost"
-          on.click={await Server.trials.set_enrolling(id, not @trial.is_enrolling)}
+          on.click={await Server.trials.set_enrolling(id, not @progress.is_enrolling)}
         >
-          if @trial.is_enrolling { "Stop enrolling" } else { "Resume enrolling" }
+          if @progress.is_enrolling { "Stop enrolling" } else { "Resume enrolling" }
         </button>
       }
-      if @trial.is_enrolling {
+      if @progress.refusal_to_enroll() is none {
         <a class="button primary" href="/trials/{id}/enroll">
           <Icon name={icons.user_plus}/>
           "Enroll a client"
