@@ -1,4 +1,5 @@
-// How far a trial has got. Clients aren't sent this.
+// How far a trial has got. Staff are sent all of this, and a client who has finished just its
+// Standing.
 import ./plan { TrialSize }
 
 // How many of a trial's places are held by open reports, and how many by final ones.
@@ -9,8 +10,24 @@ pub fn Places.taken(self) -> Int { @held_open + @held_final }
 // An older trial has no `places`.
 pub data Progress { places: Places?, is_enrolling: Bool }
 
+// A trial that `has_no_size` is from before there were sizes, and is never over.
+pub type Standing = has_no_size | running | concluded
+
+pub fn Progress.standing(self) -> Standing {
+  places = @places else return :has_no_size
+  if places.held_open == 0 and places.held_final >= places.size { :concluded } else { :running }
+}
+
+pub fn Progress.is_over(self) -> Bool { @standing() is :concluded }
+
+// Returns why the owner can't stop or resume enrollment, or none if they can.
+pub fn Progress.refusal_to_run(self) -> Text? {
+  if @is_over() { "This trial is over." } else { none }
+}
+
 // Returns why nobody can be enrolled now, or none if they can.
 pub fn Progress.refusal_to_enroll(self) -> Text? {
+  if @refusal_to_run() is some(reason) { return reason }
   if not @is_enrolling { return "The owner has stopped enrollment in this trial." }
   if @places is some(places) and places.taken() >= places.size {
     return "This trial is full, since all {places.size} of its places are taken."

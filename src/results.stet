@@ -3,6 +3,7 @@ import server/backend { User }
 import ../share/coats
 import ../share/coats { Coat, Turn }
 import ../share/plan { Plan }
+import ../share/progress { Standing }
 import ../share/tally { Pair, Tally }
 import ../share/wear { Hand, Wear }
 import ./access
@@ -11,7 +12,7 @@ import ./facts
 import ./state { State }
 
 // `others` are the other final reports, with no names.
-pub data ClientResults { plan: Plan, own: Pair, others: List<Pair> }
+pub data ClientResults { plan: Plan, standing: Standing, own: Pair, others: List<Pair> }
 
 // The enrollment under `key` is this client's and is final, and they're sent just the final
 // reports.
@@ -37,8 +38,10 @@ export query for_client(user: User, db: State, trial_id: Text) -> ClientResults 
   rows = access.final_enrollments_in(db, user, trial_id).filter(row => row.0 != own_key)
   pairs = rows.map(row => pair(toss, row.0.1, row.1))
   prove identical(pairs, rows.map(row => facts.pair_of(db, row.0, row.1)))
+  trial = db.trial(trial_id)
   ClientResults {
-    plan: db.trial(trial_id).plan,
+    standing: db.progress(trial_id, trial).standing(),
+    plan: trial.plan,
     own: pair(toss, own_key.1, own),
     others: pairs.sorted_by(sort_key),
   }

@@ -58,7 +58,7 @@ test "the tally counts final reports, and not open or withdrawn ones" with scena
     }
 
     expect tab.texts(css(".stats dd")) == ["6", "2", "3 of 4", "1", "1"] + on_dominant
-    expect tab.is_visible("{tossed_names(salon).0} is ahead, but it could be luck")
+    expect tab.is_visible("{tossed_names(salon).0} is ahead so far")
   })
 }
 

@@ -48,6 +48,13 @@ pub fn begun_trials_are_fixed(before: State, after: State) -> Bool {
     })
 }
 
+// Its score and its headline follow from these rows alone.
+pub fn finished_trials_are_fixed(before: State, after: State) -> Bool {
+  after.trials.all_changes(before.trials, (id, _, _) => not before.is_over(id))
+    and after.tosses.all_changes(before.tosses, (id, _, _) => not before.is_over(id))
+    and after.enrollments.all_changes(before.enrollments, (key, _, _) => not before.is_over(key.0))
+}
+
 // ## Enrollments
 
 pub fn staff_enroll(before: State, after: State, tx: Tx) -> Bool {

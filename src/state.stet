@@ -66,6 +66,10 @@ pub fn State.progress(self, trial_id: Str, trial: Trial) -> Progress {
   Progress { places, is_enrolling: trial.is_enrolling }
 }
 
+pub fn State.is_over(self, trial_id: Str) -> Bool {
+  @trials.get(trial_id) is some(trial) and @progress(trial_id, trial).is_over()
+}
+
 pub fn State.open_enrollment(self, client_id: Str) -> (EnrollmentKey, Enrollment)? {
   claim (result is not none) == @has_open_report(client_id)
   claim if result is some((key, found)) {
@@ -147,6 +151,12 @@ pub State is saved_state.Stored {
       rules.places_suffice(before, after),
     )
     proved require places_suffice
+
+    finished_trials_are_fixed = tx.keeps_rule(
+      "nothing in a trial changes once it's over",
+      rules.finished_trials_are_fixed(before, after),
+    )
+    proved require finished_trials_are_fixed
 
     former_staff_stay_out = tx.keeps_rule(
       "nobody is enrolled in a trial that they could have seen as staff",

@@ -143,6 +143,22 @@ test "a trial never has more places held than its size" {
     == "a trial never has more places held than its size"
 }
 
+test "nothing in a trial changes once it's over" {
+  paused = Trial { plan: Plan { ..usual_plan, size: 6 }, is_enrolling: false }
+  running = with_final_reports(List.filled(5, tie) + [Report {}])
+  expect refusal("olga", before: running, db => db.trials.put("six", paused)) == ""
+
+  concluded = with_final_reports(List.filled(6, tie))
+  expect refusal("olga", before: concluded, db => db.trials.put("six", paused))
+    == "nothing in a trial changes once it's over"
+
+  // An earlier rule stops each of these too, so this one is asked directly.
+  var (enrolling, tossed) = (copy concluded, copy concluded)
+  enrolling.enrollments.put(("six", 7), blank("bo"))
+  tossed.tosses.put("six", Private("six", Coat.b))
+  expect not rules.finished_trials_are_fixed(concluded, each(enrolling, tossed))
+}
+
 test "nobody is enrolled in a trial that they could have seen as staff" {
   expect refusal("tia", db => db.enrollments.put(("empty", 1), blank("tom"))) == ""
   expect refusal("tia", db => db.enrollments.put(("t", 4), blank("tom")))

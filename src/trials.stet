@@ -78,7 +78,13 @@ export mutation delete(_: Staff, edit db: State, edit tx: Tx, id: Text) {
 
 export mutation set_enrolling(_: Staff, edit db: State, edit tx: Tx, id: Text, is_enrolling: Bool) {
   access.check_is_owner(tx.role)
-  db.trials.put(id, Trial { ..db.trial(id), is_enrolling })
+  db.trials.put(id, Trial { ..still_running(db, id), is_enrolling })
+}
+
+fn still_running(db: State, id: Str) -> Trial {
+  trial = db.trial(id)
+  if db.progress(id, trial).refusal_to_run() is some(reason) { fail calls.invalid(reason) }
+  trial
 }
 
 fn unbegun(db: State, id: Str) -> Trial {

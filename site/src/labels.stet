@@ -38,7 +38,7 @@ pub view StageBadge(stage: Stage, days_worn: Int, plan: Plan) {
 }
 
 pub view PlacesTaken(progress: Progress) {
-  if progress.places is some(places) {
+  if progress.places is some(places) and not progress.is_over() {
     <p class="places muted">"{places.taken()} of {places.size} places taken"</p>
   }
 }

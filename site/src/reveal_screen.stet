@@ -31,7 +31,7 @@ view RevealScreen(id: Text) at "/results/{id}" in Shell {
     </p>
     <section class="stack">
       <h2>"Everyone who has finished"</h2>
-      <Scoreboard plan={@found.plan} pairs={@rows.map(row => row.pair)}/>
+      <Scoreboard plan={@found.plan} standing={@found.standing} pairs={@rows.map(row => row.pair)}/>
       <DotChart plan={@found.plan} rows={@rows}/>
     </section>
   </main>

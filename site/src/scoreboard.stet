@@ -3,7 +3,9 @@ import ../../share/coats { Coat }
 import ../../share/margins
 import ../../share/margins { Margin }
 import ../../share/plan { Plan }
+import ../../share/progress { Standing }
 import ../../share/tally { Pair, Tally }
+import ../../share/verdict { Verdict }
 import ../../src/roster { Balance }
 import ./labels { CoatLabel }
 
@@ -41,15 +43,15 @@ fn margin_text(margin: Margin) -> Text {
 }
 
 // Only staff have a `balance`.
-pub view Scoreboard(plan: Plan, pairs: List<Pair>, balance: Balance? = none) {
+pub view Scoreboard(plan: Plan, standing: Standing, pairs: List<Pair>, balance: Balance? = none) {
   live tally = Tally(pairs)
   live wins = @tally.a_wins + @tally.b_wins
 
   <div class="card scoreboard">
     <Score plan={plan} tally={@tally} pairs={pairs}/>
     <div id="verdict">
-      <h2>{verdict(plan, @tally)}</h2>
-      <p class="muted">{reasoning(@tally)}</p>
+      <h2>{headline(plan, standing, @tally)}</h2>
+      <p class="muted">{reasoning(standing, @tally)}</p>
     </div>
     <dl class="stats">
       <div><dt>"Final reports"</dt><dd>{@wins + @tally.no_winner}</dd></div>
@@ -68,21 +70,32 @@ pub view Scoreboard(plan: Plan, pairs: List<Pair>, balance: Balance? = none) {
   </div>
 }
 
-pub fn verdict(plan: Plan, tally: Tally) -> Text {
-  leader = tally.leader()
-    else return if tally.a_wins == 0 { "No wins yet" } else { "Neck and neck" }
-  if tally.has_clear_lead() {
-    "{leader.name_in(plan)} is clearly ahead"
-  } else {
-    "{leader.name_in(plan)} is ahead, but it could be luck"
+pub fn headline(plan: Plan, standing: Standing, tally: Tally) -> Text {
+  match Verdict(standing, tally) {
+    :no_wins => "No wins yet"
+    :neck_and_neck => "Neck and neck"
+    :ahead_so_far(coat) => "{coat.name_in(plan)} is ahead so far"
+    :lasts_longer(coat) => "{coat.name_in(plan)} lasts longer"
+    :no_clear_difference => "No clear difference"
+    :clearly_ahead(coat) => "{coat.name_in(plan)} is clearly ahead"
+    :could_be_luck(coat) => "{coat.name_in(plan)} is ahead, but it could be luck"
   }
 }
 
-fn reasoning(tally: Tally) -> Text {
-  if tally.leader() is none {
-    return "A coat wins when its hand is confirmed intact after the same client's other hand chipped."
+fn reasoning(standing: Standing, tally: Tally) -> Text {
+  match Verdict(standing, tally) {
+    :no_wins | :neck_and_neck =>
+      "A coat wins when its hand is confirmed intact after the same client's other hand chipped."
+    :ahead_so_far(_) => "There's no verdict until final reports hold all of the trial's places."
+    :lasts_longer(_) | :clearly_ahead(_) | :could_be_luck(_) => luck_text(tally)
+    :no_clear_difference if tally.leader() is none => not_shown_equal
+    :no_clear_difference => "{luck_text(tally)} {not_shown_equal}"
   }
+}
 
+const not_shown_equal = "This result doesn't show that the coats are equal."
+
+fn luck_text(tally: Tally) -> Text {
   in_hundred = (tally.chance_of_luck() * 100.0).round().to_int_clamped(0, 100)
   how_often = match in_hundred {
     0 => "less than once in 100 trials"

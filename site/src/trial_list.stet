@@ -2,9 +2,12 @@
 import icons { Icon }
 import ../../src/trials { ListedTrial }
 import ./labels { PlacesTaken }
-import ./scoreboard { Score, verdict }
+import ./scoreboard { Score, headline }
 
 pub view TrialList(trials: List<ListedTrial>, is_owner: Bool) {
+  live running = trials.filter(trial => not trial.progress.is_over())
+  live finished = trials.filter(trial => trial.progress.is_over())
+
   <title>"Trials"</title>
   <main class="flow">
     <header>
@@ -25,9 +28,19 @@ pub view TrialList(trials: List<ListedTrial>, is_owner: Bool) {
         }
       </p>
     }
-    <ul class="trials">
-      for trial in trials { <TrialCard trial={trial}/> }
-    </ul>
+    if not @running.is_empty() {
+      <ul class="trials">
+        for trial in @running { <TrialCard trial={trial}/> }
+      </ul>
+    }
+    if not @finished.is_empty() {
+      <section id="finished" class="stack">
+        <h2>"Finished"</h2>
+        <ul class="trials">
+          for trial in @finished { <TrialCard trial={trial}/> }
+        </ul>
+      </section>
+    }
   </main>
 }
 
@@ -38,12 +51,15 @@ view TrialCard(trial: ListedTrial) {
   <li class="card stack">
     <hgroup>
       <h2><a href="/trials/{trial.id}">{trial.plan.title()}</a></h2>
-      <p>{verdict(trial.plan, @tally)}</p>
+      <p>{headline(trial.plan, trial.progress.standing(), @tally)}</p>
     </hgroup>
     <Score plan={trial.plan} tally={@tally}/>
     <div class="row">
       <div>
-        <p class="muted">"{@final_count} final, {@tally.still_open} still wearing"</p>
+        <p class="muted">
+          "{@final_count} final"
+          if not trial.progress.is_over() { ", {@tally.still_open} still wearing" }
+        </p>
         <PlacesTaken progress={trial.progress}/>
       </div>
       if trial.progress.refusal_to_enroll() is none {
@@ -55,7 +71,7 @@ view TrialCard(trial: ListedTrial) {
           <Icon name={icons.user_plus}/>
           "Enroll a client"
         </a>
-      } else {
+      } else if not trial.progress.is_over() {
         <span class="badge end">
           if trial.progress.is_enrolling { "Full" } else { "Not enrolling" }
         </span>

@@ -27,12 +27,17 @@ view TrialScreen(id: Text, edit tab: Tab = :results) at "/trials/{id}" in Shell 
       <hgroup>
         <h1>{@trial.plan.title()}</h1>
         <p>
-          "{@trial.plan.days} days for each client · {Tally(@pairs).still_open} still wearing"
-          if not @progress.is_enrolling { " · Not enrolling" }
+          "{@trial.plan.days} days for each client · "
+          if @progress.is_over() {
+            "Finished"
+          } else {
+            "{Tally(@pairs).still_open} still wearing"
+            if not @progress.is_enrolling { " · Not enrolling" }
+          }
         </p>
         <PlacesTaken progress={@progress}/>
       </hgroup>
-      if @me.is_owner {
+      if @me.is_owner and @progress.refusal_to_run() is none {
         if @trial.participants.is_empty() {
           <a class="button ghost" href="/trials/{id}/edit">"Change"</a>
         }
@@ -67,7 +72,12 @@ view TrialScreen(id: Text, edit tab: Tab = :results) at "/trials/{id}" in Shell 
     <tabs.Panel id="trial" class="stack">
       match @tab {
         :results => {
-          <Scoreboard plan={@trial.plan} pairs={@pairs} balance={@trial.balance}/>
+          <Scoreboard
+            plan={@trial.plan}
+            standing={@progress.standing()}
+            pairs={@pairs}
+            balance={@trial.balance}
+          />
           if @rows.is_empty() {
             <p class="empty">
               "Each client who is enrolled will be drawn here, as a pair of connected dots."

@@ -1,0 +1,113 @@
+// How a trial comes to be over, and what it says then.
+import test_tabs { BrowserTab, css }
+import server/scenarios { kill, start, wait }
+import ../share/plan { Plan }
+import ./enrolling { Client, Salon, enrolling, new_client, open_salon }
+import ./main { play }
+import ./places { enroll_first, places_shown }
+import ./results { finish_coats, margins_shown, report_coats }
+import ./trials
+import ./trials { new_trial, usual_plan }
+
+const eight_places = Plan { ..usual_plan, size: 8 }
+
+pub fn win_for_glass(salon: Salon, client: Client) {
+  finish_coats(salon, client, :perfect(1), :chipped(0))
+}
+
+// Returns the headline, the words under it and the margins, which staff and each of these clients
+// have to be shown alike.
+fn verdict_shown(salon: Salon, finished: [Client]) -> (Text, Text, List<Text>) {
+  shown = read_and_close(salon.tia.open_tab("/trials/{salon.trial}"))
+  for client in finished {
+    expect read_and_close(client.phone.open_tab("/results/{salon.trial}")) == shown
+  }
+
+  list = salon.tia.open_tab("/")
+  expect list.is_visible(shown.0)
+  list.close()
+  shown
+}
+
+fn read_and_close(tab: BrowserTab) -> (Text, Text, List<Text>) {
+  [headline, words] = tab.texts(css("#verdict > *")) else panic("there's no verdict")
+  margins = margins_shown(tab)
+  tab.close()
+  (headline, words, margins)
+}
+
+fn check_is_refused(salon: Salon, reason: Str) {
+  latecomer = enrolling(salon.trial, new_client("Ivy").id, plan: eight_places)
+  expect salon.tia.send(latecomer) fails e and e.message == reason
+  for is_enrolling in [true, false] {
+    expect salon.owner.send(Server.trials.set_enrolling(salon.trial, is_enrolling)) fails e
+      and e.message == reason
+  }
+
+  tab = salon.owner.open_tab("/trials/{salon.trial}")
+  expect tab.count(css("main > header :is(a, button)")) == 0
+  tab.visit("/trials/{salon.trial}/enroll")
+  expect tab.is_visible(reason) and tab.count(css("form")) == 0
+  tab.close()
+}
+
+test "a trial concludes as its last deadline passes, though the server was down"
+    with scenarios, test_tabs {
+  set_time_limit(2m)
+  play(() => {
+    salon = open_salon(size: 6)
+    clients = enroll_first(salon, 6)
+    wait(24h * 9)
+    for i, (diamond, glass) in [(2, 3), (4, 6), (5, 8), (3, 8), (1, 7)] {
+      finish_coats(salon, clients[i], :chipped(glass), :chipped(diamond))
+    }
+
+    report_coats(salon, clients[5], :chipped(9), :chipped(2))
+    expect verdict_shown(salon, clients[..5]).0 == "Glass is ahead so far"
+
+    kill()
+    wait(24h * 14)
+    start([])
+    wait(1m)
+    (headline, words, margins) = verdict_shown(salon, clients)
+    expect headline == "Glass lasts longer" and words.ends_with("in about 3 of 100 trials.")
+    expect margins == ["typically by 3 days", ""]
+    expect places_shown(salon).is_empty()
+  })
+}
+
+test "a trial that's over is listed under Finished, below even an older one that's running"
+    with scenarios, test_tabs {
+  play(() => {
+    running = open_salon()
+    plan = Plan { ..usual_plan, coat_b: "Pearl", size: 6 }
+    salon = Salon { ..running, trial: new_trial(running.owner, plan) }
+    clients = enroll_first(salon, 6)
+    tab = salon.tia.open_tab("/")
+    expect tab.texts(css("main h2")) == ["Glass vs. Pearl", "Glass vs. Diamond"]
+
+    for client in clients { finish_coats(salon, client, :chipped(0), :chipped(0)) }
+    tab.reload()
+    expect tab.texts(css("main h2")) == ["Glass vs. Diamond", "Finished", "Glass vs. Pearl"]
+    expect tab.has_text(css("#finished"), "No clear difference")
+  })
+}
+
+test "a lead that looks clear along the way can end in no clear difference"
+    with scenarios, test_tabs {
+  set_time_limit(2m)
+  play(() => {
+    salon = open_salon(size: 8)
+    clients = enroll_first(salon, 8)
+    wait(24h)
+    for client in clients[..7] { win_for_glass(salon, client) }
+    (so_far, early_words, _) = verdict_shown(salon, clients[..7])
+    expect so_far == "Glass is ahead so far" and not early_words.contains("equally good")
+
+    finish_coats(salon, clients[7], :chipped(0), :perfect(1))
+    (headline, words, _) = verdict_shown(salon, clients)
+    expect headline == "No clear difference" and words.contains("in about 7 of 100 trials")
+    expect words.ends_with("doesn't show that the coats are equal.")
+    check_is_refused(salon, "This trial is over.")
+  })
+}
