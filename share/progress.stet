@@ -8,21 +8,24 @@ pub data Places { size: TrialSize, held_open: Size, held_final: Size }
 pub fn Places.taken(self) -> Int { @held_open + @held_final }
 
 // An older trial has no `places`.
-pub data Progress { places: Places?, is_enrolling: Bool }
+pub data Progress { places: Places?, is_enrolling: Bool, is_ended: Bool }
 
 // A trial that `has_no_size` is from before there were sizes, and is never over.
-pub type Standing = has_no_size | running | concluded
+pub type Standing = has_no_size | running | concluded | ended_early
 
 pub fn Progress.standing(self) -> Standing {
   places = @places else return :has_no_size
-  if places.held_open == 0 and places.held_final >= places.size { :concluded } else { :running }
+  if places.held_open > 0 { return :running }
+  if places.held_final >= places.size { return :concluded }
+  if @is_ended { :ended_early } else { :running }
 }
 
-pub fn Progress.is_over(self) -> Bool { @standing() is :concluded }
+pub fn Progress.is_over(self) -> Bool { @standing() is :concluded | :ended_early }
 
-// Returns why the owner can't stop or resume enrollment, or none if they can.
+// Returns why the owner can't stop, resume or end the trial, or none if they can.
 pub fn Progress.refusal_to_run(self) -> Text? {
-  if @is_over() { "This trial is over." } else { none }
+  if @is_over() { return "This trial is over." }
+  if @is_ended { "The owner has ended this trial." } else { none }
 }
 
 // Returns why nobody can be enrolled now, or none if they can.

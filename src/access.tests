@@ -5,12 +5,13 @@ import server/two_worlds
 import ../share/plan { Plan }
 import ./account
 import ./account { joined, signed_in }
-import ./enrolling { Client, Salon, enrolling, new_client, open_salon }
+import ./enrolling { Client, Salon, enrolling, enrolling_newcomer, new_client, open_salon }
 import ./main { play }
 import ./people { invited }
 import ./reports
 import ./reports { finish, report, seen_by }
 import ./roster
+import ./trials
 import ./trials { new_trial, usual_plan }
 
 // This fails if a user can see or change what's another's, or use what's only for staff. It finds
@@ -87,6 +88,27 @@ test "nothing that a client reads or does depends on which coat is on which hand
         salon.tia.send(Server.people.set_disabled(bo.id, true))
       }
     }
+  })
+}
+
+// Bo is still wearing his coats, and Cy has withdrawn.
+test "a client who hasn't finished can't tell that their trial has been ended" with scenarios {
+  set_time_limit(5m)
+  two_worlds.run(play, worlds => {
+    salon = open_salon()
+    (bo, cy) = (veteran(salon, "Bo"), veteran(salon, "Cy"))
+    for client in [bo, cy] { _ = salon.tia.send(enrolling(salon.trial, client.id)) }
+    cy.phone.send(Server.reports.withdraw(seen_by(cy)))
+    _ = salon.tia.send(enrolling_newcomer(salon.trial, "Di", "di@example.com"))
+    _ = worlds.secretly(
+      owner: salon.owner,
+      outsiders: [bo.phone, cy.phone, anonymous()],
+      () => salon.owner.post_call(Server.trials.end(salon.trial)),
+    )
+
+    wait(24h * 3 + 10h, jumps: 10)
+    report(bo, :chipped(0), :unreported)
+    bo.phone.send(Server.reports.withdraw(seen_by(bo)))
   })
 }
 

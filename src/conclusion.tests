@@ -1,11 +1,16 @@
 // How a trial comes to be over, and what it says then.
+import tasks
 import test_tabs { BrowserTab, css }
-import server/scenarios { kill, start, wait }
+import server/scenarios { checkpoint, kill, start, wait }
 import ../share/plan { Plan }
 import ./enrolling { Client, Salon, enrolling, new_client, open_salon }
 import ./main { play }
 import ./places { enroll_first, places_shown }
+import ./reports
+import ./reports { seen_by }
 import ./results { finish_coats, margins_shown, report_coats }
+import ./roster
+import ./roster { participants }
 import ./trials
 import ./trials { new_trial, usual_plan }
 
@@ -36,14 +41,15 @@ fn read_and_close(tab: BrowserTab) -> (Text, Text, List<Text>) {
   (headline, words, margins)
 }
 
-fn check_is_refused(salon: Salon, reason: Str) {
-  latecomer = enrolling(salon.trial, new_client("Ivy").id, plan: eight_places)
-  expect salon.tia.send(latecomer) fails e and e.message == reason
+fn check_is_refused(salon: Salon, latecomer: Client, reason: Str) {
+  adding = enrolling(salon.trial, latecomer.id, plan: eight_places)
+  expect salon.tia.send(adding) fails e and e.message == reason
   for is_enrolling in [true, false] {
     expect salon.owner.send(Server.trials.set_enrolling(salon.trial, is_enrolling)) fails e
       and e.message == reason
   }
 
+  expect salon.owner.send(Server.trials.end(salon.trial)) fails e and e.message == reason
   tab = salon.owner.open_tab("/trials/{salon.trial}")
   expect tab.count(css("main > header :is(a, button)")) == 0
   tab.visit("/trials/{salon.trial}/enroll")
@@ -108,6 +114,99 @@ test "a lead that looks clear along the way can end in no clear difference"
     (headline, words, _) = verdict_shown(salon, clients)
     expect headline == "No clear difference" and words.contains("in about 7 of 100 trials")
     expect words.ends_with("doesn't show that the coats are equal.")
-    check_is_refused(salon, "This trial is over.")
+    check_is_refused(salon, new_client("Ivy"), "This trial is over.")
+  })
+}
+
+// ## Ending early
+
+test "the owner ends a trial, which has a verdict only if its open reports fill it"
+    with scenarios, test_tabs {
+  set_time_limit(2m)
+  play(() => {
+    (salon, ivy) = (open_salon(size: 8), new_client("Ivy"))
+    clients = enroll_first(salon, each(7, 8))
+    wait(24h)
+    for client in clients[..6] { win_for_glass(salon, client) }
+    expect salon.tia.send(Server.trials.end(salon.trial)) fails e and e.kind is :forbidden
+    desk = salon.tia.open_tab("/trials/{salon.trial}")
+    expect not desk.is_visible("End the trial")
+
+    gus = clients[6].phone.open_tab("/")
+    (his_screen, roster_before) = (gus.screen(), participants(salon))
+    office = salon.owner.open_tab("/trials/{salon.trial}")
+    office.click("End the trial")
+    expect office.has_text(css("dialog"), "This is permanent.")
+    office.click("End it for good")
+    expect office.has_text(css("hgroup"), "still wearing · Ended")
+    check_is_refused(salon, ivy, "The owner has ended this trial.")
+
+    gus.reload()
+    expect gus.screen() == his_screen and participants(salon) == roster_before
+    expect verdict_shown(salon, clients[..6]).0 == "Glass is ahead so far"
+    expect places_shown(salon) == List.filled(3, Text("{clients.size} of 8 places taken"))
+
+    // An open tab would keep asking for changes, for days.
+    for tab in [desk, gus, office] { tab.close() }
+    since = checkpoint()
+    wait(24h * 3)
+    expect scenarios.last_as_reply(since.outgoing_calls("MAIL gus@example.com"))
+      .contains("It's day 3 of 14.")
+
+    for client in clients[6..] { win_for_glass(salon, client) }
+    (headline, words, _) = verdict_shown(salon, clients)
+    if clients.size == 7 {
+      expect headline == "Ended early, with no verdict" and not words.contains("equally good")
+    } else {
+      expect headline == "Glass lasts longer"
+    }
+
+    expect salon.owner.open_tab("/").texts(css("#finished .wins"))
+      == ["{clients.size} wins", "0 wins"]
+    expect places_shown(salon).is_empty()
+    check_is_refused(salon, ivy, "This trial is over.")
+  })
+}
+
+test "a trial can be ended once anyone has been enrolled, if the owner confirms it"
+    with scenarios, test_tabs {
+  play(() => {
+    salon = open_salon()
+    tab = salon.owner.open_tab("/trials/{salon.trial}")
+    expect not tab.is_visible("End the trial")
+    expect salon.owner.send(Server.trials.end(salon.trial)) fails e
+      and e.message.starts_with("Nobody has been enrolled")
+
+    ann = copy enroll_first(salon, 1)[0]
+    ann.phone.send(Server.reports.withdraw(seen_by(ann)))
+    tab.reload()
+    tab.click("Stop enrolling")
+    tab.click("End the trial")
+    tab.click("Cancel")
+    expect tab.is_visible("Resume enrolling")
+    tab.click("End the trial")
+    tab.click("End it for good")
+    expect tab.is_visible("Ended early, with no verdict")
+  })
+}
+
+test "an enrollment and the trial's ending can't cross" with scenarios {
+  play(() => {
+    (salon, bo) = (open_salon(size: 8), new_client("Bo"))
+    finish_coats(salon, enroll_first(salon, 1)[0], :chipped(0), :chipped(0))
+    simulate(only: [], () => {
+      replies = tasks.map_index(2, i => {
+        if i == 0 {
+          salon.owner.post_call(Server.trials.end(salon.trial))
+        } else {
+          salon.tia.post_call(enrolling(salon.trial, bo.id, plan: eight_places))
+        }
+      })
+
+      is_enrolled = replies[1].status() == 200
+      expect replies[0].status() == 200 and (is_enrolled or replies[1].contains("is over"))
+      expect salon.tia.send(Server.roster.of_trial(salon.trial)).progress.standing()
+        == if is_enrolled { :running } else { :ended_early }
+    })
   })
 }

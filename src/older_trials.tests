@@ -34,6 +34,10 @@ test "an older trial reads as it did, with margins, and takes a seventh client"
     }
 
     expect not tab.screen().contains("places") and tab.is_visible("Cut short")
+    expect not tab.is_visible("End the trial")
+    expect salon.owner.send(Server.trials.end(salon.trial)) fails e
+      and e.message.contains("has no size")
+
     tab.click("Stop enrolling")
     tab.click("Resume enrolling")
     _ = enrolled(salon, "Gus")

@@ -48,6 +48,14 @@ pub fn begun_trials_are_fixed(before: State, after: State) -> Bool {
     })
 }
 
+pub fn endings_are_permanent(before: State, after: State) -> Bool {
+  after.trials.all_changes(before.trials, (id, old_trial, new_trial) => {
+    if old_trial?.is_ended == true { return false }
+    trial = new_trial else return true
+    not trial.is_ended or (trial.plan.size is not none and after.has_begun(id))
+  })
+}
+
 // Its score and its headline follow from these rows alone.
 pub fn finished_trials_are_fixed(before: State, after: State) -> Bool {
   after.trials.all_changes(before.trials, (id, _, _) => not before.is_over(id))
@@ -63,6 +71,7 @@ pub fn staff_enroll(before: State, after: State, tx: Tx) -> Bool {
     trial = before.trials.get(key.0) else return false
     is_by_staff(tx)
       and trial.is_enrolling
+      and not trial.is_ended
       and added.technician_id == tx.user_id
       and added.enrolled_at == tx.now
       and added.deadline == calendar.deadline(trial.plan, tx.now)

@@ -15,7 +15,9 @@ import ./rules
 pub type UserName = Text
   where not it.is_blank() and it.char_count() <= 100, "Enter a name of up to 100 characters."
 
-pub data Trial { plan: Plan, is_enrolling: Bool = true }
+// Stopping enrollment is a pause. Ending a trial is for good, though it's only over once its open
+// reports have closed.
+pub data Trial { plan: Plan, is_enrolling: Bool = true, is_ended: Bool = false }
 
 pub data ReminderIndexes { due: store.Due }
 
@@ -63,7 +65,7 @@ pub fn State.progress(self, trial_id: Str, trial: Trial) -> Progress {
     }
   })
 
-  Progress { places, is_enrolling: trial.is_enrolling }
+  Progress { places, is_enrolling: trial.is_enrolling, is_ended: trial.is_ended }
 }
 
 pub fn State.is_over(self, trial_id: Str) -> Bool {
@@ -139,6 +141,12 @@ pub State is saved_state.Stored {
       rules.begun_trials_are_fixed(before, after),
     )
     proved require begun_trials_are_fixed
+
+    endings_are_permanent = tx.keeps_rule(
+      "only a trial that has a size and has begun is ended, and that's for good",
+      rules.endings_are_permanent(before, after),
+    )
+    proved require endings_are_permanent
 
     staff_enroll = tx.keeps_rule(
       "staff enroll clients, with a blank report, while the trial is enrolling",

@@ -143,6 +143,27 @@ test "a trial never has more places held than its size" {
     == "a trial never has more places held than its size"
 }
 
+test "only a trial that has a size and has begun is ended, and that's for good" {
+  rule = "only a trial that has a size and has begun is ended, and that's for good"
+  ended = Trial { plan: usual_plan, is_ended: true }
+  expect refusal("olga", db => db.trials.put("t", ended)) == ""
+  expect refusal("olga", db => db.trials.put(each("empty", "new"), ended)) == rule
+
+  var sample = sample_state()
+  sample.trials.put("t", ended)
+  expect refusal("olga", before: sample, db => db.trials.put("t", Trial { plan: usual_plan }))
+    == rule
+  expect refusal("tia", before: sample, db => db.enrollments.put(("t", 4), blank("bo")))
+    == "staff enroll clients, with a blank report, while the trial is enrolling"
+
+  older = Trial { plan: Plan { ..usual_plan, size: none } }
+  sample.trials.put("t", older)
+  expect refusal("olga", before: sample, db => db.trials.put("t", Trial {
+    ..older,
+    is_ended: true,
+  })) == rule
+}
+
 test "nothing in a trial changes once it's over" {
   paused = Trial { plan: Plan { ..usual_plan, size: 6 }, is_enrolling: false }
   running = with_final_reports(List.filled(5, tie) + [Report {}])

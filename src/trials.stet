@@ -81,6 +81,21 @@ export mutation set_enrolling(_: Staff, edit db: State, edit tx: Tx, id: Text, i
   db.trials.put(id, Trial { ..still_running(db, id), is_enrolling })
 }
 
+// Nobody more is enrolled, and the open reports go on.
+export mutation end(_: Staff, edit db: State, edit tx: Tx, id: Text) {
+  access.check_is_owner(tx.role)
+  trial = still_running(db, id)
+  if trial.plan.size is none {
+    fail calls.invalid("This trial has no size, so it can't be ended. Stop enrolling instead.")
+  }
+
+  if not db.has_begun(id) {
+    fail calls.invalid("Nobody has been enrolled, so this trial can't be ended. Delete it instead.")
+  }
+
+  db.trials.put(id, Trial { ..trial, is_ended: true })
+}
+
 fn still_running(db: State, id: Str) -> Trial {
   trial = db.trial(id)
   if db.progress(id, trial).refusal_to_run() is some(reason) { fail calls.invalid(reason) }
@@ -92,7 +107,7 @@ fn unbegun(db: State, id: Str) -> Trial {
     fail calls.invalid("A client has been enrolled, so this trial can't be changed or deleted.")
   }
 
-  db.trial(id)
+  still_running(db, id)
 }
 
 fn check_plan(plan: Plan) {

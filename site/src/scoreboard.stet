@@ -77,6 +77,7 @@ pub fn headline(plan: Plan, standing: Standing, tally: Tally) -> Text {
     :ahead_so_far(coat) => "{coat.name_in(plan)} is ahead so far"
     :lasts_longer(coat) => "{coat.name_in(plan)} lasts longer"
     :no_clear_difference => "No clear difference"
+    :ended_early => "Ended early, with no verdict"
     :clearly_ahead(coat) => "{coat.name_in(plan)} is clearly ahead"
     :could_be_luck(coat) => "{coat.name_in(plan)} is ahead, but it could be luck"
   }
@@ -87,6 +88,7 @@ fn reasoning(standing: Standing, tally: Tally) -> Text {
     :no_wins | :neck_and_neck =>
       "A coat wins when its hand is confirmed intact after the same client's other hand chipped."
     :ahead_so_far(_) => "There's no verdict until final reports hold all of the trial's places."
+    :ended_early => "The trial was ended before final reports held all of its places."
     :lasts_longer(_) | :clearly_ahead(_) | :could_be_luck(_) => luck_text(tally)
     :no_clear_difference if tally.leader() is none => not_shown_equal
     :no_clear_difference => "{luck_text(tally)} {not_shown_equal}"

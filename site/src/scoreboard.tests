@@ -36,3 +36,9 @@ test "a trial that has concluded has one of two answers" {
   expect headline(sample, :concluded, tie) == "No clear difference"
   expect reasoning(:concluded, tie) == not_shown_equal
 }
+
+test "a trial that ended early has no verdict, whatever the score" {
+  score = each(split(0, 0), split(3, 3), split(30, 0))
+  expect headline(sample, :ended_early, score) == "Ended early, with no verdict"
+  expect not reasoning(:ended_early, score).contains("equally good")
+}

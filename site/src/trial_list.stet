@@ -73,7 +73,13 @@ view TrialCard(trial: ListedTrial) {
         </a>
       } else if not trial.progress.is_over() {
         <span class="badge end">
-          if trial.progress.is_enrolling { "Full" } else { "Not enrolling" }
+          if trial.progress.is_ended {
+            "Ended"
+          } else if trial.progress.is_enrolling {
+            "Full"
+          } else {
+            "Not enrolling"
+          }
         </span>
       }
     </div>

@@ -1,5 +1,6 @@
 // One trial, as staff see it.
 import icons { Icon }
+import widgets/dialog
 import widgets/tabs
 import ../../share/tally { Tally }
 import ../../src/account
@@ -21,6 +22,18 @@ view TrialScreen(id: Text, edit tab: Tab = :results) at "/trials/{id}" in Shell 
     @trial.participants.filter_map(client => ChartRow { name: client.name, pair: try client.pair })
   live pairs = @rows.map(row => row.pair)
 
+  fn end() {
+    detail = "This is permanent. Nobody more can be enrolled, and open reports go on. There will only be a verdict if final reports come to hold all the places."
+    if await dialog.confirm(
+      "End {@trial.plan.title()}?",
+      detail: detail,
+      accept: "End it for good",
+      is_destructive: true,
+    ) {
+      await Server.trials.end(id)
+    }
+  }
+
   <title>{@trial.plan.title()}</title>
   <main class="flow">
     <header>
@@ -32,7 +45,11 @@ view TrialScreen(id: Text, edit tab: Tab = :results) at "/trials/{id}" in Shell 
             "Finished"
           } else {
             "{Tally(@pairs).still_open} still wearing"
-            if not @progress.is_enrolling { " · Not enrolling" }
+            if @progress.is_ended {
+              " · Ended"
+            } else if not @progress.is_enrolling {
+              " · Not enrolling"
+            }
           }
         </p>
         <PlacesTaken progress={@progress}/>
@@ -47,6 +64,9 @@ view TrialScreen(id: Text, edit tab: Tab = :results) at "/trials/{id}" in Shell 
         >
           if @progress.is_enrolling { "Stop enrolling" } else { "Resume enrolling" }
         </button>
+        if @progress.places is not none and not @trial.participants.is_empty() {
+          <button class="ghost" on.click={await end()}>"End the trial"</button>
+        }
       }
       if @progress.refusal_to_enroll() is none {
         <a class="button primary" href="/trials/{id}/enroll">
