@@ -1,6 +1,7 @@
 // The mail that shows that an address is someone's: a code to join, and a link to choose a
-// password.
+// password. Reminders and notices are sent from here too.
 import calls
+import error
 import logging
 import smtp
 import server/email_codes
@@ -16,6 +17,20 @@ pub fn check_can_send() {
 }
 
 fn read_settings() -> (Mailer, Href) { (mail_settings.mailer(), mail_settings.site_url()) }
+
+// For a job's handler. Give a `key` only if every try sends the same text.
+pub fn send_to(mailer: Mailer, member: members.Member, subject: Str, text: Str, key: Str = "") {
+  address =
+    smtp.Address.parse_international(member.name) else fail jobs.give_up(error.other("bad address"))
+  message = smtp.Mail {
+    sender: smtp.Mailbox { name: "", address: mailer.sender },
+    to: [smtp.Mailbox { name: "", address }],
+    subject,
+    text,
+  }
+
+  with mail.Transport = mailer.relay { jobs.require_sent(mail.try_send(key, message)) }
+}
 
 // Sends the codes to join until the server stops. `send_links` logs what's wrong with the settings.
 pub fn send_codes<D: email_codes.Database>(database: D) {

@@ -5,6 +5,9 @@ import server/scenarios { checkpoint, kill, start, wait }
 import ../share/plan { Plan }
 import ./enrolling { Client, Salon, enrolling, new_client, open_salon }
 import ./main { play }
+import ./notices { told }
+import ./people
+import ./people { invited }
 import ./places { enroll_first, places_shown }
 import ./reports
 import ./reports { seen_by }
@@ -61,7 +64,8 @@ test "a trial concludes as its last deadline passes, though the server was down"
     with scenarios, test_tabs {
   set_time_limit(2m)
   play(() => {
-    salon = open_salon(size: 6)
+    (salon, since, _) = (open_salon(size: 6), checkpoint(), invited("Olga", :owner))
+    salon.owner.send(Server.people.set_disabled(invited("Pam", :owner).1, true))
     clients = enroll_first(salon, 6)
     wait(24h * 9)
     for i, (diamond, glass) in [(2, 3), (4, 6), (5, 8), (3, 8), (1, 7)] {
@@ -69,16 +73,21 @@ test "a trial concludes as its last deadline passes, though the server was down"
     }
 
     report_coats(salon, clients[5], :chipped(9), :chipped(2))
-    expect verdict_shown(salon, clients[..5]).0 == "Glass is ahead so far"
+    expect verdict_shown(salon, clients[..5]).0 == "Glass is ahead so far" and told(since) == []
 
     kill()
     wait(24h * 14)
     start([])
-    wait(1m)
+    expect told(since) == ["admin", "olga"]
     (headline, words, margins) = verdict_shown(salon, clients)
     expect headline == "Glass lasts longer" and words.ends_with("in about 3 of 100 trials.")
     expect margins == ["typically by 3 days", ""]
     expect places_shown(salon).is_empty()
+
+    kill()
+    start([])
+    expect told(since) == ["admin", "olga"]
+    expect salon.tia.open_tab("/").has_text(css("#finished"), "Glass lasts longer")
   })
 }
 
@@ -132,6 +141,7 @@ test "the owner ends a trial, which has a verdict only if its open reports fill 
     desk = salon.tia.open_tab("/trials/{salon.trial}")
     expect not desk.is_visible("End the trial")
 
+    since = checkpoint()
     gus = clients[6].phone.open_tab("/")
     (his_screen, roster_before) = (gus.screen(), participants(salon))
     office = salon.owner.open_tab("/trials/{salon.trial}")
@@ -148,12 +158,13 @@ test "the owner ends a trial, which has a verdict only if its open reports fill 
 
     // An open tab would keep asking for changes, for days.
     for tab in [desk, gus, office] { tab.close() }
-    since = checkpoint()
     wait(24h * 3)
     expect scenarios.last_as_reply(since.outgoing_calls("MAIL gus@example.com"))
       .contains("It's day 3 of 14.")
 
+    expect told(since) == []
     for client in clients[6..] { win_for_glass(salon, client) }
+    expect told(since) == ["admin"]
     (headline, words, _) = verdict_shown(salon, clients)
     if clients.size == 7 {
       expect headline == "Ended early, with no verdict" and not words.contains("equally good")

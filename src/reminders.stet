@@ -1,13 +1,11 @@
 // Mail that reminds a client to check their nails. A hand that isn't confirmed can't win, so a
 // client who forgets is a result that's lost.
-import error
-import smtp
 import server/jobs
-import server/mail
 import server/saved_state { Tx }
 import ../share/plan { Plan }
 import ../share/wear { Day, Hand, Report }
 import ./account
+import ./account_mail
 import ./calendar
 import ./mail_settings { Mailer }
 import ./state { database, State }
@@ -83,16 +81,7 @@ fn send(mailer: Mailer, site_url: Href, client_id: Str) {
   if member.disabled { return }
 
   text = letter(database.state(), client_id, not member.invited, site_url, Clock.now()) else return
-  address =
-    smtp.Address.parse_international(member.name) else fail jobs.give_up(error.other("bad address"))
-  message = smtp.Mail {
-    sender: smtp.Mailbox { name: "", address: mailer.sender },
-    to: [smtp.Mailbox { name: "", address }],
-    subject: "How are your nails?",
-    text,
-  }
-
-  with mail.Transport = mailer.relay { jobs.require_sent(mail.try_send("", message)) }
+  account_mail.send_to(mailer, member, "How are your nails?", text)
 }
 
 // Returns none if the client has finished or withdrawn since the reminder was queued. It's proved,

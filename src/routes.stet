@@ -5,6 +5,7 @@ import ./account
 import ./account_mail
 import ./enrolling
 import ./home
+import ./notices
 import ./people
 import ./reminders
 import ./reports
@@ -35,6 +36,7 @@ pub fn add(edit router: backend.Router) {
   backend.add_sign_out(edit router, database)
   router.background(() => account_mail.send_codes(database))
   router.background(() => account_mail.send_links(database))
+  router.background(() => notices.send_queued())
   router.background(() => reminders.queue_when_due())
   router.background(() => reminders.send_queued())
   router.background(() => reports.close_overdue())

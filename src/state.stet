@@ -9,6 +9,7 @@ import ../share/coats { Coat }
 import ../share/plan { Plan }
 import ../share/progress { Places, Progress }
 import ./enrollment { Enrollment, EnrollmentIndexes, EnrollmentKey }
+import ./notices
 import ./roles { Role }
 import ./rules
 
@@ -115,6 +116,10 @@ pub State is saved_state.Stored {
   keeps_members = true
   keeps_jobs = true
   staff_role = Role.technician.rank()
+
+  fn add_to_change(before: State, edit after: State, edit tx: saved_state.Tx) {
+    notices.queue_for_finished(before, after, edit tx)
+  }
 
   // This runs after every change, whichever mutation, job or sign-up made it. If a rule is broken,
   // nothing is saved. A `proved require` has `stet prove` show that no change can break that rule.

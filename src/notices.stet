@@ -1,0 +1,68 @@
+// Mail that tells the owners when a trial is over.
+import json { Json }
+import server/jobs
+import server/members { Member }
+import server/saved_state { Tx }
+import ./account_mail
+import ./mail_settings { Mailer }
+import ./roles { Role }
+import ./state { database, State }
+
+data Notice { owner_id: Text, trial_id: Text }
+Notice is Json { is_saved = true }
+
+data Notices {}
+
+Notices is jobs.Queue {
+  name = "notices"
+  Value = Notice
+}
+
+// This is part of every change, so it doesn't matter which route or job brings a trial to its end.
+// Nothing in a trial changes after that, so each gets here once.
+pub fn queue_for_finished(before: State, after: State, edit tx: Tx) {
+  for trial_id in changed_trials(before, after) {
+    if not after.is_over(trial_id) { continue }
+    for owner in tx.members.list().items.filter(is_to_be_told) {
+      Notices {}.add(edit tx, owner.id, Notice { owner_id: owner.id, trial_id })
+    }
+  }
+}
+
+fn changed_trials(before: State, after: State) -> Set<Text> {
+  var ids = Set<Text>()
+  _ = after.trials.all_changes(before.trials, (id, _, _) => {
+    ids.add(id)
+    true
+  })
+
+  _ = after.enrollments.all_changes(before.enrollments, (key, _, _) => {
+    ids.add(key.0)
+    true
+  })
+
+  ids
+}
+
+// Someone who is only invited has no password yet, and so can't sign in.
+fn is_to_be_told(member: Member) -> Bool {
+  member.role >= Role.owner.rank() and not member.disabled and not member.invited
+}
+
+// Sends the queued notices until the server stops. No later mail would make up for a lost one, so
+// none is given up. account_mail logs what's wrong with the settings.
+pub fn send_queued() {
+  (mailer, site_url) = (mail_settings.mailer(), mail_settings.site_url()) catch _ { return }
+  options = jobs.Options { give_up: :not_ever }
+  Notices {}.run_calls(database, :one_peer, job => send(mailer, site_url, job), options: options)
+}
+
+fn send(mailer: Mailer, site_url: Href, job: jobs.Job<Notice>) {
+  owner = database.members().get(job.value.owner_id) else return
+  if not is_to_be_told(owner) { return }
+
+  // Every try says the same, so a mailbox can drop a repeat by its key.
+  link: Href = "{site_url}/trials/{job.value.trial_id}"
+  text = "One of your salon's trials is over. See how it came out:\n\n{link}\n"
+  account_mail.send_to(mailer, owner, "A trial is over", text, key: job.idempotency_key)
+}
