@@ -2,8 +2,9 @@
 // proofs say what's refused, and this also checks that all else is accepted. Keep the model apart
 // from the server's code: it borrows its types, and none of its functions.
 import calls { Seen }
-import server/scenarios { kill, start, wait }
+import server/scenarios { checkpoint, kill, start, wait }
 import ../share/plan { Plan }
+import ../share/progress { Standing }
 import ../share/tally { Tally }
 import ../share/wear { Hand, Report, Wear }
 import ./account { signed_in }
@@ -11,9 +12,10 @@ import ./enrolling { Client, enrolling, new_client }
 import ./enrollment { Stage }
 import ./home
 import ./main { play }
+import ./notices { told }
 import ./people
 import ./reports
-import ./reports { Sheet }
+import ./reports { Sheet, finish }
 import ./results
 import ./roster
 import ./roster { Balance }
@@ -22,7 +24,8 @@ import ./trials { new_trial, usual_plan }
 
 const last_day = 3
 const day_it_closes = 11
-const short_plan = Plan { ..usual_plan, days: last_day }
+const places = 6
+const short_plan = Plan { ..usual_plan, days: last_day, size: places }
 
 type Who = ann | bo | cy
 type Which = first | second
@@ -37,7 +40,9 @@ type Step =
   | drop(Who)
   | lock_out(Who)
   | join_and_leave_staff(Who)
+  | add_guest(Which)  // A new client is enrolled, and finishes with both hands chipped on day 0.
   | switch_enrolling(Which)
+  | end(Which)
   | wait_a_day
   | wait_four_days
   | crash
@@ -45,7 +50,7 @@ type Step =
 // ## The model
 
 data Entry {
-  who: Who,
+  who: Who?,  // A guest is none.
   trial: Which,
   dominant: Hand,
   age: Int = 0,
@@ -57,6 +62,7 @@ data Entry {
 data Model {
   entries: List<Entry> = [],
   is_enrolling: List<Bool> = [true, true],
+  ended: List<Which> = [],
   former_staff: List<Who> = [],
 }
 
@@ -90,6 +96,24 @@ fn Model.open_at(self, who: Who) -> Int? {
 
 fn Model.in_trial(self, trial: Which) -> List<Entry> { @entries.filter(it => it.trial == trial) }
 
+fn Model.holders(self, trial: Which) -> List<Entry> {
+  @in_trial(trial).filter(it => it.stage is not :withdrawn and not it.is_cut_short())
+}
+
+fn Model.standing(self, trial: Which) -> Standing {
+  if @holders(trial).count(it => it.stage is :final) == places { return :concluded }
+  has_open = @in_trial(trial).any(it => it.stage is :open)
+  if @ended.has(trial) and not has_open { :ended_early } else { :running }
+}
+
+fn Model.may_be_run(self, trial: Which) -> Bool {
+  @standing(trial) is :running and not @ended.has(trial)
+}
+
+fn Model.takes_clients(self, trial: Which) -> Bool {
+  @is_enrolling[Int(trial)] and not @ended.has(trial) and @holders(trial).size < places
+}
+
 fn Model.pass(edit self, days: Int) {
   for edit entry in @entries {
     entry.age += days
@@ -102,7 +126,7 @@ fn Model.apply(edit self, step: Step) -> Bool {
   match step {
     :enroll(who, trial, dominant) => {
       has_counted = @in_trial(trial).any(it => it.who == who and it.stage is :final)
-      if has_counted or @open_at(who) is not none or not @is_enrolling[Int(trial)] { return false }
+      if has_counted or @open_at(who) is not none or not @takes_clients(trial) { return false }
       if @former_staff.has(who) { return false }
       @entries.push(Entry { who, trial, dominant })
     }
@@ -129,7 +153,19 @@ fn Model.apply(edit self, step: Step) -> Bool {
       if @open_at(who) is not none { return false }
       @former_staff.push(who)
     }
-    :switch_enrolling(trial) => @is_enrolling[Int(trial)] = not @is_enrolling[Int(trial)]
+    :add_guest(trial) => {
+      if not @takes_clients(trial) { return false }
+      report = Report { left: :chipped(0), right: :chipped(0) }
+      @entries.push(Entry { who: none, trial, dominant: :right, report, stage: :final })
+    }
+    :switch_enrolling(trial) => {
+      if not @may_be_run(trial) { return false }
+      @is_enrolling[Int(trial)] = not @is_enrolling[Int(trial)]
+    }
+    :end(trial) => {
+      if not @may_be_run(trial) or @in_trial(trial).is_empty() { return false }
+      @ended.push(trial)
+    }
     :wait_a_day => @pass(1)
     :wait_four_days => @pass(4)
     :crash => {}
@@ -140,7 +176,12 @@ fn Model.apply(edit self, step: Step) -> Bool {
 
 // ## The server
 
-data Real { owner: scenarios.TestClient, clients: List<Client>, trials: List<Text> }
+data Real {
+  owner: scenarios.TestClient,
+  clients: List<Client>,
+  trials: List<Text>,
+  guests: Int = 0,
+}
 
 // The client's open sheet, or else one that's out of date.
 fn sheet_of(client: Client) -> Seen<Sheet> {
@@ -187,6 +228,15 @@ fn Real.apply(edit self, step: Step, model: Model) -> Int {
       // The store's own rule refuses this step, and so it's answered with 409.
       return if status == 409 { 400 } else { status }
     }
+    :add_guest(trial) => {
+      @guests += 1
+      guest = new_client("guest{@guests}")
+      status =
+        @owner.post_call(enrolling(@trials[Int(trial)], guest.id, :right, short_plan)).status()
+      if status == 200 { finish(guest, :chipped(0), :chipped(0)) }
+      return status
+    }
+    :end(trial) => @owner.post_call(Server.trials.end(@trials[Int(trial)]))
     :switch_enrolling(trial) => @owner.post_call(
       Server.trials.set_enrolling(@trials[Int(trial)], not model.is_enrolling[Int(trial)])
     )
@@ -213,8 +263,8 @@ fn Real.check_trial(self, trial: Which, model: Model) {
   (id, entries) = (@trials[Int(trial)], model.in_trial(trial))
   shown = @owner.send(Server.roster.of_trial(id))
   listed = shown.participants
-  expect listed.map(it => (it.name, it.dominant, it.days_worn, it.report, it.stage))
-    == entries.map(it => (Text(it.who.name), it.dominant, it.age, it.report, it.stage))
+  expect listed.map(it => (Who.from_name(it.name), it.dominant, it.days_worn, it.report, it.stage))
+    == entries.map(it => (it.who, it.dominant, it.age, it.report, it.stage))
 
   var wins = [0, 0], dominant_wins = 0, on_dominant = [0, 0]
   for i, entry in entries {
@@ -249,11 +299,17 @@ fn Real.check_trial(self, trial: Which, model: Model) {
     dominant_wins,
   }
 
+  expect shown.progress.places?.taken() == model.holders(trial).size
+  expect shown.progress.standing() == model.standing(trial)
+  expect (shown.progress.refusal_to_enroll() is none) == model.takes_clients(trial)
+  expect overview.first_where(it => it.id == id)?.progress == shown.progress
+
   for who in Who.all {
     asking = Server.results.for_client(id)
     if entries.find_where(it => it.who == who and it.stage is :final) is some(i) {
       sent = @clients[Int(who)].phone.send(asking)
       expect sent.own.coats == listed[i].coats and sent.others.size == final_count - 1
+      expect sent.standing == model.standing(trial)
     } else {
       expect @clients[Int(who)].phone.send(asking) fails e and e.kind is :forbidden
     }
@@ -273,7 +329,7 @@ const opening: List<Step> = [
 
 fn check_against_model(steps: [Step]) {
   play(() => {
-    owner = signed_in("admin")
+    (owner, since) = (signed_in("admin"), checkpoint())
     var real = Real {
       trials: Which.all.map(_ => new_trial(owner, short_plan)),
       clients: Who.all.map(who => new_client(who.name)),
@@ -287,6 +343,8 @@ fn check_against_model(steps: [Step]) {
       if i < opening.size - 1 { continue }
       for trial in Which.all { real.check_trial(trial, model) }
     }
+
+    expect told(since).size == Which.all.count(trial => model.standing(trial) is not :running)
   })
 }
 
@@ -295,6 +353,39 @@ type Steps = List<Step> where it.size <= 20
 test "the server agrees with a plain model of the salon" (steps: Steps) with scenarios {
   set_time_limit(5m)
   check_against_model(steps)
+}
+
+// With three guests, the first trial is full.
+type Guests = Int where 2 <= it <= 3
+
+test "it agrees about a trial that's full, or nearly" (guests: Guests, steps: Steps)
+    with scenarios {
+  set_time_limit(5m)
+  check_against_model(List.filled(guests, Step.add_guest(:first)) + steps)
+}
+
+test "it agrees as one trial concludes, and another ends early" with scenarios {
+  set_time_limit(2m)
+  check_against_model(
+    List.filled(4, Step.add_guest(:first)) + [
+      :finish(:bo),
+      :end(:second),
+      :enroll(:bo, :second, :left),
+      :add_guest(:first),
+      :end(:second),
+      :add_guest(:second),
+      :finish(:ann),
+      :report(:cy, :chipped(2), :chipped(2)),
+      :wait_four_days,
+      :wait_four_days,
+      :wait_a_day,
+      :end(:first),
+      :switch_enrolling(:first),
+      :crash,
+      :wait_four_days,
+      :enroll(:cy, :second, :left),
+    ]
+  )
 }
 
 test "it agrees through withdrawals, a second trial and a deadline" with scenarios {
