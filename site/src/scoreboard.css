@@ -25,6 +25,7 @@
 
 @media (width >= 60rem) {
   .scoreboard { grid-template-columns: 1fr 1fr }
+  .stats:has(#on-dominant) { grid-template-columns: repeat(6, auto); gap: 1.5rem }
 }
 
 @media (width < 40rem) {
@@ -32,5 +33,5 @@
   .stats > div { display: flex; flex-direction: column; justify-content: space-between }
   .stats dt { font-size: 0.85rem }
   .stats dd { font-size: 1.4rem }
-  #on-dominant { grid-column: span 2 }
+  #on-dominant { grid-column: 1 / -1 }
 }

@@ -7,6 +7,8 @@
 }
 
 .trials > li { margin: 0 }
+/* A card's counts are on two lines that belong together. */
+.trials .row p { margin: 0 }
 h2 { overflow-wrap: anywhere }
 
 /* The title's link covers the whole card, apart from its button. */
