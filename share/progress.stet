@@ -14,6 +14,13 @@ pub data Progress { places: Places?, is_enrolling: Bool, is_ended: Bool }
 pub type Standing = has_no_size | running | concluded | ended_early
 
 pub fn Progress.standing(self) -> Standing {
+  claim (result is :has_no_size) == (@places is none)
+  claim if @places is some(places) and places.held_open + places.held_final <= places.size {
+    (result is :concluded) == (places.held_final == places.size)
+      and (result is :ended_early)
+        == (@is_ended and places.held_open == 0 and places.held_final < places.size)
+  }
+
   places = @places else return :has_no_size
   if places.held_open > 0 { return :running }
   if places.held_final >= places.size { return :concluded }

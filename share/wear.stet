@@ -86,6 +86,11 @@ pub fn Report.is_settled(self, last_day: Int) -> Bool {
 
 // If this is final, it stopped too soon to compare the coats, and so it gives up its place.
 pub fn Report.is_cut_short(self, last_day: Int) -> Bool {
+  claim result
+    == (not outlasted(@left, @right) and not outlasted(@right, @left) and any hand: Hand {
+      @of(hand) is not :chipped(_) and not (@of(hand) is :perfect(day) and day == last_day)
+    })
+
   @outcome() is not :won(_) and not @is_settled(last_day)
 }
 

@@ -37,29 +37,7 @@ pub fn enrollments_in(db: State, user: User, trial_id: Str) -> List<(EnrollmentK
   claim if succeeds { result == facts.rows_in(db, trial_id) }
 
   check_is_staff(user)
-  rows_in(db, trial_id)
-}
-
-fn rows_in(db: State, trial_id: Str) -> List<(EnrollmentKey, Enrollment)> {
-  claim identical(result, facts.rows_in(db, trial_id))
-
-  rows = db.enrollments.all().under(trial_id).to_list()
-
-  // Both lists are in key order and have the same rows, so they're the same list.
-  spec wanted = facts.rows_in(db, trial_id)
-  prove rows.strictly_sorted((a, b) => a.0 < b.0)
-  prove db.enrollments.entries().strictly_sorted((a, b) => a.0 < b.0)
-  prove wanted.strictly_sorted((a, b) => a.0 < b.0)
-  prove every row in rows { row.0.0 == trial_id and db.enrollments.entries().has(row) }
-  prove every row in rows { wanted.has(row) }
-  prove every row in wanted {
-    row.0.0 == trial_id and db.enrollments.row(row.0) == some(row.1)
-  }
-
-  prove every row in wanted { rows.map(it => it.0).has(row.0) }
-  prove every row in wanted { rows.has(row) }
-  proof same_members_sorted(rows, wanted, (a, b) => a.0 < b.0)
-  rows
+  db.rows_in(trial_id)
 }
 
 pub fn enrollment(db: State, user: User, key: EnrollmentKey) -> Enrollment {
@@ -124,7 +102,7 @@ pub fn final_enrollments_in(
   }
 
   _ = own_final_enrollment(db, user, trial_id)
-  rows_in(db, trial_id).filter(row => row.1.stage is :final)
+  db.rows_in(trial_id).filter(row => row.1.stage is :final)
 }
 
 // ## The secret

@@ -2,8 +2,9 @@
 // Nothing calls this code. When you add an export for clients, add it here too.
 //
 // Each proof asks the same thing of two stores, and shows that the answers are the same, even if
-// they're refusals. The stores have the same trials, and agree on this client's name and reports.
-// They may differ in all else, such as the tosses and the client's turns, which decide the coats.
+// they're refusals. The stores have the same plans, and agree on this client's name and reports.
+// They may differ in all else, such as the tosses and the client's turns, which decide the coats,
+// and how full a trial is or whether it has been ended.
 import calls { Edit, Seen }
 import server/backend { Now, Tx, User }
 import ../share/coats { Turn }
@@ -28,7 +29,9 @@ fn answer<T, E>(ask: fn() -> T fails E) -> Answer<T, E> {
 spec fn without_turn(row: (EnrollmentKey, Enrollment)) -> (Text, Enrollment) { (row.0.0, row.1) }
 
 spec fn look_alike(one: State, other: State, client_id: Text) -> Bool {
-  identical(one.trials, other.trials)
+  (every id: Text {
+    identical(one.trials.row(id)?.plan, other.trials.row(id)?.plan)
+  })
     and one.names.row(client_id) == other.names.row(client_id)
     and identical(
       one.open_enrollment(client_id).map(without_turn),

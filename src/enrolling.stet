@@ -13,6 +13,7 @@ import ./account
 import ./account_mail
 import ./calendar
 import ./enrollment { Enrollment, EnrollmentKey }
+import ./facts
 import ./reminders
 import ./roles { Role }
 import ./state { database, State, UserName }
@@ -173,5 +174,6 @@ fn take_turn(
 
   db.enrollments.insert((trial_id, turn), enrollment)
   reminders.schedule_next(edit db, client_id, trial.plan, tx.now, tx.now)
+  proof facts.one_row_moves_one_place(old db, db, trial_id, (trial_id, turn), trial.plan.days)
   turn
 }

@@ -21,13 +21,12 @@ pub data Manicure { sheet: Sheet, plan: Plan, dominant: Hand, painted_on: time.D
 // Newest first.
 pub fn own_manicures(db: State, user: User, now: Moment) -> List<Manicure> {
   access.own_enrollments(db, user)
-    .map(((key, enrollment)) => describe(db, now, key.0, enrollment))
+    .map(((key, enrollment)) => describe(db.plan_for(key), now, key.0, enrollment))
     .sorted_by(manicure => -manicure.sheet.enrolled_at.ms())
 }
 
-fn describe(db: State, now: Moment, trial_id: Str, enrollment: Enrollment) -> Manicure {
+fn describe(plan: Plan, now: Moment, trial_id: Str, enrollment: Enrollment) -> Manicure {
   Enrollment { dominant, enrolled_at, report, stage, .. } = enrollment
-  plan = db.trial(trial_id).plan
   days_worn = calendar.days_since(plan, enrolled_at, now)
   Manicure {
     sheet: Sheet { trial_id, enrolled_at, days_worn, report },
@@ -101,7 +100,7 @@ fn close_if_overdue(edit db: State, edit tx: Tx, key: EnrollmentKey) {
 fn open_as_seen(db: State, tx: Tx, seen: Seen<Sheet>) -> (EnrollmentKey, Enrollment) {
   (key, enrollment) = access.own_open_enrollment(db, tx)
   seen.check_unchanged(
-    describe(db, tx.now, key.0, enrollment).sheet,
+    describe(db.plan_for(key), tx.now, key.0, enrollment).sheet,
     message: "This screen was out of date, so nothing was saved. Have a look, and try again.",
   )
 

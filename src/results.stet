@@ -33,6 +33,12 @@ export query for_client(user: User, db: State, trial_id: Text) -> ClientResults 
 
   claim if succeeds { is_in_neutral_order(result.others) }
 
+  // Their headline goes by the same standing as the staff's.
+  claim if succeeds {
+    db.trials.row(trial_id) is some(trial)
+      and result.standing == db.progress(trial_id, trial).standing()
+  }
+
   (own_key, own) = access.own_final_enrollment(db, user, trial_id)
   toss = access.toss(db, user, trial_id)
   rows = access.final_enrollments_in(db, user, trial_id).filter(row => row.0 != own_key)

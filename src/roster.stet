@@ -58,12 +58,19 @@ export query of_trial(staff: Staff, db: State, now: Now, trial_id: Text) -> Rost
   spec rows = facts.rows_in(db, trial_id)
   claim if succeeds { db.trials.row(trial_id)?.plan == result.plan }
   claim if succeeds {
+    db.trials.row(trial_id) is some(trial)
+      and facts.is_progress_of(result.progress, db, trial_id, trial)
+  }
+
+  claim if succeeds {
     result.participants.size == rows.size
       and every i, row in rows { shows(result.participants[i], db, row.0, row.1) }
   }
 
   claim if succeeds {
     result.balance.withdrawn == rows.count(row => row.1.stage is :withdrawn)
+      and result.balance.cut_short
+        == rows.count(row => row.1.stage is :final and row.1.report.is_cut_short(result.plan.days))
       and result.balance.a_on_dominant == count_on_dominant(db, trial_id, :a)
       and result.balance.b_on_dominant == count_on_dominant(db, trial_id, :b)
   }

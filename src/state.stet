@@ -9,6 +9,7 @@ import ../share/coats { Coat }
 import ../share/plan { Plan }
 import ../share/progress { Places, Progress }
 import ./enrollment { Enrollment, EnrollmentIndexes, EnrollmentKey }
+import ./facts
 import ./notices
 import ./roles { Role }
 import ./rules
@@ -55,14 +56,41 @@ pub fn State.plan_for(self, key: EnrollmentKey) -> Plan {
 
 pub fn State.has_begun(self, trial_id: Str) -> Bool { @enrollments.count_under(trial_id) > 0 }
 
+// A trial's enrollments, in turn. A query gets them from access.stet.
+pub fn State.rows_in(self, trial_id: Str) -> List<(EnrollmentKey, Enrollment)> {
+  claim identical(result, facts.rows_in(self, trial_id))
+
+  rows = @enrollments.all().under(trial_id).to_list()
+
+  // Both lists are in key order and have the same rows, so they're the same list.
+  spec wanted = facts.rows_in(self, trial_id)
+  prove rows.strictly_sorted((a, b) => a.0 < b.0)
+  prove @enrollments.entries().strictly_sorted((a, b) => a.0 < b.0)
+  prove wanted.strictly_sorted((a, b) => a.0 < b.0)
+  prove every row in rows { row.0.0 == trial_id and @enrollments.entries().has(row) }
+  prove every row in rows { wanted.has(row) }
+  prove every row in wanted {
+    row.0.0 == trial_id and @enrollments.row(row.0) == some(row.1)
+  }
+
+  prove every row in wanted { rows.map(it => it.0).has(row.0) }
+  prove every row in wanted { rows.has(row) }
+  proof same_members_sorted(rows, wanted, (a, b) => a.0 < b.0)
+  rows
+}
+
 // This is counted from the reports each time, so it can't disagree with them.
 pub fn State.progress(self, trial_id: Str, trial: Trial) -> Progress {
+  claim facts.is_progress_of(result, self, trial_id, trial)
+
   places = trial.plan.size.map(size => {
-    rows = @enrollments.all().under(trial_id).values()
+    rows = @rows_in(trial_id)
     Places {
       size,
-      held_open: rows.count(it => it.stage is :open),
-      held_final: rows.count(it => it.stage is :final and not it.was_cut_short(trial.plan.days)),
+      held_open: rows.count(row => row.1.stage is :open),
+      held_final: rows.count(
+        row => row.1.stage is :final and not row.1.was_cut_short(trial.plan.days)
+      ),
     }
   })
 

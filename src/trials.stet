@@ -15,20 +15,30 @@ import ./state { State, Trial }
 
 pub data ListedTrial { key id: Text, plan: Plan, progress: Progress, tally: Tally }
 
+spec fn is_listed_right(listed: ListedTrial, db: State) -> Bool {
+  listed.tally == Tally(facts.counted_pairs(db, listed.id))
+    and db.trials.row(listed.id) is some(trial)
+    and trial.plan == listed.plan
+    and facts.is_progress_of(listed.progress, db, listed.id, trial)
+}
+
 pub fn list(db: State, user: User) -> List<ListedTrial> {
   claim if succeeds {
-    every listed in result {
-      listed.tally == Tally(facts.counted_pairs(db, listed.id))
-        and db.trials.row(listed.id)?.plan == listed.plan
-    }
+    every listed in result { is_listed_right(listed, db) }
   }
 
-  access.trials(db, user).map(((id, trial)) => ListedTrial {
+  access.trials(db, user).map(((id, trial)) => describe(db, user, id, trial))
+}
+
+fn describe(db: State, user: User, id: Str, trial: Trial) -> ListedTrial {
+  claim if succeeds and db.trials.row(id) == some(trial) { is_listed_right(result, db) }
+
+  ListedTrial {
     tally: results.tally_of(db, user, id),
     progress: db.progress(id, trial),
     id,
     plan: trial.plan,
-  })
+  }
 }
 
 // Returns the new trial's id. A transaction can't toss a coin, so that's done first.
@@ -83,6 +93,12 @@ export mutation set_enrolling(_: Staff, edit db: State, edit tx: Tx, id: Text, i
 
 // Nobody more is enrolled, and the open reports go on.
 export mutation end(_: Staff, edit db: State, edit tx: Tx, id: Text) {
+  // No report, reminder or toss changes, and nor does any plan.
+  claim identical(db, State { ..old db, trials: db.trials })
+  claim every trial_id: Text {
+    db.trials.row(trial_id)?.plan == (old db).trials.row(trial_id)?.plan
+  }
+
   access.check_is_owner(tx.role)
   trial = still_running(db, id)
   if trial.plan.size is none {
