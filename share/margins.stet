@@ -47,10 +47,4 @@ pub fn typical(pairs: [Pair], coat: Coat) -> Margin? {
 proof fn sorted_item_has_its_rank(days: [Int], at: Int) {
   require 0 <= at < days.size and days.sorted((a, b) => a < b)
   claim days.count(it => it < days[at]) <= at and days.count(it => it <= days[at]) > at
-
-  prove days[at..].count(it => it < days[at]) == 0
-  prove days[..at + 1].count(it => it <= days[at]) == at + 1
-
-  count_join(days[..at], days[at..], it => it < days[at])
-  count_join(days[..at + 1], days[at + 1..], it => it <= days[at])
 }

@@ -84,6 +84,7 @@ proof fn places_split(db: State, trial_id: Text, key: EnrollmentKey, last_day: I
     == rows_but(db, trial_id, key).count(row => holds_place(row.1, last_day))
       + if key.0 == trial_id { places_at(db, key, last_day) } else { 0 }
 
+  // Keys are unique, so at most one row is left out of `rows_but`.
   rows = rows_in(db, trial_id)
   own = rows.filter(row => row.0 == key)
   prove places_taken(db, trial_id, last_day) == rows.count(row => holds_place(row.1, last_day))
@@ -105,6 +106,7 @@ proof fn other_rows_stay(before: State, after: State, trial_id: Text, key: Enrol
   require after.enrollments.differs_only_at(before.enrollments, key)
   claim identical(rows_but(before, trial_id, key), rows_but(after, trial_id, key))
 
+  // Both lists are in key order, and each one's rows are in the other, so they're the same list.
   (was, now) = (rows_but(before, trial_id, key), rows_but(after, trial_id, key))
   prove before.enrollments.entries().strictly_sorted((a, b) => a.0 < b.0)
   prove after.enrollments.entries().strictly_sorted((a, b) => a.0 < b.0)
