@@ -201,6 +201,19 @@ test "a trial can be ended once anyone has been enrolled, if the owner confirms 
   })
 }
 
+test "once a trial has been ended, staff aren't told that they can enroll a withdrawn client again"
+    with scenarios, test_tabs {
+  play(() => {
+    (salon, is_ended) = (open_salon(), each(false, true))
+    _ = enroll_first(salon, 1)
+    if is_ended { salon.owner.send(Server.trials.end(salon.trial)) }
+    tab = salon.tia.open_tab("/trials/{salon.trial}/clients/1")
+    tab.click("Withdraw this client")
+    expect tab.has_text(css("dialog"), "you can enroll them again") == not is_ended
+    expect tab.has_text(css("dialog"), "it will have no verdict") == is_ended
+  })
+}
+
 test "an enrollment and the trial's ending can't cross" with scenarios {
   play(() => {
     (salon, bo) = (open_salon(size: 8), new_client("Bo"))

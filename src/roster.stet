@@ -14,7 +14,7 @@ import ./calendar
 import ./enrollment { Enrollment, EnrollmentKey, Stage }
 import ./facts
 import ./results
-import ./state { State }
+import ./state { State, Trial }
 
 pub data Participant {
   key turn: Turn,
@@ -95,7 +95,7 @@ export query of_trial(staff: Staff, db: State, now: Now, trial_id: Text) -> Rost
 }
 
 // All that a technician needs at the table.
-pub data PaintCard { plan: Plan, participant: Participant }
+pub data PaintCard { plan: Plan, is_ended: Bool, participant: Participant }
 
 export query card(staff: Staff, db: State, now: Now, trial_id: Text, turn: Turn) -> PaintCard {
   claim if succeeds { db.trials.row(trial_id)?.plan == result.plan }
@@ -105,10 +105,10 @@ export query card(staff: Staff, db: State, now: Now, trial_id: Text, turn: Turn)
   }
 
   user = User.of_staff(staff)
-  plan = db.trial(trial_id).plan
+  Trial { plan, is_ended, .. } = db.trial(trial_id)
   toss = access.toss(db, user, trial_id)
   enrollment = access.enrollment(db, user, (trial_id, turn))
-  PaintCard { participant: describe(db, now, plan, toss, turn, enrollment), plan }
+  PaintCard { participant: describe(db, now, plan, toss, turn, enrollment), plan, is_ended }
 }
 
 // For a mistake at the table, or a client who has never reported, as after a mistyped address.

@@ -13,7 +13,12 @@ view PaintScreen(id: Text, turn: Turn) at "/trials/{id}/clients/{turn}" in Shell
   live client = @card.participant
 
   fn withdraw() {
-    detail = "Their result won't count. If this was a mistake, you can enroll them again, and the coats may then be the other way round."
+    detail = if @card.is_ended {
+      "Their result won't count. This trial has been ended, so their place can't be filled and it will have no verdict."
+    } else {
+      "Their result won't count. If this was a mistake, you can enroll them again, and the coats may then be the other way round."
+    }
+
     if await dialog.confirm(
       "Withdraw {@client.name}?",
       detail: detail,
