@@ -1,7 +1,7 @@
 # Notes
 
 ## Open questions
-- **Should a client be warned before they finish a report that's cut short?** Here they're told only that it has no winner, as before. They may not know that they could have made it count by going on to their last day.
+- **Should a withdrawn entry under "Your earlier trials" show its coats and the score?** The ticket says "each entry", but clients aren't shown coats or results until their report is final, and a withdrawn report never is. That rule was kept. Otherwise a client could leave, read the score and be enrolled again, or tell a friend who is still wearing theirs. So a withdrawn entry never has coats, and has the score only once that client has a final report in the same trial.
 
 ## Rules that must always hold
 Who may do what:
@@ -30,6 +30,10 @@ Counting:
 - Only final reports are tallied, and each client counts once in a trial.
 - A client wears one pair of coats at a time.
 
+A client's earlier trials:
+- The coats in an entry are the ones on the card that the technician painted by.
+- The wins and the headline in an entry are the ones that staff see for that trial.
+
 Getting one answer:
 - A trial never has more places held than its size, even with simultaneous enrollments.
 - A trial with a size says that a coat lasts longer only once final reports hold all its places.
@@ -43,6 +47,7 @@ Getting one answer:
 - Day 0 is the day of enrollment. Days go by the salon's time zone, which the owner gives with the trial. A trial follows each client for 3 to 42 days.
 - A client can correct either hand until the report is final.
 - The client makes their report final. If they don't, it becomes final as it stands a week after their last day.
+- If a report would be cut short, the question that confirms finishing adds "It would help us more if you reported each hand up to its first chip, or up to day 14.", with that trial's last day. The client can still finish. No other report gets that warning, and older trials are no different.
 - "Still perfect" on the day of the other hand's chip isn't a win. If both hands chip, the later one wins, and chips on the same day are a tie.
 - When staff may not withdraw a client, the card has no button for it, and an attempt is refused with the reason.
 - A withdrawn enrollment keeps its turn in the alternation, isn't counted, and never shows the client its coats. That client can be enrolled again, which is how a wrong dominant hand is put right. That starts a new day 0, and the coats may be the other way round, so their nails have to match the new card.
@@ -52,6 +57,7 @@ Getting one answer:
 - Coat names that only look alike are allowed.
 - A chip on a client's last day can't give the other hand a win, since there's no later day to confirm it on.
 - A client who has finished sees the same score, headline and margins as staff, and the trial's other final reports, with no names and not in order of enrollment.
+- Under "Your earlier trials", a final report's entry says what the client wore, as in "Left hand: Diamond · Right hand: Glass". Each entry for a trial in which they have a final report says how it stands now, with its first coat first, as in "Glass 5, Diamond 2 · Glass is ahead so far", and nothing about the chance of luck or margins. Older trials have both lines too, and they fit a phone whatever the coats' names.
 - A lead is called clear when two equally good coats would give one that large less than 1 time in 20. Clients with no winner don't affect that.
 - In the results, a coat's wins are followed by its median margin, or the lower of the middle two, as in "typically by 3 days". A margin is the winning hand's day minus the day that the other chipped. It's "by at least" if any of that coat's winning hands was still perfect, and a coat with no wins has none.
 - A new trial has an even number of places from 6 to 500, and 40 by default. The form says how many wins a coat would need if every place gave a winner.
