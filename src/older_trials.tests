@@ -5,6 +5,7 @@ import ./account { signed_in }
 import ./enrolling { Salon, enrolled }
 import ./home
 import ./main { play }
+import ./reports { about_to_finish, warning_up_to }
 import ./results { margins_shown }
 import ./trials
 
@@ -44,6 +45,14 @@ test "an older trial reads as it did, with margins, and takes a seventh client"
     tab.visit("/")
     expect tab.is_visible("6 final, 1 still wearing") and tab.is_visible("Glass is clearly ahead")
     expect not tab.screen().contains("places")
+  })
+}
+
+test "a client in an older trial is warned that their report would be cut short"
+    with scenarios, test_tabs {
+  play_older("Glass vs. Diamond", salon => {
+    tab = about_to_finish(enrolled(salon, "Gus"), :perfect(0), :perfect(0))
+    expect tab.has_text(css("dialog"), warning_up_to(14))
   })
 }
 

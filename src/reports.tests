@@ -3,11 +3,11 @@ import tasks
 import test_tabs { BrowserTab, css }
 import server/scenarios { kill, set_disk_fault, start, wait }
 import ../share/wear { Wear }
-import ./enrolling { Client, enrolled, enrolling, open_salon }
+import ./enrolling { Client, Salon, enrolled, enrolling, open_salon }
 import ./home
 import ./main { play }
 import ./roster { participants }
-import ./trials { new_trial }
+import ./trials { new_trial, usual_plan }
 
 pub fn latest(client: Client) -> Manicure {
   :client(manicures) = client.phone.send(Server.home.overview()) else panic("they're on the staff")
@@ -172,6 +172,63 @@ test "a client checks in, reports a chip, confirms the other hand and finishes"
     tab.click("Make it final")
     expect latest(ann).stage is :final
     expect latest(ann).sheet.report == Report { left: :perfect(7), right: :chipped(5) }
+  })
+}
+
+pub fn warning_up_to(last_day: Int) -> Text {
+  "It would help us more if you reported each hand up to its first chip, or up to day {last_day}."
+}
+
+// Returns a tab in which the client is being asked whether to make this report final.
+pub fn about_to_finish(client: Client, left: Wear, right: Wear) -> BrowserTab {
+  report(client, left, right)
+  tab = client.phone.open_tab("/")
+  tab.click("Finish and see the coats")
+  expect tab.has_text(css("dialog"), "You won't be able to change your report afterward.")
+  tab
+}
+
+test "a client is warned that their report would be cut short, and can still finish"
+    with scenarios, test_tabs {
+  set_time_limit(2m)
+  (last_day, today, left, right) = each(
+    (14, 8, Wear.chipped(8), Wear.perfect(8)),
+    (14, 13, Wear.perfect(13), Wear.perfect(13)),
+    (14, 16, Wear.perfect(9), Wear.perfect(14)),
+    (7, 6, Wear.perfect(6), Wear.perfect(6)),
+  )
+  play(() => {
+    usual = open_salon()
+    plan = Plan { ..usual_plan, days: last_day, size: 6 }
+    salon = Salon { ..usual, trial: new_trial(usual.owner, plan) }
+    ann = enrolled(salon, "Ann")
+    wait(24h * today)
+    tab = about_to_finish(ann, left, right)
+    expect tab.has_text(css("dialog"), warning_up_to(last_day))
+    tab.click("Not yet")
+    expect latest(ann).stage is :open
+    expect salon.tia.send(Server.roster.of_trial(salon.trial)).balance.cut_short == 0
+
+    tab.click("Finish and see the coats")
+    tab.click("Make it final")
+    expect latest(ann).stage is :final and latest(ann).sheet.report == Report { left, right }
+    expect salon.tia.send(Server.roster.of_trial(salon.trial)).balance.cut_short == 1
+  })
+}
+
+test "a report that has a winner, or that followed both hands to the end, gets no warning"
+    with scenarios, test_tabs {
+  set_time_limit(2m)
+  (today, left, right) = each(
+    (8, Wear.chipped(7), Wear.perfect(8)),
+    (6, Wear.chipped(6), Wear.chipped(6)),
+    (14, Wear.perfect(14), Wear.perfect(14)),
+    (14, Wear.chipped(14), Wear.perfect(14)),
+  )
+  play(() => {
+    ann = enrolled(open_salon(size: 6), "Ann")
+    wait(24h * today)
+    expect not about_to_finish(ann, left, right).has_text(css("dialog"), "It would help")
   })
 }
 

@@ -12,6 +12,13 @@ pub fn result_text(report: Report) -> Text {
   }
 }
 
+// What a client should know before they make this report final.
+pub fn before_finishing(report: Report, last_day: Int) -> Text {
+  detail = "{result_text(report)} You won't be able to change your report afterward."
+  if not report.is_cut_short(last_day) { return detail }
+  "{detail} It would help us more if you reported each hand up to its first chip, or up to day {last_day}."
+}
+
 pub fn next_step(report: Report, today: Int, last_day: Int) -> Text {
   if report.is_settled(last_day) { return "{result_text(report)} You're ready to finish." }
   if report.outcome() is :won(_) {

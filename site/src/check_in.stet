@@ -103,10 +103,9 @@ view Finish(manicure: Manicure, latest_day: Day) {
   fn make_final() {
     // allow(unchecked-edit): The question that follows says how this very sheet would count.
     seen = Seen.of(manicure.sheet)
-    detail = "{advice.result_text(@report)} You won't be able to change your report afterward."
     if await dialog.confirm(
       "Make your report final?",
-      detail: detail,
+      detail: advice.before_finishing(@report, manicure.plan.days),
       accept: "Make it final",
       decline: "Not yet",
     ) {
