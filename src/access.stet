@@ -86,6 +86,10 @@ pub fn own_open_enrollment(db: State, tx: Tx) -> (EnrollmentKey, Enrollment) {
   own
 }
 
+pub fn has_finished(db: State, user: User, trial_id: Str) -> Bool {
+  db.participation(trial_id, user.id) is some(own) and own.1.stage is :final
+}
+
 // A client needs one of these to see anything of a trial's results.
 pub fn own_final_enrollment(db: State, user: User, trial_id: Str) -> (EnrollmentKey, Enrollment) {
   if db.participation(trial_id, user.id) is some(own) and own.1.stage is :final { return own }

@@ -4,9 +4,11 @@ import server/scenarios { wait }
 import ./account { signed_in }
 import ./enrolling { Salon, enrolled }
 import ./home
+import ./home { lines_shown }
 import ./main { play }
 import ./reports { about_to_finish, warning_up_to }
 import ./results { margins_shown }
+import ./roster { participants }
 import ./trials
 
 // The last build without sizes wrote this store, in the first days of a scene. In Glass vs.
@@ -45,6 +47,26 @@ test "an older trial reads as it did, with margins, and takes a seventh client"
     tab.visit("/")
     expect tab.is_visible("6 final, 1 still wearing") and tab.is_visible("Glass is clearly ahead")
     expect not tab.screen().contains("places")
+  })
+}
+
+test "an older trial's clients are shown their coats and its score" with scenarios, test_tabs {
+  set_time_limit(2m)
+  play_older("Glass vs. Diamond", salon => {
+    cards = participants(salon)
+    expect cards.size == 6
+    for card in cards {
+      (left, right) = if card.coats.left is :a {
+        ("Glass", "Diamond")
+      } else {
+        ("Diamond", "Glass")
+      }
+
+      expect lines_shown(signed_in(card.name))[1..] == [
+        "Left hand: {left} · Right hand: {right}",
+        "Glass 6, Diamond 0 · Glass is clearly ahead",
+      ]
+    }
   })
 }
 

@@ -4,11 +4,13 @@ import calls { Seen }
 import time
 import server/backend { Tx, User }
 import server/jobs
+import ../share/coats { Assignment }
 import ../share/plan { Plan }
 import ../share/wear { Hand, Report }
 import ./access
 import ./calendar
 import ./enrollment { Enrollment, EnrollmentKey, Stage }
+import ./results { TrialScore }
 import ./state { database, State }
 
 // What a client was looking at when they pressed a button. If any of it is out of date, even the
@@ -16,7 +18,16 @@ import ./state { database, State }
 pub data Sheet { trial_id: Text, enrolled_at: Moment, days_worn: Int, report: Report }
 
 // This leaves out the client's turn, which would help them to work out their coats from a friend's.
-pub data Manicure { sheet: Sheet, plan: Plan, dominant: Hand, painted_on: time.Date, stage: Stage }
+// home.stet adds the `coats` and the `score`, once the client may see them.
+pub data Manicure {
+  sheet: Sheet,
+  plan: Plan,
+  dominant: Hand,
+  painted_on: time.Date,
+  stage: Stage,
+  coats: Assignment? = none,
+  score: TrialScore? = none,
+}
 
 // Newest first.
 pub fn own_manicures(db: State, user: User, now: Moment) -> List<Manicure> {

@@ -1,7 +1,7 @@
 // What a trial has found.
 import server/backend { User }
 import ../share/coats
-import ../share/coats { Coat, Turn }
+import ../share/coats { Assignment, Coat, Turn }
 import ../share/plan { Plan }
 import ../share/progress { Standing }
 import ../share/tally { Pair, Tally }
@@ -51,6 +51,21 @@ export query for_client(user: User, db: State, trial_id: Text) -> ClientResults 
     own: pair(toss, own_key.1, own),
     others: pairs.sorted_by(sort_key),
   }
+}
+
+// What the client wore for their final report in this trial.
+pub fn own_coats(db: State, user: User, trial_id: Str) -> Assignment {
+  (key, own) = access.own_final_enrollment(db, user, trial_id)
+  coats.assign(access.toss(db, user, trial_id), key.1, own.dominant)
+}
+
+// The `tally` is of just the final reports, since clients aren't told how many are open.
+pub data TrialScore { standing: Standing, tally: Tally }
+
+pub fn score_for_client(db: State, user: User, trial_id: Str) -> TrialScore {
+  toss = access.toss(db, user, trial_id)
+  pairs = access.final_enrollments_in(db, user, trial_id).map(row => pair(toss, row.0.1, row.1))
+  TrialScore { standing: db.progress(trial_id, db.trial(trial_id)).standing(), tally: Tally(pairs) }
 }
 
 pub fn tally_of(db: State, user: User, trial_id: Str) -> Tally {

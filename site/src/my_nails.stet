@@ -1,9 +1,14 @@
 // A client's first screen: the coats that they're wearing, and those that they've worn.
 import locale
+import ../../share/coats { Assignment, Coat }
+import ../../share/plan { Plan }
+import ../../share/wear { Hand }
 import ../../src/reports { Manicure }
+import ../../src/results { TrialScore }
 import ./advice
 import ./check_in { CheckIn }
 import ./hand_drawing { HandDrawing }
+import ./scoreboard { headline }
 
 pub view MyNails(manicures: List<Manicure>, name: Text) {
   live earlier = manicures.filter(manicure => manicure.stage is not :open)
@@ -42,6 +47,8 @@ view EarlierTrial(manicure: Manicure) {
           "Withdrawn"
         }
       </small>
+      if manicure.coats is some(coats) { <small>{coats_text(manicure.plan, coats)}</small> }
+      if manicure.score is some(score) { <small>{score_text(manicure.plan, score)}</small> }
     </div>
     if manicure.stage is :final {
       <a
@@ -53,4 +60,13 @@ view EarlierTrial(manicure: Manicure) {
       </a>
     }
   </li>
+}
+
+fn coats_text(plan: Plan, coats: Assignment) -> Text {
+  Hand.all.map(hand => "{hand.label}: {coats.on(hand).name_in(plan)}").join(" · ")
+}
+
+fn score_text(plan: Plan, score: TrialScore) -> Text {
+  wins = Coat.all.map(coat => "{coat.name_in(plan)} {score.tally.wins(coat)}").join(", ")
+  "{wins} · {headline(plan, score.standing, score.tally)}"
 }
