@@ -15,7 +15,7 @@ import ./main { play }
 import ./notices { told }
 import ./people
 import ./reports
-import ./reports { Sheet, finish }
+import ./reports { Manicure, Sheet, finish }
 import ./results
 import ./roster
 import ./roster { Balance }
@@ -183,9 +183,14 @@ data Real {
   guests: Int = 0,
 }
 
+fn manicures_of(client: Client) -> List<Manicure> {
+  :client(manicures) = client.phone.send(Server.home.overview()) else panic("they're on the staff")
+  manicures
+}
+
 // The client's open sheet, or else one that's out of date.
 fn sheet_of(client: Client) -> Seen<Sheet> {
-  :client(manicures) = client.phone.send(Server.home.overview()) else panic("they're on the staff")
+  manicures = manicures_of(client)
   shown = manicures.first_where(it => it.stage is :open) else manicures[0]
   Seen.of(shown.sheet)
 }
@@ -312,6 +317,17 @@ fn Real.check_trial(self, trial: Which, model: Model) {
       expect sent.standing == model.standing(trial)
     } else {
       expect @clients[Int(who)].phone.send(asking) fails e and e.kind is :forbidden
+    }
+
+    // Only a final report's entry has its coats, and only a client who has one is sent the score.
+    own = manicures_of(@clients[Int(who)]).filter(it => it.sheet.trial_id == id)
+    final_at = entries.find_where(it => it.who == who and it.stage is :final)
+    expect own.size == entries.count(it => it.who == who)
+    for manicure in own {
+      expect manicure.coats
+        == if manicure.stage is :final { final_at.map(i => listed[i].coats) } else { none }
+      expect manicure.score.map(it => (Int(it.tally.a_wins), Int(it.tally.b_wins), it.standing))
+        == final_at.map(_ => (wins[0], wins[1], model.standing(trial)))
     }
   }
 }
