@@ -112,6 +112,28 @@ test "a client who hasn't finished can't tell that their trial has been ended" w
   })
 }
 
+// Bo is on his second try, and Cy has withdrawn, so each has an earlier entry for this very trial.
+test "a client who hasn't finished can't tell that another has" with scenarios {
+  set_time_limit(5m)
+  two_worlds.run(play, worlds => {
+    salon = open_salon()
+    (ann, bo, cy) = (new_client("Ann"), veteran(salon, "Bo"), veteran(salon, "Cy"))
+    for client in [ann, bo, cy] { _ = salon.tia.send(enrolling(salon.trial, client.id)) }
+    for client in [bo, cy] { client.phone.send(Server.reports.withdraw(seen_by(client))) }
+    _ = salon.tia.send(enrolling(salon.trial, bo.id))
+    wait(24h)
+    report(ann, :chipped(0), :perfect(1))
+    finishing = Server.reports.make_final(seen_by(ann))
+    _ = worlds.secretly(
+      owner: ann.phone,
+      outsiders: [bo.phone, cy.phone, anonymous()],
+      () => ann.phone.post_call(finishing),
+    )
+
+    bo.phone.send(Server.reports.withdraw(seen_by(bo)))
+  })
+}
+
 // List what a lower role may use after `except`, so that a route that's added later is refused too.
 const only_for_owners = """
   /_calls/people/* except /_calls/people/list /_calls/people/invite /_calls/people/withdraw
