@@ -46,3 +46,9 @@ pub proof fn no_answer_comes_early(progress: Progress, tally: Tally) {
     progress.places is some(places) and places.held_open == 0 and places.held_final >= places.size
   }
 }
+
+// A client's tally leaves out the open reports, and still gives them the staff's headline.
+pub proof fn verdict_goes_by_the_wins(standing: Standing, one: Tally, other: Tally) {
+  require one.a_wins == other.a_wins and one.b_wins == other.b_wins
+  claim Verdict(standing, one) == Verdict(standing, other)
+}

@@ -87,6 +87,8 @@ pub fn own_open_enrollment(db: State, tx: Tx) -> (EnrollmentKey, Enrollment) {
 }
 
 pub fn has_finished(db: State, user: User, trial_id: Str) -> Bool {
+  claim result == facts.has_finished(db, user.id, trial_id)
+
   db.participation(trial_id, user.id) is some(own) and own.1.stage is :final
 }
 

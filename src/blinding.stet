@@ -4,7 +4,8 @@
 // Each proof asks the same thing of two stores, and shows that the answers are the same, even if
 // they're refusals. The stores have the same plans, and agree on this client's name and reports.
 // They may differ in all else, such as the tosses and the client's turns, which decide the coats,
-// and how full a trial is or whether it has been ended.
+// and how full a trial is or whether it has been ended. The one exception is the first screen, for
+// a trial in which the client's own report is final.
 import calls { Edit, Seen }
 import server/backend { Now, Tx, User }
 import ../share/coats { Turn }
@@ -12,10 +13,11 @@ import ../share/wear { Report }
 import ./access
 import ./account
 import ./enrollment { Enrollment, EnrollmentKey }
+import ./facts
 import ./home
 import ./reminders
 import ./reports
-import ./reports { Sheet }
+import ./reports { Manicure, Sheet }
 import ./results
 import ./roles { Role }
 import ./state { State, UserName }
@@ -58,26 +60,45 @@ pub fn reminder_is_the_same(
 
 // ## Queries
 
+spec fn agree_on_trial(one: State, other: State, trial_id: Text) -> Bool {
+  identical(one.trials.row(trial_id), other.trials.row(trial_id))
+    and identical(one.tosses.row(trial_id), other.tosses.row(trial_id))
+    and identical(facts.rows_in(one, trial_id), facts.rows_in(other, trial_id))
+}
+
+spec fn agree_on_own_rows(one: State, other: State, user: User) -> Bool {
+  access.own_enrollments(one, user) returns _
+    and access.own_enrollments(other, user) returns _
+    and identical(
+      access.own_enrollments(one, user).map(without_turn),
+      access.own_enrollments(other, user).map(without_turn),
+    )
+}
+
+// The first screen has the results of the trials that the client has finished, so here the stores
+// agree on those too. They may still differ on one that the client is in, or has only left.
 pub fn home_is_the_same(one: State, other: State, user: User, now: Now) -> ProofOnly<Bool>
     fails nothing {
   proved require user.role < Role.technician.rank() and look_alike(one, other, user.id)
-  proved require identical(
-    access.own_enrollments(one, user).map(without_turn),
-    access.own_enrollments(other, user).map(without_turn),
-  )
+  proved require agree_on_own_rows(one, other, user)
+  proved require every id: Text {
+    if facts.has_finished(one, user.id, id) { agree_on_trial(one, other, id) }
+  }
+
   claim result
+
+  proof manicures_are_the_same(one, other, user, now)
+  prove every it in reports.own_manicures(one, user, now) {
+    if home.with_results(one, user, it) returns a and home.with_results(other, user, it) returns b {
+      identical(a, b)
+    }
+  } by {
+    entry_is_the_same(one, other, user, it)
+  }
 
   first = (answer(() => home.overview(user, one, now)), answer(() => account.me(user, one)))
   second = (answer(() => home.overview(user, other, now)), answer(() => account.me(user, other)))
   proof_only(identical(first, second))
-}
-
-spec fn has_finished(db: State, client_id: Text, trial_id: Text) -> Bool {
-  any turn: Turn {
-    db.enrollments.row((trial_id, turn)) is some(own)
-      and own.client_id == client_id
-      and own.stage is :final
-  }
 }
 
 // Here the stores needn't have anything in common.
@@ -87,13 +108,80 @@ pub fn results_are_refused_the_same(
   user: User,
   trial_id: Text,
 ) -> ProofOnly<Bool> fails nothing {
-  proved require not has_finished(one, user.id, trial_id)
-    and not has_finished(other, user.id, trial_id)
+  proved require not facts.has_finished(one, user.id, trial_id)
+    and not facts.has_finished(other, user.id, trial_id)
   claim result
 
   first = answer(() => results.for_client(user, one, trial_id))
   second = answer(() => results.for_client(user, other, trial_id))
   proof_only(first is :refused(_) and identical(first, second))
+}
+
+// ### Lemmas for the first screen
+
+proof fn finished_in_both(one: State, other: State, user: User, trial_id: Text) {
+  require agree_on_own_rows(one, other, user)
+  claim if facts.has_finished(one, user.id, trial_id) {
+    facts.has_finished(other, user.id, trial_id)
+  }
+
+  (mine, theirs) = (access.own_enrollments(one, user), access.own_enrollments(other, user))
+  if facts.has_finished(one, user.id, trial_id) {
+    prove any row in mine { row.0.0 == trial_id and row.1.stage is :final }
+    prove any row in mine.map(without_turn) { row.0 == trial_id and row.1.stage is :final }
+    prove any row in theirs { row.0.0 == trial_id and row.1.stage is :final }
+  }
+}
+
+proof fn manicures_are_the_same(one: State, other: State, user: User, now: Moment) {
+  require look_alike(one, other, user.id) and agree_on_own_rows(one, other, user)
+  claim if reports.own_manicures(one, user, now) returns first
+      and reports.own_manicures(other, user, now) returns second {
+    identical(first, second)
+  }
+}
+
+proof fn enrollment_is_the_same(one: State, other: State, trial_id: Text, turn: Turn) {
+  require agree_on_trial(one, other, trial_id)
+  claim if one.enrollments.row((trial_id, turn)) is some(saved) {
+    other.enrollments.row((trial_id, turn)) == some(saved)
+  }
+
+  if one.enrollments.row((trial_id, turn)) is some(saved) {
+    prove one.enrollments.entries().has(((trial_id, turn), saved))
+    prove facts.rows_in(one, trial_id).has(((trial_id, turn), saved))
+    prove other.enrollments.entries().has(((trial_id, turn), saved))
+  }
+}
+
+proof fn participation_is_the_same(one: State, other: State, client_id: Text, trial_id: Text) {
+  require agree_on_trial(one, other, trial_id) and facts.has_finished(one, client_id, trial_id)
+  claim identical(one.participation(trial_id, client_id), other.participation(trial_id, client_id))
+
+  if one.participation(trial_id, client_id) is some(own) {
+    enrollment_is_the_same(one, other, trial_id, own.0.1)
+  }
+}
+
+proof fn entry_is_the_same(one: State, other: State, user: User, manicure: Manicure) {
+  require agree_on_own_rows(one, other, user)
+  require if facts.has_finished(one, user.id, manicure.sheet.trial_id) {
+    agree_on_trial(one, other, manicure.sheet.trial_id)
+  }
+
+  claim if home.with_results(one, user, manicure) returns first
+      and home.with_results(other, user, manicure) returns second {
+    identical(first, second)
+  }
+
+  trial_id = manicure.sheet.trial_id
+  finished_in_both(one, other, user, trial_id)
+  finished_in_both(other, one, user, trial_id)
+  if facts.has_finished(one, user.id, trial_id) {
+    participation_is_the_same(one, other, user.id, trial_id)
+    prove facts.toss_of(one, trial_id) == facts.toss_of(other, trial_id)
+    prove identical(facts.final_pairs(one, trial_id), facts.final_pairs(other, trial_id))
+  }
 }
 
 // ## Mutations

@@ -37,6 +37,23 @@ pub spec fn counted_pairs(db: State, trial_id: Text) -> [Pair] {
     .map(row => pair_of(db, row.0, row.1))
 }
 
+pub spec fn final_pairs(db: State, trial_id: Text) -> [Pair] {
+  rows_in(db, trial_id).filter(row => row.1.stage is :final).map(row => pair_of(db, row.0, row.1))
+}
+
+pub proof fn only_final_pairs_win(db: State, trial_id: Text, coat: Coat) {
+  claim final_pairs(db, trial_id).count(pair => pair.is_win_for(coat))
+    == counted_pairs(db, trial_id).count(pair => pair.is_win_for(coat))
+}
+
+pub spec fn has_finished(db: State, client_id: Text, trial_id: Text) -> Bool {
+  any turn: Turn {
+    db.enrollments.row((trial_id, turn)) is some(own)
+      and own.client_id == client_id
+      and own.stage is :final
+  }
+}
+
 pub spec fn held_open(db: State, trial_id: Text) -> Int {
   rows_in(db, trial_id).count(row => row.1.stage is :open)
 }

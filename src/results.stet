@@ -55,6 +55,16 @@ export query for_client(user: User, db: State, trial_id: Text) -> ClientResults 
 
 // What the client wore for their final report in this trial.
 pub fn own_coats(db: State, user: User, trial_id: Str) -> Assignment {
+  claim if succeeds {
+    every turn: Turn {
+      if db.enrollments.row((trial_id, turn)) is some(saved)
+          and saved.client_id == user.id
+          and saved.stage is :final {
+        result == facts.coats_of(db, (trial_id, turn), saved)
+      }
+    }
+  }
+
   (key, own) = access.own_final_enrollment(db, user, trial_id)
   coats.assign(access.toss(db, user, trial_id), key.1, own.dominant)
 }
@@ -62,9 +72,26 @@ pub fn own_coats(db: State, user: User, trial_id: Str) -> Assignment {
 // The `tally` is of just the final reports, since clients aren't told how many are open.
 pub data TrialScore { standing: Standing, tally: Tally }
 
+// The wins and the standing are those that staff are sent, and a headline goes by nothing else.
+pub spec fn is_score_of(score: TrialScore, db: State, trial_id: Text) -> Bool {
+  pairs = facts.counted_pairs(db, trial_id)
+  score.tally.a_wins == pairs.count(pair => pair.is_win_for(:a))
+    and score.tally.b_wins == pairs.count(pair => pair.is_win_for(:b))
+    and score.tally.still_open == 0
+    and db.trials.row(trial_id) is some(trial)
+    and score.standing == db.progress(trial_id, trial).standing()
+}
+
 pub fn score_for_client(db: State, user: User, trial_id: Str) -> TrialScore {
+  claim if succeeds { is_score_of(result, db, trial_id) }
+
   toss = access.toss(db, user, trial_id)
   pairs = access.final_enrollments_in(db, user, trial_id).map(row => pair(toss, row.0.1, row.1))
+  prove identical(pairs, facts.final_pairs(db, trial_id))
+  proof facts.only_final_pairs_win(db, trial_id, :a)
+  proof facts.only_final_pairs_win(db, trial_id, :b)
+  prove every it in pairs { it.is_final }
+  prove pairs.count(it => not it.is_final) == 0
   TrialScore { standing: db.progress(trial_id, db.trial(trial_id)).standing(), tally: Tally(pairs) }
 }
 
