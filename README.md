@@ -4,7 +4,7 @@ A web app with which a nail salon finds out which of two clear top coats lasts l
 
 - **The owner** sets up a trial with a number of places, invites technicians, and watches the score. Each client is drawn as a pair of connected dots. Once final reports hold all the places, the app gives one answer and mails the owner, who can also end a trial early.
 - **A technician** enrolls a client, and is shown which coat goes on which hand.
-- **A client** says when each hand first chips, or that it's still perfect, and is reminded by mail. Once their report is final, they see which coat was which.
+- **A client** says when each hand first chips, or that it's still perfect, and is reminded by mail. They're warned before they finish a report that would be cut short. Once it's final, they see which coat was which, and their list of earlier trials says what they wore and how each trial stands.
 
 NOTES.md has the rules, and any question that's still open.
 
@@ -49,6 +49,7 @@ For every mutation and job, in src/state.stet and src/rules.stet:
 What's saved and shown:
 - An enrollment is saved only with the client's agreement to the trial's plan as it's saved, under the turn that the technician is given, and with the dominant hand that they chose. For a newcomer, passing the form's values on to that code is only tested, and a new way of enrolling would need this claim too. A report is saved as it was sent, and the one that becomes final is the one that the client was looking at.
 - The paint card, the roster, the score in the list of trials and a client's own result all give an enrollment the same coats: those that follow from its turn, its dominant hand and the saved toss (src/facts.stet). The roster has every enrollment, and the score counts all but the withdrawn ones. The names that go with them are only tested. So are the scores on a trial's screen and on a client's, for which the page gathers the pairs.
+- An entry among a client's earlier trials is sent coats exactly when its own report is final, and they're the ones on its paint card. It's sent a score exactly when that client has a final report in the trial. The wins and the standing in it are the staff's, and a verdict goes by nothing else. That the list has all their entries, in order, is only tested, and so is putting the two lines into words.
 - The list of trials and a trial's screen are sent the right counts of places, and a client who has finished is told that it's running, concluded or ended early by those same counts. The desk's count is only tested.
 - Ending a trial changes no plan, and nothing outside the table of trials, so no report, reminder or toss.
 - The staff's counts of withdrawn enrollments and of reports that were cut short are right, and so is each coat's count of dominant hands among the open and final ones. Putting them on the screen, beside the right names, is only tested.
@@ -57,20 +58,21 @@ What's saved and shown:
 
 That clients stay blind, in src/access.stet and src/blinding.stet:
 - Only one function can read a toss. It refuses everyone but staff, and clients who have a final report in that trial. Any other client who asks for the results gets the same refusal, whatever is saved.
-- What's sent for a client's first screen, the replies and refusals when they report, finish, withdraw or change their name, and the text of a reminder don't depend on any toss, on their turn, on anyone else's name or report, or on whether a trial is full, stopped or ended. This covers only the exports that blinding.stet lists. It leaves out how long a reply takes, a mail's subject and time, and what an earlier change may have copied into the client's own rows.
+- What's sent for a client's first screen, the replies and refusals when they report, finish, withdraw or change their name, and the text of a reminder don't depend on any toss, on their turn, on anyone else's name or report, or on whether a trial is full, stopped or ended. The one exception is that the first screen may depend on a trial in which their own report is final: on its toss, its enrollments and whether it's stopped or ended. This covers only the exports that blinding.stet lists. It leaves out how long a reply takes, a mail's subject and time, and what an earlier change may have copied into the client's own rows.
 
 ## What's checked on every change
 These are checked as the server runs, and aren't proved. Only the owner makes someone a technician or an owner. Nobody with an open report is on the staff, and nobody is enrolled while their account is disabled. Only staff set someone else's name. A client has at most one open report, and counts once in a trial.
 
 ## What's only tested
 - That the server accepts what it should, since the proofs would let it refuse everything. src/salon_model.tests compares it with a plain model, over generated enrollments, reports, withdrawals, changes of role, endings, deadlines and restarts, in trials that fill up too.
-- That every route, including any that's added later, gives a blind client the same replies whichever turn they have. That's tried on days 0, 3, 6 and 21, and as they withdraw or finish. Nor do their replies depend on whether the trial has been ended.
+- That every route, including any that's added later, gives a blind client the same replies whichever turn they have. That's tried on days 0, 3, 6 and 21, and as they withdraw or finish. Nor do their replies depend on whether the trial has been ended, or on whether another client has finished.
 - That each owner who can sign in is mailed once when a trial is over, however that comes about. The mail is queued in the same change. It can still arrive twice, if the server stops just as the relay takes it.
 - That a newcomer who is refused a place gets no account or mail, and that the form has the right number of wins for every size.
 - That older trials work as they did. src/older_trials.tests starts on a store that the last build without sizes wrote.
 - That a client's invitation and reminders are the same, to the minute, whatever the toss and their turn, and that no coat's name reaches a mail or the log.
 - That a client who hasn't chosen a password has a working link for as long as their report is open, and that their reminders, and nobody else's, say to open it.
 - That a reminder before the last day asks about just the hands that haven't chipped.
+- That a client is warned on finishing just when their report would be cut short, and that their earlier trials fit a phone.
 - That the desk leaves out former staff, and that a card has its button to withdraw just when that's allowed.
 - That clients can't use what's for staff, and don't see each other's names, or the staff's extra figures, in the results.
 - Simultaneous calls, lost replies and crashes. Each simulation of a race tries only about four to twenty orders, so the alternation rests on the proofs, and on the store's making one change at a time.
