@@ -26,51 +26,66 @@ Anyone can join as a client. Owners can demote or disable each other.
     stet accept                       # records the saved types, after they change
 
 ## What's proved
-The proofs are about the server's functions and share/. They trust Stet's libraries to store rows, to look after accounts, and to tell each export who is really calling. Nothing about the screens is proved, and nor is that a call never panics.
+Each trial has a secret coin *toss*, and each enrollment has a *turn*, which is its number in that trial. Those two and the client's dominant hand decide the coats. A trial is *over* once it has concluded or ended early.
 
-For any reports, in share/:
-- A hand wins exactly when it was confirmed intact on a later day than the other chipped. Left and right are treated alike. If the client is honest, the winner really did chip later, however seldom they checked.
-- Each figure of a tally is the right count: each coat's wins, the wins on a dominant hand, the final reports with no winner, and those still open. Nobody is left out or counted twice.
-- From one turn to the next, the coat on the dominant hand alternates.
-- A report counts as cut short exactly when it has no winner, and some hand neither chipped nor was perfect on the last day.
-- A coat's typical margin is the median of its final wins' margins, or the lower of the middle two. It's "at least" exactly when one of those winning hands was still perfect, and a coat with no wins has none.
-- The verdict is that a coat lasts longer exactly when the trial has concluded and that coat has a clear lead. No trial concludes while a place is empty or a report is open, and one with a size is never "clearly ahead". Whether a lead is clear is only tested, and so is putting the verdict into words.
+These limits apply to everything below:
+- The proofs are about what the server saves and sends. Nothing about the screens or their wording is proved, and nor is putting the right name on each coat and client.
+- They'd let the server refuse any call, or panic on it.
+- Working out what day it is at the salon, and when a deadline falls, is only tested. So is making a report final when its deadline comes.
+- A client is an account, so someone with two accounts is two clients.
+- Stet's libraries are trusted to store rows, to look after accounts, and to say who is calling.
 
-For every mutation and job, in src/state.stet and src/rules.stet:
-- Each enrollment takes its trial's next turn, and is never removed or given another client, dominant hand or date. Only staff enroll, and only while the trial is enrolling and hasn't been ended.
-- No enrollment takes a trial past its size. Nothing else can take a place, since only open reports change.
-- Only a trial that has a size and has begun is ended, and that's never undone. Once a trial is over, nothing changes in it, its toss or its enrollments, which are all that its score and headline go by.
-- Nobody is enrolled in a trial that they're on record as having been able to see as staff, and no trial is dropped from that record while it exists. Only one function, in src/people.stet, may set a role. When it makes a client of a technician or an owner who has accepted their invitation, it records every trial that there is, and it records nothing for a client or an invitee.
-- Only the owner changes a trial or tosses its coin. No new or changed plan lacks a size. No plan is saved with an unknown time zone, or with two coats of one name, ignoring case and any spaces at the ends. Names that only look alike are allowed. Once someone is enrolled, the plan, with its size, and the toss are fixed.
-- Only the client changes their report, and never to a day that hasn't come or is after the last. Working out what day it is at the salon, and when the deadline falls, is only tested.
-- Before its deadline, a report becomes final only when its client says so, with both hands reported. Nobody else can withdraw it while it has a chip, or from day 1 while it has anything in it. From its deadline on, nobody can change or withdraw it. A final or withdrawn report never changes.
-- Nothing disables or removes the account of a client whose report is open. That one is in src/main.stet and src/people.stet.
+Who wins, in share/:
+- A hand wins exactly when the other chipped, and on a later day it was still perfect or had its own first chip. Left and right are treated alike. If the client is honest, the winner really did last longer, however seldom they checked.
+- The coat on the dominant hand alternates from one turn to the next. A withdrawn enrollment keeps its turn, so those that count needn't be evenly split.
+- A tally has the right counts of each coat's wins, wins on a dominant hand, final reports with no winner, and open reports. No report is left out or counted twice.
+- A report is cut short exactly when it has no winner, and some hand neither chipped nor was perfect on the last day.
+- A coat's typical margin is the median of its wins' margins, or the lower of the middle two. It's "at least" exactly when one of those winning hands was still perfect. A coat with no wins has none.
+- A coat "lasts longer" exactly when the trial has concluded and that coat has a clear lead. Whether a lead is clear is only tested.
+- No trial concludes while a place is empty or a report is open. A trial with a size is never "clearly ahead".
 
-What's saved and shown:
-- An enrollment is saved only with the client's agreement to the trial's plan as it's saved, under the turn that the technician is given, and with the dominant hand that they chose. For a newcomer, passing the form's values on to that code is only tested, and a new way of enrolling would need this claim too. A report is saved as it was sent, and the one that becomes final is the one that the client was looking at.
-- The paint card, the roster, the score in the list of trials and a client's own result all give an enrollment the same coats: those that follow from its turn, its dominant hand and the saved toss (src/facts.stet). The roster has every enrollment, and the score counts all but the withdrawn ones. The names that go with them are only tested. So are the scores on a trial's screen and on a client's, for which the page gathers the pairs.
-- An entry among a client's earlier trials is sent coats exactly when its own report is final, and they're the ones on its paint card. It's sent a score exactly when that client has a final report in the trial. The wins and the standing in it are the staff's, and a verdict goes by nothing else. That the list has all their entries, in order, is only tested, and so is putting the two lines into words.
-- The list of trials and a trial's screen are sent the right counts of places, and a client who has finished is told that it's running, concluded or ended early by those same counts. The desk's count is only tested.
-- Ending a trial changes no plan, and nothing outside the table of trials, so no report, reminder or toss.
-- The staff's counts of withdrawn enrollments and of reports that were cut short are right, and so is each coat's count of dominant hands among the open and final ones. Putting them on the screen, beside the right names, is only tested.
-- A client who has finished is sent just the other final reports, in an order that's fixed by what they say, so ties don't fall back on the order of enrollment.
-- The function that picks the day of the next reminder skips no reminder day, and adds none. Scheduling it, wording it and sending it are only tested.
+Trials and enrollments, in src/rules.stet, src/enrolling.stet and src/trials.stet:
+- Only the owner sets up or changes a trial. Once someone is enrolled, its coats, length, size, time zone and toss are fixed.
+- A new or changed plan has a size, a real time zone, and two different names for its coats, ignoring case and any spaces at the ends. Names that only look alike are allowed.
+- Only staff enroll, and never while enrollment is stopped, after the trial has been ended, or beyond its size.
+- An enrollment is saved only if the technician confirms that the client agreed to the trial's current plan. It's saved with the dominant hand that the technician chose, under the turn that they're told. This is proved for a client who has an account. For a newcomer, passing on what was in the form is only tested.
+- Each enrollment takes its trial's next turn. It's never removed, or given another client, dominant hand or date.
+- A trial can be ended only if it has a size and someone has been enrolled. That's never undone, and it changes no plan, report, reminder or toss.
+- Once a trial is over, nothing that its score and headline go by ever changes.
+- When a technician or an owner is made a client, they can never be enrolled in a trial that existed then. Someone who was only invited to the staff, and hadn't accepted, isn't kept out by that (src/people.stet).
+
+Reports, in src/rules.stet and src/reports.stet:
+- Only the client changes their report, and it's saved as they sent it. It never names a day that hasn't come, or one after the last.
+- Before its deadline, a report becomes final only when its client says so, with both hands reported. What becomes final is the report that they were looking at.
+- Only its client or the staff can withdraw a report. Staff can't if it has a chip, and from day 1 they can only if it's blank.
+- From its deadline on, nobody can change or withdraw a report. A final or withdrawn one never changes.
+- A client's account isn't disabled or removed while their report is open (src/main.stet and src/people.stet).
+- When the next reminder's day is picked, no reminder day is skipped and none is added. Scheduling it and sending it are only tested (src/reminders.stet).
+
+What's sent to the screens, against src/facts.stet:
+- The paint card, the roster, the score in the list of trials and a client's own result all give an enrollment the same coats.
+- The roster has every enrollment, and the score in the list of trials counts all but the withdrawn ones. The page adds up the scores on a trial's screen and on a client's result, and that's only tested.
+- Staff are sent the right counts of withdrawals, of reports that were cut short, and of each coat's dominant hands among the open and final reports.
+- The list of trials and a trial's screen are sent the right counts of places. Those same counts decide whether a client who has finished is told that it's running, concluded or ended early. The count on the screen for enrolling is only tested.
+- An entry under "Your earlier trials" has coats exactly when its report is final, and they're the ones on its paint card. It has a score exactly when the client has finished that trial, with the same wins and verdict as the staff's. That the list has all their entries, in order, is only tested.
+- A client's result comes with the trial's other final reports, and no open or withdrawn one. Their order says nothing about who was enrolled when.
 
 That clients stay blind, in src/access.stet and src/blinding.stet:
-- Only one function can read a toss. It refuses everyone but staff, and clients who have a final report in that trial. Any other client who asks for the results gets the same refusal, whatever is saved.
-- What's sent for a client's first screen, the replies and refusals when they report, finish, withdraw or change their name, and the text of a reminder don't depend on any toss, on their turn, on anyone else's name or report, or on whether a trial is full, stopped or ended. The one exception is that the first screen may depend on a trial in which their own report is final: on its toss, its enrollments and whether it's stopped or ended. This covers only the exports that blinding.stet lists. It leaves out how long a reply takes, a mail's subject and time, and what an earlier change may have copied into the client's own rows.
+- A toss can be read only for staff, or for a client who has finished that trial. Any other client who asks for the results gets the same refusal, whatever is saved.
+- What a client is told doesn't depend on a toss, on their turn, on anyone else's name or report, or on whether a trial is full, stopped or ended. That covers their first screen, the text of a reminder, and the answer when they report, finish, withdraw or change their name. The one exception is that their first screen may use anything about a trial that they've finished, apart from other people's names.
+- That proof leaves out any other call or mail, how long an answer takes, and a reminder's subject and time. It also wouldn't notice a secret that had been copied into the client's own records.
 
 ## What's checked on every change
 These are checked as the server runs, and aren't proved. Only the owner makes someone a technician or an owner. Nobody with an open report is on the staff, and nobody is enrolled while their account is disabled. Only staff set someone else's name. A client has at most one open report, and counts once in a trial.
 
 ## What's only tested
-- That the server accepts what it should, since the proofs would let it refuse everything. src/salon_model.tests compares it with a plain model, over generated enrollments, reports, withdrawals, changes of role, endings, deadlines and restarts, in trials that fill up too.
+- That the server accepts what it should. src/salon_model.tests compares it with a plain model, over generated enrollments, reports, withdrawals, changes of role, endings, deadlines and restarts, in trials that fill up too.
 - That every route, including any that's added later, gives a blind client the same replies whichever turn they have. That's tried on days 0, 3, 6 and 21, and as they withdraw or finish. Nor do their replies depend on whether the trial has been ended, or on whether another client has finished.
 - That each owner who can sign in is mailed once when a trial is over, however that comes about. The mail is queued in the same change. It can still arrive twice, if the server stops just as the relay takes it.
 - That a newcomer who is refused a place gets no account or mail, and that the form has the right number of wins for every size.
 - That older trials work as they did. src/older_trials.tests starts on a store that the last build without sizes wrote.
 - That a client's invitation and reminders are the same, to the minute, whatever the toss and their turn, and that no coat's name reaches a mail or the log.
-- That a client who hasn't chosen a password has a working link for as long as their report is open, and that their reminders, and nobody else's, say to open it.
+- That a client who hasn't chosen a password has a working link for as long as their report is open, provided that mail is getting through, and that their reminders, and nobody else's, say to open it.
 - That a reminder before the last day asks about just the hands that haven't chipped.
 - That a client is warned on finishing just when their report would be cut short, and that their earlier trials fit a phone.
 - That the desk leaves out former staff, and that a card has its button to withdraw just when that's allowed.
