@@ -36,3 +36,38 @@ Each of these looks deliberate, and I saw each happen.
 - A full disk, a power cut just after the last report, and a server that's down across a deadline.
 - Changing the search after picking a client, a client whom someone else enrolls first, odd addresses, odd time zones, and bad turns in a card's address.
 - The screens at 320 and 360 px, with real names of 40 characters. A name that's one unbroken word of 40 Ws makes several scroll sideways, but the earlier trials still fit.
+
+## 2027-01-09, of ae245a4
+A second look at the same code, where the first didn't go. Two more small bugs. I found no wrong coat, win or verdict in what the server saves or sends.
+
+### Bugs, worst first
+1. **With both coats named in Hebrew or Arabic, a client's earlier trial reads as if the losing coat were ahead.**
+   - Input: the first coat is זכוכית (Glass), and the second is יהלום (Diamond). Three clients finish, with one win for Glass and two for Diamond. One of them looks at "Your earlier trials" in Chromium.
+   - Right answer: it reads that Diamond is ahead so far. The ticket says that an entry's headline is the one that staff see.
+   - What it did: with the names put into English, the line is drawn from left to right as "Diamond · 2 Diamond ,1 Glass is ahead so far". Arabic names do the same. It only shows in a picture, since the page's text is in the right order.
+2. **"Send a new link" undoes another owner's change of role, and can make someone an owner.**
+   - Input: an owner invites Uma as an owner and leaves People open, and then their device goes offline. A second owner makes Uma a client. Five minutes later the first chooses "Send a new link" for her, and is back online 5 seconds after that.
+   - Right answer: Uma stays a client, or the press is refused as out of date. Nobody asked to change her role, which the screen otherwise asks them to confirm.
+   - What it did: Uma chose a password by the new link, and signed in as an owner. If the second owner deletes her invitation while the request is on its way, that comes back too, as an owner's.
+
+### For the owner to decide
+Each of these may be deliberate, and I saw each happen.
+- **Reports that are cut short can put one coat on every dominant hand, and the staff's figure still looks even.** Enroll 11 right-handers for 6 places, and have every second one finish on day 0. If the other six each chip first on the right, it reads "Diamond lasts longer", though Glass was on all six of those hands. "On the dominant hand" reads Glass 6, Diamond 5, since it counts the five that gave up their places. After withdrawals, as in the first review, it does show the imbalance.
+- **A chip on the last day can cost a trial its verdict.** In 6 places, Glass lasts all 14 days on everyone. Diamond chips on day 10 for five clients, and on day 14 for the sixth. The sixth holds a place with no winner, even if they report on day 16, and the trial reads "No clear difference".
+- **A newcomer's mistyped address can't be corrected, and only the log says that their invitation was refused.** They hold a place meanwhile. Withdrawing them and enrolling them again gave them the next turn, and so the opposite coats to those just painted.
+- **One client's agreement and dominant hand stay in the form for the next.** Pick Ann, choose "Left hand", tick that she has agreed, and then pick Bo instead. One press enrolls Bo as left-handed and as having agreed.
+- **The roster and the card show no email address,** so two clients called Ann who were enrolled by one technician on one day differ only by their numbers. Staff could withdraw the wrong one.
+- **A new ADMIN_EMAIL adds an owner even while another can sign in,** though README.md only mentions the case where none can. So correcting a mistyped one leaves that address an owner until someone removes it.
+- **An owner can be mailed many more times than twice.** A relay that takes each mail and hangs up before confirming it was given "A trial is over" 20 times in two hours.
+- **A name that ends in a number runs into its wins,** as in "Gel 1 1, Gel 2 2".
+
+### What else I tried, and found right
+- The released server on a journal that was cut short, emptied, removed or changed by one bit, and with its folder missing or in use by another server. It refused to start each time. It worked through a link.
+- A store from the build at 6a15715, which kept its coats and sessions. ADMIN_EMAIL naming a client or a demoted owner gave them no role.
+- Twelve addresses that the relay kept putting off, which didn't delay a good one. The owner's mail after two hours of refusals. Joining, or asking for a link, at an invited address.
+- A half-filled enrollment after Back, a reload or a closed tab, with the plan changed meanwhile. Lost replies for the last place, and odd names in the client picker.
+- Midnight, or the end of a session, while a dialog is open. A tab hidden for three days, a browser on either side of the date line, and a client who signs in over a disabled technician's card.
+- Random steps in Chromium as the owner, a technician and a client. The chart for 42 days, on a phone and in the dark. With 500 clients it loaded in under a second, on a processor slowed four times.
+- A double tap on "It chipped". In a scene, the second tap can pick a day in the dialog, but Chromium on the real server dropped it at every gap that I tried up to 0.4 s.
+
+I couldn't try `stet deploy docker` or out/backup, since the tool that writes them isn't installed.
