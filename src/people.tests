@@ -1,6 +1,6 @@
 import tasks
-import test_tabs { open_tab }
-import server/scenarios { TestClient, anonymous, checkpoint }
+import test_tabs { BrowserTab, css, open_tab }
+import server/scenarios { Checkpoint, TestClient, anonymous, checkpoint, wait }
 import ./account { mailed_code, signed_in }
 import ./enrolling { enrolled, enrolling, enrolling_newcomer, new_client, open_salon }
 import ./main { play }
@@ -14,14 +14,22 @@ import ./roster { participants }
 pub fn invited(name: Str, role: Role = :client) -> (TestClient, Text) {
   (admin, since) = (signed_in("admin"), checkpoint())
   admin.send(Server.people.invite(name, "{name.lower_ascii()}@example.com", role))
-  anonymous().send(Server.reset.set_password(mailed_code(name, since), "a-password"))
+  accept(name, since)
   (signed_in(name), id_of(admin, name))
 }
 
-pub fn id_of(staff: TestClient, name: Str) -> Text {
+// Chooses a password by their newest link.
+fn accept(name: Str, since: Checkpoint) {
+  anonymous().send(Server.reset.set_password(mailed_code(name, since), "a-password"))
+}
+
+fn listed(staff: TestClient, name: Str) -> Person? {
   everyone = staff.send(Server.people.list())
-  copy (everyone.first_where(it => it.email == "{name.lower_ascii()}@example.com")
-    else panic("not listed")).id
+  everyone.first_where(it => it.email == "{name.lower_ascii()}@example.com")
+}
+
+pub fn id_of(staff: TestClient, name: Str) -> Text {
+  listed(staff, name)?.id else panic("not listed")
 }
 
 test "the owner invites a technician, demotes them, and disables them" with scenarios, test_tabs {
@@ -110,5 +118,82 @@ test "an invitation isn't a way to remove or promote a client with an open repor
       and e.message.contains("open report")
     expect salon.owner.send(Server.people.invite("Bo", "bo@example.com", :technician)) fails e
       and e.message.contains("can't be on the staff")
+  })
+}
+
+// ## Sending a new link
+
+// Invites Uma, and returns her id once her link has been mailed.
+fn invite_uma(owner: TestClient, role: Role) -> Text {
+  since = checkpoint()
+  owner.send(Server.people.invite("Uma", "uma@example.com", role))
+  _ = mailed_code("uma", since)
+  id_of(owner, "Uma")
+}
+
+// Opens People, and goes offline so that it falls out of date.
+fn offline_people(staff: TestClient) -> BrowserTab {
+  tab = staff.open_tab("/people")
+  tab.set_network(:offline)
+  tab
+}
+
+// Chooses from Uma's menu five minutes later, and comes back online. Returns her mail since then.
+fn choose_late(tab: BrowserTab, choice: Str) -> Int {
+  wait(5m)
+  since = checkpoint()
+  tab.click("Change uma@example.com")
+  tab.click(choice)
+  wait(5s)
+  tab.set_network(:ok)
+  wait(30s)
+  since.outgoing_calls("MAIL uma@example.com").size
+}
+
+test "a new link leaves the role and the name that another owner has given"
+    with scenarios, test_tabs {
+  play(() => {
+    (owner, (olga, _)) = (signed_in("admin"), invited("Olga", :owner))
+    (uma, tab) = (invite_uma(owner, :owner), offline_people(owner))
+    olga.send(Server.people.set_role(uma, :client))
+    olga.send(Server.people.invite("Uma Lee", "uma@example.com", :client))
+    since = checkpoint()
+    expect choose_late(tab, "Send a new link") == 1
+    accept("uma", since)
+    expect signed_in("uma").send(Server.account.me())
+      == account.Me { name: "Uma Lee", is_staff: false, is_owner: false }
+  })
+}
+
+test "a new link doesn't bring back an invitation that has been deleted" with scenarios, test_tabs {
+  play(() => {
+    (owner, (olga, _)) = (signed_in("admin"), invited("Olga", :owner))
+    (uma, tab) = (invite_uma(owner, :owner), offline_people(owner))
+    olga.send(Server.people.withdraw(uma))
+    expect choose_late(tab, "Send a new link") == 0 and listed(olga, "Uma") is none
+    expect tab.is_visible("That invitation has been deleted, so no link was sent.")
+  })
+}
+
+test "someone who has accepted isn't sent a new link" with scenarios, test_tabs {
+  play(() => {
+    (owner, since) = (signed_in("admin"), checkpoint())
+    (_, tab) = (invite_uma(owner, :owner), offline_people(owner))
+    accept("uma", since)
+    expect choose_late(tab, "Send a new link") == 0
+    expect tab.is_visible("They've already accepted their invitation, so no link was sent.")
+    expect signed_in("uma").send(Server.account.me()).is_owner
+  })
+}
+
+test "a technician can't send a link to someone who has since been made one"
+    with scenarios, test_tabs {
+  play(() => {
+    salon = open_salon()
+    (uma, tab) = (invite_uma(salon.owner, :client), offline_people(salon.tia))
+    salon.owner.send(Server.people.set_role(uma, :technician))
+    expect choose_late(tab, "Send a new link") == 0
+    expect listed(salon.owner, "Uma")?.role == :technician
+    expect tab.has_text(css("#notices"), "You don't have")
   })
 }
