@@ -31,6 +31,9 @@ claim never uses members.withdraw_invitation except [people.withdraw]
 // the staff.
 claim never uses members.set_role except [people.give_role]
 
+// A role is only given by the two requests in which an owner chooses one.
+claim never uses people.give_role except [people.set_role, people.Invitation.save]
+
 fn main() {
   system.private_file_modes()  // so that this machine's other users can't read what it saves
   host = settings.host("HOST") else "127.0.0.1"

@@ -197,3 +197,54 @@ test "a technician can't send a link to someone who has since been made one"
     expect tab.has_text(css("#notices"), "You don't have")
   })
 }
+
+type Meanwhile = is_given(Role) | is_disabled | is_deleted | is_invited_anew | accepts
+
+// The choices are read from the menu, so this covers any that's added later.
+test "however old the screen is, a role changes only by the choice that names it"
+    with scenarios, test_tabs {
+  set_time_limit(5m)
+  shown_as = each(Role.client, Role.owner)
+  meanwhile = each(
+    Meanwhile.is_given(:client),
+    Meanwhile.is_given(:technician),
+    Meanwhile.is_disabled,
+    Meanwhile.is_deleted,
+    Meanwhile.is_invited_anew,
+    Meanwhile.accepts,
+  )
+
+  play(() => {
+    (owner, since) = (signed_in("admin"), checkpoint())
+    (uma, tab) = (invite_uma(owner, shown_as), offline_people(owner))
+    match meanwhile {
+      :is_given(role) => owner.send(Server.people.set_role(uma, role))
+      :is_disabled => owner.send(Server.people.set_disabled(uma, true))
+      :is_deleted => owner.send(Server.people.withdraw(uma))
+      :is_invited_anew => {
+        owner.send(Server.people.withdraw(uma))
+        _ = invite_uma(owner, :technician)
+      }
+      :accepts => accept("uma", since)
+    }
+
+    before = listed(owner, "Uma")
+    tab.click("Change uma@example.com")
+    choices = tab.texts(test_tabs.role(:menuitem))
+    choice = choices[each(0..choices.size)]
+    tab.click(choice)
+    asked_for = Role.all.first_where(role => choice == "Make {role.name}")
+    if asked_for is not none { tab.click("Change role") }
+    tab.set_network(:ok)
+    wait(30s)
+
+    // No choice is about an account that's gone, even if a new one has its address.
+    var expected = before?.role
+    if before?.id == uma {
+      if asked_for is not none { expected = asked_for }
+      if choice == "Delete the invitation" and meanwhile is not :accepts { expected = none }
+    }
+
+    expect listed(owner, "Uma")?.role == expected
+  })
+}

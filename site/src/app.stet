@@ -1,6 +1,8 @@
 // The page. Each screen is a view with an address, in one of the files that's imported here.
 import calls { CallError }
 import site
+import widgets/dialog
+import ../../src/people
 import ./layout { Layout }
 import ./account_screen
 import ./enroll_screen
@@ -12,6 +14,9 @@ import ./reset_screens
 import ./reveal_screen
 import ./trial_screen
 import ./welcome { Welcome }
+
+// A change of role is only sent once the owner has confirmed it.
+claim before Server.people.set_role(_, _) { dialog.confirm returned true }
 
 const config = site.Config {}
 
