@@ -6,6 +6,7 @@
 ## Rules that must always hold
 Who may do what:
 - Only the owner sets up, changes, stops, ends or deletes a trial, and gives out roles.
+- Nobody's role changes unless an owner asks for that change.
 - Only technicians and the owner enroll clients, and see who is in a trial.
 - A client sees their own reports, and never another client's name.
 - Only the client says how their own hands are doing.
@@ -73,6 +74,7 @@ Getting one answer:
 - When a trial is over, each owner who can sign in at that moment is mailed once, with a link to it and no coat's name. A mail that can't be sent is tried until it can, unless they've been disabled or demoted by then.
 - A trial from before there were sizes has no places, can't be ended and is never over. A lead in it reads "clearly ahead" or "ahead, but it could be luck", however often the score has been looked at. Changing one that nobody is enrolled in asks for a size, and suggests none.
 - A trial can be deleted only while nobody has been enrolled.
+- "Send a new link" only sends a link, and leaves the role and the name as they are by then. If the invitation has been deleted or accepted, it's refused with the reason and mails nothing. An owner can send one to any invitee who isn't disabled, and a technician only to a client.
 - A client who hasn't chosen a password is mailed a new invitation when they're enrolled, and with each reminder, so they can get in for as long as their report is open. Only the newest link works, and each of their reminders says to open it first.
 - A client with an open report is mailed a reminder at 18:00 on every third day, then on their last day, and once more three days later. One before the last day is skipped if they've reported on that day, and it covers each hand that hasn't chipped. One that can't be sent is replaced by the next.
 - Before the last day, a reminder asks for what's missing. With one hand chipped, it says when, and asks about the other. With both chipped, it says that they can finish.

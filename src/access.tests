@@ -137,7 +137,7 @@ test "a client who hasn't finished can't tell that another has" with scenarios {
 // List what a lower role may use after `except`, so that a route that's added later is refused too.
 const only_for_owners = """
   /_calls/people/* except /_calls/people/list /_calls/people/invite /_calls/people/withdraw
-  /_calls/people/set_disabled
+  /_calls/people/send_new_link /_calls/people/set_disabled
   /_calls/trials/*
   """
 

@@ -71,6 +71,31 @@ Invitation is backend.Change {
   }
 }
 
+// The screen may be out of date, so this takes nothing from it but whose invitation it is.
+export mutation send_new_link(_: Staff, id: Text) -> After<NewLink, ()> {
+  account_mail.check_can_send()
+  After(NewLink { id })
+}
+
+data NewLink { id: Text }
+
+NewLink is backend.Change {
+  fn save(self, staff: Staff, edit db: State, edit tx: Tx) {
+    // No name changes, and the claims in main.stet keep this from setting a role.
+    claim identical(db, old db)
+
+    member = tx.members.get(@id)
+      else fail calls.not_found("That invitation has been deleted, so no link was sent.")
+
+    if not member.invited {
+      fail calls.invalid("They've already accepted their invitation, so no link was sent.")
+    }
+
+    // Unlike `account.renew_invitation`, this refuses staff whose rank doesn't cover the member's.
+    _ = password_reset.invite(edit tx, member.name, members.as_staff(staff), database)
+  }
+}
+
 // Removes someone who hasn't accepted, which ends their link and frees their address.
 export mutation withdraw(staff: Staff, edit db: State, edit tx: Tx, id: Text) {
   claim before members.withdraw_invitation(_, removed, _, _) {

@@ -198,6 +198,29 @@ test "a technician can't send a link to someone who has since been made one"
   })
 }
 
+test "an owner can send any invitee a link, and a technician only a client" with scenarios {
+  (is_by_owner, role, is_disabled) =
+    (each(false, true), each(Role.client, Role.technician, Role.owner), each(false, true))
+  play(() => {
+    (salon, first) = (open_salon(), checkpoint())
+    uma = invite_uma(salon.owner, role)
+    old_code = mailed_code("uma", first)
+    if is_disabled { salon.owner.send(Server.people.set_disabled(uma, true)) }
+
+    (staff, since) = (if is_by_owner { salon.owner } else { salon.tia }, checkpoint())
+    if not is_disabled and (is_by_owner or role is :client) {
+      staff.send(Server.people.send_new_link(uma))
+      expect anonymous().send(Server.reset.set_password(old_code, "a-password")) fails _
+      accept("uma", since)
+    } else {
+      expect staff.send(Server.people.send_new_link(uma)) fails e
+        and e.kind is :forbidden | :invalid
+      wait(1m)
+      expect since.outgoing_calls("MAIL uma@example.com").is_empty()
+    }
+  })
+}
+
 type Meanwhile = is_given(Role) | is_disabled | is_deleted | is_invited_anew | accepts
 
 // The choices are read from the menu, so this covers any that's added later.

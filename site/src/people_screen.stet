@@ -67,8 +67,8 @@ view Actions(person: Person, is_owner: Bool) {
     }
   }
 
-  fn invite_again() {
-    await Server.people.invite(person.name, person.email, person.role)
+  fn send_new_link() {
+    await Server.people.send_new_link(person.id)
     toasts.show("A new link is on its way to {person.email}.", kind: :success)
   }
 
@@ -82,7 +82,7 @@ view Actions(person: Person, is_owner: Bool) {
       if person.is_disabled { "Enable" } else { "Disable" }
     </menus.MenuItem>
     if person.is_invited {
-      <menus.MenuItem on.click={await invite_again()}>"Send a new link"</menus.MenuItem>
+      <menus.MenuItem on.click={await send_new_link()}>"Send a new link"</menus.MenuItem>
       <menus.MenuItem on.click={await Server.people.withdraw(person.id)}>
         "Delete the invitation"
       </menus.MenuItem>
