@@ -214,6 +214,68 @@ test "once a trial has been ended, staff aren't told that they can enroll a with
   })
 }
 
+const warning =
+  "This trial has been ended, so their place can't be filled and it will have no verdict."
+
+// Five of six clients have finished with wins for Glass. Returns Flo, whose report is blank on day
+// 9, and a technician's tab with her card.
+fn waiting_for_flo(salon: Salon) -> (Client, BrowserTab) {
+  clients = enroll_first(salon, 6)
+  wait(24h * 9, jumps: 10)
+  for client in clients[..5] { win_for_glass(salon, client) }
+  (clients[5], salon.tia.open_tab("/trials/{salon.trial}/clients/6"))
+}
+
+test "a technician is asked again if the trial is ended before their withdrawal arrives"
+    with scenarios, test_tabs {
+  set_time_limit(2m)
+  (is_on_its_way, confirms) = (each(false, true), each(false, true))
+  play(() => {
+    salon = open_salon(size: 6)
+    (flo, tab) = waiting_for_flo(salon)
+    tab.click("Withdraw this client")
+    if is_on_its_way {
+      tab.set_network(:late_request(5s))
+      tab.click("Withdraw")
+    }
+
+    salon.owner.send(Server.trials.end(salon.trial))
+    wait(1m)
+    if not is_on_its_way { tab.click("Withdraw") }
+    expect participants(salon)[5].stage is :open and tab.has_text(css("dialog"), warning)
+
+    if confirms {
+      tab.click("Withdraw")
+      expect tab.texts(css(".badge")) == ["Withdrawn"]
+      expect verdict_shown(salon, []).0 == "Ended early, with no verdict"
+    } else {
+      tab.click("Cancel")
+      win_for_glass(salon, flo)
+      expect verdict_shown(salon, []).0 == "Glass lasts longer"
+    }
+  })
+}
+
+test "one confirmation is enough if it had the warning, or enrollment is only stopped"
+    with scenarios, test_tabs {
+  is_ended = each(false, true)
+  play(() => {
+    salon = open_salon(size: 6)
+    (_, tab) = waiting_for_flo(salon)
+    if is_ended { salon.owner.send(Server.trials.end(salon.trial)) }
+    tab.reload()
+    tab.click("Withdraw this client")
+    tab.set_network(:late_request(5s))
+    tab.click("Withdraw")
+    if not is_ended {
+      salon.owner.send(Server.trials.set_enrolling(salon.trial, false))
+    }
+
+    wait(1m)
+    expect tab.texts(css(".badge")) == ["Withdrawn"] and tab.count(css("dialog")) == 0
+  })
+}
+
 test "an enrollment and the trial's ending can't cross" with scenarios {
   play(() => {
     (salon, bo) = (open_salon(size: 8), new_client("Bo"))
