@@ -52,7 +52,7 @@ test "an ended trial's mail waits for its last open report, however that closes"
     match each(Closing.finishes, :leaves, :is_withdrawn, :runs_out_of_time) {
       :finishes => ann.phone.send(Server.reports.make_final(seen_by(ann)))
       :leaves => ann.phone.send(Server.reports.withdraw(seen_by(ann)))
-      :is_withdrawn => salon.tia.send(Server.roster.withdraw(salon.trial, 1))
+      :is_withdrawn => salon.tia.send(Server.roster.withdraw(salon.trial, 1, is_warned: true))
       :runs_out_of_time => wait(24h * 22)
     }
 

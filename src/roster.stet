@@ -112,7 +112,22 @@ export query card(staff: Staff, db: State, now: Now, trial_id: Text, turn: Turn)
 }
 
 // For a mistake at the table, or a client who has never reported, as after a mistyped address.
-export mutation withdraw(staff: Staff, edit db: State, edit tx: Tx, trial_id: Text, turn: Turn) {
+// `is_warned` says that the question which staff confirmed had the warning for an ended trial.
+export mutation withdraw(
+  staff: Staff,
+  edit db: State,
+  edit tx: Tx,
+  trial_id: Text,
+  turn: Turn,
+  is_warned: Bool = false,
+) {
+  // Without the warning, nothing changes in any trial that has been ended.
+  claim every key: EnrollmentKey {
+    if (old db).trials.row(key.0)?.is_ended == true and not is_warned {
+      db.enrollments.row(key) == (old db).enrollments.row(key)
+    }
+  }
+
   enrollment = access.enrollment(db, User.of_staff(staff), (trial_id, turn))
   if access.refusal_to_withdraw(db.trial(trial_id).plan, enrollment, tx.now) is some(reason) {
     fail calls.forbidden(reason)

@@ -37,7 +37,7 @@ type Step =
   | report(Who, Word, Word)
   | finish(Who)
   | leave(Who)
-  | drop(Who)
+  | drop(Who, is_warned: Bool)
   | lock_out(Who)
   | join_and_leave_staff(Who)
   | add_guest(Which)  // A new client is enrolled, and finishes with both hands chipped on day 0.
@@ -142,10 +142,11 @@ fn Model.apply(edit self, step: Step) -> Bool {
       entry.stage = :final
     }
     :leave(who) => @entries[@open_at(who) else return false].stage = :withdrawn
-    :drop(who) => {
+    :drop(who, is_warned) => {
       edit entry = @entries[@open_at(who) else return false]
       if entry.report.left is :chipped(_) or entry.report.right is :chipped(_) { return false }
       if entry.age > 0 and entry.report != Report {} { return false }
+      if @ended.has(entry.trial) and not is_warned { return false }
       entry.stage = :withdrawn
     }
     :lock_out(who) => return @open_at(who) is none
@@ -209,11 +210,11 @@ fn Real.apply(edit self, step: Step, model: Model) -> Int {
       @clients[Int(who)].phone.post_call(Server.reports.make_final(sheet_of(@clients[Int(who)])))
     :leave(who) =>
       @clients[Int(who)].phone.post_call(Server.reports.withdraw(sheet_of(@clients[Int(who)])))
-    :drop(who) => {
+    :drop(who, is_warned) => {
       at = model.entries.find_last_where(it => it.who == who) else panic("everyone starts enrolled")
       trial = model.entries[at].trial
       turn = model.entries[..at].count(it => it.trial == trial) + 1
-      @owner.post_call(Server.roster.withdraw(@trials[Int(trial)], turn))
+      @owner.post_call(Server.roster.withdraw(@trials[Int(trial)], turn, is_warned))
     }
     :lock_out(who) => {
       edit client = @clients[Int(who)]
@@ -407,14 +408,14 @@ test "it agrees as one trial concludes, and another ends early" with scenarios {
 test "it agrees through withdrawals, a second trial and a deadline" with scenarios {
   set_time_limit(2m)
   check_against_model([
-    :drop(:ann),
-    :drop(:bo),
+    :drop(:ann, false),
+    :drop(:bo, false),
     :report(:bo, :nothing, :nothing),
-    :drop(:bo),
+    :drop(:bo, false),
     :lock_out(:bo),
     :enroll(:bo, :first, :left),
     :report(:bo, :perfect(0), :nothing),
-    :drop(:bo),
+    :drop(:bo, false),
     :enroll(:bo, :first, :right),
     :finish(:ann),
     :enroll(:ann, :first, :left),
@@ -431,6 +432,19 @@ test "it agrees through withdrawals, a second trial and a deadline" with scenari
     :wait_a_day,
     :wait_a_day,
     :lock_out(:ann),
+  ])
+}
+
+test "it agrees about withdrawals from an ended trial, and from another" with scenarios {
+  set_time_limit(2m)
+  check_against_model([
+    :leave(:bo),
+    :enroll(:bo, :second, :left),
+    :end(:first),
+    :drop(:bo, false),
+    :drop(:cy, false),
+    :drop(:ann, true),
+    :drop(:cy, true),
   ])
 }
 

@@ -3,6 +3,7 @@ import calls { CallError }
 import site
 import widgets/dialog
 import ../../src/people
+import ../../src/roster
 import ./layout { Layout }
 import ./account_screen
 import ./enroll_screen
@@ -17,6 +18,11 @@ import ./welcome { Welcome }
 
 // A change of role is only sent once the owner has confirmed it.
 claim before Server.people.set_role(_, _) { dialog.confirm returned true }
+
+// The server is only told that staff were warned if they've just said yes to that very warning.
+claim before Server.roster.withdraw(_, _, is_warned) {
+  if is_warned { last dialog.confirm(detail: paint_screen.ended_warning) returned true }
+}
 
 const config = site.Config {}
 

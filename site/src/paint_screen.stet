@@ -8,13 +8,16 @@ import ./hand_card { NamedHands }
 import ./labels { StageBadge }
 import ./layout { BackLink, Shell }
 
+pub const ended_warning = "Their result won't count. This trial has been ended, so their place can't be filled and it will have no verdict."
+
 view PaintScreen(id: Text, turn: Turn) at "/trials/{id}/clients/{turn}" in Shell {
   live card = await Server.roster.card(id, turn)
   live client = @card.participant
 
   fn withdraw() {
-    detail = if @card.is_ended {
-      "Their result won't count. This trial has been ended, so their place can't be filled and it will have no verdict."
+    is_warned = @card.is_ended
+    detail = if is_warned {
+      ended_warning
     } else {
       "Their result won't count. If this was a mistake, you can enroll them again, and the coats may then be the other way round."
     }
@@ -25,7 +28,7 @@ view PaintScreen(id: Text, turn: Turn) at "/trials/{id}/clients/{turn}" in Shell
       accept: "Withdraw",
       is_destructive: true,
     ) {
-      await Server.roster.withdraw(id, turn)
+      await Server.roster.withdraw(id, turn, is_warned)
     }
   }
 
