@@ -20,6 +20,7 @@ Keeping the result fair:
 - Staff know the coats, so they can't be enrolled, and a client with an open report can't be made staff.
 - Nobody is enrolled in a trial that they could have seen as staff. That's any trial that was set up before they last stopped being a technician or an owner.
 - On day 0, staff may withdraw a client who has reported no chip. From day 1, only the client can withdraw a report that has anything in it. That binds the owner too.
+- Staff never withdraw a client from an ended trial without having confirmed the warning.
 - Staff can't disable a client whose report is open.
 - Nobody reports on a day that hasn't come, or that's after the trial's last day.
 - A client can't make their report final until both hands are reported.
@@ -68,7 +69,7 @@ Getting one answer:
 - A trial concludes once final reports hold all its places. It then reads "Glass lasts longer" if the lead is clear. Otherwise, even with a tie or no wins, it reads "No clear difference", with a note that this doesn't show that the coats are equal. The chance of luck goes with any lead.
 - Before that, any lead reads "Glass is ahead so far", with nothing about luck.
 - Stopping enrollment is a pause. Once anyone has been enrolled, even if they were withdrawn, the owner can also end the trial, after confirming that it's permanent. Either way, open reports go on, with their reminders and deadlines.
-- Before staff withdraw a client from an ended trial, they're warned that it will then have no verdict.
+- Before staff withdraw a client from an ended trial, they're warned that it will then have no verdict. If it's ended while their question is open or their request is on its way, nobody is withdrawn, and they're asked again with that warning.
 - When an ended trial has no open report left, it concludes if all its places are held. Otherwise it reads "Ended early, with no verdict", with the score and nothing about luck.
 - A trial is over once it has concluded or ended early. It can't then be stopped, resumed or ended, and it's listed under "Finished", below the running trials.
 - When a trial is over, each owner who can sign in at that moment is mailed once, with a link to it and no coat's name. A mail that can't be sent is tried until it can, unless they've been disabled or demoted by then.

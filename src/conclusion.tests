@@ -296,3 +296,20 @@ test "an enrollment and the trial's ending can't cross" with scenarios {
     })
   })
 }
+
+test "a technician who has left the card is still told why nobody was withdrawn"
+    with scenarios, test_tabs {
+  play(() => {
+    salon = open_salon()
+    _ = enroll_first(salon, 1)
+    tab = salon.tia.open_tab("/trials/{salon.trial}/clients/1")
+    tab.click("Withdraw this client")
+    tab.set_network(:late_request(5s))
+    tab.click("Withdraw")
+    tab.click("Done")
+    salon.owner.send(Server.trials.end(salon.trial))
+    wait(10s)
+    expect participants(salon)[0].stage is :open
+    expect tab.has_text(css("#notices"), "has been ended and would then have no verdict")
+  })
+}

@@ -5,7 +5,7 @@ import server/backend { Now, Staff, Tx, User }
 import ../share/coats
 import ../share/coats { Assignment, Coat, Turn }
 import ../share/plan { Plan }
-import ../share/progress { Progress }
+import ../share/progress { Progress, needs_warning }
 import ../share/tally { Pair }
 import ../share/wear { Hand, Report }
 import ./access
@@ -129,8 +129,15 @@ export mutation withdraw(
   }
 
   enrollment = access.enrollment(db, User.of_staff(staff), (trial_id, turn))
-  if access.refusal_to_withdraw(db.trial(trial_id).plan, enrollment, tx.now) is some(reason) {
+  trial = db.trial(trial_id)
+  if access.refusal_to_withdraw(trial.plan, enrollment, tx.now) is some(reason) {
     fail calls.forbidden(reason)
+  }
+
+  if trial.is_ended and not is_warned {
+    message =
+      "Nobody was withdrawn, since this trial has been ended and would then have no verdict."
+    fail calls.invalid(message).with_code(needs_warning)
   }
 
   db.enrollments.put((trial_id, turn), Enrollment { ..enrollment, stage: :withdrawn })

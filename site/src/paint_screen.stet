@@ -3,6 +3,7 @@ import icons { Icon }
 import locale
 import widgets/dialog
 import ../../share/coats { Turn }
+import ../../share/progress { needs_warning }
 import ../../src/roster
 import ./hand_card { NamedHands }
 import ./labels { StageBadge }
@@ -14,21 +15,23 @@ view PaintScreen(id: Text, turn: Turn) at "/trials/{id}/clients/{turn}" in Shell
   live card = await Server.roster.card(id, turn)
   live client = @card.participant
 
-  fn withdraw() {
-    is_warned = @card.is_ended
+  fn confirm_and_send(question: Str, is_warned: Bool) {
     detail = if is_warned {
       ended_warning
     } else {
       "Their result won't count. If this was a mistake, you can enroll them again, and the coats may then be the other way round."
     }
 
-    if await dialog.confirm(
-      "Withdraw {@client.name}?",
-      detail: detail,
-      accept: "Withdraw",
-      is_destructive: true,
-    ) {
+    if await dialog.confirm(question, detail: detail, accept: "Withdraw", is_destructive: true) {
       await Server.roster.withdraw(id, turn, is_warned)
+    }
+  }
+
+  // The trial may be ended while the question is open, or while the request is on its way.
+  fn withdraw() {
+    await confirm_and_send("Withdraw {@client.name}?", @card.is_ended) catch error {
+      if error.code != needs_warning { fail error }
+      await confirm_and_send("The trial has just been ended. Still withdraw {@client.name}?", true)
     }
   }
 
