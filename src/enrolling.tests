@@ -1,6 +1,6 @@
 import calls { Edit, ExportCall }
 import tasks
-import test_tabs { css, role }
+import test_tabs { BrowserTab, css, role }
 import server/scenarios { TestClient, anonymous, checkpoint, kill, start }
 import ../share/plan { TrialSize }
 import ./account { mailed_code, signed_in }
@@ -320,5 +320,67 @@ test "a client who agreed to 14 days isn't enrolled for 42" with scenarios, test
     }
 
     expect tab.texts(css(".badge")) == ["Day 0 of 42"]
+  })
+}
+
+// ## Whose answers are in the form
+
+fn open_desk(salon: Salon) -> BrowserTab {
+  _ = (new_client("Ann"), new_client("Bo"))
+  salon.tia.open_tab("/trials/{salon.trial}/enroll")
+}
+
+fn option_for(name: Str) -> Text { "{name} ({name.lower_ascii()}@example.com)" }
+
+fn pick(tab: BrowserTab, name: Str) {
+  tab.type("Client", name)
+  tab.click(option_for(name))
+}
+
+fn answer(tab: BrowserTab, hand: Hand) {
+  tab.click(hand.label)
+  tab.click(agreement)
+}
+
+// The hand that's chosen, and whether the agreement is ticked.
+fn answers_in(tab: BrowserTab) -> (Hand?, Bool) {
+  (Hand.all.first_where(hand => tab.is_checked(hand.label)), tab.is_checked(agreement))
+}
+
+test "one client's hand and agreement don't enroll the next" with scenarios, test_tabs {
+  play(() => {
+    salon = open_salon()
+    tab = open_desk(salon)
+    pick(tab, "Ann")
+    answer(tab, :left)
+    pick(tab, "Bo")
+    expect answers_in(tab) == (none, false)
+    tab.click("Enroll and show the coats")
+    expect participants(salon).is_empty()
+
+    answer(tab, :right)
+    tab.click("Enroll and show the coats")
+    expect participants(salon).map(it => (it.turn, it.name, it.dominant)) == [(1, "Bo", :right)]
+  })
+}
+
+test "switching to a new client clears the answers, and correcting their name doesn't"
+    with scenarios, test_tabs {
+  play(() => {
+    salon = open_salon()
+    tab = open_desk(salon)
+    answer(tab, :left)
+    pick(tab, "Ann")
+    expect answers_in(tab) == (:left, true)
+    tab.click("New client")
+    expect answers_in(tab) == (none, false)
+
+    tab.type("Name", "Cy")
+    tab.type("Email", "cy@example.com")
+    answer(tab, :left)
+    tab.type("Name", "Cyd")
+    tab.type("Email", "cyd@example.com")
+    tab.click("Enroll and show the coats")
+    expect participants(salon).map(it => (it.name, it.dominant)) == [("Cyd", :left)]
   })
 }
