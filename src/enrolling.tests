@@ -384,3 +384,113 @@ test "switching to a new client clears the answers, and correcting their name do
     expect participants(salon).map(it => (it.name, it.dominant)) == [("Cyd", :left)]
   })
 }
+
+type Regular = ann | bo
+type Way = click | arrows | whole_label
+
+type DeskStep =
+  | pick(Regular, Way)
+  | search(Regular?)  // A few letters, or none, which pick nobody.
+  | press_kind(is_new: Bool)
+  | correct_newcomer
+  | answer(Hand)
+
+type DeskSteps = List<DeskStep> where it.size <= 12
+
+// After each step, the form has to hold just the answers that were given for whoever is in it.
+fn check_desk(steps: [DeskStep]) {
+  play(() => {
+    tab = open_desk(open_salon())
+    var is_new = false, picked: Regular? = none, answered: Hand? = none
+    for i, step in steps {
+      match step {
+        :pick(who, way) if not is_new => {
+          name = if who is :ann { "Ann" } else { "Bo" }
+          tab.type("Client", if way is :whole_label { option_for(name) } else { name })
+          match way {
+            :click => tab.click(option_for(name))
+            :arrows => for key in ["down", "enter"] { tab.press(key) }
+            :whole_label => {}
+          }
+
+          if picked is not none and picked != who { answered = none }
+          picked = who
+        }
+        :search(who) if not is_new => tab.type("Client", who?.name else "")
+        :press_kind(wanted) => {
+          tab.click(if wanted { "New client" } else { "Has an account" })
+          if wanted != is_new { (is_new, picked, answered) = (wanted, none, none) }
+        }
+        :correct_newcomer if is_new => {
+          tab.type("Name", "Cy {i}")
+          tab.type("Email", "cy{i}@example.com")
+        }
+        :answer(hand) => {
+          tab.focus(hand.label)  // This closes the list of clients, which would cover it.
+          tab.click(hand.label)
+          if answered is none { tab.click(agreement) }
+          answered = hand
+        }
+        else => {}
+      }
+
+      expect answers_in(tab) == (answered, answered is not none)
+    }
+  })
+}
+
+test "the form only ever holds the answers of the client who is in it" (steps: DeskSteps)
+    with scenarios, test_tabs {
+  set_time_limit(2m)
+  check_desk([DeskStep.answer(:left), :pick(:ann, :click)] + steps)
+}
+
+test "it makes no difference how a client is picked, or what was searched for in between"
+    with scenarios, test_tabs {
+  set_time_limit(2m)
+  way = each(Way.click, Way.arrows, Way.whole_label)
+  check_desk([
+    :answer(:left),
+    :pick(:ann, way),
+    :search(:bo),
+    :press_kind(false),
+    :pick(:ann, way),
+    :search(none),
+    :pick(:bo, way),
+    :answer(:right),
+    :pick(:ann, way),
+    :answer(:right),
+    :press_kind(true),
+    :answer(:left),
+    :press_kind(true),
+    :correct_newcomer,
+    :press_kind(false),
+    :answer(:left),
+    :pick(:bo, way),
+  ])
+}
+
+type Detour = reloads | goes_back | follows_links
+
+// Stet puts a form's entries back by itself, and mustn't bring back the answers without the client.
+test "answers that the page has kept aren't taken for another client's" with scenarios, test_tabs {
+  set_time_limit(2m)
+  (first, detour) = (each("Ann", "Bo then Ann", "a newcomer"), each(Detour.all))
+  play(() => {
+    tab = open_desk(open_salon())
+    if first == "Bo then Ann" { pick(tab, "Bo") }
+    if first == "a newcomer" {
+      tab.click("New client")
+      tab.type("Name", "Cy")
+    } else {
+      pick(tab, "Ann")
+    }
+
+    answer(tab, :left)
+    if detour is :reloads { tab.reload() } else { tab.click("Glass vs. Diamond") }
+    if detour is :goes_back { tab.back() }
+    if detour is :follows_links { tab.click("Enroll a client") }
+    pick(tab, "Bo")
+    expect answers_in(tab) == (none, false)
+  })
+}
