@@ -45,6 +45,7 @@ Getting one answer:
 
 ## Other rules
 - Nobody is enrolled unless the technician confirms that they've agreed, and they're asked again if the owner has changed the trial meanwhile. A client can withdraw until their report is final.
+- At the desk, replacing the picked client with a different one clears the hand and the tick, and so does switching between "Has an account" and "New client". Picking a client for the first time, or correcting a newcomer's name or address, clears nothing.
 - A coin toss decides which coat goes on the first client's dominant hand.
 - Day 0 is the day of enrollment. Days go by the salon's time zone, which the owner gives with the trial. A trial follows each client for 3 to 42 days.
 - A client can correct either hand until the report is final.

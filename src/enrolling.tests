@@ -386,7 +386,7 @@ test "switching to a new client clears the answers, and correcting their name do
 }
 
 type Regular = ann | bo
-type Way = click | arrows | whole_label
+type Way = click | arrows | whole_label | lowercase_label
 
 type DeskStep =
   | pick(Regular, Way)
@@ -406,11 +406,12 @@ fn check_desk(steps: [DeskStep]) {
       match step {
         :pick(who, way) if not is_new => {
           name = if who is :ann { "Ann" } else { "Bo" }
-          tab.type("Client", if way is :whole_label { option_for(name) } else { name })
+          tab.type("Client", name)
           match way {
             :click => tab.click(option_for(name))
             :arrows => for key in ["down", "enter"] { tab.press(key) }
-            :whole_label => {}
+            :whole_label => tab.type("Client", option_for(name))
+            :lowercase_label => tab.type("Client", option_for(name).lower_ascii())
           }
 
           if picked is not none and picked != who { answered = none }
@@ -448,7 +449,7 @@ test "the form only ever holds the answers of the client who is in it" (steps: D
 test "it makes no difference how a client is picked, or what was searched for in between"
     with scenarios, test_tabs {
   set_time_limit(2m)
-  way = each(Way.click, Way.arrows, Way.whole_label)
+  way = each(Way.all)
   check_desk([
     :answer(:left),
     :pick(:ann, way),
@@ -468,6 +469,20 @@ test "it makes no difference how a client is picked, or what was searched for in
     :answer(:left),
     :pick(:bo, way),
   ])
+}
+
+test "Escape changes the client too, when it takes back a label that was typed"
+    with scenarios, test_tabs {
+  play(() => {
+    tab = open_desk(open_salon())
+    pick(tab, "Ann")
+    tab.type("Client", option_for("Bo"))
+    for _ in 0..2 { tab.press("escape") }
+    expect tab.value("Client") == option_for("Ann")
+    answer(tab, :left)
+    pick(tab, "Bo")
+    expect answers_in(tab) == (none, false)
+  })
 }
 
 type Detour = reloads | goes_back | follows_links

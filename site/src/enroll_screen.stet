@@ -2,6 +2,7 @@
 import calls { Seen }
 import router
 import text_search
+import unicode
 import widgets/combobox
 import ../../share/plan { Plan }
 import ../../share/wear { Hand }
@@ -30,6 +31,22 @@ view EnrollScreen(id: Text) at "/trials/{id}/enroll" in Shell {
 
 view EnrollForm(trial_id: Text, candidates: List<Candidate>, plan: Plan) {
   var is_new = candidates.is_empty()
+  var picked: Text? = none  // It outlasts the search for the next client.
+
+  // The hand and the tick are one client's answers, so their fields start over when this changes.
+  var changes_of_client = 0
+
+  fn switch_kind(to_new: Bool) {
+    if to_new == @is_new { return }
+    @is_new = to_new
+    @picked = none
+    @changes_of_client += 1
+  }
+
+  fn pick(client_id: Text) {
+    if @picked is some(earlier) and earlier != client_id { @changes_of_client += 1 }
+    @picked = client_id
+  }
 
   // allow(unchecked-edit): This only adds an enrollment, and a change of plan clears the agreement.
   <form
@@ -44,10 +61,10 @@ view EnrollForm(trial_id: Text, candidates: List<Candidate>, plan: Plan) {
     }
   >
     <div class="segmented" role="group" aria-label="Kind of client">
-      <button type="button" aria-pressed={not @is_new} on.click={@is_new = false}>
+      <button type="button" aria-pressed={not @is_new} on.click={switch_kind(false)}>
         "Has an account"
       </button>
-      <button type="button" aria-pressed={@is_new} on.click={@is_new = true}>"New client"</button>
+      <button type="button" aria-pressed={@is_new} on.click={switch_kind(true)}>"New client"</button>
     </div>
     if @is_new {
       <Field label="Name" name="name" required autocomplete="off"/>
@@ -60,9 +77,9 @@ view EnrollForm(trial_id: Text, candidates: List<Candidate>, plan: Plan) {
         autocomplete="off"
       />
     } else {
-      <ClientPicker candidates={candidates}/>
+      <ClientPicker candidates={candidates} on.pick={pick(value)}/>
     }
-    <fieldset name="dominant">
+    <fieldset name="dominant" key={@changes_of_client}>
       <legend>"Which hand do they write with?"</legend>
       <div class="hand-pair">
         for hand in Hand.all {
@@ -74,8 +91,8 @@ view EnrollForm(trial_id: Text, candidates: List<Candidate>, plan: Plan) {
     </fieldset>
     <div>
       <label>
-        // The key clears the tick if the owner changes the plan.
-        <input type="checkbox" name="has_agreed" required key={plan}/>
+        // The tick is also cleared if the owner changes the plan.
+        <input type="checkbox" name="has_agreed" required key={(@changes_of_client, plan)}/>
         "They've agreed to wear two coats for {plan.days} days, without knowing which is which, and to be reminded by email."
       </label>
     </div>
@@ -85,11 +102,19 @@ view EnrollForm(trial_id: Text, candidates: List<Candidate>, plan: Plan) {
 
 const most_matches = 50
 
-view ClientPicker(candidates: List<Candidate>) {
+// `on.pick` is given the client's id.
+view ClientPicker(candidates: List<Candidate>, on.pick: Text) {
   var search = ""
-  live matches = candidates
+  live options = candidates
     .map(it => combobox.Option { value: it.id, label: "{it.name} ({it.email})" })
-    .filter(option => text_search.contains(option.label, @search))
+  live matches = @options.filter(option => text_search.contains(option.label, @search))
+
+  // The form sends the client whose label is in the field, ignoring case. It gets there by being
+  // chosen from the list, typed in full, or put back by Escape.
+  fn notice(words: Str) {
+    option = @options.first_where(it => unicode.equals_no_case(it.label, words.trim())) else return
+    on.pick(option.value)
+  }
 
   <div>
     <label>
@@ -97,7 +122,12 @@ view ClientPicker(candidates: List<Candidate>) {
       <combobox.SearchableSelect
         name="client_id"
         options={@matches[..min(@matches.size, most_matches)]}
-        on.search={@search = value}
+        on.search={
+          @search = value
+          notice(value)
+        }
+        on.change={notice(value)}
+        on.keyup.escape={notice(value)}
         placeholder="Search by name or email"
         no_options="Nobody who can take part matches that."
         not_an_option="Choose a client from the list."
