@@ -1,14 +1,17 @@
 import tasks
 import test_tabs { BrowserTab, css, open_tab }
 import server/scenarios { Checkpoint, TestClient, anonymous, checkpoint, wait }
+import ../share/plan { Plan }
 import ./account { mailed_code, signed_in }
-import ./enrolling { enrolled, enrolling, enrolling_newcomer, new_client, open_salon }
+import ./enrolling { Salon, enrolled, enrolling, enrolling_newcomer, new_client, open_salon }
 import ./main { play }
 import ./people
 import ./reports { finish }
 import ./reset
 import ./roles { Role }
+import ./roster
 import ./roster { participants }
+import ./trials { usual_plan }
 
 // Returns someone whom the owner has invited, and their account's id.
 pub fn invited(name: Str, role: Role = :client) -> (TestClient, Text) {
@@ -269,5 +272,85 @@ test "however old the screen is, a role changes only by the choice that names it
     }
 
     expect listed(owner, "Uma")?.role == expected
+  })
+}
+
+// ## The invitation of someone who has been enrolled
+
+const six_places = Plan { ..usual_plan, size: 6 }
+
+fn roster_lines(salon: Salon) -> List<Text> {
+  participants(salon).map(it => "{it.turn} {it.name} {it.stage.name}")
+}
+
+test "inviting an enrolled newcomer's address mails a link, and leaves their name" with scenarios {
+  play(() => {
+    salon = open_salon(size: 6)
+    _ = salon.tia.send(enrolling_newcomer(salon.trial, "Ann", "ann@example.com", plan: six_places))
+    wait(24h * 2)
+    since = checkpoint()
+    salon.tia.send(Server.people.invite("Zed", each("ann@example.com", "ANN@example.com"), :client))
+    accept("ann", since)
+    expect roster_lines(salon) == ["1 Ann open"]
+  })
+}
+
+test "an invitation with a final report can be disabled, but not deleted"
+    with scenarios, test_tabs {
+  play(() => {
+    salon = open_salon(size: 6)
+    as_newcomer = enrolling_newcomer(salon.trial, "Ann", "ann@example.com", plan: six_places)
+    _ = salon.tia.send(as_newcomer)
+    wait(24h * 23, jumps: 10)
+    tab = salon.tia.open_tab("/people")
+    tab.click("Change ann@example.com")
+    tab.click("Delete the invitation")
+    expect roster_lines(salon) == ["1 Ann final"]
+    expect tab.has_text(css("#notices"), "They have a final report")
+
+    expect salon.tia.send(as_newcomer) fails e and e.field == "email"
+    expect salon.tia.send(enrolling(salon.trial, id_of(salon.tia, "Ann"), plan: six_places)) fails e
+      and e.message == "Ann has already taken part in this trial."
+
+    tab.click("Change ann@example.com")
+    tab.click("Disable")
+    expect listed(salon.tia, "Ann")?.is_disabled == true and roster_lines(salon) == ["1 Ann final"]
+  })
+}
+
+test "after a mistyped address, the invitation is deleted and the roster keeps the name"
+    with scenarios, test_tabs {
+  play(() => {
+    (salon, since) = (open_salon(size: 6), checkpoint())
+    _ = salon.tia.send(enrolling_newcomer(salon.trial, "Bo", "bo@exmaple.com", plan: six_places))
+    wait(1m)
+    link = scenarios.last_as_reply(since.outgoing_calls("MAIL bo@exmaple.com")).body.lines()[0]
+    salon.tia.send(Server.roster.withdraw(salon.trial, 1))
+    tab = salon.tia.open_tab("/people")
+    tab.click("Change bo@exmaple.com")
+    tab.click("Delete the invitation")
+    expect not tab.is_visible("bo@exmaple.com")
+    code = link.cut('#').1 else panic("that isn't a link")
+    expect anonymous().send(Server.reset.set_password(code, "a-password")) fails e
+      and e.message.contains("has expired")
+
+    _ = salon.tia.send(enrolling_newcomer(salon.trial, "Bo", "bo@example.com", plan: six_places))
+    tab.visit("/trials/{salon.trial}?tab=clients")
+    expect tab.texts(css("tbody :is(.row-link, .badge)"))
+      == ["Bo", "Day 0 of 14", "Bo", "Withdrawn"]
+    expect roster_lines(salon) == ["1 Bo withdrawn", "2 Bo open"]
+  })
+}
+
+test "an invitee who was never enrolled can be renamed, and deleted" with scenarios {
+  play(() => {
+    tia = open_salon().tia
+    for name in ["Di", "Dee"] {
+      tia.send(Server.people.invite(name, "di@example.com", :client))
+    }
+
+    expect listed(tia, "Di")?.name == "Dee"
+    tia.send(Server.people.withdraw(id_of(tia, "Di")))
+    expect listed(tia, "Di") is none
   })
 }
