@@ -22,8 +22,9 @@ import ./state { database }
 // Only access.toss can read the secret that says which coat is on which hand.
 claim never uses private_rows.read_as except [access.toss]
 
-// Nobody with an open report is locked out. `State.rules` can't see whose account a change has
-// closed, so only these two may close one, and each claims that it isn't a wearer's.
+// Nobody with an open report is locked out, and nobody with a final one loses their account.
+// `State.rules` can't see whose account a change has closed, so only these two may close one, and
+// each claims whose it isn't.
 claim never uses members.disable except [people.set_disabled]
 claim never uses members.withdraw_invitation except [people.withdraw]
 

@@ -11,6 +11,7 @@ import server/password_reset
 import ./account
 import ./account { UserName }
 import ./account_mail
+import ./enrollment { EnrollmentKey }
 import ./roles
 import ./roles { Role }
 import ./state { database, State }
@@ -98,8 +99,13 @@ NewLink is backend.Change {
 
 // Removes someone who hasn't accepted, which ends their link and frees their address.
 export mutation withdraw(staff: Staff, edit db: State, edit tx: Tx, id: Text) {
+  // Their address could then be enrolled as a new client's, so they'd count twice.
   claim before members.withdraw_invitation(_, removed, _, _) {
-    not (old db).has_open_report(removed)
+    every key: EnrollmentKey {
+      if (old db).enrollments.row(key) is some(row) and row.client_id == removed {
+        row.stage is :withdrawn
+      }
+    }
   }
 
   claim identical(db.enrollments, old db.enrollments)

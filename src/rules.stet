@@ -15,6 +15,13 @@ pub fn names_are_own(before: State, after: State, tx: Tx) -> Bool {
   after.names.all_changes(before.names, (id, _, _) => id == tx.user_id or is_by_staff(tx))
 }
 
+// An enrollment shows whatever name is saved for its client, even if their account has gone.
+pub fn enrolled_clients_keep_their_names(before: State, after: State, tx: Tx) -> Bool {
+  after.names.all_changes(before.names, (id, old_name, _) => {
+    old_name is none or id == tx.user_id or not before.has_been_enrolled(id)
+  })
+}
+
 // ## Trials
 
 pub fn owner_runs_trials(before: State, after: State, tx: Tx) -> Bool {

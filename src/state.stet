@@ -119,6 +119,13 @@ pub spec fn State.has_open_report(self, client_id: Str) -> Bool {
   }
 }
 
+// In any trial, even if they were withdrawn.
+pub fn State.has_been_enrolled(self, client_id: Str) -> Bool {
+  claim result == any key: EnrollmentKey { @enrollments.row(key)?.client_id == client_id }
+
+  not @enrollments.all_with_key(it => it.client, client_id).to_list().is_empty()
+}
+
 // The client's enrollment in this trial, leaving out any that was withdrawn.
 pub fn State.participation(self, trial_id: Str, client_id: Str) -> (EnrollmentKey, Enrollment)? {
   @enrollments.find(it => it.participant, (trial_id, client_id))
@@ -156,6 +163,12 @@ pub State is saved_state.Stored {
     State { names: _, trials: _, enrollments: _, tosses: _, reminders: _, former_staff: _ } = after
 
     tx.guard_rule("only staff can set someone else's name", rules.names_are_own(before, after, tx))
+
+    enrolled_clients_keep_their_names = tx.keeps_rule(
+      "once someone has been enrolled, only they change their name",
+      rules.enrolled_clients_keep_their_names(before, after, tx),
+    )
+    proved require enrolled_clients_keep_their_names
 
     owner_runs_trials = tx.keeps_rule(
       "only the owner sets up or changes a trial",

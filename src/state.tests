@@ -61,6 +61,19 @@ test "only staff can set someone else's name" {
   expect refusal("bo", db => db.names.put("ann", "Ann")) == "only staff can set someone else's name"
 }
 
+test "once someone has been enrolled, only they change their name" {
+  var sample = sample_state()
+  for id in ["ann", "bo"] { sample.names.insert(id, "Old") }
+  end_as(edit sample, 1, each(Stage.all))
+  expect refusal("ann", before: sample, db => db.names.put("ann", "New")) == ""
+
+  (staff, rule) =
+    (each("tia", "olga"), "once someone has been enrolled, only they change their name")
+  expect refusal(staff, before: sample, db => db.names.put("bo", "New")) == ""
+  expect refusal(staff, before: sample, db => db.names.put("ann", "New")) == rule
+  expect refusal(staff, before: sample, db => db.names.remove("ann")) == rule
+}
+
 test "only the owner sets up or changes a trial" {
   (id, paused) = (each("t", "new"), Trial { plan: usual_plan, is_enrolling: false })
   expect refusal("olga", db => db.trials.put(id, paused)) == ""
