@@ -30,6 +30,7 @@ Keeping the result fair:
 Counting:
 - A hand wins only if it was confirmed intact after the other chipped.
 - Only final reports are tallied, and each client counts once in a trial.
+- Nothing that staff do to an invitation changes the name on an enrollment, or lets a client count twice in a trial.
 - A client wears one pair of coats at a time.
 
 A client's earlier trials:
@@ -77,6 +78,8 @@ Getting one answer:
 - A trial from before there were sizes has no places, can't be ended and is never over. A lead in it reads "clearly ahead" or "ahead, but it could be luck", however often the score has been looked at. Changing one that nobody is enrolled in asks for a size, and suggests none.
 - A trial can be deleted only while nobody has been enrolled.
 - "Send a new link" only sends a link, and leaves the role and the name as they are by then. If the invitation has been deleted or accepted, it's refused with the reason and mails nothing. An owner can send one to any invitee who isn't disabled, and a technician only to a client.
+- The invitation of someone who has an open or final report can't be deleted, and an attempt is refused with the reason. Once none is open, they can be disabled. If all their enrollments were withdrawn, it can be deleted, and the roster keeps their name.
+- Inviting the address of an invitee who has ever been enrolled mails a new link, and leaves their name as it is. Any other invitee takes the new name.
 - A client who hasn't chosen a password is mailed a new invitation when they're enrolled, and with each reminder, so they can get in for as long as their report is open. Only the newest link works, and each of their reminders says to open it first.
 - A client with an open report is mailed a reminder at 18:00 on every third day, then on their last day, and once more three days later. One before the last day is skipped if they've reported on that day, and it covers each hand that hasn't chipped. One that can't be sent is replaced by the next.
 - Before the last day, a reminder asks for what's missing. With one hand chipped, it says when, and asks about the other. With both chipped, it says that they can finish.

@@ -9,7 +9,7 @@ import ./state { database, State }
 
 pub type UserName = state.UserName
 
-// A name only goes when an invitation is deleted.
+// An enrollment's client has no name only if an older build deleted their invitation.
 pub fn name_of(db: State, user_id: Str) -> UserName { db.names.get(user_id) else "Former client" }
 
 // Mails a new link to someone who hasn't chosen a password yet. A link only lasts a week, and they

@@ -102,7 +102,7 @@ Newcomer is backend.Change {
     }
 
     client = password_reset.invite(edit tx, @email, members.as_staff(staff), database)
-    db.names.put(client.id, @name)
+    db.names.insert(client.id, @name)
     check_no_obstacle(db, @trial_id, client)
     take_turn(edit db, tx, @trial_id, @offered, client.id, @intake)
   }

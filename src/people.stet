@@ -68,7 +68,7 @@ Invitation is backend.Change {
     if @role is not :client { roles.check_at_least(staff.role, :owner) }
     member = password_reset.invite(edit tx, @email, members.as_staff(staff), database)
     give_role(staff, edit db, edit tx, member.id, @role)
-    db.names.put(member.id, @name)
+    if not db.has_been_enrolled(member.id) { db.names.put(member.id, @name) }
   }
 }
 
@@ -99,7 +99,7 @@ NewLink is backend.Change {
 
 // Removes someone who hasn't accepted, which ends their link and frees their address.
 export mutation withdraw(staff: Staff, edit db: State, edit tx: Tx, id: Text) {
-  // Their address could then be enrolled as a new client's, so they'd count twice.
+  // Someone whose report counts could otherwise be enrolled as a new client, and count twice.
   claim before members.withdraw_invitation(_, removed, _, _) {
     every key: EnrollmentKey {
       if (old db).enrollments.row(key) is some(row) and row.client_id == removed {
@@ -111,8 +111,14 @@ export mutation withdraw(staff: Staff, edit db: State, edit tx: Tx, id: Text) {
   claim identical(db.enrollments, old db.enrollments)
 
   check_not_wearing(db, id)
+  if db.has_final_report(id) {
+    fail calls.invalid(
+      "They have a final report in a trial, so their invitation can't be deleted. You can disable them instead."
+    )
+  }
+
   members.withdraw_invitation(edit tx, id, members.as_staff(staff), database)
-  db.names.remove(id)
+  if not db.has_been_enrolled(id) { db.names.remove(id) }
 }
 
 export mutation set_role(staff: Staff, edit db: State, edit tx: Tx, id: Text, role: Role) {

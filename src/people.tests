@@ -354,3 +354,17 @@ test "an invitee who was never enrolled can be renamed, and deleted" with scenar
     expect listed(tia, "Di") is none
   })
 }
+
+test "no spelling of an enrolled invitee's address makes a new client of it" with scenarios {
+  play(() => {
+    salon = open_salon()
+    _ = salon.tia.send(enrolling_newcomer(salon.trial, "Ann", "ann@example.com"))
+    salon.tia.send(Server.roster.withdraw(salon.trial, 1))
+    for email in ["ann@example.com", "Ann@EXAMPLE.com", " ann@example.com", "ann@example.com\n"] {
+      expect salon.tia.send(enrolling_newcomer(salon.trial, "Zed", email)) fails e
+        and e.kind is :invalid
+    }
+
+    expect roster_lines(salon) == ["1 Ann withdrawn"]
+  })
+}

@@ -126,6 +126,14 @@ pub fn State.has_been_enrolled(self, client_id: Str) -> Bool {
   not @enrollments.all_with_key(it => it.client, client_id).to_list().is_empty()
 }
 
+pub fn State.has_final_report(self, client_id: Str) -> Bool {
+  claim result == any key: EnrollmentKey {
+    @enrollments.row(key) is some(row) and row.client_id == client_id and row.stage is :final
+  }
+
+  @enrollments.all_with_key(it => it.client, client_id).to_list().any(row => row.1.stage is :final)
+}
+
 // The client's enrollment in this trial, leaving out any that was withdrawn.
 pub fn State.participation(self, trial_id: Str, client_id: Str) -> (EnrollmentKey, Enrollment)? {
   @enrollments.find(it => it.participant, (trial_id, client_id))
