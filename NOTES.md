@@ -59,6 +59,7 @@ Getting one answer:
 - Former staff aren't offered at the desk of a trial that they could have seen, and an attempt is refused with the reason and takes no turn. Later trials are open to them. An invitation to the staff doesn't count if they were made a client before accepting it. A disabled technician hasn't left the staff until they're made a client.
 - Friends may work out their coats between them, as when one who has finished tells one who was enrolled next.
 - Coat names that only look alike are allowed.
+- On every screen, a coat's or a person's name reads in its own direction, and doesn't move the words and numbers around it.
 - A chip on a client's last day can't give the other hand a win, since there's no later day to confirm it on.
 - A client who has finished sees the same score, headline and margins as staff, and the trial's other final reports, with no names and not in order of enrollment.
 - Under "Your earlier trials", a final report's entry says what the client wore, as in "Left hand: Diamond · Right hand: Glass". Each entry for a trial in which they have a final report says how it stands now, with its first coat first, as in "Glass 5, Diamond 2 · Glass is ahead so far", and nothing about the chance of luck or margins. Older trials have both lines too, and they fit a phone whatever the coats' names.

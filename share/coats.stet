@@ -1,4 +1,5 @@
 // Which coat goes on which hand.
+import ./direction { isolate }
 import ./plan { Plan }
 import ./wear { Hand }
 
@@ -9,8 +10,9 @@ pub table Coat.other(self) -> Coat {
   :b => :a
 }
 
+// The name as a screen shows it.
 pub fn Coat.name_in(self, plan: Plan) -> Text {
-  if self is :a { plan.coat_a } else { plan.coat_b }
+  isolate(if self is :a { plan.coat_a } else { plan.coat_b })
 }
 
 // A client's place in a trial's order of enrollment.

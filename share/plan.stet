@@ -1,4 +1,5 @@
 // What the owner decides when setting up a trial.
+import ./direction { isolate }
 
 // A form shows the message that follows each `where`.
 pub type CoatName = Text
@@ -26,4 +27,4 @@ pub data Plan {
   size: TrialSize? = none,
 }
 
-pub fn Plan.title(self) -> Text { "{@coat_a} vs. {@coat_b}" }
+pub fn Plan.title(self) -> Text { "{isolate(@coat_a)} vs. {isolate(@coat_b)}" }

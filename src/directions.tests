@@ -31,8 +31,7 @@ fn drawn(line: Str) -> Text {
     } else if char == '\u{2068}' {
       isolated = ""
     } else if isolated.take() is some(inside) {
-      is_backward = inside.chars.any(is_right_to_left)
-      undecided.add(if is_backward == run.is_empty() { backward(inside) } else { inside })
+      undecided.add(if inside.chars.any(is_right_to_left) { backward(inside) } else { inside })
     } else if is_right_to_left(char) and run.is_empty() {
       (done, run, undecided) = ("{done}{undecided}", "{char}", "")
     } else if is_right_to_left(char) or (char.is_digit() and not run.is_empty()) {
@@ -110,7 +109,7 @@ fn named_salon() -> (Salon, Client) {
   rename(ann.phone, client_name)
   _ = salon.tia.send(enrolling(salon.trial, ann.id, plan: named_plan))
   wait(24h)
-  (salon, ann)
+  (salon, Client { ..ann, name: client_name })
 }
 
 test "on a client's screens, each name is drawn in its own direction and moves nothing else"

@@ -6,6 +6,7 @@ import server/members
 import server/members { Member }
 import server/password_reset
 import ../share/coats { Turn }
+import ../share/direction { isolate }
 import ../share/plan { Plan }
 import ../share/progress { Progress }
 import ../share/wear { Hand }
@@ -110,7 +111,7 @@ Newcomer is backend.Change {
 
 fn check_no_obstacle(db: State, trial_id: Str, person: Member) {
   if obstacle(db, trial_id, person) is some(reason) {
-    fail calls.invalid("{account.name_of(db, person.id)} {reason}")
+    fail calls.invalid("{isolate(account.name_of(db, person.id))} {reason}")
   }
 }
 

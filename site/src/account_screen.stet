@@ -21,7 +21,7 @@ view AccountScreen() at "/account" in Shell {
         toasts.show("Your name has been changed.", kind: :success)
       }
     >
-      <Field label="Your name" value={edit @name} required autocomplete="name"/>
+      <Field label="Your name" value={edit @name} dir="auto" required autocomplete="name"/>
       <button>"Change name"</button>
     </form>
     <form

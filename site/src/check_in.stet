@@ -5,6 +5,7 @@ import locale
 import router
 import widgets/dialog
 import widgets/toasts
+import ../../share/direction { isolate }
 import ../../share/plan { days_to_finish }
 import ../../share/wear { Day, Hand, Report, Wear }
 import ../../src/reports { Manicure, Sheet }
@@ -146,7 +147,7 @@ view SmallPrint(manicure: Manicure) {
   }
 
   <p class="muted small-print">
-    "The coats are {manicure.plan.coat_a} and {manicure.plan.coat_b}, and either could be on either hand. "
+    "The coats are {isolate(manicure.plan.coat_a)} and {isolate(manicure.plan.coat_b)}, and either could be on either hand. "
     if @last_chance is some(date) {
       "If you haven't finished by the end of {locale.date(date, :month_and_day)}, your report becomes final as it stands. "
     }

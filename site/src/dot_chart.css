@@ -19,7 +19,7 @@ svg { overflow: visible }
 
 .client:hover { background: var(--muted) }
 .client.own { background: color-mix(in srgb, var(--primary) 10%, transparent); font-weight: 600 }
-.name { overflow: hidden; text-overflow: ellipsis; white-space: nowrap }
+.name { overflow: hidden; text-overflow: ellipsis; white-space: nowrap; text-align: left }
 .note { color: var(--muted-foreground); text-align: end }
 .track { display: block; width: 100%; height: 34px }
 

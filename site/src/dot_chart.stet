@@ -1,6 +1,7 @@
 // Each client as a pair of connected dots, one for each coat, along the days of the trial.
 import widgets/tooltips
 import ../../share/coats { Coat }
+import ../../share/direction { isolate }
 import ../../share/margins
 import ../../share/margins { Margin }
 import ../../share/plan { max_days, Plan }
@@ -95,10 +96,10 @@ fn height(pair: Pair, coat: Coat) -> Int {
 view Dumbbell(plan: Plan, row: ChartRow) {
   live wear_texts =
     Coat.all.map(coat => "{coat.name_in(plan)}: {wear_text(row.pair.wear_of(coat))}.")
-  live summary = "{row.name}. {@wear_texts.join(" ")}"
+  live summary = "{isolate(row.name)}. {@wear_texts.join(" ")}"
 
   <div class="line client" class.own={row.is_own} tabindex="0" data-tip={@summary}>
-    <span class="name">{row.name}</span>
+    <span class="name" dir="auto">{isolate(row.name)}</span>
     <svg class="track" role="img" aria-label={@summary}>
       for day in ticks(plan.days) {
         <line class="grid" x1="{across(day, plan.days)}%" x2="{across(day, plan.days)}%" y2="100%"/>

@@ -4,6 +4,7 @@ import router
 import text_search
 import unicode
 import widgets/combobox
+import ../../share/direction { isolate }
 import ../../share/plan { Plan }
 import ../../share/wear { Hand }
 import ../../src/enrolling { Candidate }
@@ -67,7 +68,7 @@ view EnrollForm(trial_id: Text, candidates: List<Candidate>, plan: Plan) {
       <button type="button" aria-pressed={@is_new} on.click={switch_kind(true)}>"New client"</button>
     </div>
     if @is_new {
-      <Field label="Name" name="name" required autocomplete="off"/>
+      <Field label="Name" name="name" dir="auto" required autocomplete="off"/>
       <Field
         label="Email"
         hint="We'll mail them a link to choose a password, so that they can report from home."
@@ -106,7 +107,7 @@ const most_matches = 50
 view ClientPicker(candidates: List<Candidate>, on.pick: Text) {
   var search = ""
   live options = candidates
-    .map(it => combobox.Option { value: it.id, label: "{it.name} ({it.email})" })
+    .map(it => combobox.Option { value: it.id, label: "{isolate(it.name)} ({it.email})" })
   live matches = @options.filter(option => text_search.contains(option.label, @search))
 
   // The form sends the client whose label is in the field, ignoring case. It gets there by being

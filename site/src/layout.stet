@@ -4,6 +4,7 @@ import icons { Icon }
 import router
 import widgets/dialog
 import widgets/toasts
+import ../../share/direction { isolate }
 import ../../src/account
 import ./sign_in { SignInAgain }
 
@@ -46,7 +47,7 @@ pub view Shell(children: view()) in Layout {
         </a>
       </nav>
       <div class="row">
-        <span class="row wide-only"><Avatar name={@me.name}/>{@me.name}</span>
+        <span class="row wide-only"><Avatar name={@me.name}/>{isolate(@me.name)}</span>
         <button class="ghost small" on.click={Server.sign_out("/")}>"Sign out"</button>
       </div>
     </header>

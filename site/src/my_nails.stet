@@ -1,6 +1,7 @@
 // A client's first screen: the coats that they're wearing, and those that they've worn.
 import locale
 import ../../share/coats { Assignment, Coat }
+import ../../share/direction { isolate }
 import ../../share/plan { Plan }
 import ../../share/wear { Hand }
 import ../../src/reports { Manicure }
@@ -18,7 +19,7 @@ pub view MyNails(manicures: List<Manicure>, name: Text) {
     if manicures.first_where(manicure => manicure.stage is :open) is some(current) {
       <CheckIn manicure={current} key={current.sheet.enrolled_at}/>
     } else {
-      <h1>"Hello, {name}"</h1>
+      <h1>"Hello, {isolate(name)}"</h1>
       <div class="empty">
         <div class="hands"><HandDrawing hand={:left}/><HandDrawing hand={:right}/></div>
         <p>"You aren't in a trial right now. Ask your technician about one at your next visit."</p>

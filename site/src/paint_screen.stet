@@ -3,6 +3,7 @@ import icons { Icon }
 import locale
 import widgets/dialog
 import ../../share/coats { Turn }
+import ../../share/direction { isolate }
 import ../../share/progress { needs_warning }
 import ../../src/roster
 import ./hand_card { NamedHands }
@@ -14,6 +15,7 @@ pub const ended_warning = "Their result won't count. This trial has been ended, 
 view PaintScreen(id: Text, turn: Turn) at "/trials/{id}/clients/{turn}" in Shell {
   live card = await Server.roster.card(id, turn)
   live client = @card.participant
+  live name = isolate(@client.name)
 
   fn confirm_and_send(question: Str, is_warned: Bool) {
     detail = if is_warned {
@@ -29,19 +31,19 @@ view PaintScreen(id: Text, turn: Turn) at "/trials/{id}/clients/{turn}" in Shell
 
   // The trial may be ended while the question is open, or while the request is on its way.
   fn withdraw() {
-    await confirm_and_send("Withdraw {@client.name}?", @card.is_ended) catch error {
+    await confirm_and_send("Withdraw {@name}?", @card.is_ended) catch error {
       if error.code != needs_warning { fail error }
-      await confirm_and_send("The trial has just been ended. Still withdraw {@client.name}?", true)
+      await confirm_and_send("The trial has just been ended. Still withdraw {@name}?", true)
     }
   }
 
-  <title>{@client.name}</title>
+  <title>{@name}</title>
   <main class="flow narrow">
     <BackLink href="/trials/{id}?tab=clients">{@card.plan.title()}</BackLink>
     <header>
       <hgroup>
-        <h1>{@client.name}</h1>
-        <p>"No. {turn}, enrolled by {@client.technician} on {locale.date(@client.painted_on)}"</p>
+        <h1>{@name}</h1>
+        <p>"No. {turn}, enrolled by {isolate(@client.technician)} on {locale.date(@client.painted_on)}"</p>
       </hgroup>
       <StageBadge stage={@client.stage} days_worn={@client.days_worn} plan={@card.plan}/>
     </header>

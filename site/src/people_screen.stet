@@ -4,6 +4,7 @@ import extra/data_table
 import widgets/dialog
 import widgets/menus
 import widgets/toasts
+import ../../share/direction { isolate }
 import ../../src/account
 import ../../src/people { Person }
 import ../../src/roles { Role }
@@ -49,7 +50,7 @@ view PeopleScreen() at "/people" in Shell {
 
 view Name(person: Person) {
   <span class="row">
-    {person.name}
+    {isolate(person.name)}
     if person.is_invited { <span class="badge">"Invited"</span> }
     if person.is_disabled { <span class="badge danger">"Disabled"</span> }
   </span>
@@ -59,7 +60,7 @@ view Actions(person: Person, is_owner: Bool) {
   fn give(role: Role) {
     detail = "Technicians and owners can see every client's name and coats."
     if await dialog.confirm(
-      "Change {person.name}'s role to {role.name}?",
+      "Change {isolate(person.name)}'s role to {role.name}?",
       detail: detail,
       accept: "Change role",
     ) {
@@ -100,7 +101,7 @@ view InviteDialog(is_owner: Bool, on.close) {
       }
     >
       <h2>"Invite someone"</h2>
-      <Field label="Their name" name="name" required autocomplete="off"/>
+      <Field label="Their name" name="name" dir="auto" required autocomplete="off"/>
       <Field label="Their email" name="email" type="email" required autocomplete="off"/>
       <label>
         "Their role"

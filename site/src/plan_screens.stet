@@ -77,8 +77,8 @@ view EditTrialScreen(id: Text) at "/trials/{id}/edit" in Shell {
 }
 
 view PlanFields(edit plan: Draft<Plan>) {
-  <Field label="First top coat" value={edit @plan.coat_a} required autocomplete="off"/>
-  <Field label="Second top coat" value={edit @plan.coat_b} required autocomplete="off"/>
+  <Field label="First top coat" value={edit @plan.coat_a} dir="auto" required autocomplete="off"/>
+  <Field label="Second top coat" value={edit @plan.coat_b} dir="auto" required autocomplete="off"/>
   <Field
     label="Days to follow each client"
     hint="About as long as your clients go between visits."

@@ -3,6 +3,7 @@ import fields
 import locale
 import time
 import extra/data_table
+import ../../share/direction { isolate }
 import ../../share/plan { Plan }
 import ../../share/wear { Hand }
 import ../../src/enrollment { Stage }
@@ -40,10 +41,11 @@ pub view RosterTable(trial_id: Text, roster: Roster) {
     view cell(line, field) {
       client = roster.participants.first_where(it => it.turn == line.turn) else return
       match field {
-        "name" => <a class="row-link" href="/trials/{trial_id}/clients/{line.turn}">{line.name}</a>
+        "name" => <a class="row-link" href="/trials/{trial_id}/clients/{line.turn}">{isolate(line.name)}</a>
         "painted_on" => "{locale.date(line.painted_on)}"
         "left" => <HandCell client={client} hand={:left} plan={roster.plan}/>
         "right" => <HandCell client={client} hand={:right} plan={roster.plan}/>
+        "technician" => "{isolate(line.technician)}"
         "stage" => <StageBadge
           stage={client.stage}
           days_worn={client.days_worn}
