@@ -1,7 +1,7 @@
 # Notes
 
 ## Open questions
-- **Should a withdrawn entry under "Your earlier trials" show its coats and the score?** The ticket says "each entry", but clients aren't shown coats or results until their report is final, and a withdrawn report never is. That rule was kept. Otherwise a client could leave, read the score and be enrolled again, or tell a friend who is still wearing theirs. So a withdrawn entry never has coats, and has the score only once that client has a final report in the same trial.
+None.
 
 ## Rules that must always hold
 Who may do what:
@@ -35,6 +35,7 @@ Counting:
 
 A client's earlier trials:
 - The coats in an entry are the ones on the card that the technician painted by.
+- A withdrawn entry never has coats, and has the score only once that client has a final report in the same trial.
 - The wins and the headline in an entry are the ones that staff see for that trial.
 
 Getting one answer:
