@@ -12,6 +12,7 @@ Before you rely on a result:
 - **"Lasts longer" can still be luck,** but two equally good coats get that verdict less than 1 time in 20. "No clear difference" doesn't show that the coats are equal, least of all in a small trial.
 - **"Clearly ahead", in a trial from before there were sizes, is for a single look at the score.** Someone who looks after every win sees it in 13% of trials of two equally good coats by 30 wins.
 - **Former staff are kept out of the trials that they could have seen, if the app knows of them.** People who left the staff before the app began to record that can't be known, so they stay eligible. It goes by accounts, so it also can't recognize someone who comes back under another email address.
+- **"Former client" on a roster is someone whose invitation was deleted before the app kept such names.** Their name can't be recovered, and they could be enrolled in that trial again.
 
 ## Starting it
 
@@ -29,7 +30,7 @@ Anyone can join as a client. Owners can demote or disable each other.
 Each trial has a secret coin *toss*, and each enrollment has a *turn*, which is its number in that trial. Those two and the client's dominant hand decide the coats. A trial is *over* once it has concluded or ended early.
 
 These limits apply to everything below:
-- The proofs are about what the server saves and sends. Nothing about the screens or their wording is proved, and nor is putting the right name on each coat and client.
+- The proofs are about what the server saves and sends, apart from two about what the page asks first. Nothing else about the screens or their wording is proved, and nor is putting the right name on each coat and client.
 - They'd let the server refuse any call, or panic on it.
 - Working out what day it is at the salon, and when a deadline falls, is only tested. So is making a report final when its deadline comes.
 - A client is an account, so someone with two accounts is two clients.
@@ -58,9 +59,15 @@ Reports, in src/rules.stet and src/reports.stet:
 - Only the client changes their report, and it's saved as they sent it. It never names a day that hasn't come, or one after the last.
 - Before its deadline, a report becomes final only when its client says so, with both hands reported. What becomes final is the report that they were looking at.
 - Only its client or the staff can withdraw a report. Staff can't if it has a chip, and from day 1 they can only if it's blank.
+- A request by staff to withdraw a client changes nothing in an ended trial unless it says that they were warned (src/roster.stet). The page only says so after a yes to that warning (site/src/app.stet).
 - From its deadline on, nobody can change or withdraw a report. A final or withdrawn one never changes.
 - A client's account isn't disabled or removed while their report is open (src/main.stet and src/people.stet).
 - When the next reminder's day is picked, no reminder day is skipped and none is added. Scheduling it and sending it are only tested (src/reminders.stet).
+
+Invitations and roles, in src/people.stet, src/main.stet and src/rules.stet:
+- The only requests that set a role are an invitation and a change of role, and the page sends the second only after a yes to a question (site/src/app.stet). Sending a new link changes no role or name. That each choice in People sends the right request is only tested.
+- Once someone has been enrolled, nobody else changes or removes their name.
+- An account is removed only if every enrollment that it has was withdrawn. So deleting an invitation never frees the address of someone whose report counts.
 
 What's sent to the screens, against src/facts.stet:
 - The paint card, the roster, the score in the list of trials and a client's own result all give an enrollment the same coats.
@@ -89,12 +96,16 @@ These are checked as the server runs, and aren't proved. Only the owner makes so
 - That a reminder before the last day asks about just the hands that haven't chipped.
 - That a client is warned on finishing just when their report would be cut short, and that their earlier trials fit a phone.
 - That the desk leaves out former staff, and that a card has its button to withdraw just when that's allowed.
+- That a new link is refused once the invitation has been deleted or accepted, and who may send whom one.
+- That staff are asked again if a trial is ended while they're withdrawing a client.
+- That the desk's form never keeps one client's hand and agreement for another, over generated picks, searches and switches.
+- That names in Hebrew or Arabic move nothing around them. src/directions.tests works out the order from the page's text, by a small model of Unicode's rules, since a test can't ask a browser where a letter is drawn.
 - That clients can't use what's for staff, and don't see each other's names, or the staff's extra figures, in the results.
 - Simultaneous calls, lost replies and crashes. Each simulation of a race tries only about four to twenty orders, so the alternation rests on the proofs, and on the store's making one change at a time.
 - That the toss can fall either way, days and deadlines, the sending of reminders, the chance of luck, accounts, and all that the screens show, including the chart.
 
 ## The code
-- share/ has what both sides need: who wins, which coat goes where, the tally, the margins, a trial's places and its verdict.
+- share/ has what both sides need: who wins, which coat goes where, the tally, the margins, a trial's places, its verdict, and keeping a name in its own direction.
 - src/ is the server. Start with state.stet, rules.stet and access.stet. facts.stet and blinding.stet are only for proofs. The .tests files beside them open the real page for several people at once.
 - site/ is the page, which starts in site/src/app.stet. It uses Stet's look, data tables, tabs, menus, dialogs, toasts, tooltips and combobox. Stet has no part for charts, so the dots are drawn by hand.
 
