@@ -65,7 +65,9 @@ view EnrollForm(trial_id: Text, candidates: List<Candidate>, plan: Plan) {
       <button type="button" aria-pressed={not @is_new} on.click={switch_kind(false)}>
         "Has an account"
       </button>
-      <button type="button" aria-pressed={@is_new} on.click={switch_kind(true)}>"New client"</button>
+      <button type="button" aria-pressed={@is_new} on.click={switch_kind(true)}>
+        "New client"
+      </button>
     </div>
     if @is_new {
       <Field label="Name" name="name" dir="auto" required autocomplete="off"/>
@@ -106,8 +108,8 @@ const most_matches = 50
 // `on.pick` is given the client's id.
 view ClientPicker(candidates: List<Candidate>, on.pick: Text) {
   var search = ""
-  live options = candidates
-    .map(it => combobox.Option { value: it.id, label: "{isolate(it.name)} ({it.email})" })
+  live options =
+    candidates.map(it => combobox.Option { value: it.id, label: "{isolate(it.name)} ({it.email})" })
   live matches = @options.filter(option => text_search.contains(option.label, @search))
 
   // The form sends the client whose label is in the field, ignoring case. It gets there by being

@@ -43,7 +43,9 @@ view PaintScreen(id: Text, turn: Turn) at "/trials/{id}/clients/{turn}" in Shell
     <header>
       <hgroup>
         <h1>{@name}</h1>
-        <p>"No. {turn}, enrolled by {isolate(@client.technician)} on {locale.date(@client.painted_on)}"</p>
+        <p>
+          "No. {turn}, enrolled by {isolate(@client.technician)} on {locale.date(@client.painted_on)}"
+        </p>
       </hgroup>
       <StageBadge stage={@client.stage} days_worn={@client.days_worn} plan={@card.plan}/>
     </header>

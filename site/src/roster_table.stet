@@ -41,7 +41,9 @@ pub view RosterTable(trial_id: Text, roster: Roster) {
     view cell(line, field) {
       client = roster.participants.first_where(it => it.turn == line.turn) else return
       match field {
-        "name" => <a class="row-link" href="/trials/{trial_id}/clients/{line.turn}">{isolate(line.name)}</a>
+        "name" => <a class="row-link" href="/trials/{trial_id}/clients/{line.turn}">
+          {isolate(line.name)}
+        </a>
         "painted_on" => "{locale.date(line.painted_on)}"
         "left" => <HandCell client={client} hand={:left} plan={roster.plan}/>
         "right" => <HandCell client={client} hand={:right} plan={roster.plan}/>
