@@ -4,15 +4,15 @@ import server/scenarios { anonymous, wait }
 import server/two_worlds
 import ../share/plan { Plan }
 import ./account
-import ./account { joined, signed_in }
-import ./enrolling { Client, Salon, enrolling, enrolling_newcomer, new_client, open_salon }
+import ./helpers {
+  Client, Salon, enrolling, enrolling_newcomer, finish, invited, joined, new_client, new_trial,
+  open_salon, report, seen_by, signed_in, usual_plan,
+}
 import ./main { play }
-import ./people { invited }
 import ./reports
-import ./reports { finish, report, seen_by }
 import ./roster
 import ./trials
-import ./trials { new_trial, usual_plan }
+import ./people
 
 // This fails if a user can see or change what's another's, or use what's only for staff. It finds
 // each export by itself. Whatever the app is meant to share is listed here.

@@ -2,11 +2,9 @@
 // server.
 import server/scenarios { Checkpoint, checkpoint, wait }
 import ../share/coats { Assignment }
-import ./account { signed_in }
-import ./enrolling { enrolling_newcomer }
+import ./helpers { enrolling_newcomer, new_trial, signed_in }
 import ./main { play }
 import ./roster
-import ./trials { new_trial }
 
 // Enrolls right-handers who are all called Ann, two to a trial, until each coat has won a toss.
 // Returns their addresses.

@@ -3,25 +3,18 @@ import tasks
 import test_tabs { BrowserTab, css }
 import server/scenarios { checkpoint, kill, start, wait }
 import ../share/plan { Plan }
-import ./enrolling { Client, Salon, enrolling, new_client, open_salon }
+import ./helpers {
+  Client, Salon, enroll_first, enrolling, finish_coats, invited, margins_shown, new_client,
+  new_trial, open_salon, participants, places_shown, report_coats, seen_by, told, usual_plan,
+  win_for_glass,
+}
 import ./main { play }
-import ./notices { told }
 import ./people
-import ./people { invited }
-import ./places { enroll_first, places_shown }
 import ./reports
-import ./reports { seen_by }
-import ./results { finish_coats, margins_shown, report_coats }
 import ./roster
-import ./roster { participants }
 import ./trials
-import ./trials { new_trial, usual_plan }
 
 const eight_places = Plan { ..usual_plan, size: 8 }
-
-pub fn win_for_glass(salon: Salon, client: Client) {
-  finish_coats(salon, client, :perfect(1), :chipped(0))
-}
 
 // Returns the headline, the words under it and the margins, which staff and each of these clients
 // have to be shown alike.

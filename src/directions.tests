@@ -5,13 +5,11 @@ import test_tabs { BrowserTab, css, open_tab, role }
 import server/scenarios { TestClient, wait }
 import ../share/plan { Plan }
 import ./account
-import ./conclusion { win_for_glass }
-import ./enrolling { Client, Salon, agreement, enrolling, new_client, open_salon }
-import ./home { lines_shown }
+import ./helpers {
+  Client, Salon, agreement, enroll_first, enrolling, finish_coats, lines_shown, new_client,
+  new_trial, open_salon, usual_plan, win_for_glass,
+}
 import ./main { play }
-import ./places { enroll_first }
-import ./results { finish_coats }
-import ./trials { new_trial, usual_plan }
 
 fn backward(text: Str) -> Text {
   var turned = ""

@@ -1,60 +1,16 @@
-import calls { Edit, ExportCall }
+import calls { Edit }
 import tasks
 import test_tabs { BrowserTab, css, role }
-import server/scenarios { TestClient, anonymous, checkpoint, kill, start }
-import ../share/plan { TrialSize }
-import ./account { mailed_code, signed_in }
+import server/scenarios { anonymous, checkpoint, kill, start }
+import ./helpers {
+  Salon, agreement, enrolled, enrolling, enrolling_newcomer, id_of, invited, mailed_code,
+  new_client, new_trial, open_salon, participants, signed_in, usual_plan,
+}
 import ./main { play }
 import ./people
-import ./people { id_of, invited }
 import ./reset
 import ./roster
-import ./roster { participants }
 import ./trials
-import ./trials { new_trial, usual_plan }
-
-pub data Client { name: Text, id: Text, phone: TestClient }
-
-pub fn new_client(name: Str) -> Client {
-  (phone, id) = invited(name)
-  Client { name, id, phone }
-}
-
-// A trial of Glass and Diamond, with its owner and a technician called Tia.
-pub data Salon { owner: TestClient, tia: TestClient, trial: Text }
-
-pub fn open_salon(size: TrialSize = 40) -> Salon {
-  owner = signed_in("admin")
-  trial = new_trial(owner, Plan { ..usual_plan, size })
-  Salon { trial, owner, tia: invited("Tia", :technician).0 }
-}
-
-pub fn enrolling(
-  trial: Str,
-  client_id: Str,
-  dominant: Hand = :right,
-  plan: Plan = usual_plan,
-) -> ExportCall<Turn> {
-  Server.enrolling.enroll(trial, Seen.of(plan), client_id, Intake { dominant, has_agreed: true })
-}
-
-pub fn enrolling_newcomer(
-  trial: Str,
-  name: Str,
-  email: Str,
-  dominant: Hand = :right,
-  plan: Plan = usual_plan,
-) -> ExportCall<Turn> {
-  intake = Intake { dominant, has_agreed: true }
-  Server.enrolling.enroll_newcomer(trial, Seen.of(plan), name, email, intake)
-}
-
-pub fn enrolled(salon: Salon, name: Str, dominant: Hand = :right) -> Client {
-  client = new_client(name)
-  plan = salon.tia.send(Server.enrolling.desk(salon.trial)).plan
-  _ = salon.tia.send(enrolling(salon.trial, client.id, dominant, plan))
-  client
-}
 
 // Each technician's card has to be for the client whom they enrolled, and the coats have to
 // alternate.
@@ -244,8 +200,6 @@ test "a technician who is being made a client can't slip into a trial" with scen
 }
 
 // ## Through the page
-
-pub const agreement = "They've agreed to wear two coats for 14 days, without knowing which is which, and to be reminded by email."
 
 test "a technician enrolls a new client once, though the reply is lost" with scenarios, test_tabs {
   play(() => {

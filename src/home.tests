@@ -1,30 +1,18 @@
 // What a client is shown under "Your earlier trials".
 import test_tabs { css }
-import server/scenarios { TestClient, wait }
+import server/scenarios { wait }
 import ../share/plan { Plan }
 import ../share/wear { Hand }
-import ./conclusion { win_for_glass }
-import ./enrolling { Client, Salon, enrolled, enrolling, open_salon }
+import ./helpers {
+  Client, Salon, enroll_first, enrolled, enrolling, finish, finish_coats, latest, lines_shown,
+  new_trial, open_salon, participants, report_coats, seen_by, six_places, win_for_glass,
+}
 import ./main { play }
-import ./places { enroll_first }
-import ./reports { finish, latest, seen_by }
-import ./results { finish_coats, report_coats }
 import ./roster
-import ./roster { participants }
 import ./trials
-import ./trials { new_trial, usual_plan }
 
-const six_places = Plan { ..usual_plan, size: 6 }
 const glass_on_left = "Left hand: Glass · Right hand: Diamond"
 const glass_on_right = "Left hand: Diamond · Right hand: Glass"
-
-// The lines under each entry's title, from the first entry to the last.
-pub fn lines_shown(phone: TestClient) -> List<Text> {
-  tab = phone.open_tab("/")
-  lines = tab.texts(css(".list small"))
-  tab.close()
-  lines
-}
 
 // Sets up trials until the toss gives one's first client, a right-hander, Glass on this hand.
 fn first_with_glass_on(hand: Hand) -> (Salon, Client) {

@@ -1,23 +1,11 @@
 import tasks
-import server/scenarios { Checkpoint, checkpoint, kill, set_peer, start, wait }
-import ./enrolling { enrolled, open_salon }
+import server/scenarios { checkpoint, kill, set_peer, start, wait }
+import ./helpers { enroll_first, enrolled, finish, invited, open_salon, report, seen_by, told }
 import ./main { play }
 import ./people
-import ./people { invited }
-import ./places { enroll_first }
 import ./reports
-import ./reports { finish, report, seen_by }
 import ./roster
 import ./trials
-
-// Who has been told that a trial is over, with a name for each mail.
-pub fn told(since: Checkpoint) -> List<Text> {
-  wait(1m)
-  since.outgoing_calls("MAIL")
-    .filter(call => call.contains("Subject: A trial is over"))
-    .map(call => Text(call.text.cut('@').0.replace("MAIL ", "")))
-    .sorted()
-}
 
 test "only the owners who can sign in are mailed, with a link and no coat's name" with scenarios {
   play(() => {

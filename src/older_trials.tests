@@ -1,14 +1,12 @@
 // Trials that were saved before there were sizes.
 import test_tabs { css }
 import server/scenarios { wait }
-import ./account { signed_in }
-import ./enrolling { Salon, enrolled }
+import ./helpers {
+  Salon, about_to_finish, enrolled, lines_shown, margins_shown, participants, signed_in,
+  warning_up_to,
+}
 import ./home
-import ./home { lines_shown }
 import ./main { play }
-import ./reports { about_to_finish, warning_up_to }
-import ./results { margins_shown }
-import ./roster { participants }
 import ./trials
 
 // The last build without sizes wrote this store, in the first days of a scene. In Glass vs.

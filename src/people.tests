@@ -1,39 +1,15 @@
 import tasks
-import test_tabs { BrowserTab, css, open_tab }
-import server/scenarios { Checkpoint, TestClient, anonymous, checkpoint, wait }
-import ../share/plan { Plan }
-import ./account { mailed_code, signed_in }
-import ./enrolling { Salon, enrolled, enrolling, enrolling_newcomer, new_client, open_salon }
+import test_tabs { BrowserTab, css }
+import server/scenarios { TestClient, anonymous, checkpoint, wait }
+import ./helpers {
+  Salon, accept, enrolled, enrolling, enrolling_newcomer, finish, id_of, invited, listed,
+  mailed_code, new_client, open_salon, participants, signed_in, six_places,
+}
 import ./main { play }
 import ./people
-import ./reports { finish }
 import ./reset
 import ./roles { Role }
 import ./roster
-import ./roster { participants }
-import ./trials { usual_plan }
-
-// Returns someone whom the owner has invited, and their account's id.
-pub fn invited(name: Str, role: Role = :client) -> (TestClient, Text) {
-  (admin, since) = (signed_in("admin"), checkpoint())
-  admin.send(Server.people.invite(name, "{name.lower_ascii()}@example.com", role))
-  accept(name, since)
-  (signed_in(name), id_of(admin, name))
-}
-
-// Chooses a password by their newest link.
-fn accept(name: Str, since: Checkpoint) {
-  anonymous().send(Server.reset.set_password(mailed_code(name, since), "a-password"))
-}
-
-fn listed(staff: TestClient, name: Str) -> Person? {
-  everyone = staff.send(Server.people.list())
-  everyone.first_where(it => it.email == "{name.lower_ascii()}@example.com")
-}
-
-pub fn id_of(staff: TestClient, name: Str) -> Text {
-  listed(staff, name)?.id else panic("not listed")
-}
 
 test "the owner invites a technician, demotes them, and disables them" with scenarios, test_tabs {
   play(() => {
@@ -276,8 +252,6 @@ test "however old the screen is, a role changes only by the choice that names it
 }
 
 // ## The invitation of someone who has been enrolled
-
-const six_places = Plan { ..usual_plan, size: 6 }
 
 fn roster_lines(salon: Salon) -> List<Text> {
   participants(salon).map(it => "{it.turn} {it.name} {it.stage.name}")

@@ -2,38 +2,16 @@
 import tasks
 import test_tabs { css }
 import server/scenarios { checkpoint, wait }
-import ../share/plan { Plan }
-import ./enrolling {
-  Client, Salon, agreement, enrolled, enrolling, enrolling_newcomer, new_client, open_salon,
+import ./helpers {
+  agreement, enroll_first, enrolled, enrolling, enrolling_newcomer, finish, invited, new_client,
+  open_salon, participants, places_shown, seen_by, six_places,
 }
 import ./main { play }
 import ./people
-import ./people { invited }
 import ./reports
-import ./reports { finish, seen_by }
-import ./roster { participants }
 import ./trials
-import ./trials { usual_plan }
 
-const six_places = Plan { ..usual_plan, size: 6 }
 const is_full = "This trial is full, since all 6 of its places are taken."
-
-// Enrolls up to eight clients, from Ann on.
-pub fn enroll_first(salon: Salon, count: Int) -> List<Client> {
-  ["Ann", "Bo", "Cy", "Di", "Ed", "Flo", "Gus", "Hal"][..count].map(name => enrolled(salon, name))
-}
-
-// What's said of the places in the list, on the trial's screen and at its desk.
-pub fn places_shown(salon: Salon) -> List<Text> {
-  tab = salon.tia.open_tab("/")
-  var shown = tab.texts(css(".places"))
-  tab.visit("/trials/{salon.trial}")
-  shown.append(tab.texts(css(".places")))
-  tab.visit("/trials/{salon.trial}/enroll")
-  shown.append(tab.texts(css(".places")))
-  tab.close()
-  shown
-}
 
 fn everywhere(text: Text) -> List<Text> { List.filled(3, text) }
 

@@ -1,15 +1,17 @@
 import server/scenarios { Checkpoint, anonymous, checkpoint, kill, set_peer, start, wait }
 import ../share/plan { TrialDays }
 import ../share/wear { Wear }
-import ./account { signed_in }
-import ./enrolling { Client, Salon, enrolled, enrolling, enrolling_newcomer, open_salon }
+import ./enrolling
 import ./enrollment { Enrollment }
+import ./helpers
+import ./helpers {
+  Client, Salon, enrolled, enrolling_newcomer, finish, latest, new_trial, open_salon, report,
+  signed_in, usual_plan,
+}
 import ./main { play }
 import ./people
-import ./reports { finish, latest, report }
 import ./reset
 import ./state { Trial }
-import ./trials { new_trial, usual_plan }
 
 // The line that matters in each mail to Ann.
 fn requests(since: Checkpoint) -> List<Text> {
@@ -270,7 +272,7 @@ fn arrive(days: TrialDays, arrival: Arrival) {
       owner.send(Server.people.invite("Ann", "ann@example.com", :client))
       wait(24h * days_ago, jumps: 10)
       id = copy owner.send(Server.enrolling.desk(trial)).candidates[0].id
-      _ = owner.send(enrolling(trial, id, plan: plan))
+      _ = owner.send(helpers.enrolling(trial, id, plan: plan))
     }
   }
 }

@@ -1,33 +1,13 @@
-import calls { ExportCall }
 import tasks
 import test_tabs { BrowserTab, css }
 import server/scenarios { kill, set_disk_fault, start, wait }
 import ../share/wear { Wear }
-import ./enrolling { Client, Salon, enrolled, enrolling, open_salon }
-import ./home
+import ./helpers {
+  Salon, about_to_finish, enrolled, enrolling, finish, latest, new_trial, open_salon, participants,
+  report, reporting, seen_by, usual_plan, warning_up_to,
+}
 import ./main { play }
-import ./roster { participants }
-import ./trials { new_trial, usual_plan }
-
-pub fn latest(client: Client) -> Manicure {
-  :client(manicures) = client.phone.send(Server.home.overview()) else panic("they're on the staff")
-  copy manicures[0]
-}
-
-pub fn seen_by(client: Client) -> Seen<Sheet> { Seen.of(latest(client).sheet) }
-
-pub fn reporting(seen: Seen<Sheet>, left: Wear, right: Wear) -> ExportCall<()> {
-  Server.reports.save(seen, Report { left, right })
-}
-
-pub fn report(client: Client, left: Wear, right: Wear) {
-  client.phone.send(reporting(seen_by(client), left, right))
-}
-
-pub fn finish(client: Client, left: Wear, right: Wear) {
-  report(client, left, right)
-  client.phone.send(Server.reports.make_final(seen_by(client)))
-}
+import ./roster
 
 test "a report can be corrected until it's final, and then stays through a restart" with scenarios {
   play(() => {
@@ -173,19 +153,6 @@ test "a client checks in, reports a chip, confirms the other hand and finishes"
     expect latest(ann).stage is :final
     expect latest(ann).sheet.report == Report { left: :perfect(7), right: :chipped(5) }
   })
-}
-
-pub fn warning_up_to(last_day: Int) -> Text {
-  "It would help us more if you reported each hand up to its first chip, or up to day {last_day}."
-}
-
-// Returns a tab in which the client is being asked whether to make this report final.
-pub fn about_to_finish(client: Client, left: Wear, right: Wear) -> BrowserTab {
-  report(client, left, right)
-  tab = client.phone.open_tab("/")
-  tab.click("Finish and see the coats")
-  expect tab.has_text(css("dialog"), "You won't be able to change your report afterward.")
-  tab
 }
 
 test "a client is warned that their report would be cut short, and can still finish"

@@ -1,16 +1,17 @@
 import test_tabs { BrowserTab, css, role }
 import server/scenarios { wait }
-import ../share/wear { Report, Wear }
-import ./enrolling { Client, Salon, enrolled, enrolling, new_client, open_salon }
+import ../share/wear { Report }
+import ./helpers {
+  Client, Salon, enrolled, enrolling, finish, finish_coats, margins_shown, new_client, new_trial,
+  open_salon, report, report_coats, seen_by, tossed_names,
+}
 import ./main { play }
 import ./reports
-import ./reports { finish, report, seen_by }
-import ./roster { participants, tossed_names }
-import ./trials { new_trial }
+import ./roster
 
 // Nine clients, twelve days in. The coat that won the toss has three wins, and the other has one.
 // Returns Ann, who has finished, and Gus, who hasn't.
-pub fn busy_trial(salon: Salon) -> (Client, Client) {
+fn busy_trial(salon: Salon) -> (Client, Client) {
   (ann, bo) = (enrolled(salon, "Ann", :right), enrolled(salon, "Bo", :right))
   (cy, di) = (enrolled(salon, "Cy", :left), enrolled(salon, "Di", :left))
   [ed, flo, gus, hal, _] = ["Ed", "Flo", "Gus", "Hal", "Ivy"].map(name => enrolled(salon, name))
@@ -99,26 +100,6 @@ test "the owner's open screen follows a report as it becomes final" with scenari
     finish(ann, :chipped(0), :perfect(1))
     expect scenarios.becomes_true(15s, () => tab.is_visible("1 win"))
   })
-}
-
-// The client reports this of their two coats, whichever hands those are on.
-pub fn report_coats(salon: Salon, client: Client, glass: Wear, diamond: Wear) {
-  card = participants(salon).last_where(it => it.name == client.name) else panic("not enrolled")
-  if card.coats.left is :a {
-    report(client, glass, diamond)
-  } else {
-    report(client, diamond, glass)
-  }
-}
-
-pub fn finish_coats(salon: Salon, client: Client, glass: Wear, diamond: Wear) {
-  report_coats(salon, client, glass, diamond)
-  client.phone.send(Server.reports.make_final(seen_by(client)))
-}
-
-// What's said of Glass's margin, and of Diamond's.
-pub fn margins_shown(tab: BrowserTab) -> List<Text> {
-  ["a", "b"].map(coat => tab.texts(css(".side.coat-{coat} .margin")).join(""))
 }
 
 test "staff and clients are told by how much each coat typically wins" with scenarios, test_tabs {

@@ -1,15 +1,12 @@
 import tasks
 import test_tabs { css }
 import server/scenarios
-import ./enrolling { Salon, enrolled, enrolling, open_salon }
+import ./helpers {
+  Salon, enrolled, enrolling, finish, new_trial, open_salon, participants, report, reporting,
+  seen_by, tossed_names, usual_plan,
+}
 import ./main { play }
 import ./reports
-import ./reports { finish, report, reporting, seen_by }
-import ./trials { new_trial, usual_plan }
-
-pub fn participants(salon: Salon) -> List<Participant> {
-  salon.tia.send(Server.roster.of_trial(salon.trial)).participants
-}
 
 test "the coat on the dominant hand alternates, whichever hand that is" with scenarios {
   play(() => {
@@ -120,13 +117,6 @@ test "a client's first report and their withdrawal by staff can't cross" with sc
 }
 
 // ## Through the page
-
-// The names of the coats on the first client's dominant hand and on their other one. Tests go by
-// these, since the toss is random.
-pub fn tossed_names(salon: Salon) -> (Text, Text) {
-  first = participants(salon)[0]
-  if first.coats.on(first.dominant) is :a { ("Glass", "Diamond") } else { ("Diamond", "Glass") }
-}
 
 test "the roster and each client's card say which coat is on which hand" with scenarios, test_tabs {
   play(() => {

@@ -7,20 +7,19 @@ import ../share/plan { Plan }
 import ../share/progress { Standing }
 import ../share/tally { Tally }
 import ../share/wear { Hand, Report, Wear }
-import ./account { signed_in }
-import ./enrolling { Client, enrolling, new_client }
 import ./enrollment { Stage }
+import ./helpers {
+  Client, enrolling, finish, new_client, new_trial, report, signed_in, told, usual_plan,
+}
 import ./home
 import ./main { play }
-import ./notices { told }
 import ./people
 import ./reports
-import ./reports { Manicure, Sheet, finish }
+import ./reports { Manicure, Sheet }
 import ./results
 import ./roster
 import ./roster { Balance }
 import ./trials
-import ./trials { new_trial, usual_plan }
 
 const last_day = 3
 const day_it_closes = 11

@@ -2,7 +2,7 @@
 // would notice if a rule were weakened or removed.
 import ../share/wear { Day, Report }
 import ./enrollment { Stage }
-import ./trials { usual_plan }
+import ./helpers { usual_plan }
 
 // In the trial "t", Ann's report is blank, Cy's is final and Di's has a chip. In "other", Ed has
 // reported one hand perfect. Nobody is in "empty" or "paused". Tom left the staff when there was

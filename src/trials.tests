@@ -1,20 +1,13 @@
 import test_tabs { css }
-import server/scenarios { TestClient, anonymous }
+import server/scenarios { anonymous }
 import ../share/plan { TrialSize }
-import ./account { joined, signed_in }
-import ./enrolling { Salon, enrolled, enrolling, new_client, open_salon }
+import ./helpers {
+  Salon, enrolled, enrolling, finish, invited, joined, new_client, new_trial, open_salon, signed_in,
+  usual_plan,
+}
 import ./home
 import ./main { play }
-import ./people { invited }
-import ./reports { finish }
 import ./roster
-
-pub const usual_plan = Plan { coat_a: "Glass", coat_b: "Diamond", zone: "UTC", size: 40 }
-
-// Sets up a trial, and returns its id.
-pub fn new_trial(owner: TestClient, plan: Plan = usual_plan) -> Text {
-  owner.send(Server.trials.set_up(plan))
-}
 
 test "only the owner sets up a trial" with scenarios {
   play(() => {

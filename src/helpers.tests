@@ -1,0 +1,243 @@
+// The helpers that more than one file of tests uses, inside main.tests's `play`.
+//
+// `Server.FILE.NAME(…)` makes the call that the page would. A client's `send` sends it and returns
+// the result, or fails as it would on the page. `post_call` returns the whole reply.
+import calls { ExportCall, Seen }
+import test_tabs { BrowserTab, css }
+import server/scenarios {
+  Checkpoint, Reply, TestClient, anonymous, as_user, becomes_true, checkpoint, last_as_reply, wait,
+}
+import ../share/coats { Turn }
+import ../share/joining { anyone_may_join }
+import ../share/plan { Plan, TrialSize }
+import ../share/wear { Hand, Report, Wear }
+import ./account
+import ./enrolling { Intake }
+import ./home
+import ./people { Person }
+import ./reports { Manicure, Sheet }
+import ./reset
+import ./roles { Role }
+import ./roster { Participant }
+import ./trials
+
+// ## Mail
+
+// Returns the code in the newest mail to them, which starts with that or with a link that ends in
+// it.
+pub fn mailed_code(name: Str, since: Checkpoint) -> Text {
+  to_them: Text = "MAIL {name.lower_ascii()}@example.com"
+  expect becomes_true(20s, () => not since.outgoing_calls(to_them).is_empty())
+  line = copy last_as_reply(since.outgoing_calls(to_them)).body.lines()[0]
+  Text(line.cut('#').1 else line)
+}
+
+// Who has been told that a trial is over, with a name for each mail.
+pub fn told(since: Checkpoint) -> List<Text> {
+  wait(1m)
+  since.outgoing_calls("MAIL")
+    .filter(call => call.contains("Subject: A trial is over"))
+    .map(call => Text(call.text.cut('@').0.replace("MAIL ", "")))
+    .sorted()
+}
+
+// ## Accounts
+
+// The settings in `play` add an admin, who is `signed_in("admin")`.
+pub fn signed_in(name: Str) -> TestClient {
+  signing_in = Server.account.sign_in("{name}@example.com", "a-password")
+  as_user(name).with_login(anonymous().post_call(signing_in))
+}
+
+pub fn joined(name: Str) -> TestClient {
+  if not anyone_may_join { return invited(name).0 }
+  since = checkpoint()
+  _ = post_join(name, none)
+  as_user(name).with_login(post_join(name, mailed_code(name, since)))
+}
+
+pub fn post_join(name: Str, code: Text?) -> Reply {
+  anonymous().post_call(Server.account.join(name, "{name}@example.com", "a-password", code))
+}
+
+// Returns someone whom the owner has invited, and their account's id.
+pub fn invited(name: Str, role: Role = :client) -> (TestClient, Text) {
+  (admin, since) = (signed_in("admin"), checkpoint())
+  admin.send(Server.people.invite(name, "{name.lower_ascii()}@example.com", role))
+  accept(name, since)
+  (signed_in(name), id_of(admin, name))
+}
+
+// Chooses a password by their newest link.
+pub fn accept(name: Str, since: Checkpoint) {
+  anonymous().send(Server.reset.set_password(mailed_code(name, since), "a-password"))
+}
+
+pub fn listed(staff: TestClient, name: Str) -> Person? {
+  everyone = staff.send(Server.people.list())
+  everyone.first_where(it => it.email == "{name.lower_ascii()}@example.com")
+}
+
+pub fn id_of(staff: TestClient, name: Str) -> Text {
+  listed(staff, name)?.id else panic("not listed")
+}
+
+pub data Client { name: Text, id: Text, phone: TestClient }
+
+pub fn new_client(name: Str) -> Client {
+  (phone, id) = invited(name)
+  Client { name, id, phone }
+}
+
+// ## A salon and its trials
+
+pub const usual_plan = Plan { coat_a: "Glass", coat_b: "Diamond", zone: "UTC", size: 40 }
+pub const six_places = Plan { ..usual_plan, size: 6 }
+
+// Sets up a trial, and returns its id.
+pub fn new_trial(owner: TestClient, plan: Plan = usual_plan) -> Text {
+  owner.send(Server.trials.set_up(plan))
+}
+
+// A trial of Glass and Diamond, with its owner and a technician called Tia.
+pub data Salon { owner: TestClient, tia: TestClient, trial: Text }
+
+pub fn open_salon(size: TrialSize = 40) -> Salon {
+  owner = signed_in("admin")
+  trial = new_trial(owner, Plan { ..usual_plan, size })
+  Salon { trial, owner, tia: invited("Tia", :technician).0 }
+}
+
+pub fn participants(salon: Salon) -> List<Participant> {
+  salon.tia.send(Server.roster.of_trial(salon.trial)).participants
+}
+
+// The names of the coats on the first client's dominant hand and on their other one. Tests go by
+// these, since the toss is random.
+pub fn tossed_names(salon: Salon) -> (Text, Text) {
+  first = participants(salon)[0]
+  if first.coats.on(first.dominant) is :a { ("Glass", "Diamond") } else { ("Diamond", "Glass") }
+}
+
+// ## Enrolling
+
+pub fn enrolling(
+  trial: Str,
+  client_id: Str,
+  dominant: Hand = :right,
+  plan: Plan = usual_plan,
+) -> ExportCall<Turn> {
+  Server.enrolling.enroll(trial, Seen.of(plan), client_id, Intake { dominant, has_agreed: true })
+}
+
+pub fn enrolling_newcomer(
+  trial: Str,
+  name: Str,
+  email: Str,
+  dominant: Hand = :right,
+  plan: Plan = usual_plan,
+) -> ExportCall<Turn> {
+  intake = Intake { dominant, has_agreed: true }
+  Server.enrolling.enroll_newcomer(trial, Seen.of(plan), name, email, intake)
+}
+
+pub fn enrolled(salon: Salon, name: Str, dominant: Hand = :right) -> Client {
+  client = new_client(name)
+  plan = salon.tia.send(Server.enrolling.desk(salon.trial)).plan
+  _ = salon.tia.send(enrolling(salon.trial, client.id, dominant, plan))
+  client
+}
+
+// Enrolls up to eight clients, from Ann on.
+pub fn enroll_first(salon: Salon, count: Int) -> List<Client> {
+  ["Ann", "Bo", "Cy", "Di", "Ed", "Flo", "Gus", "Hal"][..count].map(name => enrolled(salon, name))
+}
+
+// ## Reporting
+
+pub fn latest(client: Client) -> Manicure {
+  :client(manicures) = client.phone.send(Server.home.overview()) else panic("they're on the staff")
+  copy manicures[0]
+}
+
+pub fn seen_by(client: Client) -> Seen<Sheet> { Seen.of(latest(client).sheet) }
+
+pub fn reporting(seen: Seen<Sheet>, left: Wear, right: Wear) -> ExportCall<()> {
+  Server.reports.save(seen, Report { left, right })
+}
+
+pub fn report(client: Client, left: Wear, right: Wear) {
+  client.phone.send(reporting(seen_by(client), left, right))
+}
+
+pub fn finish(client: Client, left: Wear, right: Wear) {
+  report(client, left, right)
+  client.phone.send(Server.reports.make_final(seen_by(client)))
+}
+
+// The client reports this of their two coats, whichever hands those are on.
+pub fn report_coats(salon: Salon, client: Client, glass: Wear, diamond: Wear) {
+  card = participants(salon).last_where(it => it.name == client.name) else panic("not enrolled")
+  if card.coats.left is :a {
+    report(client, glass, diamond)
+  } else {
+    report(client, diamond, glass)
+  }
+}
+
+pub fn finish_coats(salon: Salon, client: Client, glass: Wear, diamond: Wear) {
+  report_coats(salon, client, glass, diamond)
+  client.phone.send(Server.reports.make_final(seen_by(client)))
+}
+
+pub fn win_for_glass(salon: Salon, client: Client) {
+  finish_coats(salon, client, :perfect(1), :chipped(0))
+}
+
+// ## Screens
+
+pub fn sign_in_by_form(tab: BrowserTab, name: Str, password: Str) {
+  tab.type("Email", "{name}@example.com")
+  tab.type("Password", password)
+  tab.click("Sign in")
+}
+
+pub const agreement = "They've agreed to wear two coats for 14 days, without knowing which is which, and to be reminded by email."
+
+pub fn warning_up_to(last_day: Int) -> Text {
+  "It would help us more if you reported each hand up to its first chip, or up to day {last_day}."
+}
+
+// Returns a tab in which the client is being asked whether to make this report final.
+pub fn about_to_finish(client: Client, left: Wear, right: Wear) -> BrowserTab {
+  report(client, left, right)
+  tab = client.phone.open_tab("/")
+  tab.click("Finish and see the coats")
+  expect tab.has_text(css("dialog"), "You won't be able to change your report afterward.")
+  tab
+}
+
+// What's said of the places in the list, on the trial's screen and at its desk.
+pub fn places_shown(salon: Salon) -> List<Text> {
+  tab = salon.tia.open_tab("/")
+  var shown = tab.texts(css(".places"))
+  tab.visit("/trials/{salon.trial}")
+  shown.append(tab.texts(css(".places")))
+  tab.visit("/trials/{salon.trial}/enroll")
+  shown.append(tab.texts(css(".places")))
+  tab.close()
+  shown
+}
+
+// What's said of Glass's margin, and of Diamond's.
+pub fn margins_shown(tab: BrowserTab) -> List<Text> {
+  ["a", "b"].map(coat => tab.texts(css(".side.coat-{coat} .margin")).join(""))
+}
+
+// The lines under each entry's title, from the first entry to the last.
+pub fn lines_shown(phone: TestClient) -> List<Text> {
+  tab = phone.open_tab("/")
+  lines = tab.texts(css(".list small"))
+  tab.close()
+  lines
+}
