@@ -5,8 +5,8 @@ import server/two_worlds
 import ../share/plan { Plan }
 import ./account
 import ./helpers {
-  Client, Salon, enrolling, enrolling_newcomer, finish, invited, joined, new_client, new_trial,
-  open_salon, report, seen_by, signed_in, usual_plan,
+  Client, Salon, finish, invited, joined, new_client, open_salon, open_salon_alone, report, seen_by,
+  signed_in, usual_plan,
 }
 import ./main { play }
 import ./reports
@@ -27,12 +27,13 @@ test "each route keeps users apart" with scenarios {
 // A client who has been through an earlier trial. two_worlds takes its arguments from the calls
 // that have worked, so this makes each that it can't make up.
 fn veteran(salon: Salon, name: Str) -> Client {
-  (client, earlier) = (new_client(name), new_trial(salon.owner))
-  plan = Plan { ..usual_plan, days: 7 }
-  _ = salon.owner.send(Server.trials.change_plan(earlier, Edit.of(usual_plan, plan)))
-  _ = salon.tia.send(enrolling(earlier, client.id, plan: plan))
+  client = new_client(name)
+  var earlier = salon.with_new_trial()
+  shorter = Edit.of(earlier.plan, Plan { ..earlier.plan, days: 7 })
+  earlier.plan = salon.owner.send(Server.trials.change_plan(earlier.trial, shorter))
+  _ = salon.tia.send(earlier.enrolling(client.id))
   client.phone.send(Server.reports.withdraw(seen_by(client)))
-  _ = salon.tia.send(enrolling(earlier, client.id, plan: plan))
+  _ = salon.tia.send(earlier.enrolling(client.id))
   finish(client, :chipped(0), :perfect(0))
   reply = client.phone.post_call(Server.account.change_password("a-password", "a-password"))
   Client { ..client, phone: client.phone.with_login(reply) }
@@ -71,10 +72,10 @@ test "nothing that a client reads or does depends on which coat is on which hand
     _ = worlds.secretly(
       owner: salon.tia,
       outsiders: [bo.phone, anonymous()],
-      () => salon.tia.post_call(enrolling(salon.trial, ann.id)),
+      () => salon.tia.post_call(salon.enrolling(ann.id)),
     )
 
-    _ = salon.tia.send(enrolling(salon.trial, bo.id))
+    _ = salon.tia.send(salon.enrolling(bo.id))
     wait(24h * day + 10h, jumps: 10)  // It's now evening, after any reminder.
     expect bo.phone.send(Server.reports.make_final(seen_by(bo))) fails _
     expect report(bo, :chipped(0), :perfect(day + 1)) fails _
@@ -97,9 +98,9 @@ test "a client who hasn't finished can't tell that their trial has been ended" w
   two_worlds.run(play, worlds => {
     salon = open_salon()
     (bo, cy) = (veteran(salon, "Bo"), veteran(salon, "Cy"))
-    for client in [bo, cy] { _ = salon.tia.send(enrolling(salon.trial, client.id)) }
+    for client in [bo, cy] { _ = salon.tia.send(salon.enrolling(client.id)) }
     cy.phone.send(Server.reports.withdraw(seen_by(cy)))
-    _ = salon.tia.send(enrolling_newcomer(salon.trial, "Di", "di@example.com"))
+    _ = salon.tia.send(salon.enrolling_newcomer("Di", "di@example.com"))
     _ = worlds.secretly(
       owner: salon.owner,
       outsiders: [bo.phone, cy.phone, anonymous()],
@@ -118,9 +119,9 @@ test "a client who hasn't finished can't tell that another has" with scenarios {
   two_worlds.run(play, worlds => {
     salon = open_salon()
     (ann, bo, cy) = (new_client("Ann"), veteran(salon, "Bo"), veteran(salon, "Cy"))
-    for client in [ann, bo, cy] { _ = salon.tia.send(enrolling(salon.trial, client.id)) }
+    for client in [ann, bo, cy] { _ = salon.tia.send(salon.enrolling(client.id)) }
     for client in [bo, cy] { client.phone.send(Server.reports.withdraw(seen_by(client))) }
-    _ = salon.tia.send(enrolling(salon.trial, bo.id))
+    _ = salon.tia.send(salon.enrolling(bo.id))
     wait(24h)
     report(ann, :chipped(0), :perfect(1))
     finishing = Server.reports.make_final(seen_by(ann))
@@ -153,12 +154,12 @@ fn set_up_users(name: Str) -> Customer {
   for role in [Role.technician, :owner] { admin.send(Server.people.set_role(promoted_id, role)) }
 
   // The client has finished one trial, and is on their second try at another.
-  plans = ["old", "new"].map(age => Plan { ..usual_plan, coat_a: "{age}-{name}" })
-  trials = plans.map(plan => new_trial(admin, plan))
-  _ = clerk.send(enrolling(trials[0], client.id, plan: plans[0]))
+  earlier = open_salon_alone(Plan { ..usual_plan, coat_a: "old-{name}" })
+  current = earlier.with_new_trial(Plan { ..usual_plan, coat_a: "new-{name}" })
+  _ = clerk.send(earlier.enrolling(client.id))
   finish(client, :chipped(0), :perfect(0))
-  joining_new = enrolling(trials[1], client.id, plan: plans[1])
-  clerk.send(Server.roster.withdraw(trials[1], clerk.send(joining_new)))
+  joining_new = current.enrolling(client.id)
+  clerk.send(Server.roster.withdraw(current.trial, clerk.send(joining_new)))
   _ = clerk.send(joining_new)
   report(client, :perfect(0), :perfect(0))
 

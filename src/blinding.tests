@@ -2,21 +2,21 @@
 // server.
 import server/scenarios { Checkpoint, checkpoint, wait }
 import ../share/coats { Assignment }
-import ./helpers { enrolling_newcomer, new_trial, signed_in }
+import ./helpers { open_salon_alone }
 import ./main { play }
 import ./roster
 
 // Enrolls right-handers who are all called Ann, two to a trial, until each coat has won a toss.
 // Returns their addresses.
 fn enroll_twins() -> List<Text> {
-  owner = signed_in("admin")
   var addresses = List<Text>(), seen = Set<(Turn, Assignment)>()
   while seen.size < 4 {
-    trial = new_trial(owner)
+    salon = open_salon_alone()
     for _ in 0..2 {
       address: Text = "ann{addresses.size}@example.com"
-      turn = owner.send(enrolling_newcomer(trial, "Ann", address))
-      seen.add((turn, owner.send(Server.roster.card(trial, turn)).participant.coats))
+      turn = salon.owner.send(salon.enrolling_newcomer("Ann", address))
+      card = salon.owner.send(Server.roster.card(salon.trial, turn))
+      seen.add((turn, card.participant.coats))
       addresses.push(address)
     }
   }

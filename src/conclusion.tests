@@ -4,9 +4,8 @@ import test_tabs { BrowserTab, css }
 import server/scenarios { checkpoint, kill, start, wait }
 import ../share/plan { Plan }
 import ./helpers {
-  Client, Salon, enroll_first, enrolling, finish_coats, invited, margins_shown, new_client,
-  new_trial, open_salon, participants, places_shown, report_coats, seen_by, told, usual_plan,
-  win_for_glass,
+  Client, Salon, enroll_first, finish_coats, invited, margins_shown, new_client, open_salon,
+  participants, places_shown, report_coats, seen_by, six_places, told, usual_plan, win_for_glass,
 }
 import ./main { play }
 import ./people
@@ -38,7 +37,7 @@ fn read_and_close(tab: BrowserTab) -> (Text, Text, List<Text>) {
 }
 
 fn check_is_refused(salon: Salon, latecomer: Client, reason: Str) {
-  adding = enrolling(salon.trial, latecomer.id, plan: eight_places)
+  adding = salon.enrolling(latecomer.id)
   expect salon.tia.send(adding) fails e and e.message == reason
   for is_enrolling in [true, false] {
     expect salon.owner.send(Server.trials.set_enrolling(salon.trial, is_enrolling)) fails e
@@ -57,7 +56,7 @@ test "a trial concludes as its last deadline passes, though the server was down"
     with scenarios, test_tabs {
   set_time_limit(2m)
   play(() => {
-    (salon, since, _) = (open_salon(size: 6), checkpoint(), invited("Olga", :owner))
+    (salon, since, _) = (open_salon(six_places), checkpoint(), invited("Olga", :owner))
     salon.owner.send(Server.people.set_disabled(invited("Pam", :owner).1, true))
     clients = enroll_first(salon, 6)
     wait(24h * 9)
@@ -87,9 +86,7 @@ test "a trial concludes as its last deadline passes, though the server was down"
 test "a trial that's over is listed under Finished, below even an older one that's running"
     with scenarios, test_tabs {
   play(() => {
-    running = open_salon()
-    plan = Plan { ..usual_plan, coat_b: "Pearl", size: 6 }
-    salon = Salon { ..running, trial: new_trial(running.owner, plan) }
+    salon = open_salon().with_new_trial(Plan { ..six_places, coat_b: "Pearl" })
     clients = enroll_first(salon, 6)
     tab = salon.tia.open_tab("/")
     expect tab.texts(css("main h2")) == ["Glass vs. Pearl", "Glass vs. Diamond"]
@@ -105,7 +102,7 @@ test "a lead that looks clear along the way can end in no clear difference"
     with scenarios, test_tabs {
   set_time_limit(2m)
   play(() => {
-    salon = open_salon(size: 8)
+    salon = open_salon(eight_places)
     clients = enroll_first(salon, 8)
     wait(24h)
     for client in clients[..7] { win_for_glass(salon, client) }
@@ -126,7 +123,7 @@ test "the owner ends a trial, which has a verdict only if its open reports fill 
     with scenarios, test_tabs {
   set_time_limit(2m)
   play(() => {
-    (salon, ivy) = (open_salon(size: 8), new_client("Ivy"))
+    (salon, ivy) = (open_salon(eight_places), new_client("Ivy"))
     clients = enroll_first(salon, each(7, 8))
     wait(24h)
     for client in clients[..6] { win_for_glass(salon, client) }
@@ -224,7 +221,7 @@ test "a technician is asked again if the trial is ended before their withdrawal 
   set_time_limit(2m)
   (is_on_its_way, confirms) = (each(false, true), each(false, true))
   play(() => {
-    salon = open_salon(size: 6)
+    salon = open_salon(six_places)
     (flo, tab) = waiting_for_flo(salon)
     tab.click("Withdraw this client")
     if is_on_its_way {
@@ -253,7 +250,7 @@ test "one confirmation is enough if it had the warning, or enrollment is only st
     with scenarios, test_tabs {
   is_ended = each(false, true)
   play(() => {
-    salon = open_salon(size: 6)
+    salon = open_salon(six_places)
     (_, tab) = waiting_for_flo(salon)
     if is_ended { salon.owner.send(Server.trials.end(salon.trial)) }
     tab.reload()
@@ -271,14 +268,14 @@ test "one confirmation is enough if it had the warning, or enrollment is only st
 
 test "an enrollment and the trial's ending can't cross" with scenarios {
   play(() => {
-    (salon, bo) = (open_salon(size: 8), new_client("Bo"))
+    (salon, bo) = (open_salon(eight_places), new_client("Bo"))
     finish_coats(salon, enroll_first(salon, 1)[0], :chipped(0), :chipped(0))
     simulate(only: [], () => {
       replies = tasks.map_index(2, i => {
         if i == 0 {
           salon.owner.post_call(Server.trials.end(salon.trial))
         } else {
-          salon.tia.post_call(enrolling(salon.trial, bo.id, plan: eight_places))
+          salon.tia.post_call(salon.enrolling(bo.id))
         }
       })
 

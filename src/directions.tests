@@ -6,8 +6,8 @@ import server/scenarios { TestClient, wait }
 import ../share/plan { Plan }
 import ./account
 import ./helpers {
-  Client, Salon, agreement, enroll_first, enrolling, finish_coats, lines_shown, new_client,
-  new_trial, open_salon, usual_plan, win_for_glass,
+  Client, Salon, agreement, enroll_first, finish_coats, lines_shown, new_client, open_salon,
+  six_places, usual_plan, win_for_glass,
 }
 import ./main { play }
 
@@ -58,8 +58,7 @@ test "an earlier trial's score is drawn in the same order whatever its coats are
     with scenarios, test_tabs {
   (coat_a, coat_b) = each(("זכוכית", "יהלום"), ("زجاج", "ماس"))
   play(() => {
-    (usual, plan) = (open_salon(), Plan { ..usual_plan, coat_a, coat_b, size: 6 })
-    salon = Salon { ..usual, trial: new_trial(usual.owner, plan) }
+    salon = open_salon(Plan { ..six_places, coat_a, coat_b })
     clients = enroll_first(salon, 3)
     wait(24h)
     win_for_glass(salon, clients[0])
@@ -101,11 +100,10 @@ fn rename(person: TestClient, name: Str) {
 
 // Tia has enrolled Ann in the salon's trial.
 fn named_salon() -> (Salon, Client) {
-  usual = open_salon()
-  (salon, ann) = (Salon { ..usual, trial: new_trial(usual.owner, named_plan) }, new_client("Ann"))
+  (salon, ann) = (open_salon(named_plan), new_client("Ann"))
   rename(salon.tia, technician)
   rename(ann.phone, client_name)
-  _ = salon.tia.send(enrolling(salon.trial, ann.id, plan: named_plan))
+  _ = salon.tia.send(salon.enrolling(ann.id))
   wait(24h)
   (salon, Client { ..ann, name: client_name })
 }
@@ -129,12 +127,12 @@ test "it's the same on the staff's screens, and in their questions and refusals"
   set_time_limit(2m)
   play(() => {
     (salon, ann) = named_salon()
-    (trial, empty) = (salon.trial, new_trial(salon.owner, named_plan))
+    (trial, empty) = (salon.trial, salon.with_new_trial(named_plan))
     tab = salon.owner.open_tab("/")
     questions: List<(Text, List<Text>)> = [
       ("/trials/{trial}", ["End the trial"]),
       ("/trials/{trial}/clients/1", ["Withdraw this client"]),
-      ("/trials/{empty}/edit", ["Delete the trial"]),
+      ("/trials/{empty.trial}/edit", ["Delete the trial"]),
       ("/people", ["Change ann@example.com", "Make owner"]),
     ]
 
@@ -152,7 +150,7 @@ test "it's the same on the staff's screens, and in their questions and refusals"
     }
 
     check_line(tab.attribute(css(".client"), "data-tip") else panic("there's no tooltip"))
-    tab.visit("/trials/{empty}/enroll")
+    tab.visit("/trials/{empty.trial}/enroll")
     tab.type("Client", client_name)
     check_screen(tab)
     tab.click(role(:option))
@@ -162,7 +160,7 @@ test "it's the same on the staff's screens, and in their questions and refusals"
     for label in ["Left hand", agreement] { tab.click(label) }
     tab.set_network(:late_request(5s))
     tab.click("Enroll and show the coats")
-    _ = salon.tia.send(enrolling(empty, ann.id, plan: named_plan))
+    _ = salon.tia.send(empty.enrolling(ann.id))
     wait(10s)
     expect tab.has_text(css("form"), "is already enrolled")
     check_screen(tab)

@@ -3,8 +3,8 @@ import tasks
 import test_tabs { BrowserTab, css, role }
 import server/scenarios { anonymous, checkpoint, kill, start }
 import ./helpers {
-  Salon, agreement, enrolled, enrolling, enrolling_newcomer, id_of, invited, mailed_code,
-  new_client, new_trial, open_salon, participants, signed_in, usual_plan,
+  Salon, agreement, enrolled, id_of, invited, mailed_code, new_client, open_salon, open_salon_alone,
+  participants, signed_in, usual_plan,
 }
 import ./main { play }
 import ./people
@@ -33,8 +33,7 @@ test "simultaneous enrollments each get a turn of their own, and the coats alter
     (names, hands) = (["Ann", "Bo", "Cy", "Di"], [Hand.left, :right, :right, :left])
     (staff, clients) = ([salon.tia, salon.owner], names.map(new_client))
     simulate(only: [], () => {
-      turns =
-        tasks.map_index(4, i => staff[i % 2].send(enrolling(salon.trial, clients[i].id, hands[i])))
+      turns = tasks.map_index(4, i => staff[i % 2].send(salon.enrolling(clients[i].id, hands[i])))
       expect turns.sorted() == [1, 2, 3, 4]
       check_cards(salon, turns, names, hands)
     })
@@ -43,13 +42,12 @@ test "simultaneous enrollments each get a turn of their own, and the coats alter
 
 test "newcomers who are enrolled at once get alternating coats too" with scenarios {
   play(() => {
-    owner = signed_in("admin")
-    salon = Salon { trial: new_trial(owner), tia: owner, owner }
+    salon = open_salon_alone()
     (names, hands) = (["Ann", "Bo", "Cy"], [Hand.right, :left, :right])
     simulate(only: [], () => {
       turns = tasks.map_index(3, i => {
         email: Text = "{names[i]}@example.com"
-        salon.owner.send(enrolling_newcomer(salon.trial, names[i], email, hands[i]))
+        salon.owner.send(salon.enrolling_newcomer(names[i], email, hands[i]))
       })
 
       check_cards(salon, turns, names, hands)
@@ -60,8 +58,8 @@ test "newcomers who are enrolled at once get alternating coats too" with scenari
 test "of two technicians who enroll the same client at once, one is refused" with scenarios {
   play(() => {
     (salon, ann) = (open_salon(), new_client("Ann"))
-    (staff, trials) = ([salon.tia, salon.owner], [salon.trial, new_trial(salon.owner)])
-    replies = tasks.map_index(2, i => staff[i].post_call(enrolling(trials[i], ann.id)))
+    (staff, trials) = ([salon.tia, salon.owner], [salon, salon.with_new_trial()])
+    replies = tasks.map_index(2, i => staff[i].post_call(trials[i].enrolling(ann.id)))
     expect replies.count(reply => reply.status() == 200) == 1
     expect replies.count(reply => reply.contains("Ann is already enrolled")) == 1
   })
@@ -71,13 +69,15 @@ test "an enrollment takes one turn, even if the server crashes and it's sent aga
   play(() => {
     (salon, ann, bo) = (open_salon(), new_client("Ann"), new_client("Bo"))
     same_call = salon.tia.with_header("idempotency-key", "enroll-ann")
-    _ = simulate(() => same_call.post_call(enrolling(salon.trial, ann.id)))
-    expect same_call.send(enrolling(salon.trial, ann.id)) == 1
+    _ = simulate(() => same_call.post_call(salon.enrolling(ann.id)))
+    expect same_call.send(salon.enrolling(ann.id)) == 1
     kill()
     start([])
-    expect salon.tia.send(enrolling(salon.trial, bo.id)) == 2
+    expect salon.tia.send(salon.enrolling(bo.id)) == 2
   })
 }
+
+fn without_trial(salon: Salon) -> Salon { Salon { ..salon, trial: "no-trial" } }
 
 test "only a willing client with a working account is enrolled, and only by staff" with scenarios {
   play(() => {
@@ -85,17 +85,17 @@ test "only a willing client with a working account is enrolled, and only by staf
     intake = Intake { dominant: :left, has_agreed: false }
     unasked = Server.enrolling.enroll(salon.trial, Seen.of(usual_plan), ann.id, intake)
     expect salon.tia.send(unasked) fails e and e.field == "has_agreed"
-    expect ann.phone.send(enrolling(salon.trial, ann.id)) fails e and e.kind is :forbidden
-    expect anonymous().send(enrolling(salon.trial, ann.id)) fails e and e.kind is :signed_out
-    expect salon.tia.send(enrolling("no-trial", ann.id)) fails e and e.kind is :not_found
-    expect salon.tia.send(enrolling(salon.trial, "nobody")) fails e and e.kind is :not_found
-    expect salon.tia.send(enrolling(salon.trial, invited("Uma", :technician).1)) fails e
+    expect ann.phone.send(salon.enrolling(ann.id)) fails e and e.kind is :forbidden
+    expect anonymous().send(salon.enrolling(ann.id)) fails e and e.kind is :signed_out
+    expect salon.tia.send(without_trial(salon).enrolling(ann.id)) fails e and e.kind is :not_found
+    expect salon.tia.send(salon.enrolling("nobody")) fails e and e.kind is :not_found
+    expect salon.tia.send(salon.enrolling(invited("Uma", :technician).1)) fails e
       and e.message == "Uma is on the staff, and could see which coat is which."
     salon.tia.send(Server.people.set_disabled(bo.id, true))
-    expect salon.tia.send(enrolling(salon.trial, bo.id)) fails e and e.message.contains("disabled")
+    expect salon.tia.send(salon.enrolling(bo.id)) fails e and e.message.contains("disabled")
 
     // None of those refusals has used up a turn.
-    expect salon.tia.send(enrolling(salon.trial, ann.id)) == 1
+    expect salon.tia.send(salon.enrolling(ann.id)) == 1
   })
 }
 
@@ -111,9 +111,9 @@ test "a client with an open report can't be made staff" with scenarios {
 test "a newcomer who can't be enrolled isn't invited either" with scenarios {
   play(() => {
     (salon, _) = (open_salon(), new_client("Ann"))
-    taken = enrolling_newcomer(salon.trial, "Ann", "ANN@example.com")
+    taken = salon.enrolling_newcomer("Ann", "ANN@example.com")
     expect salon.tia.send(taken) fails e and e.message == "That address already has an account."
-    lost = enrolling_newcomer("no-trial", "Bo", "bo@example.com")
+    lost = without_trial(salon).enrolling_newcomer("Bo", "bo@example.com")
     expect salon.tia.send(lost) fails e and e.kind is :not_found
     expect salon.tia.send(Server.enrolling.desk(salon.trial)).candidates.map(it => it.name)
       == ["Ann"]
@@ -122,8 +122,8 @@ test "a newcomer who can't be enrolled isn't invited either" with scenarios {
 
 // ## Former staff
 
-fn is_offered(salon: Salon, trial: Str, id: Str) -> Bool {
-  salon.tia.send(Server.enrolling.desk(trial)).candidates.any(it => it.id == id)
+fn is_offered(salon: Salon, id: Str) -> Bool {
+  salon.tia.send(Server.enrolling.desk(salon.trial)).candidates.any(it => it.id == id)
 }
 
 const has_seen_it =
@@ -134,18 +134,18 @@ test "former staff are kept out of the trials that were set up before they left"
     salon = open_salon()
     (_, tom) = invited("Tom", each(Role.technician, Role.owner))
     salon.owner.send(Server.people.set_role(tom, :client))
-    second = new_trial(salon.owner)
+    second = salon.with_new_trial()
 
     // Making a client a client again isn't leaving the staff again.
     salon.owner.send(Server.people.set_role(tom, :client))
     kill()
     start([])
-    expect not is_offered(salon, salon.trial, tom) and is_offered(salon, second, tom)
-    expect salon.tia.send(enrolling(salon.trial, tom)) fails e and e.message == has_seen_it
-    expect salon.tia.send(enrolling_newcomer(salon.trial, "Tom", "tom@example.com")) fails e
+    expect not is_offered(salon, tom) and is_offered(second, tom)
+    expect salon.tia.send(salon.enrolling(tom)) fails e and e.message == has_seen_it
+    expect salon.tia.send(salon.enrolling_newcomer("Tom", "tom@example.com")) fails e
       and e.field == "email"
-    expect salon.tia.send(enrolling(salon.trial, new_client("Ann").id)) == 1
-    expect salon.tia.send(enrolling(second, tom)) == 1
+    expect salon.tia.send(salon.enrolling(new_client("Ann").id)) == 1
+    expect salon.tia.send(second.enrolling(tom)) == 1
   })
 }
 
@@ -154,11 +154,11 @@ test "it's the last time that they left that counts" with scenarios {
     salon = open_salon()
     (_, tom) = invited("Tom", :technician)
     salon.owner.send(Server.people.set_role(tom, :client))
-    second = new_trial(salon.owner)
+    second = salon.with_new_trial()
     for role in [Role.technician, :client] { salon.owner.send(Server.people.set_role(tom, role)) }
-    for trial in [salon.trial, second] {
-      expect not is_offered(salon, trial, tom)
-      expect salon.tia.send(enrolling(trial, tom)) fails e and e.message == has_seen_it
+    for trial in [salon, second] {
+      expect not is_offered(trial, tom)
+      expect salon.tia.send(trial.enrolling(tom)) fails e and e.message == has_seen_it
     }
   })
 }
@@ -177,7 +177,7 @@ test "an invitation to the staff only counts once it's accepted" with scenarios 
 
     scenarios.wait(1m)
     anonymous().send(Server.reset.set_password(mailed_code("uma", since), "a-password"))
-    expect is_offered(salon, salon.trial, uma) and salon.tia.send(enrolling(salon.trial, uma)) == 1
+    expect is_offered(salon, uma) and salon.tia.send(salon.enrolling(uma)) == 1
   })
 }
 
@@ -189,7 +189,7 @@ test "a technician who is being made a client can't slip into a trial" with scen
         if i == 0 {
           salon.owner.post_call(Server.people.set_role(tom, :client))
         } else {
-          salon.tia.post_call(enrolling(salon.trial, tom))
+          salon.tia.post_call(salon.enrolling(tom))
         }
       })
 

@@ -9,7 +9,7 @@ import server/scenarios {
 }
 import ../share/coats { Turn }
 import ../share/joining { anyone_may_join }
-import ../share/plan { Plan, TrialSize }
+import ../share/plan { Plan }
 import ../share/wear { Hand, Report, Wear }
 import ./account
 import ./enrolling { Intake }
@@ -94,18 +94,24 @@ pub fn new_client(name: Str) -> Client {
 pub const usual_plan = Plan { coat_a: "Glass", coat_b: "Diamond", zone: "UTC", size: 40 }
 pub const six_places = Plan { ..usual_plan, size: 6 }
 
-// Sets up a trial, and returns its id.
-pub fn new_trial(owner: TestClient, plan: Plan = usual_plan) -> Text {
-  owner.send(Server.trials.set_up(plan))
+// One trial, and the staff who run it.
+pub data Salon { owner: TestClient, tia: TestClient, trial: Text, plan: Plan }
+
+// Sets up a trial, and invites a technician called Tia.
+pub fn open_salon(plan: Plan = usual_plan) -> Salon {
+  salon = open_salon_alone(plan)
+  Salon { ..salon, tia: invited("Tia", :technician).0 }
 }
 
-// A trial of Glass and Diamond, with its owner and a technician called Tia.
-pub data Salon { owner: TestClient, tia: TestClient, trial: Text }
-
-pub fn open_salon(size: TrialSize = 40) -> Salon {
+// The same with no technician, so the owner does Tia's work too.
+pub fn open_salon_alone(plan: Plan = usual_plan) -> Salon {
   owner = signed_in("admin")
-  trial = new_trial(owner, Plan { ..usual_plan, size })
-  Salon { trial, owner, tia: invited("Tia", :technician).0 }
+  Salon { trial: owner.send(Server.trials.set_up(plan)), tia: owner, owner, plan }
+}
+
+// The same staff set up another trial.
+pub fn Salon.with_new_trial(self, plan: Plan = usual_plan) -> Salon {
+  Salon { ..self, trial: @owner.send(Server.trials.set_up(plan)), plan }
 }
 
 pub fn participants(salon: Salon) -> List<Participant> {
@@ -121,30 +127,25 @@ pub fn tossed_names(salon: Salon) -> (Text, Text) {
 
 // ## Enrolling
 
-pub fn enrolling(
-  trial: Str,
-  client_id: Str,
-  dominant: Hand = :right,
-  plan: Plan = usual_plan,
-) -> ExportCall<Turn> {
-  Server.enrolling.enroll(trial, Seen.of(plan), client_id, Intake { dominant, has_agreed: true })
+pub fn Salon.enrolling(self, client_id: Str, dominant: Hand = :right) -> ExportCall<Turn> {
+  Server.enrolling.enroll(@trial, Seen.of(@plan), client_id, Intake { dominant, has_agreed: true })
 }
 
-pub fn enrolling_newcomer(
-  trial: Str,
+pub fn Salon.enrolling_newcomer(
+  self,
   name: Str,
   email: Str,
   dominant: Hand = :right,
-  plan: Plan = usual_plan,
 ) -> ExportCall<Turn> {
   intake = Intake { dominant, has_agreed: true }
-  Server.enrolling.enroll_newcomer(trial, Seen.of(plan), name, email, intake)
+  Server.enrolling.enroll_newcomer(@trial, Seen.of(@plan), name, email, intake)
 }
 
+// Tia opens the desk, and enrolls a new client who has chosen a password.
 pub fn enrolled(salon: Salon, name: Str, dominant: Hand = :right) -> Client {
   client = new_client(name)
-  plan = salon.tia.send(Server.enrolling.desk(salon.trial)).plan
-  _ = salon.tia.send(enrolling(salon.trial, client.id, dominant, plan))
+  expect salon.tia.send(Server.enrolling.desk(salon.trial)).plan == salon.plan
+  _ = salon.tia.send(salon.enrolling(client.id, dominant))
   client
 }
 

@@ -4,8 +4,8 @@ import server/scenarios { wait }
 import ../share/plan { Plan }
 import ../share/wear { Hand }
 import ./helpers {
-  Client, Salon, enroll_first, enrolled, enrolling, finish, finish_coats, latest, lines_shown,
-  new_trial, open_salon, participants, report_coats, seen_by, six_places, win_for_glass,
+  Client, Salon, enroll_first, enrolled, finish, finish_coats, latest, lines_shown, open_salon,
+  participants, report_coats, seen_by, six_places, win_for_glass,
 }
 import ./main { play }
 import ./roster
@@ -18,7 +18,7 @@ const glass_on_right = "Left hand: Diamond · Right hand: Glass"
 fn first_with_glass_on(hand: Hand) -> (Salon, Client) {
   usual = open_salon()
   for attempt in 0..40 {
-    salon = Salon { ..usual, trial: new_trial(usual.owner, six_places) }
+    salon = usual.with_new_trial(six_places)
     client = enrolled(salon, "client{attempt}")
     if participants(salon)[0].coats.on(hand) is :a { return (salon, client) }
   }
@@ -61,7 +61,7 @@ test "an entry's score leaves out an open report, and follows the trial to its v
     with scenarios, test_tabs {
   set_time_limit(2m)
   play(() => {
-    salon = open_salon(size: 6)
+    salon = open_salon(six_places)
     clients = enroll_first(salon, 6)
     wait(24h)
     report_coats(salon, clients[5], :perfect(1), :chipped(0))
@@ -98,12 +98,12 @@ test "a client who never reported has both lines once their deadline has passed"
 test "each entry has its own trial's coats and score, even while the client is in another"
     with scenarios, test_tabs {
   play(() => {
-    (first, plan) = (open_salon(size: 6), Plan { ..six_places, coat_a: "Pearl", coat_b: "Glass" })
-    second = Salon { ..first, trial: new_trial(first.owner, plan) }
+    first = open_salon(six_places)
+    second = first.with_new_trial(Plan { ..six_places, coat_a: "Pearl", coat_b: "Glass" })
     di = enrolled(first, "Di")
     wait(24h)
     win_for_glass(first, di)
-    _ = second.tia.send(enrolling(second.trial, di.id, each(Hand.left, Hand.right), plan))
+    _ = second.tia.send(second.enrolling(di.id, each(Hand.left, Hand.right)))
     wait(24h)
     older: List<Text> = [card_line(first, 1), "Glass 1, Diamond 0 · Glass is ahead so far"]
     expect lines_shown(di.phone)[1..] == older
@@ -133,7 +133,7 @@ test "a withdrawn entry never has coats, and has the score only once the client 
 
     withdrawn: Text = "Mar 1, 2027 · Withdrawn"
     expect lines_shown(bo.phone) == [withdrawn]
-    _ = salon.tia.send(enrolling(salon.trial, bo.id))
+    _ = salon.tia.send(salon.enrolling(bo.id))
     expect lines_shown(bo.phone) == [withdrawn]
 
     wait(24h)
@@ -147,14 +147,13 @@ test "a withdrawn entry never has coats, and has the score only once the client 
 test "an entry fits a phone, even with two names of 40 characters" with scenarios, test_tabs {
   set_time_limit(2m)  // Measuring takes a real browser.
   play(() => {
-    usual = open_salon()
     plan = Plan {
       ..six_places,
       coat_a: "W".repeat(40),
       coat_b: "Mirror Finish Extra Long Wear Gel Effect",
     }
 
-    salon = Salon { ..usual, trial: new_trial(usual.owner, plan) }
+    salon = open_salon(plan)
     ann = enrolled(salon, "Ann")
     wait(24h)
     finish_coats(salon, ann, :perfect(1), :chipped(0))

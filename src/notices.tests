@@ -1,6 +1,8 @@
 import tasks
 import server/scenarios { checkpoint, kill, set_peer, start, wait }
-import ./helpers { enroll_first, enrolled, finish, invited, open_salon, report, seen_by, told }
+import ./helpers {
+  enroll_first, enrolled, finish, invited, open_salon, report, seen_by, six_places, told,
+}
 import ./main { play }
 import ./people
 import ./reports
@@ -51,7 +53,7 @@ test "an ended trial's mail waits for its last open report, however that closes"
 test "when the last two clients finish at once, the owner is mailed once" with scenarios {
   set_time_limit(2m)
   play(() => {
-    (salon, since) = (open_salon(size: 6), checkpoint())
+    (salon, since) = (open_salon(six_places), checkpoint())
     clients = enroll_first(salon, 6)
     for client in clients[2..] { finish(client, :chipped(0), :chipped(0)) }
     for client in clients[..2] { report(client, :chipped(0), :chipped(0)) }

@@ -20,7 +20,7 @@ fn play_older(title: Str, scene: fn(Salon)) {
     owner = signed_in("admin")
     :staff(listed) = owner.send(Server.home.overview()) else panic("they're a client")
     trial = listed.first_where(it => it.plan.title() == title) else panic("it wasn't loaded")
-    scene(Salon { trial: trial.id, tia: owner, owner })
+    scene(Salon { trial: trial.id, plan: trial.plan, tia: owner, owner })
   })
 }
 

@@ -2,8 +2,8 @@ import tasks
 import test_tabs { BrowserTab, css }
 import server/scenarios { TestClient, anonymous, checkpoint, wait }
 import ./helpers {
-  Salon, accept, enrolled, enrolling, enrolling_newcomer, finish, id_of, invited, listed,
-  mailed_code, new_client, open_salon, participants, signed_in, six_places,
+  Salon, accept, enrolled, finish, id_of, invited, listed, mailed_code, new_client, open_salon,
+  participants, signed_in, six_places,
 }
 import ./main { play }
 import ./people
@@ -76,7 +76,7 @@ test "an enrollment can't cross with its client's being disabled or promoted" wi
     simulate(only: [], () => {
       replies = tasks.map_index(2, i => {
         if i == 0 {
-          salon.tia.post_call(enrolling(salon.trial, ann.id))
+          salon.tia.post_call(salon.enrolling(ann.id))
         } else {
           salon.owner.post_call(rival)
         }
@@ -92,7 +92,7 @@ test "an enrollment can't cross with its client's being disabled or promoted" wi
 test "an invitation isn't a way to remove or promote a client with an open report" with scenarios {
   play(() => {
     salon = open_salon()
-    _ = salon.tia.send(enrolling_newcomer(salon.trial, "Bo", "bo@example.com"))
+    _ = salon.tia.send(salon.enrolling_newcomer("Bo", "bo@example.com"))
     expect salon.tia.send(Server.people.withdraw(id_of(salon.tia, "bo"))) fails e
       and e.message.contains("open report")
     expect salon.owner.send(Server.people.invite("Bo", "bo@example.com", :technician)) fails e
@@ -259,8 +259,8 @@ fn roster_lines(salon: Salon) -> List<Text> {
 
 test "inviting an enrolled newcomer's address mails a link, and leaves their name" with scenarios {
   play(() => {
-    salon = open_salon(size: 6)
-    _ = salon.tia.send(enrolling_newcomer(salon.trial, "Ann", "ann@example.com", plan: six_places))
+    salon = open_salon(six_places)
+    _ = salon.tia.send(salon.enrolling_newcomer("Ann", "ann@example.com"))
     wait(24h * 2)
     since = checkpoint()
     salon.tia.send(Server.people.invite("Zed", each("ann@example.com", "ANN@example.com"), :client))
@@ -272,8 +272,8 @@ test "inviting an enrolled newcomer's address mails a link, and leaves their nam
 test "an invitation with a final report can be disabled, but not deleted"
     with scenarios, test_tabs {
   play(() => {
-    salon = open_salon(size: 6)
-    as_newcomer = enrolling_newcomer(salon.trial, "Ann", "ann@example.com", plan: six_places)
+    salon = open_salon(six_places)
+    as_newcomer = salon.enrolling_newcomer("Ann", "ann@example.com")
     _ = salon.tia.send(as_newcomer)
     wait(24h * 23, jumps: 10)
     tab = salon.tia.open_tab("/people")
@@ -283,7 +283,7 @@ test "an invitation with a final report can be disabled, but not deleted"
     expect tab.has_text(css("#notices"), "They have a final report")
 
     expect salon.tia.send(as_newcomer) fails e and e.field == "email"
-    expect salon.tia.send(enrolling(salon.trial, id_of(salon.tia, "Ann"), plan: six_places)) fails e
+    expect salon.tia.send(salon.enrolling(id_of(salon.tia, "Ann"))) fails e
       and e.message == "Ann has already taken part in this trial."
 
     tab.click("Change ann@example.com")
@@ -295,8 +295,8 @@ test "an invitation with a final report can be disabled, but not deleted"
 test "after a mistyped address, the invitation is deleted and the roster keeps the name"
     with scenarios, test_tabs {
   play(() => {
-    (salon, since) = (open_salon(size: 6), checkpoint())
-    _ = salon.tia.send(enrolling_newcomer(salon.trial, "Bo", "bo@exmaple.com", plan: six_places))
+    (salon, since) = (open_salon(six_places), checkpoint())
+    _ = salon.tia.send(salon.enrolling_newcomer("Bo", "bo@exmaple.com"))
     wait(1m)
     link = scenarios.last_as_reply(since.outgoing_calls("MAIL bo@exmaple.com")).body.lines()[0]
     salon.tia.send(Server.roster.withdraw(salon.trial, 1))
@@ -308,7 +308,7 @@ test "after a mistyped address, the invitation is deleted and the roster keeps t
     expect anonymous().send(Server.reset.set_password(code, "a-password")) fails e
       and e.message.contains("has expired")
 
-    _ = salon.tia.send(enrolling_newcomer(salon.trial, "Bo", "bo@example.com", plan: six_places))
+    _ = salon.tia.send(salon.enrolling_newcomer("Bo", "bo@example.com"))
     tab.visit("/trials/{salon.trial}?tab=clients")
     expect tab.texts(css("tbody :is(.row-link, .badge)"))
       == ["Bo", "Day 0 of 14", "Bo", "Withdrawn"]
@@ -332,11 +332,10 @@ test "an invitee who was never enrolled can be renamed, and deleted" with scenar
 test "no spelling of an enrolled invitee's address makes a new client of it" with scenarios {
   play(() => {
     salon = open_salon()
-    _ = salon.tia.send(enrolling_newcomer(salon.trial, "Ann", "ann@example.com"))
+    _ = salon.tia.send(salon.enrolling_newcomer("Ann", "ann@example.com"))
     salon.tia.send(Server.roster.withdraw(salon.trial, 1))
     for email in ["ann@example.com", "Ann@EXAMPLE.com", " ann@example.com", "ann@example.com\n"] {
-      expect salon.tia.send(enrolling_newcomer(salon.trial, "Zed", email)) fails e
-        and e.kind is :invalid
+      expect salon.tia.send(salon.enrolling_newcomer("Zed", email)) fails e and e.kind is :invalid
     }
 
     expect roster_lines(salon) == ["1 Ann withdrawn"]

@@ -3,8 +3,8 @@ import tasks
 import test_tabs { css }
 import server/scenarios { checkpoint, wait }
 import ./helpers {
-  agreement, enroll_first, enrolled, enrolling, enrolling_newcomer, finish, invited, new_client,
-  open_salon, participants, places_shown, seen_by, six_places,
+  agreement, enroll_first, enrolled, finish, invited, new_client, open_salon, participants,
+  places_shown, seen_by, six_places,
 }
 import ./main { play }
 import ./people
@@ -18,10 +18,10 @@ fn everywhere(text: Text) -> List<Text> { List.filled(3, text) }
 test "of two newcomers who are enrolled at once, one gets the last place" with scenarios {
   set_time_limit(2m)
   play(() => {
-    salon = open_salon(size: 6)
+    salon = open_salon(six_places)
     (clients, staff) = (enroll_first(salon, 5), [salon.tia, invited("Uma", :technician).0])
     emails = ["yan@example.com", "zoe@example.com"]
-    both = emails.map(email => enrolling_newcomer(salon.trial, "New", email, plan: six_places))
+    both = emails.map(email => salon.enrolling_newcomer("New", email))
     since = checkpoint()
     simulate(only: [], () => {
       replies = tasks.map_index(2, i => staff[i].post_call(both[i]))
@@ -46,7 +46,7 @@ test "of two newcomers who are enrolled at once, one gets the last place" with s
 test "a final report that was cut short frees its place, but not for its own client"
     with scenarios, test_tabs {
   play(() => {
-    salon = open_salon(size: 6)
+    salon = open_salon(six_places)
     [ann, bo, _, di, ed, flo] = enroll_first(salon, 6) else panic("six were enrolled")
     finish(ann, :perfect(0), :perfect(0))
     wait(24h * 14)
@@ -68,20 +68,19 @@ test "a final report that was cut short frees its place, but not for its own cli
     expect tab.texts(css(".stats dd"))[..4] == ["6", "6", "0 of 0", "3"]
     expect tab.is_visible("No wins yet") and tab.is_visible("No winner (6)")
 
-    expect salon.tia.send(enrolling(salon.trial, ann.id, plan: six_places)) fails e
+    expect salon.tia.send(salon.enrolling(ann.id)) fails e
       and e.message == "Ann has already taken part in this trial."
     for name in ["Gus", "Hal", "Ivy"] { _ = enrolled(salon, name) }
-    expect salon.tia.send(enrolling(salon.trial, new_client("Jo").id, plan: six_places)) fails e
-      and e.message == is_full
+    expect salon.tia.send(salon.enrolling(new_client("Jo").id)) fails e and e.message == is_full
   })
 }
 
 test "a full trial offers no enrollment, and a freed place waits for a pause to end"
     with scenarios, test_tabs {
   play(() => {
-    salon = open_salon(size: 6)
+    salon = open_salon(six_places)
     (clients, gus) = (enroll_first(salon, 6), new_client("Gus"))
-    adding_gus = enrolling(salon.trial, gus.id, plan: six_places)
+    adding_gus = salon.enrolling(gus.id)
     expect salon.tia.send(adding_gus) fails e and e.message == is_full
     expect places_shown(salon) == everywhere("6 of 6 places taken")
 
@@ -103,7 +102,7 @@ test "a full trial offers no enrollment, and a freed place waits for a pause to 
 // The desk puts its form away as the trial fills, which may be before the reply has come.
 test "the technician who fills the last place is still shown the coats" with scenarios, test_tabs {
   play(() => {
-    salon = open_salon(size: 6)
+    salon = open_salon(six_places)
     _ = enroll_first(salon, 5)
     tab = salon.tia.open_tab("/trials/{salon.trial}/enroll")
     tab.type("Name", "Flo")

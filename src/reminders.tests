@@ -3,10 +3,8 @@ import ../share/plan { TrialDays }
 import ../share/wear { Wear }
 import ./enrolling
 import ./enrollment { Enrollment }
-import ./helpers
 import ./helpers {
-  Client, Salon, enrolled, enrolling_newcomer, finish, latest, new_trial, open_salon, report,
-  signed_in, usual_plan,
+  Client, enrolled, finish, latest, open_salon, open_salon_alone, report, signed_in, usual_plan,
 }
 import ./main { play }
 import ./people
@@ -86,9 +84,7 @@ test "whenever the relay is down, it's given at most one reminder as it comes ba
 ) with scenarios {
   set_time_limit(5m)
   play(() => {
-    first_salon = open_salon()
-    trial = new_trial(first_salon.owner, Plan { ..usual_plan, days })
-    _ = enrolled(Salon { ..first_salon, trial }, "Ann")
+    _ = enrolled(open_salon(Plan { ..usual_plan, days }), "Ann")
 
     // It comes back at half past an hour, so no reminder falls due while the rest are retried.
     wait(1h * hours_up)
@@ -104,9 +100,7 @@ test "whenever the relay is down, it's given at most one reminder as it comes ba
 test "days, reminders and deadlines go by the salon's clock, and not the server's" with scenarios {
   play(() => {
     // The scene starts just after 09:00 UTC, which is 23:00 on the day before in Honolulu.
-    first_salon = open_salon()
-    plan = Plan { ..usual_plan, zone: "Pacific/Honolulu" }
-    ann = enrolled(Salon { ..first_salon, trial: new_trial(first_salon.owner, plan) }, "Ann")
+    ann = enrolled(open_salon(Plan { ..usual_plan, zone: "Pacific/Honolulu" }), "Ann")
     since = checkpoint()
     expect report(ann, :perfect(1), :unreported) fails e
       and e.message == "That day hasn't come yet."
@@ -228,7 +222,7 @@ fn accept_invitation(since: Checkpoint) -> Client {
 test "a newcomer who waits for their first chip can still get in to report it" with scenarios {
   play(() => {
     (salon, since) = (open_salon(), checkpoint())
-    _ = salon.tia.send(enrolling_newcomer(salon.trial, "Ann", "ann@example.com"))
+    _ = salon.tia.send(salon.enrolling_newcomer("Ann", "ann@example.com"))
     wait(24h * 10)
     report(accept_invitation(since), :chipped(9), :perfect(10))
   })
@@ -247,7 +241,7 @@ fn letters(since: Checkpoint) -> List<Text> {
 test "a newcomer's reminder says to choose a password, until they have" with scenarios {
   play(() => {
     (salon, since) = (open_salon(), checkpoint())
-    _ = salon.tia.send(enrolling_newcomer(salon.trial, "Ann", "ann@example.com"))
+    _ = salon.tia.send(salon.enrolling_newcomer("Ann", "ann@example.com"))
     wait(24h * 4)
     _ = accept_invitation(since)
     wait(24h * 3)
@@ -264,15 +258,14 @@ type Percent = Int where 0 <= it <= 100
 
 // Enrolls Ann, who has no password yet, in a new trial.
 fn arrive(days: TrialDays, arrival: Arrival) {
-  (owner, plan) = (signed_in("admin"), Plan { ..usual_plan, days })
-  trial = new_trial(owner, plan)
+  salon = open_salon_alone(Plan { ..usual_plan, days })
   match arrival {
-    :newcomer => _ = owner.send(enrolling_newcomer(trial, "Ann", "ann@example.com", plan: plan))
+    :newcomer => _ = salon.owner.send(salon.enrolling_newcomer("Ann", "ann@example.com"))
     :invited_earlier(days_ago) => {
-      owner.send(Server.people.invite("Ann", "ann@example.com", :client))
+      salon.owner.send(Server.people.invite("Ann", "ann@example.com", :client))
       wait(24h * days_ago, jumps: 10)
-      id = copy owner.send(Server.enrolling.desk(trial)).candidates[0].id
-      _ = owner.send(helpers.enrolling(trial, id, plan: plan))
+      id = copy salon.owner.send(Server.enrolling.desk(salon.trial)).candidates[0].id
+      _ = salon.owner.send(salon.enrolling(id))
     }
   }
 }

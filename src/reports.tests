@@ -3,8 +3,8 @@ import test_tabs { BrowserTab, css }
 import server/scenarios { kill, set_disk_fault, start, wait }
 import ../share/wear { Wear }
 import ./helpers {
-  Salon, about_to_finish, enrolled, enrolling, finish, latest, new_trial, open_salon, participants,
-  report, reporting, seen_by, usual_plan, warning_up_to,
+  about_to_finish, enrolled, finish, latest, open_salon, participants, report, reporting, seen_by,
+  six_places, warning_up_to,
 }
 import ./main { play }
 import ./roster
@@ -72,13 +72,13 @@ test "a client who has finished can join another trial, but not the same one" wi
     salon = open_salon()
     ann = enrolled(salon, "Ann")
     finish(ann, :perfect(0), :perfect(0))
-    expect salon.tia.send(enrolling(salon.trial, ann.id)) fails e
+    expect salon.tia.send(salon.enrolling(ann.id)) fails e
       and e.message == "Ann has already taken part in this trial."
 
-    next_trial = new_trial(salon.owner)
+    next = salon.with_new_trial()
     wait(1h)
-    _ = salon.tia.send(enrolling(next_trial, ann.id))
-    expect latest(ann).sheet.trial_id == next_trial
+    _ = salon.tia.send(next.enrolling(ann.id))
+    expect latest(ann).sheet.trial_id == next.trial
   })
 }
 
@@ -165,9 +165,7 @@ test "a client is warned that their report would be cut short, and can still fin
     (7, 6, Wear.perfect(6), Wear.perfect(6)),
   )
   play(() => {
-    usual = open_salon()
-    plan = Plan { ..usual_plan, days: last_day, size: 6 }
-    salon = Salon { ..usual, trial: new_trial(usual.owner, plan) }
+    salon = open_salon(Plan { ..six_places, days: last_day })
     ann = enrolled(salon, "Ann")
     wait(24h * today)
     tab = about_to_finish(ann, left, right)
@@ -193,7 +191,7 @@ test "a report that has a winner, or that followed both hands to the end, gets n
     (14, Wear.chipped(14), Wear.perfect(14)),
   )
   play(() => {
-    ann = enrolled(open_salon(size: 6), "Ann")
+    ann = enrolled(open_salon(six_places), "Ann")
     wait(24h * today)
     expect not about_to_finish(ann, left, right).has_text(css("dialog"), "It would help")
   })

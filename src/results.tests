@@ -2,8 +2,8 @@ import test_tabs { BrowserTab, css, role }
 import server/scenarios { wait }
 import ../share/wear { Report }
 import ./helpers {
-  Client, Salon, enrolled, enrolling, finish, finish_coats, margins_shown, new_client, new_trial,
-  open_salon, report, report_coats, seen_by, tossed_names,
+  Client, Salon, enrolled, finish, finish_coats, margins_shown, new_client, open_salon, report,
+  report_coats, seen_by, tossed_names,
 }
 import ./main { play }
 import ./reports
@@ -73,7 +73,7 @@ test "staff are shown how withdrawals have unbalanced a trial, and clients aren'
 
     (ann, bo) = (enrolled(salon, "Ann"), enrolled(salon, "Bo"))
     salon.tia.send(Server.roster.withdraw(salon.trial, 2))
-    _ = salon.tia.send(enrolling(salon.trial, bo.id, :left))
+    _ = salon.tia.send(salon.enrolling(bo.id, :left))
     _ = enrolled(salon, "Cy")
     finish(ann, :perfect(0), :perfect(0))
 
@@ -264,9 +264,9 @@ test "no results are shown to a client without a final report in that very trial
     (wearing, withdrawn, stranger) =
       (enrolled(salon, "Bo"), enrolled(salon, "Cy"), new_client("Di"))
     withdrawn.phone.send(Server.reports.withdraw(seen_by(withdrawn)))
-    veteran = enrolled(Salon { ..salon, trial: new_trial(salon.owner) }, "Ed")
+    veteran = enrolled(salon.with_new_trial(), "Ed")
     finish(veteran, :perfect(0), :perfect(0))
-    _ = salon.tia.send(enrolling(salon.trial, veteran.id))
+    _ = salon.tia.send(salon.enrolling(veteran.id))
 
     for client in [wearing, withdrawn, stranger, veteran] {
       expect client.phone.send(Server.results.for_client(salon.trial)) fails e

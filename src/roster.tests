@@ -2,8 +2,7 @@ import tasks
 import test_tabs { css }
 import server/scenarios
 import ./helpers {
-  Salon, enrolled, enrolling, finish, new_trial, open_salon, participants, report, reporting,
-  seen_by, tossed_names, usual_plan,
+  enrolled, finish, open_salon, participants, report, reporting, seen_by, tossed_names, usual_plan,
 }
 import ./main { play }
 import ./reports
@@ -15,7 +14,7 @@ test "the coat on the dominant hand alternates, whichever hand that is" with sce
     _ = enrolled(salon, "Bo", :left)
 
     // Another trial's client doesn't take a turn in this one.
-    _ = enrolled(Salon { ..salon, trial: new_trial(salon.owner) }, "Ed", :right)
+    _ = enrolled(salon.with_new_trial(), "Ed", :right)
     _ = enrolled(salon, "Cy", :left)
     _ = enrolled(salon, "Di", :right)
 
@@ -31,7 +30,7 @@ test "either coat can win the toss" with scenarios {
     first_salon = open_salon()
     var tosses = Set<Coat>()
     for i in 0..40 {
-      salon = Salon { ..first_salon, trial: new_trial(first_salon.owner) }
+      salon = first_salon.with_new_trial()
       _ = enrolled(salon, "client{i}")
       tosses.add(participants(salon)[0].coats.right)
       if tosses.size == 2 { break }
@@ -56,7 +55,7 @@ test "a withdrawn client keeps their turn, and can be enrolled again" with scena
     ann = enrolled(salon, "Ann", :right)
     salon.tia.send(Server.roster.withdraw(salon.trial, 1))
     expect report(ann, :perfect(0), :perfect(0)) fails e and e.message.contains("no open report")
-    expect salon.tia.send(enrolling(salon.trial, ann.id, :left)) == 2
+    expect salon.tia.send(salon.enrolling(ann.id, :left)) == 2
 
     [mistake, correction] = participants(salon) else panic("both are kept")
     expect mistake.stage is :withdrawn and mistake.coats.right != correction.coats.left
@@ -155,9 +154,7 @@ test "the staff's chance to withdraw a client who has reported ends at the salon
     with scenarios, test_tabs {
   play(() => {
     // The scene starts just after 09:00 UTC, which is 04:00 in New York.
-    first_salon = open_salon()
-    plan = Plan { ..usual_plan, zone: "America/New_York" }
-    salon = Salon { ..first_salon, trial: new_trial(first_salon.owner, plan) }
+    salon = open_salon(Plan { ..usual_plan, zone: "America/New_York" })
     (ed, twin) = (enrolled(salon, "Ed"), enrolled(salon, "Eddie"))
     for client in [ed, twin] { report(client, :perfect(0), :perfect(0)) }
 

@@ -9,7 +9,7 @@ import ../share/tally { Tally }
 import ../share/wear { Hand, Report, Wear }
 import ./enrollment { Stage }
 import ./helpers {
-  Client, enrolling, finish, new_client, new_trial, report, signed_in, told, usual_plan,
+  Client, Salon, finish, new_client, open_salon_alone, report, signed_in, told, usual_plan,
 }
 import ./home
 import ./main { play }
@@ -179,7 +179,7 @@ fn Model.apply(edit self, step: Step) -> Bool {
 data Real {
   owner: scenarios.TestClient,
   clients: List<Client>,
-  trials: List<Text>,
+  trials: List<Salon>,
   guests: Int = 0,
 }
 
@@ -199,7 +199,7 @@ fn sheet_of(client: Client) -> Seen<Sheet> {
 fn Real.apply(edit self, step: Step, model: Model) -> Int {
   reply = match step {
     :enroll(who, trial, dominant) =>
-      @owner.post_call(enrolling(@trials[Int(trial)], @clients[Int(who)].id, dominant, short_plan))
+      @owner.post_call(@trials[Int(trial)].enrolling(@clients[Int(who)].id, dominant))
     :report(who, left, right) => {
       (client, report) =
         (@clients[Int(who)], Report { left: wear_for(left), right: wear_for(right) })
@@ -213,7 +213,7 @@ fn Real.apply(edit self, step: Step, model: Model) -> Int {
       at = model.entries.find_last_where(it => it.who == who) else panic("everyone starts enrolled")
       trial = model.entries[at].trial
       turn = model.entries[..at].count(it => it.trial == trial) + 1
-      @owner.post_call(Server.roster.withdraw(@trials[Int(trial)], turn, is_warned))
+      @owner.post_call(Server.roster.withdraw(@trials[Int(trial)].trial, turn, is_warned))
     }
     :lock_out(who) => {
       edit client = @clients[Int(who)]
@@ -236,14 +236,13 @@ fn Real.apply(edit self, step: Step, model: Model) -> Int {
     :add_guest(trial) => {
       @guests += 1
       guest = new_client("guest{@guests}")
-      status =
-        @owner.post_call(enrolling(@trials[Int(trial)], guest.id, :right, short_plan)).status()
+      status = @owner.post_call(@trials[Int(trial)].enrolling(guest.id)).status()
       if status == 200 { finish(guest, :chipped(0), :chipped(0)) }
       return status
     }
-    :end(trial) => @owner.post_call(Server.trials.end(@trials[Int(trial)]))
+    :end(trial) => @owner.post_call(Server.trials.end(@trials[Int(trial)].trial))
     :switch_enrolling(trial) => @owner.post_call(
-      Server.trials.set_enrolling(@trials[Int(trial)], not model.is_enrolling[Int(trial)])
+      Server.trials.set_enrolling(@trials[Int(trial)].trial, not model.is_enrolling[Int(trial)])
     )
     :wait_a_day | :wait_four_days => {
       wait(if step is :wait_a_day { 24h } else { 96h }, jumps: 10)
@@ -265,7 +264,7 @@ fn Real.apply(edit self, step: Step, model: Model) -> Int {
 
 // Compares all that staff and clients are sent about a trial with the model.
 fn Real.check_trial(self, trial: Which, model: Model) {
-  (id, entries) = (@trials[Int(trial)], model.in_trial(trial))
+  (id, entries) = (@trials[Int(trial)].trial, model.in_trial(trial))
   shown = @owner.send(Server.roster.of_trial(id))
   listed = shown.participants
   expect listed.map(it => (Who.from_name(it.name), it.dominant, it.days_worn, it.report, it.stage))
@@ -347,7 +346,7 @@ fn check_against_model(steps: [Step]) {
   play(() => {
     (owner, since) = (signed_in("admin"), checkpoint())
     var real = Real {
-      trials: Which.all.map(_ => new_trial(owner, short_plan)),
+      trials: Which.all.map(_ => open_salon_alone(short_plan)),
       clients: Who.all.map(who => new_client(who.name)),
       owner,
     }

@@ -2,8 +2,8 @@ import test_tabs { css }
 import server/scenarios { anonymous }
 import ../share/plan { TrialSize }
 import ./helpers {
-  Salon, enrolled, enrolling, finish, invited, joined, new_client, new_trial, open_salon, signed_in,
-  usual_plan,
+  Salon, enrolled, finish, invited, joined, new_client, open_salon, open_salon_alone, signed_in,
+  six_places, usual_plan,
 }
 import ./home
 import ./main { play }
@@ -20,12 +20,19 @@ test "only the owner sets up a trial" with scenarios {
   })
 }
 
+// Each with the field that's at fault.
+const unusable_plans: List<(Plan, Text)> = [
+  (Plan { ..usual_plan, coat_b: " GLASS" }, "coat_b"),
+  (Plan { ..usual_plan, size: none }, "size"),
+  (Plan { ..usual_plan, zone: "Mars" }, "zone"),
+]
+
 test "a trial needs two different coats, a size and a real time zone" with scenarios {
   play(() => {
     owner = signed_in("admin")
-    expect new_trial(owner, Plan { ..usual_plan, coat_b: " GLASS" }) fails e and e.field == "coat_b"
-    expect new_trial(owner, Plan { ..usual_plan, size: none }) fails e and e.field == "size"
-    expect new_trial(owner, Plan { ..usual_plan, zone: "Mars" }) fails e and e.field == "zone"
+    for (plan, field) in unusable_plans {
+      expect owner.send(Server.trials.set_up(plan)) fails e and e.field == field
+    }
   })
 }
 
@@ -33,11 +40,7 @@ test "a trial can't be changed to two coats of one name, no size or an unknown z
     with scenarios {
   play(() => {
     Salon { owner, trial, .. } = open_salon()
-    for (plan, field) in [
-      (Plan { ..usual_plan, coat_b: " GLASS" }, "coat_b"),
-      (Plan { ..usual_plan, size: none }, "size"),
-      (Plan { ..usual_plan, zone: "Mars" }, "zone"),
-    ] {
+    for (plan, field) in unusable_plans {
       expect owner.send(Server.trials.change_plan(trial, Edit.of(usual_plan, plan))) fails e
         and e.field == field
     }
@@ -72,9 +75,7 @@ test "once someone is enrolled, even the owner can't change or delete the trial"
 
 test "the owner sets up a trial, and it's listed first" with scenarios, test_tabs {
   play(() => {
-    owner = signed_in("admin")
-    _ = new_trial(owner)
-    tab = owner.open_tab("/")
+    tab = open_salon_alone().owner.open_tab("/")
     tab.click("Set up a trial")
     tab.type("First top coat", "Pearl")
     tab.type("Second top coat", "pearl")
@@ -134,17 +135,17 @@ test "the form suggests 40 places, and says how many wins a coat would need"
 test "the size can be changed until someone is enrolled, even if they're then withdrawn"
     with scenarios, test_tabs {
   play(() => {
-    salon = open_salon(size: 6)
+    var salon = open_salon(six_places)
     tab = salon.owner.open_tab("/trials/{salon.trial}/edit")
     expect tab.value("Number of places") == "6"
     tab.type("Number of places", "8")
     tab.click("Save")
-    saved = salon.owner.send(Server.trials.plan_to_edit(salon.trial))
-    expect saved.size == 8
+    salon.plan = salon.owner.send(Server.trials.plan_to_edit(salon.trial))
+    expect salon.plan.size == 8
 
     _ = enrolled(salon, "Ann")
     salon.tia.send(Server.roster.withdraw(salon.trial, 1))
-    larger = Edit.of(saved, Plan { ..saved, size: 10 })
+    larger = Edit.of(salon.plan, Plan { ..salon.plan, size: 10 })
     expect salon.owner.send(Server.trials.change_plan(salon.trial, larger)) fails e
       and e.message == "A client has been enrolled, so this trial can't be changed or deleted."
   })
@@ -160,8 +161,8 @@ test "a technician isn't offered a new trial" with scenarios, test_tabs {
 
 test "the owner corrects a trial, and then deletes it" with scenarios, test_tabs {
   play(() => {
-    owner = signed_in("admin")
-    tab = owner.open_tab("/trials/{new_trial(owner)}")
+    salon = open_salon_alone()
+    tab = salon.owner.open_tab("/trials/{salon.trial}")
     tab.click("Change")
     tab.type("Second top coat", "Pearl")
     tab.click("Save")
@@ -182,11 +183,11 @@ test "stopping enrollment turns new clients away, and lets the rest finish"
     expect not tab.is_visible("Change")
     tab.click("Stop enrolling")
     expect not tab.is_visible("Enroll a client")
-    expect salon.tia.send(enrolling(salon.trial, bo.id)) fails e
+    expect salon.tia.send(salon.enrolling(bo.id)) fails e
       and e.message == "The owner has stopped enrollment in this trial."
     finish(ann, :perfect(0), :perfect(0))
 
     tab.click("Resume enrolling")
-    expect salon.tia.send(enrolling(salon.trial, bo.id)) == 2
+    expect salon.tia.send(salon.enrolling(bo.id)) == 2
   })
 }
