@@ -1,6 +1,6 @@
 import test_tabs { BrowserTab, open_tab }
 import server/scenarios { anonymous, checkpoint }
-import ./helpers { invited, joined, mailed_code, post_join, sign_in_by_form }
+import ./helpers { email_of, invited, joined, mailed_code, post_join, sign_in_by_form }
 import ./main { play }
 
 fn join_by_form(tab: BrowserTab, name: Str) {
@@ -15,7 +15,7 @@ fn join_by_form(tab: BrowserTab, name: Str) {
   tab.type("Password", "a-password")
   since = checkpoint()
   tab.click("Join")
-  tab.type("Code", mailed_code(name, since))
+  tab.type("Code", mailed_code(email_of(name), since))
   tab.click("Join")
 }
 
@@ -50,7 +50,7 @@ test "nobody joins without the code that was mailed to their address" with scena
   play(() => {
     since = checkpoint()
     _ = post_join("ann", none)
-    code = if anyone_may_join { mailed_code("ann", since) } else { "" }
+    code = if anyone_may_join { mailed_code("ann@example.com", since) } else { "" }
     refusal = if anyone_may_join { "That code is wrong" } else { "You need an invitation" }
     expect post_join("bo", code).contains(refusal)
     expect anonymous().send(Server.account.sign_in("bo@example.com", "a-password")) fails _

@@ -3,12 +3,11 @@ import tasks
 import test_tabs { BrowserTab, css, role }
 import server/scenarios { anonymous, checkpoint, kill, start }
 import ./helpers {
-  Salon, agreement, enrolled, id_of, invited, mailed_code, new_client, open_salon, open_salon_alone,
-  participants, signed_in, usual_plan,
+  Salon, accept_invitation, agreement, email_of, enrolled, id_of, invited, mailed_code, new_client,
+  open_salon, open_salon_alone, participants, usual_plan,
 }
 import ./main { play }
 import ./people
-import ./reset
 import ./roster
 import ./trials
 
@@ -167,7 +166,7 @@ test "an invitation to the staff only counts once it's accepted" with scenarios 
   play(() => {
     (salon, since) = (open_salon(), checkpoint())
     salon.owner.send(Server.people.invite("Uma", "uma@example.com", :technician))
-    (uma, _) = (id_of(salon.owner, "Uma"), mailed_code("uma", since))
+    (uma, _) = (id_of(salon.owner, "Uma"), mailed_code("uma@example.com", since))
     salon.owner.send(
       each(
         Server.people.set_role(uma, :client),
@@ -176,7 +175,7 @@ test "an invitation to the staff only counts once it's accepted" with scenarios 
     )
 
     scenarios.wait(1m)
-    anonymous().send(Server.reset.set_password(mailed_code("uma", since), "a-password"))
+    _ = accept_invitation("uma", since)
     expect is_offered(salon, uma) and salon.tia.send(salon.enrolling(uma)) == 1
   })
 }
@@ -216,8 +215,7 @@ test "a technician enrolls a new client once, though the reply is lost" with sce
     expect tab.address() == "/trials/{salon.trial}/clients/1"
     expect tab.has_text(css("#hand-left"), "Dominant")
 
-    anonymous().send(Server.reset.set_password(mailed_code("ann", since), "a-password"))
-    expect signed_in("ann").send(Server.account.me()).name == "Ann"
+    expect accept_invitation("ann", since).send(Server.account.me()).name == "Ann"
   })
 }
 
@@ -284,7 +282,7 @@ fn open_desk(salon: Salon) -> BrowserTab {
   salon.tia.open_tab("/trials/{salon.trial}/enroll")
 }
 
-fn option_for(name: Str) -> Text { "{name} ({name.lower_ascii()}@example.com)" }
+fn option_for(name: Str) -> Text { "{name} ({email_of(name)})" }
 
 fn pick(tab: BrowserTab, name: Str) {
   tab.type("Client", name)

@@ -5,7 +5,8 @@
 import calls { ExportCall, Seen }
 import test_tabs { BrowserTab, css }
 import server/scenarios {
-  Checkpoint, Reply, TestClient, anonymous, as_user, becomes_true, checkpoint, last_as_reply, wait,
+  Checkpoint, OutgoingCall, Reply, TestClient, anonymous, as_user, becomes_true, checkpoint,
+  last_as_reply, wait,
 }
 import ../share/coats { Turn }
 import ../share/joining { anyone_may_join }
@@ -23,13 +24,18 @@ import ./trials
 
 // ## Mail
 
-// Returns the code in the newest mail to them, which starts with that or with a link that ends in
-// it.
-pub fn mailed_code(name: Str, since: Checkpoint) -> Text {
-  to_them: Text = "MAIL {name.lower_ascii()}@example.com"
-  expect becomes_true(20s, () => not since.outgoing_calls(to_them).is_empty())
-  line = copy last_as_reply(since.outgoing_calls(to_them)).body.lines()[0]
+pub fn email_of(name: Str) -> Text { "{name.lower_ascii()}@example.com" }
+
+// Waits for a code to join or a link to choose a password, and returns the newest one's code.
+pub fn mailed_code(address: Str, since: Checkpoint) -> Text {
+  expect becomes_true(20s, () => not mail_with_codes(address, since).is_empty())
+  line = copy last_as_reply(mail_with_codes(address, since)).body.lines()[0]
   Text(line.cut('#').1 else line)
+}
+
+fn mail_with_codes(address: Str, since: Checkpoint) -> List<OutgoingCall> {
+  since.outgoing_calls("MAIL {address}")
+    .filter(call => call.contains("/reset#") or call.contains("Subject: Your code to join"))
 }
 
 // Who has been told that a trial is over, with a name for each mail.
@@ -53,7 +59,7 @@ pub fn joined(name: Str) -> TestClient {
   if not anyone_may_join { return invited(name).0 }
   since = checkpoint()
   _ = post_join(name, none)
-  as_user(name).with_login(post_join(name, mailed_code(name, since)))
+  as_user(name).with_login(post_join(name, mailed_code(email_of(name), since)))
 }
 
 pub fn post_join(name: Str, code: Text?) -> Reply {
@@ -63,19 +69,19 @@ pub fn post_join(name: Str, code: Text?) -> Reply {
 // Returns someone whom the owner has invited, and their account's id.
 pub fn invited(name: Str, role: Role = :client) -> (TestClient, Text) {
   (admin, since) = (signed_in("admin"), checkpoint())
-  admin.send(Server.people.invite(name, "{name.lower_ascii()}@example.com", role))
-  accept(name, since)
-  (signed_in(name), id_of(admin, name))
+  admin.send(Server.people.invite(name, email_of(name), role))
+  (accept_invitation(name, since), id_of(admin, name))
 }
 
-// Chooses a password by their newest link.
-pub fn accept(name: Str, since: Checkpoint) {
-  anonymous().send(Server.reset.set_password(mailed_code(name, since), "a-password"))
+// They open their newest link, choose a password and sign in.
+pub fn accept_invitation(name: Str, since: Checkpoint) -> TestClient {
+  anonymous().send(Server.reset.set_password(mailed_code(email_of(name), since), "a-password"))
+  signed_in(name)
 }
 
 pub fn listed(staff: TestClient, name: Str) -> Person? {
   everyone = staff.send(Server.people.list())
-  everyone.first_where(it => it.email == "{name.lower_ascii()}@example.com")
+  everyone.first_where(it => it.email == email_of(name))
 }
 
 pub fn id_of(staff: TestClient, name: Str) -> Text {

@@ -2,8 +2,8 @@ import tasks
 import test_tabs { BrowserTab, css }
 import server/scenarios { TestClient, anonymous, checkpoint, wait }
 import ./helpers {
-  Salon, accept, enrolled, finish, id_of, invited, listed, mailed_code, new_client, open_salon,
-  participants, signed_in, six_places,
+  Salon, accept_invitation, enrolled, finish, id_of, invited, listed, mailed_code, new_client,
+  open_salon, participants, signed_in, six_places,
 }
 import ./main { play }
 import ./people
@@ -20,13 +20,12 @@ test "the owner invites a technician, demotes them, and disables them" with scen
     office.type("Their email", "ann@example.com")
     office.type("Their role", "technician")
     office.click("Invite")
-    _ = mailed_code("ann", since)
+    _ = mailed_code("ann@example.com", since)
     again = checkpoint()
     office.click("Change ann@example.com")
     office.click("Send a new link")
-    anonymous().send(Server.reset.set_password(mailed_code("ann", again), "a-password"))
 
-    ann = signed_in("ann")
+    ann = accept_invitation("ann", again)
     expect ann.send(Server.people.list()).size == 2
     office.click("Change ann@example.com")
     office.click("Make client")
@@ -106,7 +105,7 @@ test "an invitation isn't a way to remove or promote a client with an open repor
 fn invite_uma(owner: TestClient, role: Role) -> Text {
   since = checkpoint()
   owner.send(Server.people.invite("Uma", "uma@example.com", role))
-  _ = mailed_code("uma", since)
+  _ = mailed_code("uma@example.com", since)
   id_of(owner, "Uma")
 }
 
@@ -138,8 +137,7 @@ test "a new link leaves the role and the name that another owner has given"
     olga.send(Server.people.invite("Uma Lee", "uma@example.com", :client))
     since = checkpoint()
     expect choose_late(tab, "Send a new link") == 1
-    accept("uma", since)
-    expect signed_in("uma").send(Server.account.me())
+    expect accept_invitation("uma", since).send(Server.account.me())
       == account.Me { name: "Uma Lee", is_staff: false, is_owner: false }
   })
 }
@@ -158,10 +156,10 @@ test "someone who has accepted isn't sent a new link" with scenarios, test_tabs 
   play(() => {
     (owner, since) = (signed_in("admin"), checkpoint())
     (_, tab) = (invite_uma(owner, :owner), offline_people(owner))
-    accept("uma", since)
+    uma = accept_invitation("uma", since)
     expect choose_late(tab, "Send a new link") == 0
     expect tab.is_visible("They've already accepted their invitation, so no link was sent.")
-    expect signed_in("uma").send(Server.account.me()).is_owner
+    expect uma.send(Server.account.me()).is_owner
   })
 }
 
@@ -183,14 +181,14 @@ test "an owner can send any invitee a link, and a technician only a client" with
   play(() => {
     (salon, first) = (open_salon(), checkpoint())
     uma = invite_uma(salon.owner, role)
-    old_code = mailed_code("uma", first)
+    old_code = mailed_code("uma@example.com", first)
     if is_disabled { salon.owner.send(Server.people.set_disabled(uma, true)) }
 
     (staff, since) = (if is_by_owner { salon.owner } else { salon.tia }, checkpoint())
     if not is_disabled and (is_by_owner or role is :client) {
       staff.send(Server.people.send_new_link(uma))
       expect anonymous().send(Server.reset.set_password(old_code, "a-password")) fails _
-      accept("uma", since)
+      _ = accept_invitation("uma", since)
     } else {
       expect staff.send(Server.people.send_new_link(uma)) fails e
         and e.kind is :forbidden | :invalid
@@ -227,7 +225,7 @@ test "however old the screen is, a role changes only by the choice that names it
         owner.send(Server.people.withdraw(uma))
         _ = invite_uma(owner, :technician)
       }
-      :accepts => accept("uma", since)
+      :accepts => _ = accept_invitation("uma", since)
     }
 
     before = listed(owner, "Uma")
@@ -264,7 +262,7 @@ test "inviting an enrolled newcomer's address mails a link, and leaves their nam
     wait(24h * 2)
     since = checkpoint()
     salon.tia.send(Server.people.invite("Zed", each("ann@example.com", "ANN@example.com"), :client))
-    accept("ann", since)
+    _ = accept_invitation("ann", since)
     expect roster_lines(salon) == ["1 Ann open"]
   })
 }
@@ -297,14 +295,12 @@ test "after a mistyped address, the invitation is deleted and the roster keeps t
   play(() => {
     (salon, since) = (open_salon(six_places), checkpoint())
     _ = salon.tia.send(salon.enrolling_newcomer("Bo", "bo@exmaple.com"))
-    wait(1m)
-    link = scenarios.last_as_reply(since.outgoing_calls("MAIL bo@exmaple.com")).body.lines()[0]
+    code = mailed_code("bo@exmaple.com", since)
     salon.tia.send(Server.roster.withdraw(salon.trial, 1))
     tab = salon.tia.open_tab("/people")
     tab.click("Change bo@exmaple.com")
     tab.click("Delete the invitation")
     expect not tab.is_visible("bo@exmaple.com")
-    code = link.cut('#').1 else panic("that isn't a link")
     expect anonymous().send(Server.reset.set_password(code, "a-password")) fails e
       and e.message.contains("has expired")
 

@@ -1,14 +1,14 @@
-import server/scenarios { Checkpoint, anonymous, checkpoint, kill, set_peer, start, wait }
+import server/scenarios { Checkpoint, TestClient, checkpoint, kill, set_peer, start, wait }
 import ../share/plan { TrialDays }
 import ../share/wear { Wear }
 import ./enrolling
 import ./enrollment { Enrollment }
 import ./helpers {
-  Client, enrolled, finish, latest, open_salon, open_salon_alone, report, signed_in, usual_plan,
+  Client, accept_invitation, enrolled, finish, latest, open_salon, open_salon_alone, report,
+  usual_plan,
 }
 import ./main { play }
 import ./people
-import ./reset
 import ./state { Trial }
 
 // The line that matters in each mail to Ann.
@@ -210,21 +210,14 @@ test "whatever the report, a reminder asks about just the hands that haven't chi
 
 // ## Clients who haven't chosen a password
 
-// Ann opens the newest link that she has been mailed, chooses a password and signs in.
-fn accept_invitation(since: Checkpoint) -> Client {
-  invitations =
-    since.outgoing_calls("MAIL ann@example.com").filter(call => call.contains("/reset#"))
-  link = copy scenarios.last_as_reply(invitations).body.lines()[0]
-  anonymous().send(Server.reset.set_password(link.cut('#').1 else "", "a-password"))
-  Client { name: "Ann", id: "", phone: signed_in("ann") }
-}
+fn as_ann(phone: TestClient) -> Client { Client { name: "Ann", id: "", phone } }
 
 test "a newcomer who waits for their first chip can still get in to report it" with scenarios {
   play(() => {
     (salon, since) = (open_salon(), checkpoint())
     _ = salon.tia.send(salon.enrolling_newcomer("Ann", "ann@example.com"))
     wait(24h * 10)
-    report(accept_invitation(since), :chipped(9), :perfect(10))
+    report(as_ann(accept_invitation("Ann", since)), :chipped(9), :perfect(10))
   })
 }
 
@@ -243,7 +236,7 @@ test "a newcomer's reminder says to choose a password, until they have" with sce
     (salon, since) = (open_salon(), checkpoint())
     _ = salon.tia.send(salon.enrolling_newcomer("Ann", "ann@example.com"))
     wait(24h * 4)
-    _ = accept_invitation(since)
+    _ = accept_invitation("Ann", since)
     wait(24h * 3)
 
     [first, second] = letters(since) else panic("they're sent on days 3 and 6")
@@ -278,7 +271,7 @@ fn check_can_get_in(days: TrialDays, arrival: Arrival, elapsed: Percent) {
 
     // They're enrolled just after 09:00, so this ends in the last hour of their last week.
     wait(1m + 1h * (((days + 7) * 24 + 14) * elapsed / 100))
-    ann = accept_invitation(since)
+    ann = as_ann(accept_invitation("Ann", since))
     expect report(ann, :chipped(0), :perfect(0)) succeeds
   })
 }
@@ -307,7 +300,7 @@ test "every reminder says to choose a password just while its client has none" (
     since = checkpoint()
     arrive(days, arrival)
     wait(1m + 24h * days_without, jumps: 20)
-    _ = accept_invitation(since)
+    _ = accept_invitation("Ann", since)
     sent_without = letters(since).size
     wait(24h * 12, jumps: 20)
 
