@@ -3,8 +3,8 @@ import tasks
 import test_tabs { BrowserTab, css, role }
 import server/scenarios { anonymous, checkpoint, kill, start }
 import ./helpers {
-  Salon, accept_invitation, agreement, email_of, enrolled, id_of, invited, mailed_code, new_client,
-  open_salon, open_salon_alone, participants, usual_plan,
+  Salon, accept_invitation, agreement, email_of, enrolled, id_of, invited, is_offered, mailed_code,
+  new_client, open_salon, open_salon_alone, participants, usual_plan,
 }
 import ./main { play }
 import ./people
@@ -121,10 +121,6 @@ test "a newcomer who can't be enrolled isn't invited either" with scenarios {
 
 // ## Former staff
 
-fn is_offered(salon: Salon, id: Str) -> Bool {
-  salon.tia.send(Server.enrolling.desk(salon.trial)).candidates.any(it => it.id == id)
-}
-
 const has_seen_it =
   "Tom has been on the staff since this trial was set up, and could work out which coat is which."
 
@@ -234,6 +230,24 @@ test "a technician picks from the clients who can take part" with scenarios, tes
     tab.click(agreement)
     tab.click("Enroll and show the coats")
     expect tab.texts(css("h1")) == ["Cy"] and tab.address().ends_with("/clients/2")
+  })
+}
+
+test "the desk lists the first 50 clients who match, by name" with scenarios, test_tabs {
+  set_time_limit(2m)
+  play(() => {
+    salon = open_salon()
+    numbers = List.filled_by(60, i => (i + 1).zero_pad(2))
+    for n in reverse numbers {
+      salon.tia.send(Server.people.invite("Client {n}", "c{n}@example.com", :client))
+    }
+
+    labels = numbers.map(n => Text("Client {n} (c{n}@example.com)"))
+    tab = salon.tia.open_tab("/trials/{salon.trial}/enroll")
+    tab.type("Client", "Client")
+    expect tab.texts(role(:option)) == labels[..50]
+    tab.type("Client", "Client 60")
+    expect tab.texts(role(:option)) == labels[59..]
   })
 }
 

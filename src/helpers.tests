@@ -155,6 +155,11 @@ pub fn enrolled(salon: Salon, name: Str, dominant: Hand = :right) -> Client {
   client
 }
 
+// Whether the desk lists this account.
+pub fn is_offered(salon: Salon, id: Str) -> Bool {
+  salon.tia.send(Server.enrolling.desk(salon.trial)).candidates.any(it => it.id == id)
+}
+
 // Enrolls up to eight clients, from Ann on.
 pub fn enroll_first(salon: Salon, count: Int) -> List<Client> {
   ["Ann", "Bo", "Cy", "Di", "Ed", "Flo", "Gus", "Hal"][..count].map(name => enrolled(salon, name))

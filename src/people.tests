@@ -1,9 +1,10 @@
 import tasks
 import test_tabs { BrowserTab, css }
-import server/scenarios { TestClient, anonymous, checkpoint, wait }
+import server/scenarios { TestClient, anonymous, checkpoint, start, wait }
+import ./account
 import ./helpers {
-  Salon, accept_invitation, enrolled, finish, id_of, invited, listed, mailed_code, new_client,
-  open_salon, participants, signed_in, six_places,
+  Salon, accept_invitation, enrolled, finish, id_of, invited, is_offered, listed, mailed_code,
+  new_client, open_salon, participants, signed_in, six_places,
 }
 import ./main { play }
 import ./people
@@ -48,12 +49,57 @@ test "staff can't give a role, or change their equals or the owner" with scenari
   })
 }
 
+test "a technician is told that they aren't allowed to set any role" with scenarios {
+  play(() => {
+    (salon, ann) = (open_salon(), new_client("Ann"))
+    inviting = Server.people.invite("Uma", "uma@example.com", :technician)
+    for call in Role.all.map(role => Server.people.set_role(ann.id, role)) + [inviting] {
+      expect salon.tia.send(call) fails e and e.message == "You aren't allowed to do that."
+    }
+  })
+}
+
 test "an owner can disable another, even the first, but not themselves" with scenarios {
   play(() => {
     ((ann, ann_id), first) = (invited("ann", :owner), signed_in("admin"))
     ann.send(Server.people.set_disabled(id_of(ann, "admin"), true))
     expect first.send(Server.people.list()) fails e and e.kind is :signed_out
     expect ann.send(Server.people.set_disabled(ann_id, true)) fails e and e.kind is :forbidden
+  })
+}
+
+test "a client who is enabled again can sign in afresh, and be enrolled" with scenarios, test_tabs {
+  play(() => {
+    (salon, ann) = (open_salon(), new_client("Ann"))
+    tab = salon.tia.open_tab("/people")
+    tab.click("Change ann@example.com")
+    tab.click("Disable")
+    expect not is_offered(salon, ann.id)
+
+    tab.click("Change ann@example.com")
+    tab.click("Enable")
+    expect ann.phone.send(Server.account.me()) fails e and e.kind is :signed_out
+    expect signed_in("Ann").send(Server.account.me()).name == "Ann"
+    expect is_offered(salon, ann.id) and salon.tia.send(salon.enrolling(ann.id)) == 1
+  })
+}
+
+fn roles_listed(staff: TestClient) -> List<Text> {
+  staff.send(Server.people.list()).map(it => "{it.email} {it.name} {it.role.name}").sorted()
+}
+
+test "a new ADMIN_EMAIL adds another owner, and one that has an account changes nothing"
+    with scenarios {
+  play(() => {
+    _ = new_client("Ann")
+    for address in ["olga@example.com", "ann@example.com"] {
+      start(["ADMIN_EMAIL={address}"])
+      expect roles_listed(signed_in("admin")) == [
+        "admin@example.com Owner owner",
+        "ann@example.com Ann client",
+        "olga@example.com Owner owner",
+      ]
+    }
   })
 }
 

@@ -3,7 +3,7 @@ import tasks
 import test_tabs { css }
 import server/scenarios { checkpoint, wait }
 import ./helpers {
-  agreement, enroll_first, enrolled, finish, invited, new_client, open_salon, participants,
+  Salon, agreement, enroll_first, enrolled, finish, invited, new_client, open_salon, participants,
   places_shown, seen_by, six_places,
 }
 import ./main { play }
@@ -96,6 +96,38 @@ test "a full trial offers no enrollment, and a freed place waits for a pause to 
     expect salon.tia.send(adding_gus) fails e and e.message.contains("stopped enrollment")
     salon.owner.send(Server.trials.set_enrolling(salon.trial, true))
     expect salon.tia.send(adding_gus) == 7
+  })
+}
+
+// The list's badge, the line under the trial's title, and what the desk says in place of its form.
+fn closure_shown(salon: Salon) -> List<Text> {
+  tab = salon.tia.open_tab("/")
+  var shown = tab.texts(css(".badge"))
+  tab.visit("/trials/{salon.trial}")
+  shown.append(tab.texts(css("hgroup h1 + p")))
+  tab.visit("/trials/{salon.trial}/enroll")
+  shown.append(tab.texts(css(".empty")))
+  tab.close()
+  shown
+}
+
+test "staff are told that a trial is ended, or else stopped, or else full"
+    with scenarios, test_tabs {
+  play(() => {
+    salon = open_salon(six_places)
+    _ = enroll_first(salon, 6)
+    line: Text = "14 days for each client · 6 still wearing"
+    expect closure_shown(salon) == ["Full", line, is_full]
+
+    salon.owner.send(Server.trials.set_enrolling(salon.trial, false))
+    expect closure_shown(salon) == [
+      "Not enrolling",
+      "{line} · Not enrolling",
+      "The owner has stopped enrollment in this trial.",
+    ]
+
+    salon.owner.send(Server.trials.end(salon.trial))
+    expect closure_shown(salon) == ["Ended", "{line} · Ended", "The owner has ended this trial."]
   })
 }
 

@@ -3,8 +3,8 @@ import test_tabs { BrowserTab, css }
 import server/scenarios { kill, set_disk_fault, start, wait }
 import ../share/wear { Wear }
 import ./helpers {
-  about_to_finish, enrolled, finish, latest, open_salon, participants, report, reporting, seen_by,
-  six_places, warning_up_to,
+  about_to_finish, enrolled, finish, latest, open_salon, participants, places_shown, report,
+  reporting, seen_by, six_places, warning_up_to,
 }
 import ./main { play }
 import ./roster
@@ -127,6 +127,8 @@ test "a report can't be changed or dropped after its deadline, even if the serve
 
 fn hands_on(tab: BrowserTab) -> List<Text> { tab.texts(css(".hand-card [role=status]")) }
 
+fn advice_on(tab: BrowserTab) -> Text { tab.texts(css("#advice")).join("") }
+
 test "a client checks in, reports a chip, confirms the other hand and finishes"
     with scenarios, test_tabs {
   play(() => {
@@ -152,6 +154,47 @@ test "a client checks in, reports a chip, confirms the other hand and finishes"
     tab.click("Make it final")
     expect latest(ann).stage is :final
     expect latest(ann).sheet.report == Report { left: :perfect(7), right: :chipped(5) }
+  })
+}
+
+test "the advice follows a report from blank, to having a winner, to being settled"
+    with scenarios, test_tabs {
+  play(() => {
+    ann = enrolled(open_salon(), "Ann")
+    tab = ann.phone.open_tab("/")
+    expect advice_on(tab)
+      == "Check in every few days, and as soon as a nail chips. You'll see which coat is which when you finish."
+    tab.close()
+
+    wait(24h * 9)
+    later = ann.phone.open_tab("/")
+    later.click("Left hand: It chipped")
+    later.click("Day 4, Fri, Mar 5")
+    later.click("Right hand: Still perfect")
+    expect advice_on(later)
+      == "Your right hand outlasted your left. You can finish now, or keep going to see how long it lasts."
+    later.click("Right hand: It chipped")
+    later.click("Day 9, Today")
+    expect advice_on(later) == "Your right hand outlasted your left. You're ready to finish."
+  })
+}
+
+test "a client whose hands both lasted says so late, and holds a place with no winner"
+    with scenarios, test_tabs {
+  play(() => {
+    salon = open_salon()
+    ann = enrolled(salon, "Ann")
+    wait(24h * 16)
+    tab = ann.phone.open_tab("/")
+    tab.click("Both lasted all 14 days")
+    expect hands_on(tab) == ["Perfect on day 14", "Perfect on day 14"]
+    expect advice_on(tab) == "Neither hand chipped, so there's no winner. You're ready to finish."
+
+    tab.click("Finish and see the coats")
+    tab.click("Make it final")
+    expect tab.texts(css("h1")) == ["Here's which was which"]
+    expect tab.texts(css(".client .name, .client .note")) == ["You", "No chips"]
+    expect places_shown(salon) == List.filled(3, Text("1 of 40 places taken"))
   })
 }
 

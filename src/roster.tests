@@ -139,6 +139,24 @@ test "the roster and each client's card say which coat is on which hand" with sc
   })
 }
 
+test "a card or a trial that can't be shown gives the reason, and a way back"
+    with scenarios, test_tabs {
+  play(() => {
+    salon = open_salon()
+    ann = enrolled(salon, "Ann")
+    for (person, address, reason) in [
+      (salon.tia, Text("{salon.trial}/clients/2"), "Nobody has that number in this trial."),
+      (salon.tia, "never-set-up", "That trial doesn't exist, or has been deleted."),
+      (ann.phone, "{salon.trial}/clients/1", "You don't have permission to do that."),
+    ] {
+      tab = person.open_tab("/trials/{address}")
+      expect tab.texts(css("h1")) == [reason]
+      tab.click("Go to the first page")
+      expect tab.address() == "/"
+    }
+  })
+}
+
 test "a technician withdraws a client from their card" with scenarios, test_tabs {
   play(() => {
     salon = open_salon()

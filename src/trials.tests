@@ -159,6 +159,15 @@ test "a technician isn't offered a new trial" with scenarios, test_tabs {
   })
 }
 
+test "a technician who opens the screen for changing a trial is told why they can't"
+    with scenarios, test_tabs {
+  play(() => {
+    salon = open_salon()
+    tab = salon.tia.open_tab("/trials/{salon.trial}/edit")
+    expect tab.texts(css("h1")) == ["Only the salon's owner can do that."]
+  })
+}
+
 test "the owner corrects a trial, and then deletes it" with scenarios, test_tabs {
   play(() => {
     salon = open_salon_alone()
