@@ -86,16 +86,22 @@ pub fn own_open_enrollment(db: State, tx: Tx) -> (EnrollmentKey, Enrollment) {
   own
 }
 
+fn find_own_final(db: State, user: User, trial_id: Str) -> (EnrollmentKey, Enrollment)? {
+  own = try db.participation(trial_id, user.id)
+  if own.1.stage is :final { own } else { none }
+}
+
 pub fn has_finished(db: State, user: User, trial_id: Str) -> Bool {
   claim result == facts.has_finished(db, user.id, trial_id)
 
-  db.participation(trial_id, user.id) is some(own) and own.1.stage is :final
+  find_own_final(db, user, trial_id) is not none
 }
 
 // A client needs one of these to see anything of a trial's results.
 pub fn own_final_enrollment(db: State, user: User, trial_id: Str) -> (EnrollmentKey, Enrollment) {
-  if db.participation(trial_id, user.id) is some(own) and own.1.stage is :final { return own }
-  fail calls.forbidden("You can only see a trial's coats once your own report in it is final.")
+  find_own_final(db, user, trial_id) else fail calls.forbidden(
+    "You can only see a trial's coats once your own report in it is final."
+  )
 }
 
 pub fn final_enrollments_in(

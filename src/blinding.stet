@@ -17,7 +17,7 @@ import ./facts
 import ./home
 import ./reminders
 import ./reports
-import ./reports { Manicure, Sheet }
+import ./reports { Sheet }
 import ./results
 import ./roles { Role }
 import ./state { State, UserName }
@@ -87,15 +87,21 @@ pub fn home_is_the_same(one: State, other: State, user: User, now: Now) -> Proof
 
   claim result
 
-  proof manicures_are_the_same(one, other, user, now)
-  prove every it in reports.own_manicures(one, user, now) {
-    if home.with_results(one, user, it) returns a and home.with_results(other, user, it) returns b {
+  spec mine = access.own_enrollments(one, user)
+  spec theirs = access.own_enrollments(other, user)
+  prove mine.size == theirs.size
+  prove every i in 0..mine.size {
+    if home.describe(one, user, now, mine[i].0, mine[i].1) returns a
+        and home.describe(other, user, now, theirs[i].0, theirs[i].1) returns b {
       identical(a, b)
     }
   } by {
-    entry_is_the_same(one, other, user, it)
+    manicure_is_the_same(one, other, user, now, mine[i], theirs[i])
   }
 
+  (these, those) = (home.own_manicures(one, user, now), home.own_manicures(other, user, now))
+  prove every i in 0..mine.size { identical(these[i], those[i]) }
+  prove identical(these, those)
   first = (answer(() => home.overview(user, one, now)), answer(() => account.me(user, one)))
   second = (answer(() => home.overview(user, other, now)), answer(() => account.me(user, other)))
   proof_only(identical(first, second))
@@ -133,14 +139,6 @@ proof fn finished_in_both(one: State, other: State, user: User, trial_id: Text) 
   }
 }
 
-proof fn manicures_are_the_same(one: State, other: State, user: User, now: Moment) {
-  require look_alike(one, other, user.id) and agree_on_own_rows(one, other, user)
-  claim if reports.own_manicures(one, user, now) returns first
-      and reports.own_manicures(other, user, now) returns second {
-    identical(first, second)
-  }
-}
-
 proof fn enrollment_is_the_same(one: State, other: State, trial_id: Text, turn: Turn) {
   require agree_on_trial(one, other, trial_id)
   claim if one.enrollments.row((trial_id, turn)) is some(saved) {
@@ -154,31 +152,33 @@ proof fn enrollment_is_the_same(one: State, other: State, trial_id: Text, turn: 
   }
 }
 
-proof fn participation_is_the_same(one: State, other: State, client_id: Text, trial_id: Text) {
-  require agree_on_trial(one, other, trial_id) and facts.has_finished(one, client_id, trial_id)
-  claim identical(one.participation(trial_id, client_id), other.participation(trial_id, client_id))
-
-  if one.participation(trial_id, client_id) is some(own) {
-    enrollment_is_the_same(one, other, trial_id, own.0.1)
-  }
-}
-
-proof fn entry_is_the_same(one: State, other: State, user: User, manicure: Manicure) {
-  require agree_on_own_rows(one, other, user)
-  require if facts.has_finished(one, user.id, manicure.sheet.trial_id) {
-    agree_on_trial(one, other, manicure.sheet.trial_id)
-  }
-
-  claim if home.with_results(one, user, manicure) returns first
-      and home.with_results(other, user, manicure) returns second {
+// The two rows are the client's own, and may differ in their turn.
+proof fn manicure_is_the_same(
+  one: State,
+  other: State,
+  user: User,
+  now: Moment,
+  mine: (EnrollmentKey, Enrollment),
+  theirs: (EnrollmentKey, Enrollment),
+) {
+  require look_alike(one, other, user.id) and agree_on_own_rows(one, other, user)
+  require identical(without_turn(mine), without_turn(theirs)) and mine.1.client_id == user.id
+  require one.enrollments.row(mine.0) == some(mine.1)
+  require other.enrollments.row(theirs.0) == some(theirs.1)
+  require if facts.has_finished(one, user.id, mine.0.0) { agree_on_trial(one, other, mine.0.0) }
+  claim if home.describe(one, user, now, mine.0, mine.1) returns first
+      and home.describe(other, user, now, theirs.0, theirs.1) returns second {
     identical(first, second)
   }
 
-  trial_id = manicure.sheet.trial_id
+  trial_id = mine.0.0
   finished_in_both(one, other, user, trial_id)
   finished_in_both(other, one, user, trial_id)
   if facts.has_finished(one, user.id, trial_id) {
-    participation_is_the_same(one, other, user.id, trial_id)
+    // A client has one final report in a trial, so that one has the same turn in both.
+    enrollment_is_the_same(one, other, trial_id, mine.0.1)
+    prove other.participation(trial_id, user.id) is not none
+    prove if mine.1.stage is :final { mine.0 == theirs.0 }
     prove facts.toss_of(one, trial_id) == facts.toss_of(other, trial_id)
     prove identical(facts.final_pairs(one, trial_id), facts.final_pairs(other, trial_id))
   }

@@ -14,9 +14,9 @@ import ../share/plan { Plan }
 import ../share/wear { Hand, Report, Wear }
 import ./account
 import ./enrolling { Intake }
-import ./home
+import ./home { Manicure }
 import ./people { Person }
-import ./reports { Manicure, Sheet }
+import ./reports { Sheet }
 import ./reset
 import ./roles { Role }
 import ./roster { Participant }

@@ -1,16 +1,34 @@
 // What the first screen shows, which depends on who is asking.
+import time
 import server/backend { Now, User }
-import ../share/coats { Turn }
+import ../share/coats { Assignment, Turn }
+import ../share/plan { Plan }
+import ../share/wear { Hand }
 import ./access
+import ./calendar
+import ./enrollment { Enrollment, EnrollmentKey, Stage }
 import ./facts
-import ./reports
-import ./reports { Manicure }
+import ./reports { Sheet }
 import ./results
+import ./results { TrialScore }
 import ./state { State }
 import ./trials
 import ./trials { ListedTrial }
 
+// A client's manicures come newest first.
 pub type Overview = staff(List<ListedTrial>) | client(List<Manicure>)
+
+// One of a client's own enrollments. It leaves out their turn, which would help them to work out
+// their coats from a friend's.
+pub data Manicure {
+  sheet: Sheet,
+  plan: Plan,
+  dominant: Hand,
+  painted_on: time.Date,
+  stage: Stage,
+  coats: Assignment?,
+  score: TrialScore?,
+}
 
 // It's one of this client's enrollments, and has that one's coats just if its report is final.
 spec fn has_right_coats(sent: Manicure, db: State, client_id: Text) -> Bool {
@@ -44,38 +62,47 @@ export query overview(user: User, db: State, now: Now) -> Overview {
   if access.is_staff(user) {
     :staff(trials.list(db, user))
   } else {
-    own = reports.own_manicures(db, user, now)
-    prove every manicure in own { is_own(manicure, db, user.id) }
-    :client(own.map(manicure => with_results(db, user, manicure)))
+    :client(own_manicures(db, user, now).sorted_by(it => -it.sheet.enrolled_at.ms()))
   }
 }
 
-// It's one of this client's enrollments, with no results yet.
-spec fn is_own(shown: Manicure, db: State, client_id: Text) -> Bool {
-  shown.coats is none
-    and shown.score is none
-    and db.trials.row(shown.sheet.trial_id)?.plan == shown.plan
-    and any turn: Turn {
-      db.enrollments.row((shown.sheet.trial_id, turn)) is some(own)
-        and own.client_id == client_id
-        and own.enrolled_at == shown.sheet.enrolled_at
-        and own.stage == shown.stage
-    }
+pub fn own_manicures(db: State, user: User, now: Moment) -> List<Manicure> {
+  access.own_enrollments(db, user).map(((key, own)) => describe(db, user, now, key, own))
 }
 
-// A client who withdrew may have gone on to finish the same trial. Its score is then theirs to see,
-// but the coats of the manicure that was withdrawn never are.
-pub fn with_results(db: State, user: User, manicure: Manicure) -> Manicure {
-  claim if is_own(manicure, db, user.id) { is_shown_right(result, db, user.id) }
+// The whole of one entry, with as much of its trial's results as the client may see.
+pub fn describe(
+  db: State,
+  user: User,
+  now: Moment,
+  key: EnrollmentKey,
+  own: Enrollment,
+) -> Manicure {
+  claim if db.enrollments.row(key) == some(own) and own.client_id == user.id {
+    is_shown_right(result, db, user.id)
+  }
 
-  trial_id = manicure.sheet.trial_id
-  if not access.has_finished(db, user, trial_id) { return manicure }
+  // A client who withdrew may have gone on to finish the same trial. Its score is then theirs to
+  // see, but the coats of the manicure that was withdrawn never are.
   (coats, score) = (
-    results.own_coats(db, user, trial_id),
-    results.score_for_client(db, user, trial_id),
+    if own.stage is :final { some(results.pair_of(db, user, key, own).coats) } else { none },
+    if access.has_finished(db, user, key.0) {
+      some(results.score_for_client(db, user, key.0))
+    } else {
+      none
+    },
   ) catch _ {
     panic("a client who has finished may see the trial's results")
   }
 
-  Manicure { ..manicure, coats: if manicure.stage is :final { coats } else { none }, score }
+  plan = db.plan_for(key)
+  Manicure {
+    sheet: Sheet(plan, now, key.0, own),
+    painted_on: calendar.date_at(plan, own.enrolled_at),
+    dominant: own.dominant,
+    stage: own.stage,
+    plan,
+    coats,
+    score,
+  }
 }

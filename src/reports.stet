@@ -1,51 +1,22 @@
-// A client's own manicures, and their reports on them. Nothing here reads the toss, so no answer or
-// refusal can give a coat away.
+// A client's report on their own hands. Nothing here reads the toss, so no answer or refusal can
+// give a coat away.
 import calls { Seen }
-import time
-import server/backend { Tx, User }
+import server/backend { Tx }
 import server/jobs
-import ../share/coats { Assignment }
 import ../share/plan { Plan }
-import ../share/wear { Hand, Report }
+import ../share/wear { Report }
 import ./access
 import ./calendar
 import ./enrollment { Enrollment, EnrollmentKey, Stage }
-import ./results { TrialScore }
 import ./state { database, State }
 
 // What a client was looking at when they pressed a button. If any of it is out of date, even the
 // day, the press is refused.
 pub data Sheet { trial_id: Text, enrolled_at: Moment, days_worn: Int, report: Report }
 
-// This leaves out the client's turn, which would help them to work out their coats from a friend's.
-// home.stet adds the `coats` and the `score`, once the client may see them.
-pub data Manicure {
-  sheet: Sheet,
-  plan: Plan,
-  dominant: Hand,
-  painted_on: time.Date,
-  stage: Stage,
-  coats: Assignment? = none,
-  score: TrialScore? = none,
-}
-
-// Newest first.
-pub fn own_manicures(db: State, user: User, now: Moment) -> List<Manicure> {
-  access.own_enrollments(db, user)
-    .map(((key, enrollment)) => describe(db.plan_for(key), now, key.0, enrollment))
-    .sorted_by(manicure => -manicure.sheet.enrolled_at.ms())
-}
-
-fn describe(plan: Plan, now: Moment, trial_id: Str, enrollment: Enrollment) -> Manicure {
-  Enrollment { dominant, enrolled_at, report, stage, .. } = enrollment
-  days_worn = calendar.days_since(plan, enrolled_at, now)
-  Manicure {
-    sheet: Sheet { trial_id, enrolled_at, days_worn, report },
-    painted_on: calendar.date_at(plan, enrolled_at),
-    plan,
-    dominant,
-    stage,
-  }
+pub fn Sheet.new(plan: Plan, now: Moment, trial_id: Str, enrollment: Enrollment) -> Sheet {
+  Enrollment { enrolled_at, report, .. } = enrollment
+  Sheet { trial_id, enrolled_at, days_worn: calendar.days_since(plan, enrolled_at, now), report }
 }
 
 // Whether the client's open enrollment now has this report and stage, and no other has changed.
@@ -111,7 +82,7 @@ fn close_if_overdue(edit db: State, edit tx: Tx, key: EnrollmentKey) {
 fn open_as_seen(db: State, tx: Tx, seen: Seen<Sheet>) -> (EnrollmentKey, Enrollment) {
   (key, enrollment) = access.own_open_enrollment(db, tx)
   seen.check_unchanged(
-    describe(db.plan_for(key), tx.now, key.0, enrollment).sheet,
+    Sheet(db.plan_for(key), tx.now, key.0, enrollment),
     message: "This screen was out of date, so nothing was saved. Have a look, and try again.",
   )
 

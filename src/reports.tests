@@ -1,7 +1,7 @@
 import tasks
 import test_tabs { BrowserTab, css }
 import server/scenarios { kill, set_disk_fault, start, wait }
-import ../share/wear { Wear }
+import ../share/wear { Hand, Wear }
 import ./helpers {
   about_to_finish, enrolled, finish, latest, open_salon, participants, places_shown, report,
   reporting, seen_by, six_places, warning_up_to,

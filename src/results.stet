@@ -1,11 +1,11 @@
 // What a trial has found.
 import server/backend { User }
 import ../share/coats
-import ../share/coats { Assignment, Coat, Turn }
+import ../share/coats { Coat, Turn }
 import ../share/plan { Plan }
 import ../share/progress { Standing }
 import ../share/tally { Pair, Tally }
-import ../share/wear { Hand, Wear }
+import ../share/wear { Wear }
 import ./access
 import ./enrollment { Enrollment, EnrollmentKey }
 import ./facts
@@ -40,33 +40,14 @@ export query for_client(user: User, db: State, trial_id: Text) -> ClientResults 
   }
 
   (own_key, own) = access.own_final_enrollment(db, user, trial_id)
-  toss = access.toss(db, user, trial_id)
-  rows = access.final_enrollments_in(db, user, trial_id).filter(row => row.0 != own_key)
-  pairs = rows.map(row => pair(toss, row.0.1, row.1))
-  prove identical(pairs, rows.map(row => facts.pair_of(db, row.0, row.1)))
+  others = access.final_enrollments_in(db, user, trial_id).filter(row => row.0 != own_key)
   trial = db.trial(trial_id)
   ClientResults {
     standing: db.progress(trial_id, trial).standing(),
     plan: trial.plan,
-    own: pair(toss, own_key.1, own),
-    others: pairs.sorted_by(sort_key),
+    own: pair_of(db, user, own_key, own),
+    others: pairs_of(db, user, trial_id, others).sorted_by(sort_key),
   }
-}
-
-// What the client wore for their final report in this trial.
-pub fn own_coats(db: State, user: User, trial_id: Str) -> Assignment {
-  claim if succeeds {
-    every turn: Turn {
-      if db.enrollments.row((trial_id, turn)) is some(saved)
-          and saved.client_id == user.id
-          and saved.stage is :final {
-        result == facts.coats_of(db, (trial_id, turn), saved)
-      }
-    }
-  }
-
-  (key, own) = access.own_final_enrollment(db, user, trial_id)
-  coats.assign(access.toss(db, user, trial_id), key.1, own.dominant)
 }
 
 // The `tally` is of just the final reports, since clients aren't told how many are open.
@@ -85,8 +66,7 @@ pub spec fn is_score_of(score: TrialScore, db: State, trial_id: Text) -> Bool {
 pub fn score_for_client(db: State, user: User, trial_id: Str) -> TrialScore {
   claim if succeeds { is_score_of(result, db, trial_id) }
 
-  toss = access.toss(db, user, trial_id)
-  pairs = access.final_enrollments_in(db, user, trial_id).map(row => pair(toss, row.0.1, row.1))
+  pairs = pairs_of(db, user, trial_id, access.final_enrollments_in(db, user, trial_id))
   prove identical(pairs, facts.final_pairs(db, trial_id))
   proof facts.only_final_pairs_win(db, trial_id, :a)
   proof facts.only_final_pairs_win(db, trial_id, :b)
@@ -98,14 +78,37 @@ pub fn score_for_client(db: State, user: User, trial_id: Str) -> TrialScore {
 pub fn tally_of(db: State, user: User, trial_id: Str) -> Tally {
   claim if succeeds { result == Tally(facts.counted_pairs(db, trial_id)) }
 
-  toss = access.toss(db, user, trial_id)
-  rows = access.enrollments_in(db, user, trial_id).filter(row => row.1.counts())
-  pairs = rows.map(row => pair(toss, row.0.1, row.1))
-  prove identical(pairs, facts.counted_pairs(db, trial_id))
-  Tally(pairs)
+  counted = access.enrollments_in(db, user, trial_id).filter(row => row.1.counts())
+  Tally(pairs_of(db, user, trial_id, counted))
 }
 
-pub fn pair(toss: Coat, turn: Turn, saved: Enrollment) -> Pair {
+// ## From rows to coats
+
+// Every query that names a coat gets it from this or `pairs_of`, which refuse anyone who may not
+// read the toss.
+pub fn pair_of(db: State, user: User, key: EnrollmentKey, saved: Enrollment) -> Pair {
+  claim if succeeds { result == facts.pair_of(db, key, saved) }
+
+  pair(access.toss(db, user, key.0), key.1, saved)
+}
+
+// The same for many of one trial's rows, with one look at its toss.
+pub fn pairs_of(
+  db: State,
+  user: User,
+  trial_id: Str,
+  rows: [(EnrollmentKey, Enrollment)],
+) -> List<Pair> {
+  proved require every row in rows { row.0.0 == trial_id }
+  claim if succeeds {
+    identical(result, rows.map(row => facts.pair_of(db, row.0, row.1)))
+  }
+
+  toss = access.toss(db, user, trial_id)
+  rows.map(row => pair(toss, row.0.1, row.1))
+}
+
+fn pair(toss: Coat, turn: Turn, saved: Enrollment) -> Pair {
   Pair {
     coats: coats.assign(toss, turn, saved.dominant),
     dominant: saved.dominant,

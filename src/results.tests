@@ -1,6 +1,6 @@
 import test_tabs { BrowserTab, css, role }
 import server/scenarios { wait }
-import ../share/wear { Report }
+import ../share/wear { Hand, Report }
 import ./helpers {
   Client, Salon, enrolled, finish, finish_coats, margins_shown, new_client, open_salon, report,
   report_coats, seen_by, tossed_names,

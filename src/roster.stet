@@ -2,7 +2,6 @@
 import calls
 import time
 import server/backend { Now, Staff, Tx, User }
-import ../share/coats
 import ../share/coats { Assignment, Coat, Turn }
 import ../share/plan { Plan }
 import ../share/progress { Progress, needs_warning }
@@ -77,21 +76,40 @@ export query of_trial(staff: Staff, db: State, now: Now, trial_id: Text) -> Rost
 
   user = User.of_staff(staff)
   trial = db.trial(trial_id)
-  toss = access.toss(db, user, trial_id)
   enrolled = access.enrollments_in(db, user, trial_id)
-  participants =
-    enrolled.map(((key, enrollment)) => describe(db, now, trial.plan, toss, key.1, enrollment))
+  pairs = results.pairs_of(db, user, trial_id, enrolled)
+  participants = List.filled_by(enrolled.size, i => {
+    describe(db, now, trial.plan, enrolled[i].0.1, enrolled[i].1, pairs[i])
+  })
 
-  pairs = enrolled.filter(row => row.1.counts()).map(row => results.pair(toss, row.0.1, row.1))
-  prove identical(pairs, facts.counted_pairs(db, trial_id))
+  proof dominant_hands_are_counted(participants, db, trial_id, :a)
+  proof dominant_hands_are_counted(participants, db, trial_id, :b)
   balance = Balance {
     withdrawn: enrolled.count(row => row.1.stage is :withdrawn),
     cut_short: enrolled.count(row => row.1.was_cut_short(trial.plan.days)),
-    a_on_dominant: pairs.count(pair => pair.coats.on(pair.dominant) == :a),
-    b_on_dominant: pairs.count(pair => pair.coats.on(pair.dominant) == :b),
+    a_on_dominant: participants.count(it => it.counts_with_dominant(:a)),
+    b_on_dominant: participants.count(it => it.counts_with_dominant(:b)),
   }
 
   Roster { plan: trial.plan, progress: db.progress(trial_id, trial), participants, balance }
+}
+
+fn Participant.counts_with_dominant(self, coat: Coat) -> Bool {
+  @pair is some(pair) and pair.coats.on(pair.dominant) == coat
+}
+
+proof fn dominant_hands_are_counted(shown: [Participant], db: State, trial_id: Text, coat: Coat) {
+  spec rows = facts.rows_in(db, trial_id)
+
+  require shown.size == rows.size and every i, row in rows { shows(shown[i], db, row.0, row.1) }
+
+  claim shown.count(it => it.counts_with_dominant(coat)) == count_on_dominant(db, trial_id, coat)
+
+  marks =
+    rows.map(row => row.1.counts() and facts.coats_of(db, row.0, row.1).on(row.1.dominant) == coat)
+  prove identical(shown.map(it => it.counts_with_dominant(coat)), marks)
+  prove shown.count(it => it.counts_with_dominant(coat)) == marks.count(it => it)
+  prove count_on_dominant(db, trial_id, coat) == marks.count(it => it)
 }
 
 // All that a technician needs at the table.
@@ -106,9 +124,9 @@ export query card(staff: Staff, db: State, now: Now, trial_id: Text, turn: Turn)
 
   user = User.of_staff(staff)
   Trial { plan, is_ended, .. } = db.trial(trial_id)
-  toss = access.toss(db, user, trial_id)
   enrollment = access.enrollment(db, user, (trial_id, turn))
-  PaintCard { participant: describe(db, now, plan, toss, turn, enrollment), plan, is_ended }
+  pair = results.pair_of(db, user, (trial_id, turn), enrollment)
+  PaintCard { participant: describe(db, now, plan, turn, enrollment, pair), plan, is_ended }
 }
 
 // For a mistake at the table, or a client who has never reported, as after a mistyped address.
@@ -147,21 +165,21 @@ fn describe(
   db: State,
   now: Moment,
   plan: Plan,
-  toss: Coat,
   turn: Turn,
   enrollment: Enrollment,
+  pair: Pair,
 ) -> Participant {
   Participant {
     turn,
     name: account.name_of(db, enrollment.client_id),
     technician: account.name_of(db, enrollment.technician_id),
     dominant: enrollment.dominant,
-    coats: coats.assign(toss, turn, enrollment.dominant),
+    coats: pair.coats,
     painted_on: calendar.date_at(plan, enrollment.enrolled_at),
     days_worn: calendar.days_since(plan, enrollment.enrolled_at, now),
     report: enrollment.report,
     stage: enrollment.stage,
-    pair: if enrollment.counts() { results.pair(toss, turn, enrollment) } else { none },
+    pair: if enrollment.counts() { pair } else { none },
     may_withdraw: access.refusal_to_withdraw(plan, enrollment, now) is none,
   }
 }

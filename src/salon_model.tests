@@ -11,11 +11,11 @@ import ./enrollment { Stage }
 import ./helpers {
   Client, Salon, finish, new_client, open_salon_alone, report, signed_in, told, usual_plan,
 }
-import ./home
+import ./home { Manicure }
 import ./main { play }
 import ./people
 import ./reports
-import ./reports { Manicure, Sheet }
+import ./reports { Sheet }
 import ./results
 import ./roster
 import ./roster { Balance }

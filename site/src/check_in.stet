@@ -8,7 +8,8 @@ import widgets/toasts
 import ../../share/direction { isolate }
 import ../../share/plan { days_to_finish }
 import ../../share/wear { Day, Hand, Report, Wear }
-import ../../src/reports { Manicure, Sheet }
+import ../../src/home { Manicure }
+import ../../src/reports { Sheet }
 import ./advice
 import ./hand_card { HandCard }
 import ./labels { wear_text }

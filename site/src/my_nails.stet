@@ -4,7 +4,7 @@ import ../../share/coats { Assignment, Coat }
 import ../../share/direction { isolate }
 import ../../share/plan { Plan }
 import ../../share/wear { Hand }
-import ../../src/reports { Manicure }
+import ../../src/home { Manicure }
 import ../../src/results { TrialScore }
 import ./advice
 import ./check_in { CheckIn }

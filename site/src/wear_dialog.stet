@@ -2,7 +2,7 @@
 import locale
 import widgets/dialog
 import ../../share/wear { Day, Hand, Wear }
-import ../../src/reports { Manicure }
+import ../../src/home { Manicure }
 
 pub view WearDialog(manicure: Manicure, hand: Hand, latest_day: Day, on.choose: Wear, on.close) {
   var has_chipped = true
