@@ -45,6 +45,3 @@ pub fn Progress.refusal_to_enroll(self) -> Text? {
 
   none
 }
-
-// The code of the refusal to withdraw a client from an ended trial, for staff who weren't warned.
-pub const needs_warning = "needs_warning"

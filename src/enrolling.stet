@@ -10,13 +10,13 @@ import ../share/direction { isolate }
 import ../share/plan { Plan }
 import ../share/progress { Progress }
 import ../share/wear { Hand }
+import ./access
 import ./account
 import ./account_mail
 import ./calendar
 import ./enrollment { Enrollment, EnrollmentKey }
 import ./facts
 import ./reminders
-import ./roles { Role }
 import ./state { database, State, UserName }
 
 pub data Candidate { id: Text, name: Text, email: Text }
@@ -29,7 +29,7 @@ export query desk(_: Staff, trial_id: Text) -> Desk {
   trial = db.trial(trial_id)
   candidates = database.members()
     .list().items
-    .filter(member => obstacle(db, trial_id, member) is none)
+    .filter(member => access.obstacle_to_enrolling(db, trial_id, member) is none)
     .map(member => Candidate {
       id: member.id,
       name: account.name_of(db, member.id),
@@ -110,31 +110,9 @@ Newcomer is backend.Change {
 }
 
 fn check_no_obstacle(db: State, trial_id: Str, person: Member) {
-  if obstacle(db, trial_id, person) is some(reason) {
+  if access.obstacle_to_enrolling(db, trial_id, person) is some(reason) {
     fail calls.invalid("{isolate(account.name_of(db, person.id))} {reason}")
   }
-}
-
-// Returns why this person can't be enrolled, in words that follow their name, or none if they can.
-fn obstacle(db: State, trial_id: Str, person: Member) -> Text? {
-  if person.role != Role.client.rank() {
-    return "is on the staff, and could see which coat is which."
-  }
-
-  if db.could_have_seen(person.id, trial_id) {
-    return "has been on the staff since this trial was set up, and could work out which coat is which."
-  }
-
-  if person.disabled { return "has a disabled account, and couldn't report." }
-  if db.is_wearing(person.id) {
-    return "is already enrolled, and has to finish that report first."
-  }
-
-  if db.participation(trial_id, person.id) is not none {
-    return "has already taken part in this trial."
-  }
-
-  none
 }
 
 fn take_turn(

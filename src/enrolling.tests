@@ -8,6 +8,7 @@ import ./helpers {
 }
 import ./main { play }
 import ./people
+import ./roles { Role }
 import ./roster
 import ./trials
 

@@ -1,11 +1,10 @@
 // Mail that tells the owners when a trial is over.
 import json { Json }
 import server/jobs
-import server/members { Member }
 import server/saved_state { Tx }
+import ./access
 import ./account_mail
 import ./mail_settings { Mailer }
-import ./roles { Role }
 import ./state { database, State }
 
 data Notice { owner_id: Text, trial_id: Text }
@@ -23,7 +22,7 @@ Notices is jobs.Queue {
 pub fn queue_for_finished(before: State, after: State, edit tx: Tx) {
   for trial_id in changed_trials(before, after) {
     if not after.is_over(trial_id) { continue }
-    for owner in tx.members.list().items.filter(is_to_be_told) {
+    for owner in tx.members.list().items.filter(access.is_owner_who_can_sign_in) {
       Notices {}.add(edit tx, owner.id, Notice { owner_id: owner.id, trial_id })
     }
   }
@@ -44,11 +43,6 @@ fn changed_trials(before: State, after: State) -> Set<Text> {
   ids
 }
 
-// Someone who is only invited has no password yet, and so can't sign in.
-fn is_to_be_told(member: Member) -> Bool {
-  member.role >= Role.owner.rank() and not member.disabled and not member.invited
-}
-
 // Sends the queued notices until the server stops. No later mail would make up for a lost one, so
 // none is given up. account_mail logs what's wrong with the settings.
 pub fn send_queued() {
@@ -59,7 +53,7 @@ pub fn send_queued() {
 
 fn send(mailer: Mailer, site_url: Href, job: jobs.Job<Notice>) {
   owner = database.members().get(job.value.owner_id) else return
-  if not is_to_be_told(owner) { return }
+  if not access.is_owner_who_can_sign_in(owner) { return }
 
   // Every try says the same, so a mailbox can drop a repeat by its key.
   link: Href = "{site_url}/trials/{job.value.trial_id}"

@@ -1,5 +1,4 @@
-// What staff do to other people's accounts. Each can change those of a lower rank, and owners can
-// also demote or disable each other. Nobody can change their own, so an owner is always left.
+// What staff do to other people's accounts. `access.may_change` says whose.
 //
 // Nothing here sets a password or an address, since whoever can do that can sign in as anyone, and
 // read what's private to them. People choose their own passwords, by a link that's mailed to them.
@@ -8,6 +7,7 @@ import fields
 import server/backend { After, Staff, Tx }
 import server/members
 import server/password_reset
+import ./access
 import ./account
 import ./account { UserName }
 import ./account_mail
@@ -48,8 +48,7 @@ export query list(staff: Staff) -> List<Person> {
     role: roles.with_rank(member.role),
     is_invited: member.invited,
     is_disabled: member.disabled,
-    may_change: member.role < staff.role
-      or (member.role == staff.role and staff.role >= Role.owner.rank() and member.id != staff.id),
+    may_change: access.may_change(staff, member),
   })
 }
 
@@ -65,7 +64,7 @@ data Invitation { name: UserName, email: Text, role: Role }
 
 Invitation is backend.Change {
   fn save(self, staff: Staff, edit db: State, edit tx: Tx) {
-    if @role is not :client { roles.check_at_least(staff.role, :owner) }
+    access.check_may_invite(staff.role, @role)
     member = password_reset.invite(edit tx, @email, members.as_staff(staff), database)
     give_role(staff, edit db, edit tx, member.id, @role)
     if not db.has_been_enrolled(member.id) { db.names.put(member.id, @name) }
@@ -122,7 +121,7 @@ export mutation withdraw(staff: Staff, edit db: State, edit tx: Tx, id: Text) {
 }
 
 export mutation set_role(staff: Staff, edit db: State, edit tx: Tx, id: Text, role: Role) {
-  roles.check_at_least(staff.role, :owner)
+  access.check_may_give_roles(staff.role)
   give_role(staff, edit db, edit tx, id, role)
 }
 
@@ -140,10 +139,8 @@ pub fn give_role(staff: Staff, edit db: State, edit tx: Tx, id: Str, role: Role)
 
   claim if not was_staff { identical(db.former_staff, old db.former_staff) }
 
-  is_leaving = role is :client
-    and tx.members.get(id) is some(person)
-    and person.role >= Role.technician.rank()
-    and not person.invited
+  is_leaving =
+    role is :client and tx.members.get(id) is some(person) and access.has_joined_staff(person)
   members.set_role(edit tx, id, role.rank(), members.as_staff(staff), database)
   if is_leaving { db.former_staff.put(id, db.trials.all().keys()) }
 }

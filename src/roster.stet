@@ -1,10 +1,9 @@
 // Who is in a trial and what they wear, for staff.
-import calls
 import time
 import server/backend { Now, Staff, Tx, User }
 import ../share/coats { Assignment, Coat, Turn }
 import ../share/plan { Plan }
-import ../share/progress { Progress, needs_warning }
+import ../share/progress { Progress }
 import ../share/tally { Pair }
 import ../share/wear { Hand, Report }
 import ./access
@@ -130,7 +129,6 @@ export query card(staff: Staff, db: State, now: Now, trial_id: Text, turn: Turn)
 }
 
 // For a mistake at the table, or a client who has never reported, as after a mistyped address.
-// `is_warned` says that the question which staff confirmed had the warning for an ended trial.
 export mutation withdraw(
   staff: Staff,
   edit db: State,
@@ -147,17 +145,7 @@ export mutation withdraw(
   }
 
   enrollment = access.enrollment(db, User.of_staff(staff), (trial_id, turn))
-  trial = db.trial(trial_id)
-  if access.refusal_to_withdraw(trial.plan, enrollment, tx.now) is some(reason) {
-    fail calls.forbidden(reason)
-  }
-
-  if trial.is_ended and not is_warned {
-    message =
-      "Nobody was withdrawn, since this trial has been ended and would then have no verdict."
-    fail calls.invalid(message).with_code(needs_warning)
-  }
-
+  access.check_may_withdraw(db.trial(trial_id), enrollment, tx.now, is_warned)
   db.enrollments.put((trial_id, turn), Enrollment { ..enrollment, stage: :withdrawn })
 }
 
@@ -180,6 +168,6 @@ fn describe(
     report: enrollment.report,
     stage: enrollment.stage,
     pair: if enrollment.counts() { pair } else { none },
-    may_withdraw: access.refusal_to_withdraw(plan, enrollment, now) is none,
+    may_withdraw: access.may_withdraw(plan, enrollment, now),
   }
 }

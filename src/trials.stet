@@ -50,7 +50,7 @@ data NewTrial { plan: Plan, toss: Coat }
 
 NewTrial is backend.Change {
   fn save(self, _: Staff, edit db: State, edit tx: Tx) -> Text {
-    access.check_is_owner(tx.role)
+    access.check_may_run_trials(tx.role)
     check_plan(@plan)
     id = tx.new_id()
     db.trials.insert(id, Trial { plan: @plan })
@@ -60,7 +60,7 @@ NewTrial is backend.Change {
 }
 
 export query plan_to_edit(staff: Staff, db: State, id: Text) -> Plan {
-  access.check_is_owner(staff.role)
+  access.check_may_run_trials(staff.role)
   unbegun(db, id).plan
 }
 
@@ -71,7 +71,7 @@ export mutation change_plan(
   id: Text,
   change: Edit<Plan>,
 ) -> Plan {
-  access.check_is_owner(tx.role)
+  access.check_may_run_trials(tx.role)
   trial = unbegun(db, id)
   plan = change.over(trial.plan)
   check_plan(plan)
@@ -80,14 +80,14 @@ export mutation change_plan(
 }
 
 export mutation delete(_: Staff, edit db: State, edit tx: Tx, id: Text) {
-  access.check_is_owner(tx.role)
+  access.check_may_run_trials(tx.role)
   _ = unbegun(db, id)
   db.trials.remove(id)
   db.tosses.remove(id)
 }
 
 export mutation set_enrolling(_: Staff, edit db: State, edit tx: Tx, id: Text, is_enrolling: Bool) {
-  access.check_is_owner(tx.role)
+  access.check_may_run_trials(tx.role)
   db.trials.put(id, Trial { ..still_running(db, id), is_enrolling })
 }
 
@@ -99,7 +99,7 @@ export mutation end(_: Staff, edit db: State, edit tx: Tx, id: Text) {
     db.trials.row(trial_id)?.plan == (old db).trials.row(trial_id)?.plan
   }
 
-  access.check_is_owner(tx.role)
+  access.check_may_run_trials(tx.role)
   trial = still_running(db, id)
   if trial.plan.size is none {
     fail calls.invalid("This trial has no size, so it can't be ended. Stop enrolling instead.")

@@ -2,6 +2,7 @@
 import calls { CallError }
 import site
 import widgets/dialog
+import ../../share/withdrawal { ended_warning }
 import ../../src/people
 import ../../src/roster
 import ./layout { Layout }
@@ -21,9 +22,7 @@ claim before Server.people.set_role(_, _) { dialog.confirm returned true }
 
 // The server is only told that staff were warned if they've just said yes to that very warning.
 claim before Server.roster.withdraw(_, _, is_warned) {
-  if is_warned {
-    dialog.confirm(detail: paint_screen.ended_warning) returned true
-  }
+  if is_warned { dialog.confirm(detail: ended_warning) returned true }
 }
 
 const config = site.Config {}

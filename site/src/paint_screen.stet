@@ -4,13 +4,11 @@ import locale
 import widgets/dialog
 import ../../share/coats { Turn }
 import ../../share/direction { isolate }
-import ../../share/progress { needs_warning }
+import ../../share/withdrawal { ended_warning, needs_warning }
 import ../../src/roster
 import ./hand_card { NamedHands }
 import ./labels { StageBadge }
 import ./layout { BackLink, Shell }
-
-pub const ended_warning = "Their result won't count. This trial has been ended, so their place can't be filled and it will have no verdict."
 
 view PaintScreen(id: Text, turn: Turn) at "/trials/{id}/clients/{turn}" in Shell {
   live card = await Server.roster.card(id, turn)
