@@ -476,3 +476,18 @@ test "answers that the page has kept aren't taken for another client's" with sce
     expect answers_in(tab) == (none, false)
   })
 }
+
+test "a reload brings back no answers once the form has had another client"
+    with scenarios, test_tabs {
+  play(() => {
+    tab = open_desk(open_salon())
+    tab.click("New client")
+    tab.type("Name", "Cy")
+    tab.type("Email", "cy@example.com")
+    answer(tab, :left)
+    tab.click("Has an account")
+    answer(tab, :left)
+    tab.reload()
+    expect answers_in(tab) == (none, false)
+  })
+}
