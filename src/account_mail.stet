@@ -1,58 +1,25 @@
 // The mail that shows that an address is someone's: a code to join, and a link to choose a
-// password. Reminders and notices are sent from here too.
-import calls
-import error
+// password.
 import logging
-import smtp
 import server/email_codes
-import server/jobs
 import server/mail
 import server/members
 import server/password_reset
-import ./mail_settings { Mailer }
+import ./mail_settings
+import ./mailing
 
-// Keeps someone from waiting for a mail that can't come.
-pub fn check_can_send() {
-  _ = read_settings() catch _ { fail calls.forbidden("This site can't send email yet.") }
-}
-
-fn read_settings() -> (Mailer, Href) { (mail_settings.mailer(), mail_settings.site_url()) }
-
-// For a job's handler. Give a `key` only if every try sends the same text.
-pub fn send_to(mailer: Mailer, member: members.Member, subject: Str, text: Str, key: Str = "") {
-  address =
-    smtp.Address.parse_international(member.name) else fail jobs.give_up(error.other("bad address"))
-  message = smtp.Mail {
-    sender: smtp.Mailbox { name: "", address: mailer.sender },
-    to: [smtp.Mailbox { name: "", address }],
-    subject,
-    text,
-  }
-
-  with mail.Transport = mailer.relay { jobs.require_sent(mail.try_send(key, message)) }
-}
-
-// Sends the codes to join until the server stops. `send_links` logs what's wrong with the settings.
+// Sends the codes to join until the server stops.
 pub fn send_codes<D: email_codes.Database>(database: D) {
-  (mailer, _) = read_settings() catch _ { return }
-  email_codes.send_codes(database, (address, code) => send_code(mailer, address, code))
-}
-
-// If this fails, it's called again later.
-fn send_code(mailer: Mailer, address: smtp.Address, code: Str) {
-  message = smtp.Mail {
-    sender: smtp.Mailbox { name: "", address: mailer.sender },
-    to: [smtp.Mailbox { name: "", address }],
-    subject: "Your code to join",
-    text: "{code}\n\nEnter that code within an hour. {closing}",
-  }
-
-  with mail.Transport = mailer.relay { jobs.require_sent(mail.try_send("", message)) }
+  mailer = mailing.mailer_for_job() else return
+  email_codes.send_codes(database, (address, code) => {
+    text = "{code}\n\nEnter that code within an hour. {closing}"
+    mailing.send(mailer, address, "Your code to join", text)
+  })
 }
 
 // Sends the links to choose a password until the server stops.
 pub fn send_links<D: members.Database>(database: D) {
-  (mailer, site_url) = read_settings() catch e {
+  mailer = mail_settings.mailer() catch e {
     logging.warn("nobody can join, be invited or reset a password, since mail can't be sent: {e}")
     return
   }
@@ -61,9 +28,9 @@ pub fn send_links<D: members.Database>(database: D) {
     password_reset.mail_codes(
       mailer.sender.as_str(),
       database,
-      code => link_text(site_url, code, "an hour"),
+      code => link_text(mailer.site_url, code, "an hour"),
       subject: "Reset your password",
-      invitation_text: code => link_text(site_url, code, "a week of being invited") + about,
+      invitation_text: code => link_text(mailer.site_url, code, "a week of being invited") + about,
       invitation_subject: "Your nail salon has invited you to Left Hand, Right Hand",
     )
   }

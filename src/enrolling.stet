@@ -12,10 +12,10 @@ import ../share/progress { Progress }
 import ../share/wear { Hand }
 import ./access
 import ./account
-import ./account_mail
 import ./calendar
 import ./enrollment { Enrollment, EnrollmentKey }
 import ./facts
+import ./mailing
 import ./reminders
 import ./state { database, State, UserName }
 
@@ -90,7 +90,7 @@ export mutation enroll_newcomer(
   email: Text,
   intake: Intake,
 ) -> After<Newcomer, Turn> {
-  account_mail.check_can_send()
+  mailing.check_can_send()
   After(Newcomer { trial_id, offered, name, email, intake })
 }
 

@@ -3,8 +3,8 @@ import json { Json }
 import server/jobs
 import server/saved_state { Tx }
 import ./access
-import ./account_mail
 import ./mail_settings { Mailer }
+import ./mailing
 import ./state { database, State }
 
 data Notice { owner_id: Text, trial_id: Text }
@@ -28,6 +28,8 @@ pub fn queue_for_finished(before: State, after: State, edit tx: Tx) {
   }
 }
 
+// A table has no list of a change's edits, and comparing every row would slow each change. So
+// `all_changes` serves as the loop: it visits just the edited rows, as long as it's told true.
 fn changed_trials(before: State, after: State) -> Set<Text> {
   var ids = Set<Text>()
   _ = after.trials.all_changes(before.trials, (id, _, _) => {
@@ -44,19 +46,19 @@ fn changed_trials(before: State, after: State) -> Set<Text> {
 }
 
 // Sends the queued notices until the server stops. No later mail would make up for a lost one, so
-// none is given up. account_mail logs what's wrong with the settings.
+// none is given up.
 pub fn send_queued() {
-  (mailer, site_url) = (mail_settings.mailer(), mail_settings.site_url()) catch _ { return }
+  mailer = mailing.mailer_for_job() else return
   options = jobs.Options { give_up: :not_ever }
-  Notices {}.run_calls(database, :one_peer, job => send(mailer, site_url, job), options: options)
+  Notices {}.run_calls(database, :one_peer, job => send(mailer, job), options: options)
 }
 
-fn send(mailer: Mailer, site_url: Href, job: jobs.Job<Notice>) {
+fn send(mailer: Mailer, job: jobs.Job<Notice>) {
   owner = database.members().get(job.value.owner_id) else return
   if not access.is_owner_who_can_sign_in(owner) { return }
 
   // Every try says the same, so a mailbox can drop a repeat by its key.
-  link: Href = "{site_url}/trials/{job.value.trial_id}"
+  link: Href = "{mailer.site_url}/trials/{job.value.trial_id}"
   text = "One of your salon's trials is over. See how it came out:\n\n{link}\n"
-  account_mail.send_to(mailer, owner, "A trial is over", text, key: job.idempotency_key)
+  mailing.send_to_member(mailer, owner, "A trial is over", text, key: job.idempotency_key)
 }

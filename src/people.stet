@@ -10,8 +10,8 @@ import server/password_reset
 import ./access
 import ./account
 import ./account { UserName }
-import ./account_mail
 import ./enrollment { EnrollmentKey }
+import ./mailing
 import ./roles
 import ./roles { Role }
 import ./state { database, State }
@@ -56,7 +56,7 @@ export query list(staff: Staff) -> List<Person> {
 // Checking the mail settings needs a port, which a transaction can't use. So this returns `After`,
 // and Invitation's `save` is the transaction.
 export mutation invite(_: Staff, name: UserName, email: Text, role: Role) -> After<Invitation, ()> {
-  account_mail.check_can_send()
+  mailing.check_can_send()
   After(Invitation { name, email, role })
 }
 
@@ -73,7 +73,7 @@ Invitation is backend.Change {
 
 // The screen may be out of date, so this takes nothing from it but whose invitation it is.
 export mutation send_new_link(_: Staff, id: Text) -> After<NewLink, ()> {
-  account_mail.check_can_send()
+  mailing.check_can_send()
   After(NewLink { id })
 }
 

@@ -5,9 +5,9 @@ import server/saved_state { Tx }
 import ../share/plan { Plan }
 import ../share/wear { Day, Hand, Report }
 import ./account
-import ./account_mail
 import ./calendar
 import ./mail_settings { Mailer }
+import ./mailing
 import ./state { database, State }
 
 // ## When
@@ -69,19 +69,19 @@ fn has_checked_in(report: Report, today: Int) -> Bool {
 data Reminders {}
 Reminders is jobs.Queue { name = "reminders" }
 
-// Sends the queued reminders until the server stops. account_mail logs what's wrong with the
-// settings.
+// Sends the queued reminders until the server stops.
 pub fn send_queued() {
-  (mailer, site_url) = (mail_settings.mailer(), mail_settings.site_url()) catch _ { return }
-  Reminders {}.run_calls(database, :one_peer, job => send(mailer, site_url, job.value))
+  mailer = mailing.mailer_for_job() else return
+  Reminders {}.run_calls(database, :one_peer, job => send(mailer, job.value))
 }
 
-fn send(mailer: Mailer, site_url: Href, client_id: Str) {
+fn send(mailer: Mailer, client_id: Str) {
   member = database.members().get(client_id) else return
   if member.disabled { return }
 
-  text = letter(database.state(), client_id, not member.invited, site_url, Clock.now()) else return
-  account_mail.send_to(mailer, member, "How are your nails?", text)
+  text = letter(database.state(), client_id, not member.invited, mailer.site_url, Clock.now())
+    else return
+  mailing.send_to_member(mailer, member, "How are your nails?", text)
 }
 
 // Returns none if the client has finished or withdrawn since the reminder was queued. It's proved,
