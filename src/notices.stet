@@ -19,7 +19,7 @@ Notices is jobs.Queue {
 
 // This is part of every change, so it doesn't matter which route or job brings a trial to its end.
 // Nothing in a trial changes after that, so each gets here once.
-pub fn queue_for_finished(before: State, after: State, edit tx: Tx) {
+pub fn queue_for_trials_now_over(before: State, after: State, edit tx: Tx) {
   for trial_id in changed_trials(before, after) {
     if not after.is_over(trial_id) { continue }
     for owner in tx.members.list().items.filter(access.is_owner_who_can_sign_in) {

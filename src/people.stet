@@ -16,9 +16,10 @@ import ./roles
 import ./roles { Role }
 import ./state { database, State }
 
-// If the role went to whoever joined first, a stranger could take over a new server. If no owner
-// can sign in, a new ADMIN_EMAIL adds another, who can then disable the old ones.
-pub fn add_first_admin() {
+// Adds ADMIN_EMAIL as an owner at each start, unless that address already has an account. It does
+// so even if another owner can sign in, and either can then disable the other. If the role went to
+// whoever joined first, a stranger could take over a new server.
+pub fn add_owner_from_settings() {
   members.add_admin_from_env_with(
     "ADMIN_EMAIL",
     "ADMIN_PASSWORD",

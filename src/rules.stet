@@ -64,7 +64,7 @@ pub fn endings_are_permanent(before: State, after: State) -> Bool {
 }
 
 // Its score and its headline follow from these rows alone.
-pub fn finished_trials_are_fixed(before: State, after: State) -> Bool {
+pub fn trials_are_fixed_once_over(before: State, after: State) -> Bool {
   after.trials.all_changes(before.trials, (id, _, _) => not before.is_over(id))
     and after.tosses.all_changes(before.tosses, (id, _, _) => not before.is_over(id))
     and after.enrollments.all_changes(before.enrollments, (key, _, _) => not before.is_over(key.0))

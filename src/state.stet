@@ -161,7 +161,7 @@ pub State is saved_state.Stored {
   staff_role = Role.technician.rank()
 
   fn add_to_change(before: State, edit after: State, edit tx: saved_state.Tx) {
-    notices.queue_for_finished(before, after, edit tx)
+    notices.queue_for_trials_now_over(before, after, edit tx)
   }
 
   // This runs after every change, whichever mutation, job or sign-up made it. If a rule is broken,
@@ -214,11 +214,11 @@ pub State is saved_state.Stored {
     )
     proved require places_suffice
 
-    finished_trials_are_fixed = tx.keeps_rule(
+    trials_are_fixed_once_over = tx.keeps_rule(
       "nothing in a trial changes once it's over",
-      rules.finished_trials_are_fixed(before, after),
+      rules.trials_are_fixed_once_over(before, after),
     )
-    proved require finished_trials_are_fixed
+    proved require trials_are_fixed_once_over
 
     former_staff_stay_out = tx.keeps_rule(
       "nobody is enrolled in a trial that they could have seen as staff",

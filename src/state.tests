@@ -190,7 +190,7 @@ test "nothing in a trial changes once it's over" {
   var (enrolling, tossed) = (copy concluded, copy concluded)
   enrolling.enrollments.put(("six", 7), blank("bo"))
   tossed.tosses.put("six", Private("six", Coat.b))
-  expect not rules.finished_trials_are_fixed(concluded, each(enrolling, tossed))
+  expect not rules.trials_are_fixed_once_over(concluded, each(enrolling, tossed))
 }
 
 test "nobody is enrolled in a trial that they could have seen as staff" {

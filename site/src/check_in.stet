@@ -18,7 +18,7 @@ import ./wear_dialog { WearDialog }
 pub view CheckIn(manicure: Manicure) {
   live report = manicure.sheet.report
   live days = manicure.plan.days
-  live is_over = manicure.sheet.days_worn > @days
+  live are_days_up = manicure.sheet.days_worn > @days
   live latest_day: Day = manicure.sheet.days_worn.clamp(0, @days)
   live both_perfect = Report { left: :perfect(@latest_day), right: :perfect(@latest_day) }
 
@@ -33,7 +33,7 @@ pub view CheckIn(manicure: Manicure) {
 
   <hgroup>
     <h1>
-      if @is_over { "Your {@days} days are up" } else { "Day {@latest_day} of {@days}" }
+      if @are_days_up { "Your {@days} days are up" } else { "Day {@latest_day} of {@days}" }
     </h1>
     <p>
       "Painted on {locale.date(manicure.painted_on, :month_and_day)}, with a different coat on each hand."
@@ -43,7 +43,7 @@ pub view CheckIn(manicure: Manicure) {
   if not @report.has_chip() and @report != @both_perfect {
     <button class="primary both" on.click={await save(@both_perfect)}>
       <Icon name={icons.sparkles}/>
-      if @is_over { "Both lasted all {@days} days" } else { "Both are still perfect" }
+      if @are_days_up { "Both lasted all {@days} days" } else { "Both are still perfect" }
     </button>
   }
   <div class="hand-pair">
@@ -62,8 +62,8 @@ pub view CheckIn(manicure: Manicure) {
 
 view HandCheck(manicure: Manicure, hand: Hand, latest_day: Day, on.save: Wear) {
   live wear = manicure.sheet.report.of(hand)
-  live is_over = manicure.sheet.days_worn > latest_day
-  live perfect_label = if @is_over { "It lasted" } else { "Still perfect" }
+  live are_days_up = manicure.sheet.days_worn > latest_day
+  live perfect_label = if @are_days_up { "It lasted" } else { "Still perfect" }
   live chip_label = if @wear is :chipped(_) { "Correct this" } else { "It chipped" }
   var is_choosing = false
 

@@ -60,7 +60,7 @@ view PaintScreen(id: Text, turn: Turn) at "/trials/{id}/clients/{turn}" in Shell
       report={@client.report}
     />
     <div class="row">
-      // The list of trials is safe for a client to glimpse, and the trial's own screen isn't.
+      // The list of trials has nobody's coats, but it shows the score, so clients mustn't see it.
       <a class="button primary" href="/">"Done"</a>
       if @client.may_withdraw {
         <button class="ghost end" on.click={await withdraw()}>"Withdraw this client"</button>
