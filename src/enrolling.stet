@@ -14,8 +14,8 @@ import ./access
 import ./account
 import ./calendar
 import ./enrollment { Enrollment, EnrollmentKey }
-import ./facts
 import ./mailing
+import ./place_lemmas
 import ./reminders
 import ./state { database, State, UserName }
 
@@ -153,6 +153,12 @@ fn take_turn(
 
   db.enrollments.insert((trial_id, turn), enrollment)
   reminders.schedule_next(edit db, client_id, trial.plan, tx.now, tx.now)
-  proof facts.one_row_moves_one_place(old db, db, trial_id, (trial_id, turn), trial.plan.days)
+  proof place_lemmas.one_row_moves_one_place(
+    old db,
+    db,
+    trial_id,
+    (trial_id, turn),
+    trial.plan.days,
+  )
   turn
 }
