@@ -9,7 +9,6 @@ import server/scenarios {
   last_as_reply, wait,
 }
 import ../share/coats { Turn }
-import ../share/joining { anyone_may_join }
 import ../share/plan { Plan }
 import ../share/wear { Hand, Report, Wear }
 import ./account
@@ -55,8 +54,8 @@ pub fn signed_in(name: Str) -> TestClient {
   as_user(name).with_login(anonymous().post_call(signing_in))
 }
 
+// Someone who has made their own account.
 pub fn joined(name: Str) -> TestClient {
-  if not anyone_may_join { return invited(name).0 }
   since = checkpoint()
   _ = post_join(name, none)
   as_user(name).with_login(post_join(name, mailed_code(email_of(name), since)))
