@@ -48,7 +48,7 @@ pub fn told(since: Checkpoint) -> List<Text> {
 
 // ## Accounts
 
-// The settings in `play` add an admin, who is `signed_in("admin")`.
+// The settings in `play` add an owner, who is `signed_in("admin")`.
 pub fn signed_in(name: Str) -> TestClient {
   signing_in = Server.account.sign_in("{name}@example.com", "a-password")
   as_user(name).with_login(anonymous().post_call(signing_in))

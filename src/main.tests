@@ -2,8 +2,12 @@
 import server/scenarios
 import ./helpers { enrolled, joined, open_salon }  // so that stet eval has them
 
-// Starts the server and runs a scene. Put any settings that the server needs here, as in "LIMIT=5".
-pub fn play(files: [(Str, [u8])] = [], scene: fn()) {
+// Starts the server with an owner and a mail relay, and runs a scene. stet eval only uses this as
+// long as the scene is its one parameter.
+pub fn play(scene: fn()) { play_with_files([], scene) }
+
+// The same, on a disk that already has these files.
+pub fn play_with_files(files: [(Str, [u8])], scene: fn()) {
   settings: [Str] = [
     "ADMIN_EMAIL=admin@example.com",
     "ADMIN_PASSWORD=a-password",

@@ -6,7 +6,7 @@ import ./helpers {
   warning_up_to,
 }
 import ./home
-import ./main { play }
+import ./main { play_with_files }
 import ./trials
 
 // The last build without sizes wrote this store, in the first days of a scene. In Glass vs.
@@ -15,7 +15,7 @@ import ./trials
 const older_store: [u8] = embed "fixtures/before_sizes.store"
 
 fn play_older(title: Str, scene: fn(Salon)) {
-  play(files: [("data/state.0", older_store)], () => {
+  play_with_files([("data/state.0", older_store)], () => {
     wait(24h * 5)
     owner = signed_in("admin")
     :staff(listed) = owner.send(Server.home.overview()) else panic("they're a client")

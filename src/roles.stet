@@ -3,7 +3,7 @@
 
 pub type Role = client | technician | owner
 
-// The gap is for roles that you add later, since a saved rank can't change its meaning.
+// These are saved with each account, so none can change.
 pub table Role.rank(self) -> Int {
   :client     => 0
   :technician => 1

@@ -1,4 +1,4 @@
-// The server's routes.
+// The server's routes, and the jobs that run beside them.
 import server/backend
 import server/http
 import ./account
@@ -15,7 +15,6 @@ import ./roster
 import ./state { database }
 import ./trials
 
-// To keep one user from filling the server, add `calls_per_tenant` (`stet doc OVERLOAD`).
 pub fn config() -> http.Config {
   http.Config {
     logged_params: ["id"],  // The log shows each mutation's id, so it mustn't be a secret.
