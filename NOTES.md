@@ -33,9 +33,9 @@ Getting one answer:
 Trials:
 - A trial follows each client for 3 to 42 days. Day 0 is the day of enrollment, and days go by the salon's time zone, which the owner gives with the trial.
 - A new trial has an even number of places from 6 to 500, and 40 by default. The form says how many wins a coat would need if every place gave a winner.
-- Each open or final report holds a place, except a final one that was cut short. That one is still drawn and counted, and its client can't join the trial again. Until a trial is over, the staff's list, its screen and its desk say how many places are taken.
+- A report holds its place from enrollment until it's withdrawn or cut short. One that was cut short is still drawn and counted, and its client can't join the trial again. Until a trial is over, the staff's list, its screen and its desk say how many places are taken.
 - A trial can be deleted until someone has been enrolled, and ended from then on, even if they were withdrawn. The owner confirms that ending is permanent, whereas stopping enrollment is a pause. Either way, open reports go on, with their reminders and deadlines.
-- A trial concludes once final reports hold all its places. One that has been ended, and has no open report left, has otherwise ended early. In both cases it's over: it can't be stopped, resumed or ended, and it's listed under "Finished", below the running trials.
+- An ended trial with no open report left has ended early, unless it has concluded. A trial that has done either is over. It can't be stopped, resumed or ended, and it's listed under "Finished", below the running trials.
 - A trial from before there were sizes has no places, can't be ended and is never over. Changing one that nobody is enrolled in asks for a size, and suggests none.
 
 Enrolling:
@@ -48,7 +48,7 @@ Reporting and withdrawing:
 - A client can correct either hand, or withdraw, until the report is final. If they don't make it final, it becomes so as it stands a week after their last day.
 - "Still perfect" on the day of the other hand's chip isn't a win, so a chip on the last day gives the other hand none. If both hands chip, the later one wins, and chips on the same day are a tie.
 - Just when a report would be cut short, the question that confirms finishing adds "It would help us more if you reported each hand up to its first chip, or up to day 14.", with that trial's last day. The client can still finish.
-- A withdrawn enrollment keeps its turn in the alternation. That client can be enrolled again, which is how a wrong dominant hand is put right. It starts a new day 0, and the coats may be the other way round, so their nails have to match the new card.
+- A withdrawn enrollment keeps its turn in the alternation, and isn't counted. That client can be enrolled again, which is how a wrong dominant hand is put right. It starts a new day 0, and the coats may be the other way round, so their nails have to match the new card.
 - When staff may not withdraw a client, the card has no button for it, and an attempt is refused with the reason. If the trial is ended while their question is open or their request is on its way, nobody is withdrawn, and they're asked again with the warning.
 
 Results:
