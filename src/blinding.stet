@@ -87,6 +87,7 @@ pub fn home_is_the_same(one: State, other: State, user: User, now: Now) -> Proof
 
   claim result
 
+  // The client's manicures match one by one, so the lists do too.
   spec mine = access.own_enrollments(one, user)
   spec theirs = access.own_enrollments(other, user)
   prove mine.size == theirs.size
@@ -134,6 +135,8 @@ proof fn finished_in_both(one: State, other: State, user: User, trial_id: Text) 
   (mine, theirs) = (access.own_enrollments(one, user), access.own_enrollments(other, user))
   if facts.has_finished(one, user.id, trial_id) {
     prove any row in mine { row.0.0 == trial_id and row.1.stage is :final }
+
+    // The client's rows differ only in their turns, so the other store has a final one too.
     prove any row in mine.map(without_turn) { row.0 == trial_id and row.1.stage is :final }
     prove any row in theirs { row.0.0 == trial_id and row.1.stage is :final }
   }
@@ -147,6 +150,8 @@ proof fn enrollment_is_the_same(one: State, other: State, trial_id: Text, turn: 
 
   if one.enrollments.row((trial_id, turn)) is some(saved) {
     prove one.enrollments.entries().has(((trial_id, turn), saved))
+
+    // It's one of the trial's rows, which the stores agree on.
     prove facts.rows_in(one, trial_id).has(((trial_id, turn), saved))
     prove other.enrollments.entries().has(((trial_id, turn), saved))
   }

@@ -57,6 +57,7 @@ proof fn other_rows_stay(before: State, after: State, trial_id: Text, key: Enrol
     row.0 != key and row.0.0 == trial_id and after.enrollments.row(row.0) == some(row.1)
   }
 
+  // The same holds the other way round.
   prove every row in now {
     row.0 != key and row.0.0 == trial_id and before.enrollments.row(row.0) == some(row.1)
   }
