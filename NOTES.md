@@ -41,7 +41,7 @@ Trials:
 Enrolling:
 - The technician confirms that the client has agreed, and is asked again if the owner has changed the trial meanwhile.
 - At the desk, replacing the picked client with a different one clears the hand and the tick, and so does switching between "Has an account" and "New client". Picking a client for the first time, or correcting a newcomer's name or address, clears nothing.
-- The desk doesn't offer a full trial, or a client who can't take part. An attempt is refused with the reason, takes no turn, and gives a newcomer no account or mail. A place that's freed can be filled, unless enrollment is stopped or the trial has been ended.
+- A full trial offers no enrollment, and the desk doesn't list anyone who can't take part. An attempt is refused with the reason, takes no turn, and gives a newcomer no account or mail. A place that's freed can be filled, unless enrollment is stopped or the trial has been ended.
 - Former staff can join later trials. An invitation to the staff doesn't count if they were made a client before accepting it, and a disabled technician hasn't left the staff until they're made a client.
 
 Reporting and withdrawing:
